@@ -1,0 +1,43 @@
+// The turning force that gravity puts on the tube, and the totals of where the weight is.
+import ./part { Direction, Load, Part }
+import ./units { Tilt, Torque, upright }
+
+// This is 9.80665 m/s², scaled so that 0.1 kg at 1 mm comes out as a Torque.
+const gravity = 980_665.0
+
+// Gravity times the cosine of each Tilt.
+const level_pull: List<Int> = List.filled_by(upright + 1, tilt => {
+  (gravity * (F64(tilt) / 10.0).to_radians().cos()).round().to_int_clamped()
+})
+
+// The turning force that's added by moving 0.1 kg one millimeter in this direction.
+pub fn leverage(direction: Direction, tilt: Tilt) -> Torque {
+  match direction {
+    :along => level_pull[tilt]
+    :across => -level_pull[upright - tilt]
+  }
+}
+
+// Only the weight that the telescope carries turns it. The hoist pulls straight up through the
+// part's center of mass.
+pub fn part_torque(part: Part, tilt: Tilt) -> Torque {
+  along = part.position.along * leverage(:along, tilt)
+  across = part.position.across * leverage(:across, tilt)
+  part.load().telescope * (along + across)
+}
+
+pub fn imbalance(parts: [Part], tilt: Tilt) -> Torque { parts.sum(part => part_torque(part, tilt)) }
+
+pub fn total_load(parts: [Part]) -> Load {
+  claim result.telescope + result.hoist + result.floor == parts.sum(part => part.mass.units)
+
+  var total = Load {}
+  for part in parts {
+    load = part.load()
+    total.telescope += load.telescope
+    total.hoist += load.hoist
+    total.floor += load.floor
+  }
+
+  total
+}
