@@ -27,7 +27,7 @@ pub data Part {
   position: Position,
   role: Role = :instrument,
   place: Place = :on_telescope,
-}
+} where role.allows(position), "A counterweight has to be on its rail."
 
 // A weight divided among what carries it, in tenths of a kilogram.
 pub data Load { telescope: Int = 0, hoist: Int = 0, floor: Int = 0 }
@@ -48,8 +48,23 @@ pub fn Position.moved(self, direction: Direction, to: Millimeters) -> Position {
   }
 }
 
+pub fn Role.allows(self, position: Position) -> Bool {
+  :counterweight(rail) = self else return true
+  rail.has(position.toward(rail.direction))
+}
+
 pub fn Part.rail(self) -> Rail? {
   if @role is :counterweight(rail) { rail } else { none }
+}
+
+pub fn Part.can_slide(self) -> Bool { @role is :counterweight(_) and @place == :on_telescope }
+
+// The ends of the rail stop it. A part that has no rail stays where it is.
+pub fn Part.slid_to(self, spot: Int) -> Part {
+  claim never panics
+
+  rail = @rail() else return self
+  Part { ..self, position: @position.moved(rail.direction, spot.clamp(rail.low, rail.high)) }
 }
 
 pub fn Part.is_hooked(self) -> Bool { @place is :shared(_) | :on_hoist(_) }
