@@ -1,0 +1,121 @@
+// The telescope and its hoist at one moment, and what each kind of work does to them.
+import ./balance { Slide, suggest }
+import ./clip { Clip, Work }
+import ./part { Part, PartId, Place }
+import ./torque { imbalance }
+import ./units { Fraction, Tilt, Torque, between, whole }
+
+// The pin carries the turning force only while it's fully home, and the motor only during a tilt.
+// At all other times it's the brake.
+pub table Holder | label: Str {
+  motor          | "Motor"
+  brake          | "Brake"
+  pin            | "Pin"
+}
+
+pub data Rig { parts: List<Part>, tilt: Tilt, holder: Holder = :brake, pin_depth: Fraction = 0 }
+
+// Why some work can't be done.
+pub table Obstacle | reason: Str {
+  no_such_part     | "That part is missing, or can't be moved like this."
+  not_mounted      | "The part isn't bolted to the telescope."
+  would_fall       | "The hoist isn't holding the part, so it would fall."
+  not_hanging      | "The part isn't hanging free on the hoist."
+  not_on_floor     | "The part isn't on the floor."
+  not_hooked       | "The hoist isn't hooked to that part."
+  hoist_in_use     | "The hoist is holding another part."
+  tied_to_hoist    | "The hoist is still hooked on."
+  off_rail         | "That position is past the end of the rail."
+  pinned           | "The pin is in."
+  not_pinned       | "The pin isn't in."
+  clash            | "It overlaps other work that has to finish first."
+}
+
+// Work that has begun. Its slides are fixed as it starts, so they're the ones on the job sheet.
+pub data Motion { clip: Clip, slides: List<Slide> }
+
+pub fn Rig.torque(self) -> Torque { imbalance(@parts, @tilt) }
+
+pub fn Rig.hooked_part(self) -> Part? { @parts.first_where(part => part.is_hooked()) }
+
+pub fn Rig.obstacle_to(self, work: Work) -> Obstacle? {
+  if work.subject() is some(id) {
+    part = @parts.first_where(part => part.id == id) else return :no_such_part
+    if part.role == :structure { return :no_such_part }
+    is_hoist_taken = @parts.any(other => other.is_hooked() and other.id != id)
+    if is_hoist_taken and work is :take_weight(_, _) | :pick_up(_) { return :hoist_in_use }
+    return obstacle_to_moving(part, work)
+  }
+
+  match work {
+    :tilt(_) | :insert_pin if @holder == :pin => :pinned
+    :tilt(_) if @hooked_part() is not none => :tied_to_hoist
+    :pull_pin if @holder != :pin => :not_pinned
+    else => none
+  }
+}
+
+fn obstacle_to_moving(part: Part, work: Work) -> Obstacle? {
+  match (work, part.place) {
+    (:take_weight(_, _), :on_telescope | :shared(_)) => none
+    (:unbolt(_) | :release(_), :shared(_)) => none
+    (:unbolt(_), :on_telescope) => :would_fall
+    (:release(_), :on_telescope) => :not_hooked
+    (:set_down(_) | :bolt_on(_), :on_hoist(_)) => none
+    (:set_down(_) | :bolt_on(_), _) => :not_hanging
+    (:pick_up(_), :set_down) => none
+    (:pick_up(_), _) => :not_on_floor
+    (:slide(_, to), :on_telescope) => {
+      rail = part.rail() else return :no_such_part
+      if rail.has(to) { none } else { :off_rail }
+    }
+    (:slide(_, _), :shared(_)) => :tied_to_hoist
+    else => :not_mounted
+  }
+}
+
+// Does some or all of the work, starting from how things were before it began.
+pub fn Rig.advance(edit self, motion: Motion, progress: Fraction) {
+  match motion.clip.work {
+    :tilt(degrees) => {
+      @tilt = between(@tilt, degrees * 10, progress)
+      @holder = :motor
+    }
+    :insert_pin => @pin_depth = progress
+    :pull_pin => (@pin_depth, @holder) = (whole - progress, :brake)
+    else => for edit part in @parts { move_part(edit part, motion, progress) }
+  }
+}
+
+// Completes the work, and hands the turning force to whatever holds it next.
+pub fn Rig.finish(edit self, motion: Motion) {
+  @advance(motion, whole)
+  if motion.clip.work is :tilt(_) { @holder = :brake }
+  if motion.clip.work is :insert_pin { @holder = :pin }
+}
+
+fn move_part(edit part: Part, motion: Motion, progress: Fraction) {
+  if motion.slides.first_where(slide => slide.part == part.id) is some(slide) {
+    part = part.slid_to(between(slide.from, slide.to, progress))
+  } else if motion.clip.work.subject() == part.id {
+    part.place = place_during(motion.clip.work, part.place, progress)
+  }
+}
+
+// Whatever weight is still on the bolts passes to the hoist as they come out.
+fn place_during(work: Work, before: Place, progress: Fraction) -> Place {
+  hoisted = if before is :shared(share) { share } else { 0 }
+  is_done = progress == whole
+  match work {
+    :take_weight(_, percent) => :shared(between(hoisted, percent * 10, progress))
+    :unbolt(_) if is_done => :on_hoist(0)
+    :unbolt(_) => :shared(between(hoisted, whole, progress))
+    :set_down(_) if is_done => :set_down
+    :set_down(_) => :on_hoist(progress)
+    :pick_up(_) => :on_hoist(whole - progress)
+    :bolt_on(_) if is_done => :shared(whole)
+    :release(_) if is_done => :on_telescope
+    :release(_) => :shared(between(hoisted, 0, progress))
+    else => before
+  }
+}
