@@ -1,4 +1,6 @@
-// Parts with round numbers, so that the tests' answers can be worked out by hand.
+// Parts and plans with round numbers, so that the tests' answers can be worked out by hand.
+import ./clip { Clip, Work }
+import ./plan { Limits, Plan, Setup }
 import ./part { Direction, Part, Position, Rail }
 import ./units { Mass, Millimeters }
 
@@ -15,4 +17,59 @@ pub fn counterweight(
 ) -> Part {
   rail = Rail { direction, low: -reach, high: reach }
   Part { ..instrument(id, mass, 0), name: "Weight {id}", role: :counterweight(rail) }
+}
+
+// A level tube of 100 kg, a meter ahead of the axis, balances camera 1, which is a meter behind it.
+// Part 2 is a counterweight of 200 kg, and part 3 is a spare camera on the floor.
+pub fn plan_with(timed: [(Work, Int, Int)]) -> Plan {
+  spare = Part { ..instrument(3, 50.0, -1000), place: :set_down }
+  tube = Part { ..instrument(4, 100.0, 1000), name: "Tube", role: :structure }
+  Plan {
+    setup: Setup {
+      title: "Test job",
+      limits: Limits { motor: 200, brake: 500, pin: 2000, hoist: 150.0 },
+    },
+    parts: [instrument(1, 100.0, -1000), counterweight(2, 200.0, 800), spare, tube],
+    clips: List.filled_by(timed.size, at => Clip {
+      id: at + 1,
+      work: timed[at].0,
+      start: timed[at].1,
+      minutes: timed[at].2,
+    }),
+  }
+}
+
+// Each piece of work takes two minutes, and follows the one before.
+pub fn plan_of(works: [Work]) -> Plan {
+  plan_with(List.filled_by(works.size, at => (works[at], at * 2, 2)))
+}
+
+pub type Few = Int where 0 <= it <= 3
+pub type Pick = Int where 0 <= it <= 8
+
+// Builds a generated job from short runs of work, which may overlap, so that much of it can be
+// done.
+pub fn jumbled_plan(picks: [(Pick, Few, Few)]) -> Plan {
+  var timed = List<(Work, Int, Int)>(), minute = 0
+  for (pick, which, overlap) in picks[..min(picks.size, 8)] {
+    part = which + 1
+    runs: List<List<Work>> = [
+      [:take_weight(part, 80), :unbolt(part), :set_down(part)],
+      [:pick_up(part), :bolt_on(part), :release(part)],
+      [:take_weight(part, 60)],
+      [:release(part)],
+      [:slide(2, which * 500 - 600)],
+      [:balance(:every_tilt)],
+      [:tilt(which * 30)],
+      [:insert_pin],
+      [:pull_pin],
+    ]
+    minute = max(minute - overlap / 2, 0)
+    for work in runs[pick] {
+      timed.push((work, minute, 1))
+      minute += 1
+    }
+  }
+
+  plan_with(timed)
 }

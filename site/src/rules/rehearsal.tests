@@ -1,0 +1,80 @@
+import ./fixtures { Few, Pick, jumbled_plan, plan_of, plan_with }
+import ./torque { total_load }
+
+test "a job with no clips stays as it starts" {
+  rehearsal = Rehearsal(plan_of([]))
+  expect rehearsal.last_second() == 0
+  expect rehearsal.rig_at(each(0, 999)) == plan_of([]).first_rig()
+}
+
+test "the motor carries a tilt to its very end, and then the brake holds it" {
+  rehearsal = Rehearsal(plan_of([:tilt(60)]))
+  rigs = [0, 60, 119, 120].map(second => rehearsal.rig_at(second))
+  expect rigs.map(rig => (rig.tilt, rig.holder))
+    == [(0, :motor), (300, :motor), (600, :motor), (600, :brake)]
+}
+
+test "clips run in the order of their times, and not of the list" {
+  rehearsal = Rehearsal(plan_with([(:unbolt(1), 5, 1), (:take_weight(1, 50), 0, 1)]))
+  expect rehearsal.skips == []
+  expect rehearsal.rig_at(360).parts[0].place == :on_hoist(0)
+}
+
+test "a Balance clip works from what's on the telescope when it starts" {
+  rehearsal = Rehearsal(plan_of([:take_weight(1, 50), :balance(:every_tilt)]))
+  expect rehearsal.slides_of(2) == [Slide { part: 2, from: 0, to: -250 }]
+  expect rehearsal.rig_at(180).parts[1].position.along == -125
+  expect rehearsal.rig_at(240).torque() == 0
+}
+
+test "a weight can slide while the hoist takes a camera, which keeps the tube balanced" {
+  rehearsal = Rehearsal(plan_with([(:take_weight(1, 100), 0, 2), (:slide(2, -500), 0, 2)]))
+  expect rehearsal.skips == []
+  expect rehearsal.rig_at(each(30, 60, 120)).torque() == 0
+}
+
+test "a clip that can't be done changes nothing" {
+  rehearsal = Rehearsal(plan_of([:unbolt(1)]))
+  expect rehearsal.obstacle_to(1) == :would_fall
+  expect rehearsal.rig_at(each(60, 120)) == rehearsal.rig_at(0)
+}
+
+test "the later of two clashing clips is left out" {
+  pairs: List<(Work, Work)> = [
+    (:tilt(30), :insert_pin), (:insert_pin, :tilt(30)), (:tilt(30), :pick_up(3)),
+    (:take_weight(1, 90), :unbolt(1)), (:slide(2, 9), :take_weight(2, 9)),
+  ]
+  for (first, second) in pairs {
+    rehearsal = Rehearsal(plan_with([(first, 0, 2), (second, 1, 2)]))
+    expect rehearsal.skips.map(skip => (skip.clip.id, skip.obstacle)) == [(2, :clash)]
+  }
+}
+
+test "the hoist can't take a weight that a Balance clip is sliding" {
+  plan =
+    plan_with([(:slide(2, 100), 0, 1), (:balance(:every_tilt), 1, 2), (:take_weight(2, 9), 2, 1)])
+  expect Rehearsal(plan).obstacle_to(3) == :clash
+}
+
+test "no job loses weight, jolts the tube or moves it while it's held" (
+  picks: List<(Pick, Few, Few)>,
+) {
+  rehearsal = Rehearsal(jumbled_plan(picks))
+  var before = rehearsal.rig_at(0)
+  for second in 1..=rehearsal.last_second() {
+    rig = rehearsal.rig_at(second)
+    load = total_load(rig.parts)
+    expect rig.parts.map(part => part.mass.units) == [1000, 2000, 500, 1000]
+    expect load.telescope + load.hoist + load.floor == 4500
+    expect rig.parts.count(part => part.is_hooked()) <= 1
+
+    // The heaviest part takes a minute to change hands, and its last two seconds pass as one.
+    expect (load.telescope - total_load(before.parts).telescope).abs() <= 68
+    if rig.tilt != before.tilt {
+      expect rig.holder == :motor and rig.pin_depth == 0 and rig.hooked_part() is none
+    }
+
+    if rig.holder == :pin { expect rig.pin_depth == 1000 }
+    before = rig
+  }
+}
