@@ -1,0 +1,163 @@
+// Reads the loads in every second of a job, and finds what's wrong with it.
+import ./clip { Clip, ClipId }
+import ./plan { Limits, Plan }
+import ./rehearsal { Rehearsal }
+import ./rig { Holder, Obstacle, Rig }
+import ./torque { total_load }
+import ./units { Limit, Torque, exceeds }
+
+// `hoisted` is in tenths of a kilogram.
+pub data Reading { torque: Torque, holder: Holder, hoisted: Int }
+
+pub type Carrier = holder(Holder) | hoist
+pub type Problem = unsafe_pull(ClipId) | overload(Carrier) | skipped(ClipId, Obstacle)
+
+// A problem, with the first and the last second in which it's there.
+pub data Finding { problem: Problem, first: Int, last: Int }
+
+// There's a reading for each second, and the findings are in order of time.
+pub data Review { rehearsal: Rehearsal, readings: List<Reading>, findings: List<Finding> }
+
+pub fn Review.new(plan: Plan) -> Review {
+  spec limits = plan.setup.limits
+
+  // Pulling the pin is flagged if the imbalance is over the brake's limit in any second of the
+  // pull.
+  claim every clip in plan.clips {
+    every second in clip.start * 60..=(clip.start + clip.minutes) * 60 {
+      if clip.work == :pull_pin
+          and exceeds(result.rehearsal.rig_at(second).torque(), limits.brake) {
+        any finding in result.findings { finding.problem == :unsafe_pull(clip.id) }
+      }
+    }
+  }
+
+  // Nobody is told that a job is clear if it overloads something, even for a second.
+  claim every second in 0..=plan.end() * 60 {
+    result.findings.size > 0 or is_within(result.rehearsal.rig_at(second), limits)
+  }
+
+  rehearsal = Rehearsal(plan)
+  readings =
+    List.filled_by(rehearsal.last_second() + 1, second => measure(rehearsal.rig_at(second)))
+  var findings = unsafe_pulls(plan.clips, readings, plan.setup.limits.brake)
+  findings += all_overloads(readings, plan.setup.limits)
+  findings += rehearsal.skips.map(skip => during(skip.clip, :skipped(skip.clip.id, skip.obstacle)))
+  findings.sort_by(finding => finding.first)
+  Review { rehearsal, readings, findings }
+}
+
+spec fn is_within(rig: Rig, limits: Limits) -> Bool {
+  limit = match rig.holder {
+    :motor => limits.motor
+    :brake => limits.brake
+    :pin => limits.pin
+  }
+
+  not exceeds(rig.torque(), limit) and total_load(rig.parts).hoist <= limits.hoist.units
+}
+
+fn measure(rig: Rig) -> Reading {
+  Reading { torque: rig.torque(), holder: rig.holder, hoisted: total_load(rig.parts).hoist }
+}
+
+fn during(clip: Clip, problem: Problem) -> Finding {
+  Finding { problem, first: clip.start * 60, last: clip.end() * 60 }
+}
+
+fn unsafe_pulls(clips: [Clip], readings: [Reading], brake: Limit) -> List<Finding> {
+  claim every clip in clips {
+    every second in clip.start * 60..=(clip.start + clip.minutes) * 60 {
+      if clip.work == :pull_pin
+          and second < readings.size
+          and exceeds(readings[second].torque, brake) {
+        any finding in result { finding.problem == :unsafe_pull(clip.id) }
+      }
+    }
+  }
+
+  var found = List<Finding>()
+  for clip in clips {
+    if clip.work == :pull_pin and is_ever_over(readings, clip.start * 60, clip.end() * 60, brake) {
+      found.push(during(clip, :unsafe_pull(clip.id)))
+    }
+  }
+
+  found
+}
+
+fn is_ever_over(readings: [Reading], first: Size, last: Size, limit: Limit) -> Bool {
+  require last < readings.size
+  claim result == any second in first..=last { exceeds(readings[second].torque, limit) }
+
+  for second in first..=last {
+    if exceeds(readings[second].torque, limit) { return true }
+  }
+
+  false
+}
+
+pub fn Reading.overloads(self, carrier: Carrier, limits: Limits) -> Bool {
+  match carrier {
+    :holder(holder) => @holder == holder and exceeds(@torque, limits.for_holder(holder))
+    :hoist => @hoisted > limits.hoist.units
+  }
+}
+
+fn all_overloads(readings: [Reading], limits: Limits) -> List<Finding> {
+  overloads(readings, :holder(:motor), limits)
+    + overloads(readings, :holder(:brake), limits)
+    + overloads(readings, :holder(:pin), limits)
+    + overloads(readings, :hoist, limits)
+}
+
+// Each unbroken stretch of overloaded seconds is one finding.
+fn overloads(readings: [Reading], carrier: Carrier, limits: Limits) -> List<Finding> {
+  // The stretches cover all of the overloaded seconds, and no others.
+  claim every second in 0..readings.size {
+    readings[second].overloads(carrier, limits)
+      == any found in result { found.first <= second <= found.last }
+  }
+
+  var found = List<Finding>(), first = 0
+  for second, reading in readings {
+    if reading.overloads(carrier, limits) { continue }
+    if first < second {
+      found.push(Finding { problem: :overload(carrier), first, last: second - 1 })
+    }
+
+    first = second + 1
+  }
+
+  if first < readings.size {
+    found.push(Finding { problem: :overload(carrier), first, last: readings.size - 1 })
+  }
+
+  found
+}
+
+// The first of these seconds that has the largest turning force.
+pub fn Review.peak_second(self, first: Int, last: Int) -> Int {
+  var peak = first
+  for second in first..=last {
+    if @readings[second].torque.abs() > @readings[peak].torque.abs() { peak = second }
+  }
+
+  peak
+}
+
+// The second that shows a finding best.
+pub fn Review.worst_second(self, finding: Finding) -> Int {
+  match finding.problem {
+    :skipped(_, _) => finding.first
+    :unsafe_pull(_) | :overload(:holder(_)) => @peak_second(finding.first, finding.last)
+    :overload(:hoist) => {
+      var worst = finding.first
+      for second in finding.first..=finding.last {
+        if @readings[second].hoisted > @readings[worst].hoisted { worst = second }
+      }
+
+      worst
+    }
+  }
+}

@@ -1,0 +1,59 @@
+import ./fixtures { plan_of, plan_with }
+
+fn found(plan: Plan) -> List<(Problem, Int, Int)> {
+  Review(plan).findings.map(finding => (finding.problem, finding.first, finding.last))
+}
+
+test "a balanced job has no findings" {
+  expect found(plan_of([])) == []
+  expect found(plan_of([:insert_pin, :take_weight(1, 100), :balance(:every_tilt), :pull_pin])) == []
+}
+
+test "lifting a camera with no pin overloads the brake from the second it passes the limit" {
+  // The limit of 500 N·m is reached at 50.99 kg, which is 61.2 seconds into the lift.
+  plan = plan_of([:take_weight(1, 100)])
+  expect found(plan) == [(:overload(:holder(:brake)), 62, 120)]
+  expect Review(plan).worst_second(Review(plan).findings[0]) == 119
+}
+
+test "pulling the pin is flagged just over the brake's limit, and not just under it" {
+  // With the camera on the hoist, the imbalance is 980.665 N·m.
+  var plan = plan_of([:insert_pin, :take_weight(1, 100), :pull_pin])
+  plan.setup.limits.brake = 980
+  expect found(plan) == [(:unsafe_pull(3), 240, 360), (:overload(:holder(:brake)), 240, 360)]
+  plan.setup.limits.brake = 981
+  expect found(plan) == []
+}
+
+test "a pull that starts in balance is flagged if the balance is lost before it ends" {
+  plan = plan_with([(:insert_pin, 0, 1), (:pull_pin, 1, 2), (:slide(2, 300), 1, 2)])
+  expect found(plan)[0] == (:unsafe_pull(2), 60, 180)
+}
+
+test "a tube that's safe upright overloads the motor on the way down" {
+  // The weight adds 392 N·m when level, and passes the motor's 200 N·m at 59.3°.
+  var plan = plan_of([:slide(2, 200), :tilt(0)])
+  plan.setup.first_tilt = 90
+  expect found(plan) == [(:overload(:holder(:motor)), 162, 239)]
+}
+
+test "the pin and the hoist have limits too" {
+  var plan = plan_of([:insert_pin, :take_weight(1, 100), :release(1)])
+  plan.setup.limits = Limits { motor: 200, brake: 500, pin: 491, hoist: 75.0 }
+  expect found(plan) == [(:overload(:holder(:pin)), 181, 299), (:overload(:hoist), 211, 269)]
+}
+
+test "two overloads with a calm between them are two findings" {
+  plan = plan_of([:take_weight(1, 100), :release(1), :take_weight(1, 100)])
+  expect found(plan).map(finding => finding.1) == [62, 302]
+}
+
+test "a telescope that's out of balance is flagged before any clip is added" {
+  var plan = plan_of([])
+  plan.parts = plan.parts[..1]
+  expect found(plan) == [(:overload(:holder(:brake)), 0, 0)]
+}
+
+test "a clip that can't be done is a finding" {
+  expect found(plan_of([:insert_pin, :tilt(40)])) == [(:skipped(2, :pinned), 120, 240)]
+}
