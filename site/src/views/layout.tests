@@ -1,0 +1,15 @@
+import ../examples { Example }
+
+test "a mounted part stays between the beam and the floor" (drawn: Part, tilt: Tilt) {
+  part = Part { ..drawn, place: :on_telescope }
+  center = Layout(Plan { ..Example.blank.plan(), parts: [part] }).center(part, tilt)
+  expect 0.0 < center.x < width and beam < center.y < floor - 26.0
+}
+
+test "a hoisted part travels from its mount to its own place on the floor" {
+  plan = Example.camera_swap.plan()
+  (layout, camera) = (Layout(plan), plan.parts[1])
+  expect layout.center(Part { ..camera, place: :on_hoist(0) }, 0) == layout.center(camera, 0)
+  expect layout.center(Part { ..camera, place: :on_hoist(1000) }, 0) == Point { x: 56.0, y: 382.0 }
+  expect layout.center(plan.parts[2], 0).x == 144.0
+}
