@@ -12,4 +12,56 @@
   --weights: #eda06b;
   --alarm: #ff6369;
   --font-size: 14px;
+  --panel: #0f1528;
+  --line: #252e4d;
+}
+
+.tone-motor, .tone-tilt { --tone: var(--motor) }
+.tone-brake { --tone: var(--brake) }
+.tone-pin { --tone: var(--pin) }
+.tone-hoist { --tone: var(--hoist) }
+.tone-bolts { --tone: var(--bolts) }
+.tone-weights { --tone: var(--weights) }
+
+.app { min-height: 100dvh; background: var(--panel); font-variant-numeric: tabular-nums }
+
+.top {
+  display: flex;
+  flex-wrap: wrap;
+  align-items: center;
+  gap: 4px 28px;
+  min-height: 52px;
+  padding: 4px 16px;
+  border-bottom: 1px solid var(--line);
+}
+
+.top h1 { display: flex; align-items: center; gap: 8px; margin: 0; font-size: 1rem }
+.top h1 svg { width: 22px; height: 22px; color: var(--hoist) }
+
+.planner { display: grid; grid-template: minmax(320px, 1fr) auto / minmax(0, 1fr); height: calc(100dvh - 52px) }
+.stage { display: grid; grid-template: minmax(0, 1fr) / minmax(0, 1fr) 310px }
+.picture { position: relative; min-height: 0; overflow: hidden }
+
+.panel { display: flex; flex-direction: column; gap: 16px; padding: 14px 16px; overflow-y: auto; overflow-wrap: anywhere }
+
+.panel h2 {
+  margin: 0 0 4px;
+  color: var(--muted-foreground);
+  font-size: 0.7rem;
+  font-weight: 600;
+  letter-spacing: 0.08em;
+  text-transform: uppercase;
+}
+
+.track-name {
+  position: sticky;
+  left: 0;
+  z-index: 3;
+  display: flex;
+  align-items: center;
+  margin-right: 7px;
+  padding-left: 16px;
+  background: var(--panel);
+  color: var(--muted-foreground);
+  font-size: 0.75rem;
 }

@@ -39,3 +39,18 @@ text {
 .paint-1 { fill: #f0a8cf }
 .paint-2 { fill: #8fd3f4 }
 .weight { fill: var(--weights) }
+
+.swing { --swing: -22deg; transform: rotate(var(--swing)); animation: swing 1.5s ease-in infinite }
+.swing.nose-down { --swing: 22deg }
+.swing :is(.truss, .barrel, .ring) { fill: #ff636922; stroke: var(--alarm); stroke-width: 1.5 }
+.swing .starlight { display: none }
+
+@keyframes swing {
+  0% { transform: rotate(0deg) }
+  75% { transform: rotate(var(--swing)); opacity: 1 }
+  100% { opacity: 0 }
+}
+
+@media (prefers-reduced-motion: reduce) {
+  .swing { animation: none }
+}

@@ -2,11 +2,14 @@
 import ../rules/part { Part }
 import ../rules/plan { Plan, Tube }
 import ../rules/rig { Rig }
-import ../rules/units { Tilt }
+import ../rules/units { Tilt, exceeds }
+import ./forces { Holders, TorqueArrow }
 import ./layout { Layout, Point, beam, degrees, floor, height, lean, pivot, travel, width }
 
 pub view Scene(plan: Plan, rig: Rig) {
   live layout = Layout(plan)
+  live torque = rig.torque()
+  live is_over = exceeds(@torque, plan.setup.limits.for_holder(rig.holder))
 
   <svg
     class="scene"
@@ -22,12 +25,22 @@ pub view Scene(plan: Plan, rig: Rig) {
       <Hoist hook={Point { x: 56.0, y: beam + 50.0 }}/>
     }
     <g class="tube" transform="{pivot.translation()} rotate({-degrees(rig.tilt)})">
+      // A red ghost shows which way an overloaded tube would swing.
+      if @is_over {
+        <g class="swing" class.nose-down={@torque > 0}>
+          <TubeOutline tube={plan.setup.tube} layout={@layout}/>
+        </g>
+      }
       <TubeOutline tube={plan.setup.tube} layout={@layout}/>
     </g>
     <Mount rig={rig}/>
     for part in rig.parts {
       <PartShape part={part} tilt={rig.tilt} layout={@layout}/>
     }
+    <g transform={pivot.translation()}>
+      <Holders rig={rig} is_over={@is_over}/>
+      <TorqueArrow torque={@torque} brake={plan.setup.limits.brake} is_over={@is_over}/>
+    </g>
   </svg>
 }
 

@@ -1,0 +1,9 @@
+.arrow { --tone: #fff; fill: var(--tone) }
+.shaft { fill: none; stroke: var(--tone); stroke-width: 6; stroke-linecap: round }
+
+.device { color: #56638f; fill: currentColor }
+.device text { fill: #8f9cc4; font-size: 12px; text-anchor: middle }
+.pinion { stroke: currentColor; stroke-width: 5; stroke-dasharray: 3.14 }
+.holding { color: var(--tone); filter: drop-shadow(0 0 5px var(--tone)) }
+.holding text { fill: var(--tone); font-weight: 700 }
+.over { --tone: var(--alarm) }

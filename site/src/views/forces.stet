@@ -1,0 +1,59 @@
+// The parts of the side view that show the turning force, and what's carrying it. They're drawn
+// around the pivot.
+import ../rules/rig { Holder, Rig }
+import ../rules/units { Limit, Torque, newton_meters, whole }
+
+const radius = 104.0
+
+// The arrow turns the way that the tube would. It grows with the force, ever more slowly, and is
+// half of its full length at the brake's limit.
+pub view TorqueArrow(torque: Torque, brake: Limit, is_over: Bool) {
+  size = F64(newton_meters(torque))
+  sweep = 6.0 + 80.0 * size / (size + F64(max(brake, 1)))
+  (x, y) = (radius * sweep.to_radians().sin(), -radius * sweep.to_radians().cos())
+
+  if torque != 0 {
+    <g class="arrow" class.over={is_over} transform="scale({if torque > 0 { 1 } else { -1 }} 1)">
+      <path class="shaft" d="M0 {-radius} A{radius} {radius} 0 0 1 {x} {y}"/>
+      <path d="M-2 {-radius - 10.0} l17 11 l-18 9 Z" transform="rotate({sweep})"/>
+    </g>
+  }
+}
+
+pub view Holders(rig: Rig, is_over: Bool) {
+  for holder in Holder.all {
+    is_holding = holder == rig.holder
+    <g
+      class="device tone-{holder.name}"
+      class.holding={is_holding}
+      class.over={is_holding and is_over}
+    >
+      match holder {
+        :motor => {
+          <rect x="-47" y="55" width="26" height="24" rx="4"/>
+          <circle
+            class="pinion"
+            r="10"
+            transform="translate(-32 43) rotate({F64(rig.tilt) * 0.4})"
+          />
+          <text x="-36" y="96">{holder.label}</text>
+        }
+        :brake => {
+          <path
+            d="M-15 0 Q0 6 15 0 v11 h-9 v20 h-12 v-20 h-9 Z"
+            transform="rotate(-33) translate(0 {if is_holding { 41 } else { 48 }})"
+          />
+          <text x="36" y="96">{holder.label}</text>
+        }
+        :pin => {
+          <path
+            class="bolt"
+            d="M-3.5 4 L0 0 l3.5 4 v46 h7 v7 h-21 v-7 h7 Z"
+            transform="translate(0 {48 - 26 * rig.pin_depth / whole})"
+          />
+          <text y="121">{holder.label}</text>
+        }
+      }
+    </g>
+  }
+}

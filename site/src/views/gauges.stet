@@ -1,0 +1,93 @@
+// The figures for the moment under the playhead.
+import ../figures
+import ../job
+import ../playback
+import ../rules/part { Part }
+import ../rules/rig { Holder }
+import ../rules/torque { total_load }
+import ../rules/units { exceeds, newton_meters }
+
+pub view Gauges() {
+  live limits = job.plan.setup.limits
+  live torque = playback.rig.torque()
+  live is_over = exceeds(@torque, @limits.for_holder(playback.rig.holder))
+  live hoisted = total_load(playback.rig.parts).hoist
+
+  <section class="panel" aria-label="At the playhead">
+    <div class="reading" class.over={@is_over}>
+      <h2>"Turning force"</h2>
+      <strong>{figures.force(@torque)}</strong>
+      <p>
+        "{figures.leaning(@torque)} at {figures.angle(playback.rig.tilt)}. "
+        if @is_over {
+          "The {playback.rig.holder.name} can't hold it."
+        } else {
+          "The {playback.rig.holder.name} has it."
+        }
+      </p>
+    </div>
+    <div class="gauges">
+      for holder in Holder.all {
+        is_holding = holder == playback.rig.holder
+        (load, limit) =
+          (if is_holding { newton_meters(@torque) } else { 0 }, @limits.for_holder(holder))
+        <Gauge
+          class="tone-{holder.name}"
+          label={holder.label}
+          load={load}
+          limit={limit}
+          is_idle={not is_holding}
+        >
+          "{load.with_commas()} of {figures.limit(limit)}"
+        </Gauge>
+      }
+      <Gauge
+        class="tone-hoist"
+        label="Hoist"
+        load={@hoisted}
+        limit={@limits.hoist.units}
+        is_idle={@hoisted == 0}
+      >
+        "{figures.kilograms(@hoisted)} of {figures.kilograms(@limits.hoist.units)}"
+      </Gauge>
+    </div>
+    <Ledger parts={playback.rig.parts}/>
+  </section>
+}
+
+view Gauge(label: Str, load: Int, limit: Int, is_idle: Bool, children: view(), ...div) {
+  <div class="gauge" class.idle={is_idle} class.over={load > limit} ...>
+    <b>{label}</b>
+    <span>children()</span>
+    <div class="bar"><div style.width="{min(load * 100 / max(limit, 1), 100)}%"></div></div>
+  </div>
+}
+
+view Ledger(parts: [Part]) {
+  live total = total_load(parts)
+
+  <div>
+    <h2>"Where the weight is"</h2>
+    <dl class="totals">
+      <div><dt>"Telescope"</dt><dd>{figures.kilograms(@total.telescope)}</dd></div>
+      <div><dt>"Hoist"</dt><dd>{figures.kilograms(@total.hoist)}</dd></div>
+      <div><dt>"Set down"</dt><dd>{figures.kilograms(@total.floor)}</dd></div>
+    </dl>
+    <ul class="ledger">
+      for part in parts {
+        <li><span>{part.name}</span><span class="place">{whereabouts(part)}</span></li>
+      }
+    </ul>
+  </div>
+}
+
+fn whereabouts(part: Part) -> Text {
+  load = part.load()
+  match part.place {
+    :on_telescope => "{figures.kilograms(load.telescope)} on telescope"
+    :shared(_) =>
+      "{figures.kilograms(load.telescope)} telescope + {figures.kilograms(load.hoist)} hoist"
+    :on_hoist(_) => "{figures.kilograms(load.hoist)} on hoist"
+    :set_down => "{figures.kilograms(load.floor)} set down"
+  }
+}

@@ -1,0 +1,63 @@
+// The timeline: its controls, its ruler and the playhead.
+import icons { Icon }
+import ../figures
+import ../job
+import ../playback
+
+// The minutes that are shown, which leave some room after the last clip.
+live span = max((job.plan.end() + 2).ceil_div(5) * 5, 20)
+
+pub view Timeline() {
+  <section class="timeline" aria-label="Timeline">
+    <div class="toolbar"><Transport/></div>
+    <div class="scroller">
+      <div class="tracks" style.min-width="{min(@span * 22, 2400) + 100}px">
+        <span class="track-name">"Minutes"</span>
+        <Ruler/>
+        <div class="overlay">
+          <div class="playhead" style.left="{F64(playback.second) / F64(@span) / 0.6}%"></div>
+        </div>
+      </div>
+    </div>
+  </section>
+}
+
+view Transport() {
+  <div class="transport">
+    <button
+      class="primary"
+      disabled={playback.last_second == 0}
+      on.click={playback.play_or_pause()}
+    >
+      if playback.is_playing {
+        <Icon name={icons.pause}/> "Pause"
+      } else {
+        <Icon name={icons.play}/> "Play"
+      }
+    </button>
+    <span class="clock">
+      <b>{figures.clock(playback.second)}</b>" / {figures.clock(playback.last_second)}"
+    </span>
+  </div>
+}
+
+// An unseen slider lies over the ruler, so the playhead works by pointer, keys and screen reader.
+view Ruler() {
+  live step = [1, 2, 5, 10, 20].first_where(step => @span / step <= 25) else 30
+
+  <div class="ruler">
+    for mark in 0..@span.ceil_div(@step) {
+      <span style.left="{F64(mark * @step * 100) / F64(@span)}%">"{mark * @step}"</span>
+    }
+    <input
+      type="range"
+      aria-label="Playhead"
+      aria-valuetext={figures.clock(playback.second)}
+      min="0"
+      max={playback.last_second}
+      style.width="{F64(playback.last_second) / F64(@span) / 0.6}%"
+      value={playback.second}
+      on.input={playback.seek(value)}
+    />
+  </div>
+}
