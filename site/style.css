@@ -39,7 +39,7 @@
 .top h1 svg { width: 22px; height: 22px; color: var(--hoist) }
 
 .planner { display: grid; grid-template: minmax(320px, 1fr) auto / minmax(0, 1fr); height: calc(100dvh - 52px) }
-.stage { display: grid; grid-template: minmax(0, 1fr) / minmax(0, 1fr) 310px }
+.stage { display: grid; grid-template: minmax(0, 1fr) / 300px minmax(0, 1fr) 310px }
 .picture { position: relative; min-height: 0; overflow: hidden }
 
 .panel { display: flex; flex-direction: column; gap: 16px; padding: 14px 16px; overflow-y: auto; overflow-wrap: anywhere }

@@ -3,6 +3,7 @@ import icons { Icon }
 import ./job
 import ./playback
 import ./views/gauges { Gauges }
+import ./views/problems { Problems }
 import ./views/scene { Scene }
 import ./views/timeline { Timeline }
 
@@ -18,6 +19,7 @@ view Page() {
 view Planner() {
   <div class="planner">
     <div class="stage">
+      <Problems/>
       <div class="picture"><Scene plan={job.plan} rig={playback.rig}/></div>
       <Gauges/>
     </div>

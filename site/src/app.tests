@@ -54,3 +54,46 @@ test "playing runs two minutes a second, pauses, stops at the end and starts ove
   tab.click("Play")
   expect tab.texts(css(".clock")) == ["0:00 / 38:00"]
 }
+
+test "the problems are listed with their figures, and each leads to its worst moment" {
+  tab = open_tab("/")
+  expect tab.texts(css(".verdict")) == ["3 problems"]
+  expect tab.texts(css(".finding > *")) == [
+    "Pin pulled out of balance",
+    "32:00",
+    "The imbalance is 942 N·m, and the brake holds only 800 N·m.",
+    "Brake overloaded",
+    "32:00",
+    "It carries up to 942 N·m, and its limit is 800 N·m.",
+    "Motor overloaded",
+    "34:00",
+    "It carries up to 942 N·m, and its limit is 400 N·m.",
+  ]
+  expect tab.texts(css(".clip.unsafe b")) == ["Pull pin"]
+  tab.click(css(".finding b", text: "Motor overloaded"))
+  expect tab.texts(css(".clock b, .gauge.over b")) == ["Motor", "34:00"]
+}
+
+test "the chart draws the force, the limits and the overloads to scale" {
+  tab = open_tab("/")
+
+  // The peak is 270 kg·m. It's drawn 90 units above the baseline at 99, so 942 N·m is 32 above it.
+  expect tab.texts(css(".peak")) == ["2,648 N·m"]
+  pinned = tab.attribute(css(".chart .tone-pin polyline"), "points") else ""
+  expect pinned.starts_with("360,99.0 ")
+    and pinned.contains(" 900,9.0 ")
+    and pinned.ends_with(" 1919,67.0")
+  expect tab.attribute(css(".chart g:nth-child(4) .limit"), "d") == "M1920 71.8 H2040"
+  expect tab.count(css(".overload")) == 2
+  expect tab.attribute(css(".overload[x='1920']"), "width") == "120"
+}
+
+test "dragging across the chart moves the playhead until the button is let go" {
+  tab = open_tab("/")
+  tab.point_at(css(".chart"), 150, 20)
+  tab.pointer_down()
+  tab.point_at(css(".chart"), 600, 20)
+  tab.pointer_up()
+  tab.point_at(css(".chart"), 900, 20)
+  expect tab.texts(css(".clock b")) == ["10:00"]
+}

@@ -17,4 +17,4 @@
 .overlay { position: absolute; inset: 0 0 0 var(--names); z-index: 2; pointer-events: none }
 .playhead { position: absolute; inset-block: 0; width: 2px; margin-left: -1px; background: #fff }
 .playhead::before { content: ""; position: absolute; left: -6px; width: 14px; height: 12px; background: inherit; clip-path: polygon(0 0, 100% 0, 100% 45%, 50% 100%, 0 45%) }
-.tracks:has(input:focus-visible) .playhead { background: var(--ring); box-shadow: 0 0 0 2px var(--ring) }
+.tracks:has(input:focus-visible) .playhead { box-shadow: 0 0 4px 1px var(--ring) }

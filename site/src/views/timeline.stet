@@ -3,6 +3,8 @@ import icons { Icon }
 import ../figures
 import ../job
 import ../playback
+import ./chart { Chart }
+import ./lanes { Lanes }
 
 // The minutes that are shown, which leave some room after the last clip.
 live span = max((job.plan.end() + 2).ceil_div(5) * 5, 20)
@@ -14,6 +16,8 @@ pub view Timeline() {
       <div class="tracks" style.min-width="{min(@span * 22, 2400) + 100}px">
         <span class="track-name">"Minutes"</span>
         <Ruler/>
+        <Chart minutes={@span}/>
+        <Lanes minutes={@span}/>
         <div class="overlay">
           <div class="playhead" style.left="{F64(playback.second) / F64(@span) / 0.6}%"></div>
         </div>

@@ -1,0 +1,35 @@
+/* A lane has a column for each minute, so clips that overlap fall into rows of their own. */
+.lane {
+  display: grid;
+  grid-template-columns: repeat(var(--minutes), minmax(0, 1fr));
+  grid-auto-flow: dense;
+  row-gap: 2px;
+  min-height: 37px;
+  padding: 2px 0;
+  border-top: 1px solid var(--line);
+  background: linear-gradient(90deg, #ffffff0a 1px, transparent 0) 0 0 / calc(500% / var(--minutes));
+}
+
+.clip {
+  position: relative;
+  display: grid;
+  align-content: center;
+  justify-content: stretch;
+  gap: 0;
+  min-width: 0;
+  height: 32px;
+  min-height: 0;
+  margin-right: 1px;
+  padding: 0;
+  overflow: hidden;
+  border-radius: 5px;
+  background: var(--tone);
+  color: #0c1226;
+  line-height: 1.15;
+  text-align: left;
+  text-indent: 6px;
+}
+
+.clip :is(b, small) { overflow: hidden; color: inherit; font-size: 0.72rem; text-overflow: ellipsis; white-space: nowrap }
+.clip.unsafe { background: var(--alarm) }
+.clip.skipped { border: 1px dashed var(--alarm); background: #3a1c2e; color: #ffc9cb }

@@ -1,0 +1,52 @@
+// How clips and problems are described.
+import ./figures
+import ./rules/clip { ClipId, Work }
+import ./rules/part { PartId }
+import ./rules/plan { Plan }
+import ./rules/review { Finding, Review }
+
+pub fn part_name(plan: Plan, id: PartId) -> Text { plan.part(id)?.name else "Missing part" }
+
+// What goes after the name of the work, such as the part that it's done to.
+pub fn detail(plan: Plan, work: Work) -> Text? {
+  match work {
+    :tilt(to) => "to {to}°"
+    :balance(:every_tilt) => "every tilt"
+    :balance(:this_tilt) => "this tilt"
+    else => part_name(plan, try work.subject())
+  }
+}
+
+pub fn title(plan: Plan, work: Work) -> Text {
+  if detail(plan, work) is some(more) { "{work.label}: {more}" } else { work.label }
+}
+
+pub fn headline(plan: Plan, finding: Finding) -> Text {
+  match finding.problem {
+    :unsafe_pull(_) => "Pin pulled out of balance"
+    :overload(:holder(holder)) => "{holder.label} overloaded"
+    :overload(:hoist) => "Hoist overloaded"
+    :skipped(id, _) => "“{clip_title(plan, id)}” can't be done"
+  }
+}
+
+fn clip_title(plan: Plan, id: ClipId) -> Text {
+  clip = plan.clip(id) else panic("the finding is from another plan")
+  title(plan, clip.work)
+}
+
+pub fn explanation(plan: Plan, review: Review, finding: Finding) -> Text {
+  (worst, limits) = (review.readings[review.worst_second(finding)], plan.setup.limits)
+  force = figures.force(worst.torque)
+  match finding.problem {
+    :unsafe_pull(_) =>
+      "The imbalance is {force}, and the brake holds only {figures.limit(limits.brake)}."
+    :overload(:holder(holder)) =>
+      "It carries up to {force}, and its limit is {figures.limit(limits.for_holder(holder))}."
+    :overload(:hoist) => {
+      (load, limit) = (figures.kilograms(worst.hoisted), figures.kilograms(limits.hoist.units))
+      "It carries up to {load}, and its limit is {limit}."
+    }
+    :skipped(_, obstacle) => obstacle.reason
+  }
+}
