@@ -37,6 +37,7 @@
 
 .top h1 { display: flex; align-items: center; gap: 8px; margin: 0; font-size: 1rem }
 .top h1 svg { width: 22px; height: 22px; color: var(--hoist) }
+.job-buttons { display: flex; gap: 2px; margin-left: auto }
 
 .planner { display: grid; grid-template: minmax(320px, 1fr) auto / minmax(0, 1fr); height: calc(100dvh - 52px) }
 .stage { display: grid; grid-template: minmax(0, 1fr) / 300px minmax(0, 1fr) 310px }

@@ -1,8 +1,11 @@
 // A planner for maintenance on a telescope, which shows when it would be out of balance.
 import icons { Icon }
+import widgets/toasts
+import widgets/tooltips
 import ./job
 import ./playback
 import ./views/gauges { Gauges }
+import ./views/job_buttons { JobButtons }
 import ./views/problems { Problems }
 import ./views/scene { Scene }
 import ./views/timeline { Timeline }
@@ -11,8 +14,16 @@ view Page() {
   <div class="app dark">
     <header class="top">
       <h1><Icon name={icons.telescope}/>"Keeping the Telescope Balanced"</h1>
+      <JobButtons/>
     </header>
+    if job.is_unreadable {
+      <p class="alert warning" role="alert">
+        "The saved job couldn't be read, so this is the example."
+      </p>
+    }
     <main><Planner/></main>
+    <toasts.ToastList/>
+    <tooltips.Tooltips/>
   </div>
 }
 

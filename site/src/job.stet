@@ -1,6 +1,43 @@
-// The job that's being planned. Other files can change it only by calling the functions here.
+// The job that's being planned, which is saved in the browser. Other files can change it only by
+// calling the functions here.
+import storage
+import extra/undo
 import ./examples { Example }
+import ./rules/clip { ClipId }
+import ./rules/plan { Plan }
 import ./rules/review { Review }
 
-pub live plan = Example.camera_swap.plan()
+const undo_steps = 200
+
+// Undo starts over when another tab changes the job, so that it can't erase that tab's work.
+live store =
+  storage.slot("telescope-job", Example.camera_swap.plan(), on.outside_change: @history.clear())
+
+var history = undo.History<Plan>.new(max_steps: undo_steps)
+var selected_id: ClipId? = none
+
+pub live plan = @store.value
 pub live review = Review(@plan)
+pub live selected = if @selected_id is some(id) { @plan.clip(id) } else { none }
+pub live can_undo = @history.can_undo()
+pub live can_redo = @history.can_redo()
+pub live is_unreadable = @store.is_unreadable
+
+// Saves a change as one step for Undo.
+pub fn commit(changed: Plan) {
+  if changed == @store.value { return }
+  @history.record(@store.value)
+  @store.set(changed)
+}
+
+pub fn step_back() {
+  var restored = copy @store.value
+  if @history.undo(edit restored) { @store.set(restored) }
+}
+
+pub fn step_forward() {
+  var restored = copy @store.value
+  if @history.redo(edit restored) { @store.set(restored) }
+}
+
+pub fn select(id: ClipId?) { @selected_id = id }

@@ -1,5 +1,6 @@
 // How clips and problems are described.
 import ./figures
+import ./rules/balance { Slide }
 import ./rules/clip { ClipId, Work }
 import ./rules/part { PartId }
 import ./rules/plan { Plan }
@@ -49,4 +50,23 @@ pub fn explanation(plan: Plan, review: Review, finding: Finding) -> Text {
     }
     :skipped(_, obstacle) => obstacle.reason
   }
+}
+
+pub fn destinations(plan: Plan, slides: [Slide]) -> Text {
+  if slides.is_empty() { return "No counterweight can improve the balance." }
+  slides.map(slide => "{part_name(plan, slide.part)} to {figures.offset(slide.to)}").join(", ")
+}
+
+pub table purpose(work: Work) -> Str {
+  :take_weight(_, _) => "Hook on to a bolted part, and share its weight"
+  :set_down(_)       => "Lower an unbolted part to the floor"
+  :pick_up(_)        => "Raise a part from the floor to its mount"
+  :release(_)        => "Ease a bolted part onto the telescope, and unhook"
+  :unbolt(_)         => "Free a part that the hoist is holding"
+  :bolt_on(_)        => "Fasten a part that's hanging at its mount"
+  :balance(_)        => "Have the counterweights' positions worked out"
+  :slide(_, _)       => "Move one counterweight to a position that you choose"
+  :tilt(_)           => "Drive the tube to a new angle"
+  :insert_pin        => "Lock the tube"
+  :pull_pin          => "Hand the tube back to the brake"
 }

@@ -1,4 +1,5 @@
 // Everything that the planner enters: the telescope, its limits and the clips.
+import json { Json }
 import ./clip { Clip, ClipId, Minute }
 import ./part { Name, Part, PartId }
 import ./rig { Holder, Rig }
@@ -31,6 +32,7 @@ pub type Clips = List<Clip>
   where it.size <= max_clips and Set.of(it.map(clip => clip.id)).size == it.size
 
 pub data Plan { setup: Setup, parts: Parts, clips: Clips }
+pub Plan is Json
 
 pub fn Limits.for_holder(self, holder: Holder) -> Limit {
   match holder {

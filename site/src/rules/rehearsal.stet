@@ -45,6 +45,9 @@ pub fn Rehearsal.rig_at(self, second: Int) -> Rig {
   @stages[(second / 60).clamp(0, @stages.size - 1)].rig_at(second)
 }
 
+// How the work that has finished by this minute leaves things, before any more begins.
+pub fn Rehearsal.settled_at(self, minute: Int) -> Rig { @stages[minute].settled }
+
 pub fn Rehearsal.obstacle_to(self, id: ClipId) -> Obstacle? {
   @skips.first_where(skip => skip.clip.id == id)?.obstacle
 }

@@ -33,3 +33,10 @@
 .clip :is(b, small) { overflow: hidden; color: inherit; font-size: 0.72rem; text-overflow: ellipsis; white-space: nowrap }
 .clip.unsafe { background: var(--alarm) }
 .clip.skipped { border: 1px dashed var(--alarm); background: #3a1c2e; color: #ffc9cb }
+.clip[aria-pressed="true"] { box-shadow: 0 0 0 1px var(--panel), 0 0 0 3px #fff; z-index: 1 }
+
+.add { display: flex; flex: 1; align-items: center; justify-content: space-between; height: 32px; padding-right: 2px; color: var(--tone); font-size: 0.8125rem; font-weight: 600 }
+.add :global(svg) { box-sizing: content-box; padding: 3px; border-radius: 5px; background: var(--line); color: var(--foreground) }
+.add:hover :global(svg) { background: var(--tone); color: var(--panel) }
+.offer { display: grid; padding-block: 3px; text-align: left }
+.offer small { color: var(--muted-foreground) }

@@ -1,11 +1,15 @@
 // The clips, in a lane for each kind of work.
+import icons { Icon }
+import widgets/menus
+import ../clips
 import ../job
+import ../rules/choices
 import ../rules/clip { Clip, Lane }
 import ../words
 
 pub view Lanes(minutes: Int) {
   for lane in Lane.all {
-    <div class="track-name">{lane.label}</div>
+    <div class="track-name"><AddMenu lane={lane}/></div>
     <div
       class="lane tone-{lane.name}"
       role="group"
@@ -15,6 +19,23 @@ pub view Lanes(minutes: Int) {
       for clip in job.plan.clips if clip.work.lane == lane { <ClipButton clip={clip}/> }
     </div>
   }
+}
+
+view AddMenu(lane: Lane) {
+  live offers = choices.offers(lane, job.review.rehearsal.settled_at(clips.next_start))
+
+  <menus.Menu
+    class="plain add tone-{lane.name}"
+    aria-label="Add to {lane.label}"
+    disabled={@offers.is_empty()}
+  >
+    view label() { {lane.label} <Icon name={icons.plus}/> }
+    for work in @offers key work.label {
+      <menus.MenuItem aria-label="Add {work.label}" on.click={clips.add(work)}>
+        <span class="offer">{work.label}<small>{words.purpose(work)}</small></span>
+      </menus.MenuItem>
+    }
+  </menus.Menu>
 }
 
 view ClipButton(clip: Clip) {
@@ -28,6 +49,8 @@ view ClipButton(clip: Clip) {
     id="clip-{clip.id}"
     aria-label="{words.title(job.plan, clip.work)}, minute {clip.start} to {clip.end()}"
     style.grid-column="{clip.start + 1} / span {clip.minutes}"
+    aria-pressed={job.selected?.id == clip.id}
+    on.click={job.select(clip.id)}
   >
     <b>{clip.work.label}</b>
     <small>

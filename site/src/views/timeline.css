@@ -4,6 +4,7 @@
 .transport button { width: 88px }
 .clock { min-width: 6.5rem; color: var(--muted-foreground); white-space: nowrap }
 .clock b { color: var(--foreground); font-size: 1.05rem }
+.hint { flex: 1 1 20rem; margin: 0; color: var(--muted-foreground); font-size: 0.8125rem }
 
 .scroller { overflow-x: auto; padding: 0 16px 12px 0 }
 .tracks { position: relative; display: grid; grid-template-columns: var(--names) minmax(0, 1fr); user-select: none }

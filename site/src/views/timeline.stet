@@ -4,6 +4,7 @@ import ../figures
 import ../job
 import ../playback
 import ./chart { Chart }
+import ./clip_editor { ClipEditor }
 import ./lanes { Lanes }
 
 // The minutes that are shown, which leave some room after the last clip.
@@ -11,7 +12,14 @@ live span = max((job.plan.end() + 2).ceil_div(5) * 5, 20)
 
 pub view Timeline() {
   <section class="timeline" aria-label="Timeline">
-    <div class="toolbar"><Transport/></div>
+    <div class="toolbar">
+      <Transport/>
+      if job.selected is some(clip) {
+        <ClipEditor key={clip.id} clip={clip}/>
+      } else {
+        <p class="hint">"Add a clip at the playhead with +, or click one to change it."</p>
+      }
+    </div>
     <div class="scroller">
       <div class="tracks" style.min-width="{min(@span * 22, 2400) + 100}px">
         <span class="track-name">"Minutes"</span>

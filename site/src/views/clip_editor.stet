@@ -1,0 +1,97 @@
+// The settings of the selected clip.
+import icons { Icon }
+import ../clips
+import ../figures
+import ../job
+import ../rules/choices
+import ../rules/clip { Clip }
+import ../rules/edits { Nudge }
+import ../rules/part { PartId }
+import ../words
+
+pub view ClipEditor(clip: Clip) {
+  <div class="editor tone-{clip.work.lane.name}" role="group" aria-label="Selected clip">
+    <b>{clip.work.label}</b>
+    if clip.work.subject() is some(id) { <PartPicker clip={clip} chosen={id}/> }
+    <Settings clip={clip}/>
+    <label>
+      "Start"
+      <input
+        type="number"
+        value={clip.start}
+        on.change={clips.nudge(Nudge { clip: clip.id, grip: :body, minutes: value - clip.start })}
+      />
+    </label>
+    <label>
+      "Minutes"
+      <input
+        type="number"
+        value={clip.minutes}
+        on.change={clips.nudge(Nudge { clip: clip.id, grip: :end, minutes: value - clip.minutes })}
+      />
+    </label>
+    <button class="ghost small" on.click={clips.remove(clip.id)}>
+      <Icon name={icons.trash}/>"Delete clip"
+    </button>
+  </div>
+}
+
+view PartPicker(clip: Clip, chosen: PartId) {
+  fn choose(id: PartId) {
+    part = job.plan.part(id) else return
+    clips.set_work(clip.id, choices.done_to(clip.work, part))
+  }
+
+  <select aria-label="Part" value={chosen} on.change={choose(value)}>
+    for part in choices.subjects(clip.work, job.plan.parts) {
+      <option value="{part.id}">{part.name}</option>
+    }
+  </select>
+}
+
+view Settings(clip: Clip) {
+  match clip.work {
+    :take_weight(part, percent) => <label>
+      "Hoist takes (%)"
+      <input
+        type="number"
+        value={percent}
+        on.change={clips.set_work(clip.id, :take_weight(part, value))}
+      />
+    </label>
+    :tilt(to) => <label>
+      "To (degrees)"
+      <input type="number" value={to} on.change={clips.set_work(clip.id, :tilt(value))}/>
+    </label>
+    :slide(part, to) => {
+      <label>
+        "To (mm)"
+        <input
+          type="number"
+          class="long"
+          value={to}
+          on.change={clips.set_work(clip.id, :slide(part, value))}
+        />
+      </label>
+      if job.plan.part(part)?.rail() is some(rail) {
+        <span class="note">"Rail: {figures.offset(rail.low)} to {figures.offset(rail.high)}"</span>
+      }
+    }
+    :balance(goal) => {
+      <select
+        aria-label="Balance for"
+        value={goal}
+        on.change={clips.set_work(clip.id, :balance(value))}
+      >
+        <option value="every_tilt">"for every tilt"</option>
+        <option value="this_tilt">"for this tilt only"</option>
+      </select>
+      if job.review.rehearsal.obstacle_to(clip.id) is none {
+        <span class="note">
+          {words.destinations(job.plan, job.review.rehearsal.slides_of(clip.id))}
+        </span>
+      }
+    }
+    else => {}
+  }
+}
