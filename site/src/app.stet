@@ -1,8 +1,10 @@
 // A planner for maintenance on a telescope, which shows when it would be out of balance.
 import icons { Icon }
+import widgets/shortcuts
 import widgets/toasts
 import widgets/tooltips
 import ./job
+import ./keys
 import ./playback
 import ./views/gauges { Gauges }
 import ./views/job_buttons { JobButtons }
@@ -11,7 +13,12 @@ import ./views/scene { Scene }
 import ./views/timeline { Timeline }
 
 view Page() {
-  <div class="app dark">
+  var listener = shortcuts.Listener()
+
+  <div
+    class="app dark"
+    on.keydown={if @listener.press(event, keys.commands) is some(command) { keys.run(command) }}
+  >
     <header class="top">
       <h1><Icon name={icons.telescope}/>"Keeping the Telescope Balanced"</h1>
       <JobButtons/>

@@ -74,3 +74,61 @@ test "a damaged save is reported" {
   tab.reload()
   expect tab.is_visible("The saved job couldn't be read, so this is the example.")
 }
+
+// The timeline is then 1,200 pixels wide, which is 30 for each minute.
+fn wide_tab() -> BrowserTab {
+  tab = open_tab("/")
+  tab.resize(1320, 900)
+  tab
+}
+
+// Presses this many pixels into a clip, and drags to a point that's measured along the lanes.
+fn start_drag(tab: BrowserTab, clip: Str, from: F64, to: F64) {
+  tab.point_at(clip, from, 16)
+  tab.pointer_down()
+  tab.point_at(css(".lane.tone-pin"), to + 20.0, 16)
+  tab.point_at(css(".lane.tone-pin"), to, 16)
+}
+
+test "a drag shows its effect as it goes, and is one step for Undo" {
+  tab = wide_tab()
+  start_drag(tab, "Pull pin, minute 32 to 34", 10, 610)
+  expect tab.is_visible("The imbalance is 2,648 N·m, and the brake holds only 800 N·m.")
+  tab.pointer_up()
+  expect tab.is_visible("Pull pin, minute 20 to 22")
+  expect tab.bounding_box("Pull pin, minute 20 to 22").x == 704.0
+  tab.click("Undo")
+  expect tab.is_visible("Pull pin, minute 32 to 34") and tab.is_disabled("Undo")
+}
+
+test "Escape calls off a drag" {
+  tab = wide_tab()
+  start_drag(tab, "Pull pin, minute 32 to 34", 10, 610)
+  tab.press("escape")
+  tab.pointer_up()
+  expect tab.is_visible("Pull pin, minute 32 to 34") and tab.is_disabled("Undo")
+}
+
+test "dragging a clip's edge with Shift stretches it and moves the later ones" {
+  tab = wide_tab()
+  tab.key_down("shift")
+  start_drag(tab, "Insert pin, minute 4 to 6", 55, 205)
+  tab.pointer_up()
+  expect tab.is_visible("Insert pin, minute 4 to 7")
+  expect tab.is_visible("Tilt: to 70°, minute 35 to 39")
+}
+
+test "the keys move and delete a clip, but not from inside a field" {
+  tab = open_tab("/")
+  tab.click("Pull pin, minute 32 to 34")
+  tab.press("shift+right")
+  tab.press("left")
+  expect tab.is_visible("Pull pin, minute 32 to 34")
+  expect tab.is_visible("Tilt: to 70°, minute 35 to 39")
+  tab.press_in("Minutes", "delete")
+  expect tab.count(css(".clip")) == 10
+  tab.press_in("Pull pin, minute 32 to 34", "delete")
+  expect tab.count(css(".clip")) == 9
+  tab.press("ctrl+z")
+  expect tab.count(css(".clip")) == 10
+}

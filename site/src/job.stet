@@ -4,6 +4,7 @@ import storage
 import extra/undo
 import ./examples { Example }
 import ./rules/clip { ClipId }
+import ./rules/edits { Nudge }
 import ./rules/plan { Plan }
 import ./rules/review { Review }
 
@@ -16,7 +17,17 @@ live store =
 var history = undo.History<Plan>.new(max_steps: undo_steps)
 var selected_id: ClipId? = none
 
-pub live plan = @store.value
+// A drag is shown on top of the saved plan, and isn't saved until it's dropped.
+var dragged: Nudge? = none
+
+pub live saved_end = @store.value.end()
+
+pub live plan = if @dragged is some(nudge) {
+  edits.nudged(@store.value, nudge)
+} else {
+  @store.value
+}
+
 pub live review = Review(@plan)
 pub live selected = if @selected_id is some(id) { @plan.clip(id) } else { none }
 pub live can_undo = @history.can_undo()
@@ -25,6 +36,7 @@ pub live is_unreadable = @store.is_unreadable
 
 // Saves a change as one step for Undo.
 pub fn commit(changed: Plan) {
+  @dragged = none
   if changed == @store.value { return }
   @history.record(@store.value)
   @store.set(changed)
@@ -39,5 +51,7 @@ pub fn step_forward() {
   var restored = copy @store.value
   if @history.redo(edit restored) { @store.set(restored) }
 }
+
+pub fn preview(nudge: Nudge?) { @dragged = nudge }
 
 pub fn select(id: ClipId?) { @selected_id = id }

@@ -28,9 +28,12 @@
   line-height: 1.15;
   text-align: left;
   text-indent: 6px;
+  cursor: grab;
+  touch-action: pan-y;
 }
 
 .clip :is(b, small) { overflow: hidden; color: inherit; font-size: 0.72rem; text-overflow: ellipsis; white-space: nowrap }
+.clip::after { content: ""; position: absolute; inset: 0 0 0 auto; width: min(10px, 33%); background: linear-gradient(#0005, #0005) center / 2px 14px no-repeat; cursor: ew-resize }
 .clip.unsafe { background: var(--alarm) }
 .clip.skipped { border: 1px dashed var(--alarm); background: #3a1c2e; color: #ffc9cb }
 .clip[aria-pressed="true"] { box-shadow: 0 0 0 1px var(--panel), 0 0 0 3px #fff; z-index: 1 }

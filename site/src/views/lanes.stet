@@ -1,13 +1,48 @@
 // The clips, in a lane for each kind of work.
 import icons { Icon }
+import page
+import extra/sortable/dragging
 import widgets/menus
 import ../clips
 import ../job
 import ../rules/choices
-import ../rules/clip { Clip, Lane }
+import ../rules/clip { Clip, ClipId, Lane }
+import ../rules/edits { Grip, Nudge }
 import ../words
 
+// Where a press began, and the scale at that time.
+data Press { nudge: Nudge, x: F64, minute_width: F64 }
+
 pub view Lanes(minutes: Int) {
+  var press: Press? = none
+  live drag = dragging.drag<ClipId>(
+    on.lift: job.select(value),
+    on.follow: follow(),
+    on.drop: job.commit(job.plan),
+    on.cancel: job.preview(none),
+  )
+
+  fn grab(id: ClipId, grip: Grip, event: PointerEvent) {
+    lane = page.rect(".lane") else return
+    if not @drag.begin(id, event.handle, on_handle: true) { return }
+    nudge = Nudge { clip: id, grip, minutes: 0, takes_later: event.shift }
+    @press = Press { nudge, x: event.client_x, minute_width: lane.width / F64(minutes) }
+  }
+
+  fn follow() {
+    held = @press else return
+    moved = ((@drag.pointer.x - held.x) / held.minute_width).round().to_int_clamped()
+    job.preview(Nudge { ..held.nudge, minutes: moved })
+  }
+
+  task cancel_at_escape {
+    run while @drag.is_lifted
+
+    await Window.wait_for_key("Escape")
+    job.preview(none)
+    @drag.stop()
+  }
+
   for lane in Lane.all {
     <div class="track-name"><AddMenu lane={lane}/></div>
     <div
@@ -16,9 +51,26 @@ pub view Lanes(minutes: Int) {
       aria-label="{lane.label} clips"
       style.--minutes="{minutes}"
     >
-      for clip in job.plan.clips if clip.work.lane == lane { <ClipButton clip={clip}/> }
+      for clip in job.plan.clips if clip.work.lane == lane {
+        <ClipButton clip={clip} on.pointerdown={grab(clip.id, grip_at(event), event)}/>
+      }
     </div>
   }
+}
+
+fn grip_at(event: PointerEvent) -> Grip {
+  if event.width - event.x < min(10.0, event.width / 3.0) { :end } else { :body }
+}
+
+fn nudge_by_key(id: ClipId, event: KeyEvent) {
+  minutes = match event.key {
+    "ArrowLeft" => -1
+    "ArrowRight" => 1
+    else => return
+  }
+
+  event.prevent_default()
+  clips.nudge(Nudge { clip: id, grip: :body, minutes, takes_later: event.shift })
 }
 
 view AddMenu(lane: Lane) {
@@ -38,7 +90,7 @@ view AddMenu(lane: Lane) {
   </menus.Menu>
 }
 
-view ClipButton(clip: Clip) {
+view ClipButton(clip: Clip, ...button) {
   live is_skipped = job.review.rehearsal.obstacle_to(clip.id) is not none
   live is_unsafe = job.review.findings.any(finding => finding.problem == :unsafe_pull(clip.id))
 
@@ -51,6 +103,8 @@ view ClipButton(clip: Clip) {
     style.grid-column="{clip.start + 1} / span {clip.minutes}"
     aria-pressed={job.selected?.id == clip.id}
     on.click={job.select(clip.id)}
+    on.keydown={nudge_by_key(clip.id, event)}
+    ...
   >
     <b>{clip.work.label}</b>
     <small>

@@ -7,8 +7,9 @@ import ./chart { Chart }
 import ./clip_editor { ClipEditor }
 import ./lanes { Lanes }
 
-// The minutes that are shown, which leave some room after the last clip.
-live span = max((job.plan.end() + 2).ceil_div(5) * 5, 20)
+// The minutes that are shown, which leave some room after the last clip. The scale holds still
+// during a drag, unless a clip goes past the edge.
+live span = max((job.saved_end + 2).ceil_div(5) * 5, max(job.plan.end(), 20))
 
 pub view Timeline() {
   <section class="timeline" aria-label="Timeline">
@@ -17,7 +18,9 @@ pub view Timeline() {
       if job.selected is some(clip) {
         <ClipEditor key={clip.id} clip={clip}/>
       } else {
-        <p class="hint">"Add a clip at the playhead with +, or click one to change it."</p>
+        <p class="hint">
+          "Add a clip at the playhead with +. Click one to change it, or drag it or its right edge. Hold Shift to bring the later clips along."
+        </p>
       }
     </div>
     <div class="scroller">
