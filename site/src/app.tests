@@ -97,3 +97,16 @@ test "dragging across the chart moves the playhead until the button is let go" {
   tab.point_at(css(".chart"), 900, 20)
   expect tab.texts(css(".clock b")) == ["10:00"]
 }
+
+test "the suggested counterweight positions are drawn, and do what the suggestion says" {
+  tab = open_tab("/")
+  tab.type("Playhead", "1920")
+  expect tab.texts(css(".balance-mark text")) == ["+760 mm"]
+  mark = tab.attribute(css(".balance-mark:has(text)"), "transform")
+  expect tab.texts(css(".suggestion p"))
+    == ["Main weight to +760 mm, Trim weight to −220 mm. That clears every problem."]
+  tab.click("Balance at minute 32")
+  expect tab.texts(css(".verdict")) == ["No problems found"]
+  expect tab.attribute(css("[data-part='4']"), "transform") == mark
+  expect tab.count(css(".suggestion, .balance-mark, .overload, .unsafe")) == 0
+}

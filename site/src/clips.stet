@@ -2,7 +2,7 @@
 import widgets/toasts
 import ./job
 import ./playback
-import ./rules/clip { ClipId, Work, max_minutes }
+import ./rules/clip { ClipId, Minute, Work, max_minutes }
 import ./rules/edits { Nudge }
 import ./rules/plan { max_clips }
 
@@ -10,8 +10,7 @@ import ./rules/plan { max_clips }
 pub live next_start = edits.next_break(job.plan, playback.second.ceil_div(60))
 
 // The playhead moves to the new clip's end, so that adding several builds a sequence.
-pub fn add(work: Work) {
-  start = @next_start
+pub fn add(work: Work, start: Minute) {
   (longer, id) = edits.inserted(job.plan, work, start) else {
     toasts.show(
       "There's no room. A job can have {max_clips} clips in {max_minutes} minutes.",

@@ -20,6 +20,7 @@ var selected_id: ClipId? = none
 // A drag is shown on top of the saved plan, and isn't saved until it's dropped.
 var dragged: Nudge? = none
 
+pub live is_dragging = @dragged is not none
 pub live saved_end = @store.value.end()
 
 pub live plan = if @dragged is some(nudge) {

@@ -83,7 +83,7 @@ view AddMenu(lane: Lane) {
   >
     view label() { {lane.label} <Icon name={icons.plus}/> }
     for work in @offers key work.label {
-      <menus.MenuItem aria-label="Add {work.label}" on.click={clips.add(work)}>
+      <menus.MenuItem aria-label="Add {work.label}" on.click={clips.add(work, clips.next_start)}>
         <span class="offer">{work.label}<small>{words.purpose(work)}</small></span>
       </menus.MenuItem>
     }

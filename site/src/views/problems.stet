@@ -1,16 +1,19 @@
 // The list of what's wrong with the job.
 import icons { Icon }
+import ../clips
 import ../figures
 import ../job
 import ../playback
+import ../rules/remedy { Remedy }
 import ../rules/review { Finding }
 import ../words
 
 pub view Problems() {
   live findings = job.review.findings
+  live cure = if job.is_dragging { none } else { remedy.find(job.plan, job.review) }
 
   <section class="panel problems" aria-label="Problems">
-    <div><h2>"Job"</h2><p class="job-title">{job.plan.setup.title}</p></div>
+    <p class="job-title">{job.plan.setup.title}</p>
     <p class="verdict" class.clear={@findings.is_empty()} role="status">
       if @findings.is_empty() {
         <Icon name={icons.circle_check}/>
@@ -28,7 +31,25 @@ pub view Problems() {
     <ul>
       for at, finding in @findings key at { <li><FindingButton finding={finding}/></li> }
     </ul>
+    if @cure is some(cure) { <Suggestion cure={cure}/> }
   </section>
+}
+
+view Suggestion(cure: Remedy) {
+  <div class="suggestion">
+    <button class="small" on.click={clips.add(cure.work, cure.start)}>
+      <Icon name={icons.wrench}/>
+      "{cure.work.label} at minute {cure.start}"
+    </button>
+    <p>
+      if not cure.slides.is_empty() { "{words.destinations(job.plan, cure.slides)}. " }
+      if cure.problems_left == 0 {
+        "That clears every problem."
+      } else {
+        "That leaves {cure.problems_left.with_noun("problem", "problems")}."
+      }
+    </p>
+  </div>
 }
 
 view FindingButton(finding: Finding) {

@@ -39,6 +39,9 @@ text {
 .paint-1 { fill: #f0a8cf }
 .paint-2 { fill: #8fd3f4 }
 .weight { fill: var(--weights) }
+.balance-mark rect { fill: #eda06b22; stroke: var(--weights); stroke-dasharray: 3 2 }
+.balance-mark text { fill: var(--weights); text-anchor: end }
+.balance-mark .ahead { text-anchor: start }
 
 .swing { --swing: -22deg; transform: rotate(var(--swing)); animation: swing 1.5s ease-in infinite }
 .swing.nose-down { --swing: 22deg }

@@ -1,4 +1,6 @@
 // The side view of the telescope at one moment.
+import ../figures
+import ../rules/balance { suggest }
 import ../rules/part { Part }
 import ../rules/plan { Plan, Tube }
 import ../rules/rig { Rig }
@@ -34,6 +36,7 @@ pub view Scene(plan: Plan, rig: Rig) {
       <TubeOutline tube={plan.setup.tube} layout={@layout}/>
     </g>
     <Mount rig={rig}/>
+    <BalanceMarks rig={rig} layout={@layout}/>
     for part in rig.parts {
       <PartShape part={part} tilt={rig.tilt} layout={@layout}/>
     }
@@ -113,6 +116,34 @@ view Mount(rig: Rig) {
       <path d="M-34 0 H34 M0 -34 V34"/>
     </g>
   </g>
+}
+
+// Outlines show where the counterweights would have to be to balance the tube as it is now.
+view BalanceMarks(rig: Rig, layout: Layout) {
+  for slide in suggest(rig.parts, rig.tilt, :every_tilt) {
+    part = rig.parts.first_where(part => part.id == slide.part) else continue
+    side = layout.side(part)
+    <g
+      class="balance-mark"
+      transform={layout.center(part.slid_to(slide.to), rig.tilt).translation()}
+    >
+      <rect
+        x={-side / 2.0}
+        y={-side / 2.0}
+        width={side}
+        height={side}
+        rx="3"
+        transform="rotate({-degrees(rig.tilt)})"
+      />
+
+      // The figure is left out where it would run into the weight's name.
+      if layout.pixels(slide.to - slide.from).abs() > 40.0 {
+        <text class.ahead={slide.to > slide.from} y={-side * 0.6 - 7.0}>
+          {figures.offset(slide.to)}
+        </text>
+      }
+    </g>
+  }
 }
 
 view PartShape(part: Part, tilt: Tilt, layout: Layout) {

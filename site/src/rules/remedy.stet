@@ -1,0 +1,43 @@
+// Looks for one clip that would make a job safer.
+import ./balance { Slide }
+import ./clip { Minute, Work }
+import ./edits
+import ./plan { Plan }
+import ./review { Review }
+
+pub data Remedy { work: Work, start: Minute, slides: List<Slide>, problems_left: Int }
+
+const cures: List<Work> = [:balance(:every_tilt), :balance(:this_tilt), :insert_pin]
+
+// Each cure is tried just ahead of the work that causes the first overload. It's offered only if a
+// review of the whole job then finds fewer problems, and no clip has become impossible.
+pub fn find(plan: Plan, review: Review) -> Remedy? {
+  trouble = try review.findings.first_where(finding => finding.problem is not :skipped(_, _))
+  start = last_break(plan, trouble.first / 60)
+  for work in cures {
+    (cured, id) = edits.inserted(plan, work, start) else continue
+    after = Review(cured)
+    breaks_a_clip =
+      after.rehearsal.skips.any(skip => review.rehearsal.obstacle_to(skip.clip.id) is none)
+    if after.findings.size < review.findings.size and not breaks_a_clip {
+      return Remedy {
+        work,
+        start,
+        slides: after.rehearsal.slides_of(id),
+        problems_left: after.findings.size,
+      }
+    }
+  }
+
+  none
+}
+
+// The last minute up to this one at which no clip is partway through.
+fn last_break(plan: Plan, until: Minute) -> Minute {
+  var minute = until
+  while plan.clips.first_where(clip => clip.start < minute < clip.end()) is some(running) {
+    minute = running.start
+  }
+
+  minute
+}

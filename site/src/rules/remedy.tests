@@ -1,0 +1,25 @@
+import ./fixtures { counterweight, plan_of }
+
+fn remedy_for(plan: Plan) -> Remedy? { find(plan, Review(plan)) }
+
+test "an unsafe pull is cured by balancing first" {
+  slides: List<Slide> = [Slide { part: 2, from: 0, to: -500 }]
+  expect remedy_for(plan_of([:insert_pin, :take_weight(1, 100), :pull_pin]))
+    == Remedy { work: :balance(:every_tilt), start: 4, slides, problems_left: 0 }
+}
+
+test "a lift that overloads the brake is cured by pinning before it starts" {
+  remedy = remedy_for(plan_of([:tilt(10), :take_weight(1, 100)]))
+  expect remedy == Remedy { work: :insert_pin, start: 2, slides: [], problems_left: 0 }
+}
+
+test "a pin isn't offered if it would block a later tilt" {
+  expect remedy_for(plan_of([:take_weight(1, 100), :unbolt(1), :set_down(1), :tilt(10)])) is none
+}
+
+test "nothing is offered when the rail is too short to help, or nothing is wrong" {
+  var plan = plan_of([:insert_pin, :take_weight(1, 100), :pull_pin])
+  plan.parts[1] = counterweight(2, 200.0, 100)
+  expect remedy_for(plan) is none
+  expect remedy_for(plan_of([:tilt(10)])) is none
+}
