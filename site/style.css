@@ -66,3 +66,19 @@
   color: var(--muted-foreground);
   font-size: 0.75rem;
 }
+
+[role="tablist"] { margin: 0; border: 0; box-shadow: none }
+[role="tabpanel"] { margin: 0; padding: 0 }
+
+.telescope { display: grid; grid-template-columns: minmax(0, 1fr) minmax(0, 720px); align-items: start }
+.telescope figure { position: sticky; top: 0; margin: 0; padding: 24px 0 24px 24px }
+.telescope .picture { max-height: 80dvh; width: 100%; aspect-ratio: 64 / 50; border-radius: 12px }
+.telescope figcaption { padding: 10px; font-size: 0.9rem; text-align: center }
+
+.entries { display: grid; grid-template-columns: minmax(0, 1fr); gap: 24px; padding: 24px }
+.entries section { display: grid; grid-template-columns: minmax(0, 1fr); gap: 10px }
+.entries header { display: flex; align-items: center; justify-content: space-between }
+.entries h2 { margin: 0; font-size: 1.1rem }
+.fields { display: grid; grid-template-columns: repeat(auto-fit, minmax(7rem, 1fr)); align-items: start; gap: 12px }
+.fields label { margin: 0 }
+.two-lines { display: grid; overflow-wrap: anywhere; white-space: normal }

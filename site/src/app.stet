@@ -1,18 +1,27 @@
 // A planner for maintenance on a telescope, which shows when it would be out of balance.
 import icons { Icon }
 import widgets/shortcuts
+import widgets/tabs
 import widgets/toasts
 import widgets/tooltips
+import ./figures
 import ./job
 import ./keys
 import ./playback
 import ./views/gauges { Gauges }
 import ./views/job_buttons { JobButtons }
+import ./views/parts { Parts }
 import ./views/problems { Problems }
 import ./views/scene { Scene }
 import ./views/timeline { Timeline }
 
+table Screen | label: Str {
+  telescope  | "Parts and limits"
+  planner    | "Plan"
+}
+
 view Page() {
+  var screen = Screen.planner
   var listener = shortcuts.Listener()
 
   <div
@@ -21,6 +30,15 @@ view Page() {
   >
     <header class="top">
       <h1><Icon name={icons.telescope}/>"Keeping the Telescope Balanced"</h1>
+      <tabs.Tabs
+        id="screens"
+        aria-label="Screens"
+        items={Screen.all}
+        selected={@screen}
+        on.select={@screen = value}
+      >
+        view label(screen) { {screen.label} }
+      </tabs.Tabs>
       <JobButtons/>
     </header>
     if job.is_unreadable {
@@ -28,9 +46,33 @@ view Page() {
         "The saved job couldn't be read, so this is the example."
       </p>
     }
-    <main><Planner/></main>
+    <main>
+      <tabs.Panel id="screens">
+        match @screen {
+          :telescope => <Telescope/>
+          :planner => <Planner/>
+        }
+      </tabs.Panel>
+    </main>
     <toasts.ToastList/>
     <tooltips.Tooltips/>
+  </div>
+}
+
+view Telescope() {
+  live rig = job.plan.first_rig()
+
+  <div class="telescope">
+    <figure>
+      <div class="picture"><Scene plan={job.plan} rig={@rig}/></div>
+      <figcaption>
+        "As the job starts: "
+        <b>
+          "{figures.leaning(@rig.torque())}, {figures.force(@rig.torque())} on the {@rig.holder.name}"
+        </b>
+      </figcaption>
+    </figure>
+    <div class="entries"><Parts/></div>
   </div>
 }
 

@@ -1,6 +1,7 @@
 // The changes that a planner can make. Each returns the plan as it would be afterward.
 import ./clip { Clip, ClipId, Minute, Work, max_minutes }
-import ./plan { Plan, max_clips }
+import ./part { Part, PartId }
+import ./plan { Plan, max_clips, max_parts }
 
 pub type Grip = body | end
 
@@ -68,4 +69,23 @@ pub fn with_work(plan: Plan, id: ClipId, work: Work) -> Plan {
 
 pub fn without_clip(plan: Plan, id: ClipId) -> Plan {
   Plan { ..plan, clips: plan.clips.filter(clip => clip.id != id) }
+}
+
+// Replaces the part that has this id, or else adds it. It's none if there's no room for another.
+pub fn with_part(plan: Plan, part: Part) -> Plan? {
+  if plan.part(part.id) is not none {
+    return Plan {
+      ..plan,
+      parts: plan.parts.map(other => if other.id == part.id { part } else { other }),
+    }
+  }
+
+  if plan.parts.size == max_parts { return none }
+  Plan { ..plan, parts: plan.parts + [part] }
+}
+
+// The part's clips go with it, so that they can't pass to a later part with the same id.
+pub fn without_part(plan: Plan, id: PartId) -> Plan {
+  parts = plan.parts.filter(part => part.id != id)
+  Plan { ..plan, parts, clips: plan.clips.filter(clip => clip.work.subject() != id) }
 }

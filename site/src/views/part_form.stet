@@ -1,0 +1,127 @@
+// The dialog in which a part is added or changed.
+import widgets/dialog
+import ../job
+import ../rules/edits
+import ../rules/part { Direction, Name, Part, Position, Rail, Role }
+import ../rules/plan { max_parts }
+import ../rules/units { Mass, Millimeters }
+
+type Kind = instrument | counterweight | structure
+
+// The form's fields. Those for the rail are there only for a counterweight.
+data Entry {
+  name: Name,
+  mass: Mass,
+  along: Millimeters,
+  across: Millimeters,
+  direction: Direction = :along,
+  first_end: Millimeters = 0,
+  second_end: Millimeters = 0,
+  is_set_down: Bool = false,
+}
+
+pub view PartForm(part: Part?, on.close) {
+  var kind = kind_of(part?.role else :instrument)
+  var problem: Text? = none
+
+  fn save(entry: Entry) {
+    id = part?.id else edits.unused_id(job.plan.parts.map(other => other.id))
+    entered = entry.to_part(id, @kind) else {
+      @problem = "The rail needs two different ends, with the weight's position between them."
+      return
+    }
+
+    changed = edits.with_part(job.plan, entered) else {
+      @problem = "A telescope can have up to {max_parts} parts."
+      return
+    }
+
+    job.commit(changed)
+    on.close()
+  }
+
+  <dialog.AlertDialog aria-label="Part details" on.close={on.close()}>
+    <form on.submit={save(form)} on.input={@problem = none}>
+      <h2>
+        if part is none { "Add a part" } else { "Change this part" }
+      </h2>
+      <label>"Name" <input name="name" value={part?.name else ""} required autofocus/></label>
+      <div class="fields">
+        <label>
+          "Kind"
+          <select value={edit @kind}>
+            <option value="instrument">"Instrument"</option>
+            <option value="counterweight">"Counterweight"</option>
+            <option value="structure">"Fixed structure"</option>
+          </select>
+        </label>
+        <label>
+          "Weight (kg)" <input name="mass" inputmode="decimal" value={part?.mass} required/>
+        </label>
+      </div>
+      <div class="fields">
+        <label>
+          "Along the tube (mm)"
+          <input name="along" type="number" value={part?.position.along} required/>
+        </label>
+        <label>
+          "Across the tube (mm)"
+          <input name="across" type="number" value={part?.position.across else 0} required/>
+        </label>
+      </div>
+      <small class="muted">
+        "Measure from the tilt axis to the part's center of mass, as mounted. Plus is toward the nose, and toward the top of a level tube."
+      </small>
+      if @kind == :counterweight { <RailFields rail={part?.rail()}/> }
+      if @kind != :structure {
+        <label>
+          <input type="checkbox" name="is_set_down" checked={part?.place == :set_down}/>
+          "It starts on the floor"
+        </label>
+      }
+      if @problem is some(message) { <p class="alert danger" role="alert">{message}</p> }
+      <footer>
+        <button type="button" on.click={on.close()}>"Cancel"</button>
+        <button class="primary">"Save part"</button>
+      </footer>
+    </form>
+  </dialog.AlertDialog>
+}
+
+view RailFields(rail: Rail?) {
+  <div class="fields">
+    <label>
+      "Rail runs"
+      <select name="direction" value={rail?.direction else Direction.along}>
+        <option value="along">"along"</option>
+        <option value="across">"across"</option>
+      </select>
+    </label>
+    <label>"From (mm)" <input name="first_end" type="number" value={rail?.low} required/></label>
+    <label>"To (mm)" <input name="second_end" type="number" value={rail?.high} required/></label>
+  </div>
+}
+
+table kind_of(role: Role) -> Kind {
+  :instrument       => :instrument
+  :counterweight(_) => :counterweight
+  :structure        => :structure
+}
+
+// It's none for a counterweight that wouldn't be on its rail.
+fn Entry.to_part(self, id: Int, kind: Kind) -> Part? {
+  position = Position { along: @along, across: @across }
+  role: Role = match kind {
+    :instrument => :instrument
+    :structure => :structure
+    :counterweight => {
+      if @first_end == @second_end { return none }
+      (low, high) = (min(@first_end, @second_end), max(@first_end, @second_end))
+      :counterweight(Rail { direction: @direction, low, high })
+    }
+  }
+
+  if not role.allows(position) { return none }
+  part = Part { id, name: @name.trim(), mass: @mass, position, role }
+  if @is_set_down { Part { ..part, place: :set_down } } else { part }
+}

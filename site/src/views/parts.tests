@@ -1,0 +1,66 @@
+import test_tabs { BrowserTab, css, open_tab }
+
+with test_tabs
+
+fn open_parts() -> BrowserTab {
+  tab = open_tab("/")
+  tab.click("Parts and limits")
+  tab
+}
+
+test "a new part is listed, and turns the tube" {
+  tab = open_parts()
+  tab.click("Add part")
+  tab.type("Name", "Finder")
+  tab.type("Weight (kg)", "12.5")
+  tab.type("Along the tube (mm)", "2000")
+  tab.type("Across the tube (mm)", "-700")
+  tab.click("Save part")
+  expect tab.texts(css("tbody tr:last-child td"))[1..4] == ["12.5 kg", "+2,000 mm", "−700 mm"]
+
+  // 12.5 kg × (2 m × cos 40° + 0.7 m × sin 40°) × 9.80665 is 242.96 N·m.
+  expect tab.texts(css("figcaption b")) == ["Nose-heavy, 243 N·m on the brake"]
+}
+
+test "saving a part as it is changes nothing" {
+  tab = open_parts()
+  tab.click("Change {each("Tube and mirrors", "Spectrograph", "Trim weight")}")
+  tab.click("Save part")
+  expect tab.count(css("dialog")) == 0 and tab.is_disabled("Undo")
+}
+
+test "a counterweight that's off its rail isn't saved, and Cancel forgets it" {
+  tab = open_parts()
+  tab.click("Change Main weight")
+  tab.type("To (mm)", each("1399", "-700"))
+  tab.click("Save part")
+  expect tab.is_visible(
+    "The rail needs two different ends, with the weight's position between them."
+  )
+  tab.click("Cancel")
+  tab.click("Change Main weight")
+  expect tab.value("To (mm)") == "1900"
+}
+
+test "a weight that's missing or makes no sense isn't saved" {
+  tab = open_parts()
+  tab.click("Change Camera")
+  tab.type("Weight (kg)", each("", "0", "-5", "heavy", "50001"))
+  tab.click("Save part")
+  expect tab.count(css(".field-error")) == 1
+  tab.click("Cancel")
+  expect tab.is_disabled("Undo")
+}
+
+test "removing a part removes its clips, and the page works with no parts at all" {
+  tab = open_parts()
+  tab.click("Remove Camera")
+  expect tab.is_visible("Removed Camera and its 3 clips. You can undo that.")
+  for name in ["Tube and mirrors", "Spectrograph", "Main weight", "Trim weight"] {
+    tab.click("Remove {name}")
+  }
+
+  expect tab.is_visible("There are no parts yet. Start with the tube itself.")
+  tab.click("Plan")
+  expect tab.count(css(".clip")) == 4 and tab.is_disabled("Add to Hoist")
+}
