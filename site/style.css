@@ -80,5 +80,6 @@
 .entries header { display: flex; align-items: center; justify-content: space-between }
 .entries h2 { margin: 0; font-size: 1.1rem }
 .fields { display: grid; grid-template-columns: repeat(auto-fit, minmax(7rem, 1fr)); align-items: start; gap: 12px }
-.fields label { margin: 0 }
+.job-fields { display: grid; grid-template-columns: minmax(0, 1fr) 10rem; gap: 12px }
+:is(.fields, .job-fields) label { margin: 0 }
 .two-lines { display: grid; overflow-wrap: anywhere; white-space: normal }

@@ -13,6 +13,7 @@ import ./views/job_buttons { JobButtons }
 import ./views/parts { Parts }
 import ./views/problems { Problems }
 import ./views/scene { Scene }
+import ./views/settings { JobSettings, LimitSettings, TubeSettings }
 import ./views/timeline { Timeline }
 
 table Screen | label: Str {
@@ -72,7 +73,7 @@ view Telescope() {
         </b>
       </figcaption>
     </figure>
-    <div class="entries"><Parts/></div>
+    <div class="entries"><JobSettings/><LimitSettings/><Parts/><TubeSettings/></div>
   </div>
 }
 

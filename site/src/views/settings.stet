@@ -1,0 +1,110 @@
+// The job's name, the equipment's limits, and how the telescope starts.
+import ../job
+import ../rules/plan { Limits, Plan, Setup, Tube }
+
+live setup = job.plan.setup
+
+fn save(setup: Setup) { job.commit(Plan { ..job.plan, setup }) }
+
+pub view JobSettings() {
+  <section>
+    <h2>"Job"</h2>
+    <div class="job-fields">
+      <label>
+        "Title" <input value={@setup.title} on.change={save(Setup { ..@setup, title: value })}/>
+      </label>
+      <label>
+        "Starting tilt (degrees)"
+        <input
+          type="number"
+          value={@setup.first_tilt}
+          on.change={save(Setup { ..@setup, first_tilt: value })}
+        />
+      </label>
+    </div>
+    <label>
+      <input
+        type="checkbox"
+        checked={@setup.starts_pinned}
+        on.change={save(Setup { ..@setup, starts_pinned: checked })}
+      />
+      "The pin is in at the start"
+    </label>
+  </section>
+}
+
+pub view LimitSettings() {
+  live limits = @setup.limits
+
+  fn change(changed: Limits) { save(Setup { ..@setup, limits: changed }) }
+
+  <section>
+    <h2>"Limits"</h2>
+    <div class="fields">
+      <label>
+        "Motor (N·m)"
+        <input
+          type="number"
+          value={@limits.motor}
+          on.change={change(Limits { ..@limits, motor: value })}
+        />
+      </label>
+      <label>
+        "Brake (N·m)"
+        <input
+          type="number"
+          value={@limits.brake}
+          on.change={change(Limits { ..@limits, brake: value })}
+        />
+      </label>
+      <label>
+        "Pin (N·m)"
+        <input
+          type="number"
+          value={@limits.pin}
+          on.change={change(Limits { ..@limits, pin: value })}
+        />
+      </label>
+      <label>
+        "Hoist (kg)"
+        <input
+          inputmode="decimal"
+          value={@limits.hoist}
+          on.change={change(Limits { ..@limits, hoist: value })}
+        />
+      </label>
+    </div>
+    <small class="muted">"Enter safe working limits. The page adds no margin of its own."</small>
+  </section>
+}
+
+pub view TubeSettings() {
+  live tube = @setup.tube
+
+  fn change(changed: Tube) { save(Setup { ..@setup, tube: changed }) }
+
+  <section>
+    <h2>"Tube"</h2>
+    <div class="fields">
+      <label>
+        "Axis to nose (mm)"
+        <input type="number" value={@tube.nose} on.change={change(Tube { ..@tube, nose: value })}/>
+      </label>
+      <label>
+        "Axis to tail (mm)"
+        <input type="number" value={@tube.tail} on.change={change(Tube { ..@tube, tail: value })}/>
+      </label>
+      <label>
+        "Diameter (mm)"
+        <input
+          type="number"
+          value={@tube.diameter}
+          on.change={change(Tube { ..@tube, diameter: value })}
+        />
+      </label>
+    </div>
+    <small class="muted">
+      "These only shape the drawing. The tube's weight is one of the parts."
+    </small>
+  </section>
+}

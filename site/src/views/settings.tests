@@ -1,0 +1,46 @@
+import test_tabs { BrowserTab, css, open_tab }
+
+with test_tabs
+
+fn with_entry(field: Str, text: Str) -> BrowserTab {
+  tab = open_tab("/")
+  tab.click("Parts and limits")
+  tab.type(field, text)
+  tab.click("Plan")
+  tab
+}
+
+test "pulling the pin is flagged by the brake's entered limit" {
+  limit = each(941, 942)
+  tab = with_entry("Brake (N·m)", "{limit}")
+  expect tab.is_visible("Pin pulled out of balance") == (limit == 941)
+}
+
+test "each of the other limits is held against its own load" {
+  (field, text, finding) = each(
+    ("Motor (N·m)", "900", "It carries up to 942 N·m, and its limit is 900 N·m."),
+    ("Pin (N·m)", "2000", "It carries up to 2,648 N·m, and its limit is 2,000 N·m."),
+    ("Hoist (kg)", "179.9", "It carries up to 180 kg, and its limit is 179.9 kg."),
+  )
+  expect with_entry(field, text).is_visible(finding)
+}
+
+test "an entry that makes no sense isn't saved" {
+  (field, text) = each(
+    ("Brake (N·m)", "-1"),
+    ("Brake (N·m)", ""),
+    ("Title", " "),
+    ("Starting tilt (degrees)", "91"),
+    ("Diameter (mm)", "0"),
+  )
+  expect with_entry(field, text).is_disabled("Undo")
+}
+
+test "a job that starts pinned can't begin with a tilt" {
+  tab = with_entry("Starting tilt (degrees)", "15")
+  tab.click("Parts and limits")
+  tab.click("The pin is in at the start")
+  tab.click("Plan")
+  expect tab.texts(css(".reading p")) == ["In balance at 15°. The pin has it."]
+  expect tab.is_visible("“Tilt: to 0°” can't be done")
+}
