@@ -23,7 +23,7 @@
 .tone-bolts { --tone: var(--bolts) }
 .tone-weights { --tone: var(--weights) }
 
-.app { min-height: 100dvh; background: var(--panel); font-variant-numeric: tabular-nums }
+.app { display: flow-root; min-height: 100dvh; background: var(--panel); font-variant-numeric: tabular-nums }
 
 .top {
   display: flex;
@@ -83,3 +83,8 @@
 .job-fields { display: grid; grid-template-columns: minmax(0, 1fr) 10rem; gap: 12px }
 :is(.fields, .job-fields) label { margin: 0 }
 .two-lines { display: grid; overflow-wrap: anywhere; white-space: normal }
+
+@media print {
+  .app { min-height: 0; background: none }
+  .top { display: none }
+}

@@ -10,6 +10,7 @@ import ./keys
 import ./playback
 import ./views/gauges { Gauges }
 import ./views/job_buttons { JobButtons }
+import ./views/job_sheet { JobSheet }
 import ./views/parts { Parts }
 import ./views/problems { Problems }
 import ./views/scene { Scene }
@@ -19,6 +20,7 @@ import ./views/timeline { Timeline }
 table Screen | label: Str {
   telescope  | "Parts and limits"
   planner    | "Plan"
+  sheet      | "Job sheet"
 }
 
 view Page() {
@@ -52,6 +54,7 @@ view Page() {
         match @screen {
           :telescope => <Telescope/>
           :planner => <Planner/>
+          :sheet => <JobSheet/>
         }
       </tabs.Panel>
     </main>

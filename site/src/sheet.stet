@@ -1,0 +1,99 @@
+// The steps of the draft job sheet.
+import fields
+import ./figures
+import ./rules/balance { Slide }
+import ./rules/clip { Clip, Work }
+import ./rules/plan { Plan }
+import ./rules/review { Finding, Review }
+import ./words
+
+pub data Step {
+  number: Int,
+  minutes: Text,
+  instruction: Text,
+  carried_by: Text,
+  peak: Text,
+  warnings: List<Text>,
+}
+
+pub Step is fields.Fields
+
+pub fn steps(plan: Plan, review: Review) -> List<Step> {
+  clips = plan.clips.sorted_by(clip => clip.start)
+  List.filled_by(clips.size, at => {
+    clip = clips[at]
+    (first, last) = (clip.start * 60, clip.end() * 60 - 1)
+    work = instruction(plan, clip.work, review.rehearsal.slides_of(clip.id))
+    findings = review.findings.filter(finding => concerns(finding, clip))
+    Step {
+      number: at + 1,
+      minutes: "{clip.start}–{clip.end()}",
+      instruction: work + overlaps(clip, clips),
+      carried_by: holders(review, clip),
+      peak: figures.force(review.readings[review.peak_second(first, last)].torque),
+      warnings: findings.map(finding => warning(plan, review, finding)),
+    }
+  })
+}
+
+pub fn warning(plan: Plan, review: Review, finding: Finding) -> Text {
+  "{words.headline(plan, finding)}. {words.explanation(plan, review, finding)}"
+}
+
+fn concerns(finding: Finding, clip: Clip) -> Bool {
+  match finding.problem {
+    :unsafe_pull(id) | :skipped(id, _) => id == clip.id
+    :overload(_) => finding.first < clip.end() * 60 and clip.start * 60 <= finding.last
+  }
+}
+
+fn holders(review: Review, clip: Clip) -> Text {
+  var names = List<Text>()
+  for minute in clip.start..clip.end() {
+    name = review.readings[minute * 60].holder.label
+    if not names.has(name) { names.push(name) }
+  }
+
+  names.join(", ")
+}
+
+// The balance may depend on two steps being done together, so the crew has to be told.
+fn overlaps(clip: Clip, clips: [Clip]) -> Text {
+  var note = ""
+  for at, other in clips {
+    if other.id != clip.id and other.start < clip.end() and clip.start < other.end() {
+      note += " Keep pace with step {at + 1}."
+    }
+  }
+
+  note
+}
+
+fn instruction(plan: Plan, work: Work, slides: [Slide]) -> Text {
+  if not slides.is_empty() {
+    return slides.map(slide => slide_instruction(plan, slide)).join(" ")
+  }
+
+  part = work.subject().map(id => words.part_name(plan, id)) else ""
+  match work {
+    :take_weight(id, percent) => {
+      weight = plan.part(id).map(found => found.mass.units * percent / 100) else 0
+      "Hook on to {part}, and take {percent}% of its weight ({figures.kilograms(weight)})."
+    }
+    :unbolt(_) => "Unbolt {part}, easing all of its weight onto the hoist."
+    :set_down(_) => "Lower {part} to the floor, and unhook."
+    :pick_up(_) => "Lift {part} from the floor to its mount."
+    :bolt_on(_) => "Bolt on {part}, with the hoist still holding it."
+    :release(_) => "Ease {part} onto the telescope, and unhook."
+    :slide(_, to) => "Slide {part} to {figures.offset(to)}."
+    :balance(_) => "Check the balance. No counterweight is moved."
+    :tilt(to) => "Tilt the tube to {to}°, and set the brake."
+    :insert_pin => "Insert the locking pin, and check that it's fully home."
+    :pull_pin => "With the brake set, pull the locking pin."
+  }
+}
+
+fn slide_instruction(plan: Plan, slide: Slide) -> Text {
+  (from, to) = (figures.offset(slide.from), figures.offset(slide.to))
+  "Slide {words.part_name(plan, slide.part)} from {from} to {to}."
+}

@@ -1,0 +1,119 @@
+// The draft job sheet, as a page to print.
+import icons { Icon }
+import extra/data_table
+import ../figures
+import ../job
+import ../rules/part { Part }
+import ../rules/plan { max_clips }
+import ../rules/rig { Rig }
+import ../sheet { Step }
+
+pub view JobSheet() {
+  live rehearsal = job.review.rehearsal
+
+  <article class="paper light">
+    <header>
+      <div><span class="stamp">"Draft job sheet"</span><h2>{job.plan.setup.title}</h2></div>
+      <button class="primary" on.click={Window.print()}><Icon name={icons.printer}/>"Print"</button>
+    </header>
+    <Verdict/>
+    <div class="facts">
+      <LimitList/>
+      <State title="At the start" rig={job.plan.first_rig()}/>
+      <State title="At the end" rig={@rehearsal.rig_at(@rehearsal.last_second())}/>
+    </div>
+    <Steps/>
+    <p class="fine">
+      "Positions are measured from the tilt axis, and plus is toward the nose or the top of a level tube. The figures are for gravity alone, with no wind, friction or jolts. Have an engineer check this draft before anyone works from it."
+    </p>
+    <footer><span>"Planned by"</span><span>"Checked by"</span><span>"Date"</span></footer>
+  </article>
+}
+
+view Verdict() {
+  live findings = job.review.findings
+
+  <div class="sheet-verdict" class.stop={not @findings.is_empty()}>
+    if @findings.is_empty() {
+      <b>"No problems were found with the entered weights and limits."</b>
+    } else {
+      <b>"Don't work from this sheet. It has {@findings.size.with_noun("problem", "problems")}."</b>
+      for at, finding in @findings key at {
+        <p>"At {figures.clock(finding.first)}: {sheet.warning(job.plan, job.review, finding)}"</p>
+      }
+    }
+  </div>
+}
+
+view LimitList() {
+  limits = job.plan.setup.limits
+
+  <section>
+    <h3>"Limits"</h3>
+    <p>"Motor: {figures.limit(limits.motor)}"</p>
+    <p>"Brake: {figures.limit(limits.brake)}"</p>
+    <p>"Pin: {figures.limit(limits.pin)}"</p>
+    <p>"Hoist: {figures.kilograms(limits.hoist.units)}"</p>
+  </section>
+}
+
+view State(title: Str, rig: Rig) {
+  <section>
+    <h3>{title}</h3>
+    <p>
+      "Tilted {figures.angle(rig.tilt)}, with {figures.force(rig.torque())} on the {rig.holder.name}"
+    </p>
+    for part in rig.parts if part.role != :structure {
+      <p>"{part.name} ({figures.kilograms(part.mass.units)}): {whereabouts(part)}"</p>
+    }
+  </section>
+}
+
+fn whereabouts(part: Part) -> Text {
+  match part.place {
+    :on_telescope => {
+      rail = part.rail() else return "on the telescope"
+      "{figures.offset(part.position.toward(rail.direction))} {rail.direction.name}"
+    }
+    :shared(_) => "bolted on, and still hooked to the hoist"
+    :on_hoist(_) => "still hanging on the hoist"
+    :set_down => "on the floor"
+  }
+}
+
+view Steps() {
+  live columns = [
+    data_table.column("number", "Step", sortable: false),
+    data_table.column("minutes", "Minutes", sortable: false),
+    data_table.column("instruction", "Work", sortable: false),
+    data_table.column("carried_by", "Held by", sortable: false),
+    data_table.column("peak", "Peak force", sortable: false, numeric: true),
+  ]
+  live table = data_table.table(
+    sheet.steps(job.plan, job.review),
+    step => "{step.number}",
+    @columns,
+    query: data_table.Query { page_size: max_clips },
+  )
+
+  <data_table.Table
+    table={@table}
+    label="Steps"
+    empty="There are no steps yet. Add clips on the Plan screen."
+  >
+    view cell(step, field) {
+      match field {
+        "number" => <span class="tick">"{step.number}"</span>
+        "instruction" => <Instruction step={step}/>
+        else => "{@table.cell_text(step, field)}"
+      }
+    }
+  </data_table.Table>
+}
+
+view Instruction(step: Step) {
+  <div class="instruction">
+    <p>{step.instruction}</p>
+    for at, warning in step.warnings key at { <p class="caution">"⚠ {warning}"</p> }
+  </div>
+}

@@ -1,0 +1,65 @@
+import json
+import test_tabs { BrowserTab, css, open_tab }
+import ../examples { Example }
+import ../rules/clip { Work }
+import ../rules/fixtures { plan_of, plan_with }
+import ../rules/plan { Plan }
+
+with test_tabs
+
+fn sheet_for(plan: Plan) -> BrowserTab {
+  tab = open_tab("/")
+  tab.store(:local, "telescope-job", json.encode(plan))
+  tab.click("Job sheet")
+  tab
+}
+
+fn column(tab: BrowserTab, number: Int) -> List<Text> {
+  tab.texts(css("tbody td:nth-child({number})"))
+}
+
+test "the sheet gives each step in order, with its holder, its peak and the weights' positions" {
+  tab = open_tab("/")
+  tab.click("Balance at minute 32")
+  tab.click("Job sheet")
+  expect tab.is_visible("No problems were found with the entered weights and limits.")
+  expect column(tab, 2)[7..] == ["28–32", "32–36", "36–38", "38–42"]
+  expect column(tab, 3)[2] == "Hook on to Camera, and take 90% of its weight (162 kg)."
+  expect column(tab, 3)[8]
+    == "Slide Main weight from +1,400 mm to +760 mm. Slide Trim weight from −100 mm to −220 mm."
+  expect column(tab, 4).join(" ") == "Motor Brake Pin Pin Pin Pin Pin Pin Pin Brake Motor"
+  expect column(tab, 5).join(" ").replace(" N·m", "")
+    == "0 0 2,384 2,648 2,648 2,648 2,648 2,648 942 0 0"
+  expect tab.texts(css(".facts section:first-child p"))
+    == ["Motor: 400 N·m", "Brake: 800 N·m", "Pin: 3,500 N·m", "Hoist: 250 kg"]
+  expect tab.texts(css(".facts section:last-child p")) == [
+    "Tilted 70°, with 0 N·m on the brake",
+    "Camera (180 kg): on the floor",
+    "Spectrograph (120 kg): on the telescope",
+    "Main weight (150 kg): +760 mm along",
+    "Trim weight (60 kg): −220 mm across",
+  ]
+}
+
+test "an unsafe job's sheet says so at the top, and at just the steps concerned" {
+  tab = sheet_for(Example.camera_swap.plan())
+  expect tab.is_visible("Don't work from this sheet. It has 3 problems.")
+  expect tab.count(css(".caution")) == 3
+  expect column(tab, 3)[8].contains("Pin pulled out of balance. The imbalance is 942 N·m")
+  expect column(tab, 3)[9].contains("Motor overloaded.")
+}
+
+test "steps that overlap say so" {
+  work = column(sheet_for(Example.no_pin.plan()), 3)
+  expect work[1] == "Slide Main weight from +1,400 mm to −400 mm. Keep pace with step 1."
+  expect work[2] == "Unbolt Camera, easing all of its weight onto the hoist."
+}
+
+test "the sheet has every step of the fullest job" {
+  plan = plan_with(List.filled_by(120, at => (Work.tilt(at % 90), at, 1)))
+  expect column(sheet_for(plan), 1).size == 120
+}
+
+test "an empty job's sheet says what to do" {
+  expect sheet_for(plan_of([])).is_visible("There are no steps yet. Add clips on the Plan screen.")
+}
