@@ -1,5 +1,6 @@
 // A planner for maintenance on a telescope, which shows when it would be out of balance.
 import icons { Icon }
+import widgets/dialog
 import widgets/shortcuts
 import widgets/tabs
 import widgets/toasts
@@ -58,6 +59,7 @@ view Page() {
         }
       </tabs.Panel>
     </main>
+    <dialog.ConfirmDialog/>
     <toasts.ToastList/>
     <tooltips.Tooltips/>
   </div>

@@ -15,7 +15,8 @@ const room_below = 118.0
 
 pub data Point { x: F64, y: F64 }
 
-// `parked` lists the parts that need a place on the floor at some time.
+// `parked` lists the parts that are off the telescope at some time, and so need a place on the
+// floor.
 pub type Layout { scale: F64, heaviest: Int, parked: List<Part> }
 
 pub fn Layout.new(plan: Plan) -> Layout {
@@ -35,7 +36,7 @@ pub fn Layout.new(plan: Plan) -> Layout {
     scale: min(room_above / above, room_below / below),
     heaviest: movable.map(part => part.mass.units).max() else 1,
     parked: movable.filter(part => {
-      part.place == :set_down or plan.clips.any(clip => clip.work == :set_down(part.id))
+      part.place == :set_down or plan.clips.any(clip => clip.work == :unbolt(part.id))
     }),
   }
 }
@@ -85,7 +86,7 @@ pub fn Layout.center(self, part: Part, tilt: Tilt) -> Point {
 fn Layout.on_floor(self, part: Part) -> Point {
   is_left = @parked.any(other => other.id == part.id and other.position.along < 0)
   row = @parked.filter(other => (other.position.along < 0) == is_left)
-  slot = row.find_where(other => other.id == part.id) else panic("the part is never set down")
+  slot = row.find_where(other => other.id == part.id) else panic("the part never comes off")
   inset = 56.0 + F64(slot) * min(88.0, 200.0 / F64(row.size))
   Point { x: if is_left { inset } else { width - inset }, y: floor - @side(part) / 2.0 }
 }

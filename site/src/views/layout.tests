@@ -1,4 +1,6 @@
 import ../examples { Example }
+import ../rules/fixtures { Few, Pick, jumbled_plan }
+import ../rules/rehearsal { Rehearsal }
 
 test "a mounted part stays between the beam and the floor" (drawn: Part, tilt: Tilt) {
   part = Part { ..drawn, place: :on_telescope }
@@ -12,4 +14,13 @@ test "a hoisted part travels from its mount to its own place on the floor" {
   expect layout.center(Part { ..camera, place: :on_hoist(0) }, 0) == layout.center(camera, 0)
   expect layout.center(Part { ..camera, place: :on_hoist(1000) }, 0) == Point { x: 56.0, y: 382.0 }
   expect layout.center(plan.parts[2], 0).x == 144.0
+}
+
+test "every part has a place in the picture, all through any job" (picks: List<(Pick, Few, Few)>) {
+  plan = jumbled_plan(picks)
+  (layout, rehearsal) = (Layout(plan), Rehearsal(plan))
+  for second in 0..=rehearsal.last_second() by 30 {
+    rig = rehearsal.rig_at(second)
+    for part in rig.parts { expect beam < layout.center(part, rig.tilt).y < floor }
+  }
 }

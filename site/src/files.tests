@@ -1,0 +1,64 @@
+import test_tabs { BrowserTab, css, open_tab }
+
+with test_tabs
+
+fn open_text(tab: BrowserTab, text: Str) {
+  tab.add_file("job.json", "application/json", text.bytes)
+  tab.type(css("input[type=file]"), "job.json")
+}
+
+test "a saved file opens as the same job in another browser" {
+  tab = open_tab("/")
+  tab.click("Balance at minute 32")
+  tab.click("Save")
+  other = open_tab("/", browser: "colleague")
+  open_text(other, tab.downloads()[0].text())
+  expect other.is_visible("Balance: every tilt, minute 32 to 36")
+  expect other.stored(:local, "telescope-job") == tab.stored(:local, "telescope-job")
+}
+
+test "a file that breaks a rule is refused" {
+  good = json.encode(Example.no_pin.plan())
+  (from, to) = each(
+    (`"along":1400`, `"along":1901`),
+    (`"id":3`, `"id":2`),
+    (`"minutes":5`, `"minutes":480`),
+    (`"place":"set_down"`, `"place":{"on_hoist":0}`),
+    ("setup", "junk"),
+  )
+  expect good.contains(from)
+  tab = open_tab("/")
+  open_text(tab, good.replace(from, to))
+  expect tab.is_visible("That file isn't a job that this page can read.")
+    and tab.is_disabled("Undo")
+}
+
+test "an example replaces someone's own work only if they agree, and Undo brings that back" {
+  tab = open_tab("/")
+  tab.click("Balance at minute 32")
+  for (answer, clips) in [("Cancel", 11), ("Replace", 0)] {
+    tab.click("Examples")
+    tab.click("New job")
+    tab.click(answer)
+    expect tab.count(css(".clip")) == clips
+  }
+
+  tab.click("Undo")
+  expect tab.count(css(".clip")) == 11
+}
+
+test "a safe job can be built from nothing, one clip after another" {
+  tab = open_tab("/")
+  tab.click("Examples")
+  tab.click("New job")
+  for (lane, work) in [
+    ("Pin", "Insert pin"), ("Hoist", "Take weight"), ("Bolts", "Unbolt"), ("Hoist", "Set down"),
+    ("Weights", "Balance"), ("Pin", "Pull pin"), ("Tilt", "Tilt"),
+  ] {
+    tab.click("Add to {lane}")
+    tab.click("Add {work}")
+  }
+
+  expect tab.texts(css(".verdict, .reading p, .clock"))
+    == ["No problems found", "In balance at 90°. The brake has it.", "25:00 / 25:00"]
+}
