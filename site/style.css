@@ -14,6 +14,10 @@
   --font-size: 14px;
   --panel: #0f1528;
   --line: #252e4d;
+  --background: light-dark(#ffffff, #0f1528);
+  --card: light-dark(#ffffff, #141b33);
+  --popover: light-dark(#ffffff, #182040);
+  --border: light-dark(#dde1ea, #252e4d);
 }
 
 .tone-motor, .tone-tilt { --tone: var(--motor) }
@@ -39,7 +43,7 @@
 .top h1 svg { width: 22px; height: 22px; color: var(--hoist) }
 .job-buttons { display: flex; gap: 2px; margin-left: auto }
 
-.planner { display: grid; grid-template: minmax(320px, 1fr) auto / minmax(0, 1fr); height: calc(100dvh - 52px) }
+.planner { display: grid; grid-template: minmax(300px, 1fr) auto / minmax(0, 1fr); height: calc(100dvh - 52px) }
 .stage { display: grid; grid-template: minmax(0, 1fr) / 300px minmax(0, 1fr) 310px }
 .picture { position: relative; min-height: 0; overflow: hidden }
 
@@ -82,7 +86,21 @@
 .fields { display: grid; grid-template-columns: repeat(auto-fit, minmax(7rem, 1fr)); align-items: start; gap: 12px }
 .job-fields { display: grid; grid-template-columns: minmax(0, 1fr) 10rem; gap: 12px }
 :is(.fields, .job-fields) label { margin: 0 }
+.row-buttons { display: inline-flex }
+.row-buttons button { margin: 0 }
 .two-lines { display: grid; overflow-wrap: anywhere; white-space: normal }
+
+/* A narrow screen stacks everything, with the timeline right under the side view. */
+@media (max-width: 1000px) {
+  .top { padding-top: 10px }
+  .planner { display: flex; flex-direction: column; height: auto }
+  .stage { display: contents }
+  .stage .picture { height: min(72vw, 46dvh) }
+  .panel { order: 1; border-top: 1px solid var(--line) }
+  .telescope { display: block }
+  .telescope figure { position: static; padding: 16px 16px 0 }
+  .entries { padding: 16px }
+}
 
 @media print {
   .app { min-height: 0; background: none }

@@ -110,3 +110,15 @@ test "the suggested counterweight positions are drawn, and do what the suggestio
   expect tab.attribute(css("[data-part='4']"), "transform") == mark
   expect tab.count(css(".suggestion, .balance-mark, .overload, .unsafe")) == 0
 }
+
+test "every screen fits a phone, where the timeline scrolls to the playhead" {
+  tab = open_tab("/")
+  tab.resize(390, 800)
+  tab.click(css(".finding b", text: "Motor overloaded"))
+  expect 104.0 < tab.bounding_box(css(".playhead")).x < 390.0
+  expect tab.texts(css(".force")) == ["942 N·m"]
+  for screen in ["Parts and limits", "Job sheet", "Plan"] {
+    tab.click(screen)
+    expect not tab.overflows_horizontally(css("html"))
+  }
+}

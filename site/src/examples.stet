@@ -21,7 +21,7 @@ const parts: List<Part> = [
     id: 1,
     name: "Tube and mirrors",
     mass: 2400.0,
-    position: Position { along: 45, across: -45 },
+    position: Position { along: -37, across: -45 },
     role: :structure,
   },
   Part { id: camera, name: "Camera", mass: 180.0, position: Position { along: -1500, across: 0 } },
@@ -43,7 +43,7 @@ const parts: List<Part> = [
     id: 5,
     name: "Trim weight",
     mass: 60.0,
-    position: Position { along: -800, across: -100 },
+    position: Position { along: 2480, across: -100 },
     role: :counterweight(Rail { direction: :across, low: -450, high: 450 }),
   },
 ]

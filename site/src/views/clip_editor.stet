@@ -18,6 +18,8 @@ pub view ClipEditor(clip: Clip) {
       "Start"
       <input
         type="number"
+        min="0"
+        max="480"
         value={clip.start}
         on.change={clips.nudge(Nudge { clip: clip.id, grip: :body, minutes: value - clip.start })}
       />
@@ -26,6 +28,8 @@ pub view ClipEditor(clip: Clip) {
       "Minutes"
       <input
         type="number"
+        min="1"
+        max="480"
         value={clip.minutes}
         on.change={clips.nudge(Nudge { clip: clip.id, grip: :end, minutes: value - clip.minutes })}
       />
@@ -55,13 +59,21 @@ view Settings(clip: Clip) {
       "Hoist takes (%)"
       <input
         type="number"
+        min="1"
+        max="100"
         value={percent}
         on.change={clips.set_work(clip.id, :take_weight(part, value))}
       />
     </label>
     :tilt(to) => <label>
       "To (degrees)"
-      <input type="number" value={to} on.change={clips.set_work(clip.id, :tilt(value))}/>
+      <input
+        type="number"
+        min="0"
+        max="90"
+        value={to}
+        on.change={clips.set_work(clip.id, :tilt(value))}
+      />
     </label>
     :slide(part, to) => {
       <label>

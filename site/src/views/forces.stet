@@ -1,15 +1,16 @@
 // The parts of the side view that show the turning force, and what's carrying it. They're drawn
 // around the pivot.
+import ../figures
 import ../rules/rig { Holder, Rig }
 import ../rules/units { Limit, Torque, newton_meters, whole }
 
-const radius = 104.0
+const radius = 156.0
 
 // The arrow turns the way that the tube would. It grows with the force, ever more slowly, and is
 // half of its full length at the brake's limit.
 pub view TorqueArrow(torque: Torque, brake: Limit, is_over: Bool) {
   size = F64(newton_meters(torque))
-  sweep = 6.0 + 80.0 * size / (size + F64(max(brake, 1)))
+  sweep = 4.0 + 50.0 * size / (size + F64(max(brake, 1)))
   (x, y) = (radius * sweep.to_radians().sin(), -radius * sweep.to_radians().cos())
 
   if torque != 0 {
@@ -17,6 +18,15 @@ pub view TorqueArrow(torque: Torque, brake: Limit, is_over: Bool) {
       <path class="shaft" d="M0 {-radius} A{radius} {radius} 0 0 1 {x} {y}"/>
       <path d="M-2 {-radius - 10.0} l17 11 l-18 9 Z" transform="rotate({sweep})"/>
     </g>
+    <text
+      class="force"
+      class.over={is_over}
+      text-anchor={if torque > 0 { "end" } else { "start" }}
+      x={if torque > 0 { -10 } else { 10 }}
+      y={-radius + 6.0}
+    >
+      {figures.force(torque)}
+    </text>
   }
 }
 

@@ -10,7 +10,7 @@ h3 { margin: 0 0 4px; font-size: 0.875rem }
 .sheet-verdict.stop { background: var(--destructive-soft); color: var(--destructive) }
 .facts { display: flex; flex-wrap: wrap; justify-content: space-between; gap: 12px 24px; font-size: 0.8125rem }
 
-.tick { white-space: nowrap }
+.tick { display: inline-block; min-width: 3.4em; text-align: left; white-space: nowrap }
 .tick::before { content: ""; display: inline-block; width: 13px; height: 13px; margin-right: 8px; border: 1px solid; border-radius: 2px; vertical-align: -2px }
 .instruction { padding-block: 2px; white-space: normal }
 .caution { color: var(--destructive); font-size: 0.8125rem; font-weight: 600 }

@@ -43,3 +43,11 @@
 .add:hover :global(svg) { background: var(--tone); color: var(--panel) }
 .offer { display: grid; padding-block: 3px; text-align: left }
 .offer small { color: var(--muted-foreground) }
+
+/* In a short window, each clip's two lines share one, so that every lane stays in sight. */
+@media (max-height: 760px) and (min-width: 1001px) {
+  .lane { min-height: 27px; padding: 1px 0 }
+  .clip { display: block; height: 24px; text-overflow: ellipsis; white-space: nowrap }
+  .clip small { display: inline; margin-left: 4px }
+  .add { height: 26px }
+}

@@ -98,7 +98,7 @@ view ClipButton(clip: Clip, ...button) {
     class="plain clip"
     class.skipped={@is_skipped}
     class.unsafe={@is_unsafe}
-    id="clip-{clip.id}"
+    data-tip="{words.title(job.plan, clip.work)}"
     aria-label="{words.title(job.plan, clip.work)}, minute {clip.start} to {clip.end()}"
     style.grid-column="{clip.start + 1} / span {clip.minutes}"
     aria-pressed={job.selected?.id == clip.id}

@@ -54,7 +54,7 @@ view Cell(row: Row, field: Str) {
     "mass" => "{figures.kilograms(row.mass)}"
     "along" => "{figures.offset(row.along)}"
     "across" => "{figures.offset(row.across)}"
-    else => {
+    else => <span class="row-buttons">
       <button
         class="ghost icon small"
         aria-label="Change {row.name}"
@@ -71,7 +71,7 @@ view Cell(row: Row, field: Str) {
       >
         <Icon name={icons.trash}/>
       </button>
-    }
+    </span>
   }
 }
 

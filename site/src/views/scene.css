@@ -41,7 +41,7 @@ text {
 .weight { fill: var(--weights) }
 .balance-mark rect { fill: #eda06b22; stroke: var(--weights); stroke-dasharray: 3 2 }
 .balance-mark text { fill: var(--weights); text-anchor: end }
-.balance-mark .ahead { text-anchor: start }
+.scene .ahead { text-anchor: start }
 
 .swing { --swing: -22deg; transform: rotate(var(--swing)); animation: swing 1.5s ease-in infinite }
 .swing.nose-down { --swing: 22deg }
@@ -56,4 +56,8 @@ text {
 
 @media (prefers-reduced-motion: reduce) {
   .swing { animation: none }
+}
+
+@media (max-width: 600px), (max-height: 760px) {
+  text { font-size: 16px }
 }

@@ -173,18 +173,15 @@ view PartShape(part: Part, tilt: Tilt, layout: Layout) {
         </g>
       }
     </g>
-    if part.role != :structure {
-      <text
-        y={
-          if part.role == :instrument or part.place == :set_down {
-            @side * 0.6 + 15.0
-          } else {
-            -@side * 0.6 - 7.0
-          }
-        }
-      >
-        {part.name}
-      </text>
-    }
+    if part.role != :structure { <PartName part={part} clearance={@side * 0.6 + 7.0}/> }
   </g>
+}
+
+// A counterweight's name is kept off its rail.
+view PartName(part: Part, clearance: F64) {
+  match (part.rail()?.direction, part.place) {
+    (some(:along), :on_telescope) => <text y={-clearance}>{part.name}</text>
+    (some(:across), :on_telescope) => <text class="ahead" x={clearance} y="-2">{part.name}</text>
+    else => <text y={clearance + 8.0}>{part.name}</text>
+  }
 }

@@ -17,6 +17,8 @@ pub view JobSettings() {
         "Starting tilt (degrees)"
         <input
           type="number"
+          min="0"
+          max="90"
           value={@setup.first_tilt}
           on.change={save(Setup { ..@setup, first_tilt: value })}
         />
@@ -45,6 +47,8 @@ pub view LimitSettings() {
         "Motor (N·m)"
         <input
           type="number"
+          min="0"
+          max="10000000"
           value={@limits.motor}
           on.change={change(Limits { ..@limits, motor: value })}
         />
@@ -53,6 +57,8 @@ pub view LimitSettings() {
         "Brake (N·m)"
         <input
           type="number"
+          min="0"
+          max="10000000"
           value={@limits.brake}
           on.change={change(Limits { ..@limits, brake: value })}
         />
@@ -61,6 +67,8 @@ pub view LimitSettings() {
         "Pin (N·m)"
         <input
           type="number"
+          min="0"
+          max="10000000"
           value={@limits.pin}
           on.change={change(Limits { ..@limits, pin: value })}
         />
@@ -88,16 +96,30 @@ pub view TubeSettings() {
     <div class="fields">
       <label>
         "Axis to nose (mm)"
-        <input type="number" value={@tube.nose} on.change={change(Tube { ..@tube, nose: value })}/>
+        <input
+          type="number"
+          min="100"
+          max="20000"
+          value={@tube.nose}
+          on.change={change(Tube { ..@tube, nose: value })}
+        />
       </label>
       <label>
         "Axis to tail (mm)"
-        <input type="number" value={@tube.tail} on.change={change(Tube { ..@tube, tail: value })}/>
+        <input
+          type="number"
+          min="100"
+          max="20000"
+          value={@tube.tail}
+          on.change={change(Tube { ..@tube, tail: value })}
+        />
       </label>
       <label>
         "Diameter (mm)"
         <input
           type="number"
+          min="100"
+          max="20000"
           value={@tube.diameter}
           on.change={change(Tube { ..@tube, diameter: value })}
         />

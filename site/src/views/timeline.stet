@@ -1,5 +1,6 @@
 // The timeline: its controls, its ruler and the playhead.
 import icons { Icon }
+import page
 import ../figures
 import ../job
 import ../playback
@@ -7,11 +8,28 @@ import ./chart { Chart }
 import ./clip_editor { ClipEditor }
 import ./lanes { Lanes }
 
+// This matches --names in timeline.css.
+const names_width = 104.0
+const margin = 40.0
+
 // The minutes that are shown, which leave some room after the last clip. The scale holds still
 // during a drag, unless a clip goes past the edge.
 live span = max((job.saved_end + 2).ceil_div(5) * 5, max(job.plan.end(), 20))
+live least_width = names_width + F64(@span * 24)
 
 pub view Timeline() {
+  // A timeline that's too long for the window scrolls to keep the playhead in sight.
+  task follow_playhead {
+    restart on playback.second
+
+    window_width = F64(Window.size().0)
+    if window_width >= @least_width + margin { return }
+    ruler = page.rect(".ruler") else return
+    offset = ruler.width * F64(playback.second) / F64(@span * 60)
+    in_sight = max(min(ruler.x + offset, window_width - margin), names_width)
+    Window.scroll("scroller", (names_width + offset - in_sight).round().to_int_clamped(), 0)
+  }
+
   <section class="timeline" aria-label="Timeline">
     <div class="toolbar">
       <Transport/>
@@ -23,8 +41,8 @@ pub view Timeline() {
         </p>
       }
     </div>
-    <div class="scroller">
-      <div class="tracks" style.min-width="{min(@span * 22, 2400) + 100}px">
+    <div class="scroller" id="scroller">
+      <div class="tracks" style.min-width="{@least_width}px">
         <span class="track-name">"Minutes"</span>
         <Ruler/>
         <Chart minutes={@span}/>
