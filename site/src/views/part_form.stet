@@ -25,6 +25,11 @@ pub view PartForm(part: Part?, on.close) {
   var problem: Text? = none
 
   fn save(entry: Entry) {
+    if part is some(opened) and job.plan.part(opened.id) != opened {
+      @problem = "Another tab has changed this part. Cancel, and open it again."
+      return
+    }
+
     id = part?.id else edits.unused_id(job.plan.parts.map(other => other.id))
     entered = entry.to_part(id, @kind) else {
       @problem = "The rail needs two different ends, with the weight's position between them."
@@ -41,6 +46,7 @@ pub view PartForm(part: Part?, on.close) {
   }
 
   <dialog.AlertDialog aria-label="Part details" on.close={on.close()}>
+    // allow(unchecked-edit): save refuses a part that has changed since the form was opened.
     <form on.submit={save(form)} on.input={@problem = none}>
       <h2>
         if part is none { "Add a part" } else { "Change this part" }

@@ -64,3 +64,12 @@ test "removing a part removes its clips, and the page works with no parts at all
   tab.click("Plan")
   expect tab.count(css(".clip")) == 4 and tab.is_disabled("Add to Hoist")
 }
+
+test "a form that was left open doesn't undo another tab's change" {
+  (first, second) = (open_parts(), open_parts())
+  first.click("Change Camera")
+  second.click("Remove Camera")
+  first.click("Save part")
+  expect first.is_visible("Another tab has changed this part. Cancel, and open it again.")
+  expect second.count(css("tbody tr")) == 4
+}
