@@ -2,7 +2,7 @@
 import ./balance { Slide, suggest }
 import ./clip { Clip, ClipId, Work }
 import ./plan { Plan }
-import ./rig { Motion, Obstacle, Rig }
+import ./rig { Motion, Obstacle, Rig, are_same_parts }
 
 // One minute of the job: what the finished work has left, and the work that's going on.
 data Stage { settled: Rig, running: List<Motion> = [] }
@@ -19,10 +19,14 @@ pub type Rehearsal {
 // A clip that can't be done is left out, and the rest of the job goes on without it.
 pub fn Rehearsal.new(plan: Plan) -> Rehearsal {
   claim result.last_second() == plan.end() * 60
+  claim every second: Int { are_same_parts(result.rig_at(second).parts, plan.parts) }
 
   var stages = List<Stage>(), motions = List<Motion>(), skips = List<Skip>()
   var stage = Stage { settled: plan.first_rig() }
   for minute in 0..=plan.end() {
+    invariant are_same_parts(stage.settled.parts, plan.parts)
+    invariant every past in stages { are_same_parts(past.settled.parts, plan.parts) }
+
     stage.finish_work(minute)
     for clip in plan.clips.filter(clip => clip.start == minute) {
       if stage.obstacle_to(clip) is some(obstacle) {
@@ -58,12 +62,16 @@ pub fn Rehearsal.slides_of(self, id: ClipId) -> List<Slide> {
 }
 
 fn Stage.rig_at(self, second: Int) -> Rig {
+  claim are_same_parts(result.parts, @settled.parts)
+
   var rig = @settled
   for motion in @running { rig.advance(motion, motion.clip.progress(second)) }
   rig
 }
 
 fn Stage.finish_work(edit self, minute: Int) {
+  claim are_same_parts(@settled.parts, old @settled.parts)
+
   for motion in @running {
     if motion.clip.end() == minute { @settled.finish(motion) }
   }

@@ -34,6 +34,13 @@ pub table Obstacle | reason: Str {
 // Work that has begun. Its slides are fixed as it starts, so they're the ones on the job sheet.
 pub data Motion { clip: Clip, slides: List<Slide> }
 
+// No part has been lost or added, and each weighs what it did.
+pub spec fn are_same_parts(parts: [Part], before: [Part]) -> Bool {
+  parts.size == before.size and every at in 0..parts.size {
+    parts[at].id == before[at].id and parts[at].mass == before[at].mass
+  }
+}
+
 pub fn Rig.torque(self) -> Torque { imbalance(@parts, @tilt) }
 
 pub fn Rig.hooked_part(self) -> Part? { @parts.first_where(part => part.is_hooked()) }
@@ -76,6 +83,8 @@ fn obstacle_to_moving(part: Part, work: Work) -> Obstacle? {
 
 // Does some or all of the work, starting from how things were before it began.
 pub fn Rig.advance(edit self, motion: Motion, progress: Fraction) {
+  claim are_same_parts(@parts, old @parts)
+
   match motion.clip.work {
     :tilt(degrees) => {
       @tilt = between(@tilt, degrees * 10, progress)
