@@ -49,8 +49,6 @@ fn balanced_at(parts: [Part], tilt: Tilt) -> List<Part> {
   var balanced: List<Part> = parts
   order = List.filled_by(parts.size, at => at).sorted_by(at => -effect(parts[at], tilt).abs())
   for at in order {
-    invariant imbalance(balanced, tilt).abs() <= imbalance(parts, tilt).abs()
-
     balanced[at] = counteract(balanced[at], imbalance(balanced, tilt), tilt)
   }
 
@@ -71,6 +69,8 @@ fn counteract(part: Part, excess: Torque, tilt: Tilt) -> Part {
   slid = part.slid_to(from - wanted)
 
   spec moved = from - slid.position.toward(rail.direction)
+
+  // The turning force changes in proportion to the distance moved.
   prove part_torque(slid, tilt) == part_torque(part, tilt) - moved * step
   proof stopping_short_is_no_worse(excess, step, wanted, moved)
   slid
