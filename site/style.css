@@ -28,6 +28,7 @@
 .tone-weights { --tone: var(--weights) }
 
 .app { display: flow-root; min-height: 100dvh; background: var(--panel); font-variant-numeric: tabular-nums }
+.app * { scrollbar-color: #46537f transparent; scrollbar-width: thin }
 
 .top {
   display: flex;
@@ -47,7 +48,7 @@
 .stage { display: grid; grid-template: minmax(0, 1fr) / 300px minmax(0, 1fr) 310px }
 .picture { position: relative; min-height: 0; overflow: hidden }
 
-.panel { display: flex; flex-direction: column; gap: 16px; padding: 14px 16px; overflow-y: auto; overflow-wrap: anywhere }
+.panel { display: flex; flex-direction: column; gap: 14px; padding: 12px 16px; overflow-y: auto; overflow-wrap: anywhere }
 
 .panel h2 {
   margin: 0 0 4px;

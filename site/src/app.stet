@@ -28,6 +28,12 @@ view Page() {
   var screen = Screen.planner
   var listener = shortcuts.Listener()
 
+  // The Delete key mustn't reach a clip that's out of sight.
+  fn show(chosen: Screen) {
+    @screen = chosen
+    job.select(none)
+  }
+
   <div
     class="app dark"
     on.keydown={if @listener.press(event, keys.commands) is some(command) { keys.run(command) }}
@@ -39,7 +45,7 @@ view Page() {
         aria-label="Screens"
         items={Screen.all}
         selected={@screen}
-        on.select={@screen = value}
+        on.select={show(value)}
       >
         view label(screen) { {screen.label} }
       </tabs.Tabs>

@@ -122,3 +122,17 @@ test "every screen fits a phone, where the timeline scrolls to the playhead" {
     expect not tab.overflows_horizontally(css("html"))
   }
 }
+
+test "the parts, the rope, the pin and the bars are drawn where the figures say" {
+  tab = open_tab("/")
+
+  // The camera is 1,500 mm behind the axis, which is drawn as 118 units, on a tube at 40°.
+  expect tab.attribute(css("[data-part='2']"), "transform") == "translate(229.6 337.8)"
+  expect tab.attribute(css("[data-part='4']"), "transform") == "translate(365.9 145.4)"
+  expect tab.attribute(css(".bolt"), "transform") == "translate(0 48)"
+  tab.type("Playhead", "480")
+  expect tab.attribute(css(".bolt"), "transform") == "translate(0 22)"
+  expect tab.attribute(css(".hoist path"), "transform") == "translate(202.0 262.0)"
+  expect (tab.attribute(css(".tone-pin .bar div"), "style") else "").contains("width: 34%")
+  expect (tab.attribute(css(".playhead"), "style") else "").contains("left: 20%")
+}

@@ -132,3 +132,19 @@ test "the keys move and delete a clip, but not from inside a field" {
   tab.press("ctrl+z")
   expect tab.count(css(".clip")) == 10
 }
+
+test "the Delete key does nothing on another screen" {
+  tab = open_tab("/")
+  tab.click("Pull pin, minute 32 to 34")
+  tab.click("Job sheet")
+  tab.press("delete")
+  expect tab.is_disabled("Undo")
+}
+
+test "an entry that's left by clicking another clip goes to the clip that it was typed for" {
+  tab = open_tab("/")
+  tab.click("Tilt: to 0°, minute 0 to 4")
+  tab.type("To (degrees)", "10")
+  tab.click("Tilt: to 70°, minute 34 to 38")
+  expect tab.texts(css(".tone-tilt .clip small")) == ["to 10°", "to 70°"]
+}

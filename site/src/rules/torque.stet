@@ -30,6 +30,8 @@ pub fn imbalance(parts: [Part], tilt: Tilt) -> Torque { parts.sum(part => part_t
 
 pub fn total_load(parts: [Part]) -> Load {
   claim result.telescope + result.hoist + result.floor == parts.sum(part => part.mass.units)
+  claim result.hoist == parts.sum(part => part.load().hoist)
+  claim result.floor == parts.sum(part => part.load().floor)
 
   var total = Load {}
   for part in parts {

@@ -20,6 +20,6 @@ footer { display: flex; gap: 24px; margin-top: 48px; break-inside: avoid }
 footer span { flex: 1; border-top: 1px solid; font-size: 0.75rem }
 
 @media print {
-  .paper { max-width: none; margin: 0; padding: 4px 0 }
+  .paper { max-width: none; margin: 0; padding: 4px 16px }
   button { display: none }
 }
