@@ -136,3 +136,13 @@ test "the parts, the rope, the pin and the bars are drawn where the figures say"
   expect (tab.attribute(css(".tone-pin .bar div"), "style") else "").contains("width: 34%")
   expect (tab.attribute(css(".playhead"), "style") else "").contains("left: 20%")
 }
+
+test "a problem that builds up leads to its peak, and not to its start" {
+  tab = open_tab("/")
+  tab.click("Examples")
+  tab.click("Take the camera off while upright")
+  tab.click(css(".finding b", text: "Motor overloaded"))
+
+  // The missing 270 kg·m × cos 20° × 9.80665 is 2,488.1 N·m, in the tilt's last second.
+  expect tab.texts(css(".reading strong, .clock b")) == ["2,489 N·m", "20:59"]
+}
