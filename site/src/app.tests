@@ -85,7 +85,9 @@ test "the chart draws the force, the limits and the overloads to scale" {
     and pinned.ends_with(" 1919,67.0")
   expect tab.attribute(css(".chart g:nth-child(4) .limit"), "d") == "M1920 71.8 H2040"
   expect tab.count(css(".overload")) == 2
-  expect tab.attribute(css(".overload[x='1920']"), "width") == "120"
+
+  // The brake has the tube for the pull's two minutes, and still has it as the tilt begins.
+  expect tab.attribute(css(".overload[x='1920']"), "width") == "121"
 }
 
 test "dragging across the chart moves the playhead until the button is let go" {

@@ -24,7 +24,7 @@ pub fn steps(plan: Plan, review: Review) -> List<Step> {
     clip = clips[at]
     (first, last) = (clip.start * 60, clip.end() * 60 - 1)
     work = instruction(plan, clip.work, review.rehearsal.slides_of(clip.id))
-    findings = review.findings.filter(finding => concerns(finding, clip))
+    findings = review.findings.filter(finding => concerns(finding, clip, review))
     Step {
       number: at + 1,
       minutes: "{clip.start}–{clip.end()}",
@@ -40,10 +40,19 @@ pub fn warning(plan: Plan, review: Review, finding: Finding) -> Text {
   "{words.headline(plan, finding)}. {words.explanation(plan, review, finding)}"
 }
 
-fn concerns(finding: Finding, clip: Clip) -> Bool {
+fn concerns(finding: Finding, clip: Clip, review: Review) -> Bool {
+  (first, end) = (clip.start * 60, clip.end() * 60)
+  overlaps = finding.first < end and first <= finding.last
   match finding.problem {
     :unsafe_pull(id) | :skipped(id, _) => id == clip.id
-    :overload(_) => finding.first < clip.end() * 60 and clip.start * 60 <= finding.last
+    :overload(:hoist) => overlaps
+
+    // A handover belongs to the step that leads up to it, or to the job's first step.
+    :overload(:holder(holder)) => {
+      is_left_over = finding.last == first and first > 0 and review.readings[first].holder != holder
+      is_handed_on = finding.first == end and review.readings[end].taken_from == holder
+      (overlaps and not is_left_over) or is_handed_on
+    }
   }
 }
 

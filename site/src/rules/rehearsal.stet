@@ -11,23 +11,26 @@ pub data Skip { clip: Clip, obstacle: Obstacle }
 
 pub type Rehearsal {
   stages: List<Stage>,
+  handovers: List<Rig>,
   pub readonly motions: List<Motion>,
   pub readonly skips: List<Skip>,
 }
-  claim @stages.size >= 1
+  claim @stages.size >= 1 and @handovers.size == @stages.size
 
 // A clip that can't be done is left out, and the rest of the job goes on without it.
 pub fn Rehearsal.new(plan: Plan) -> Rehearsal {
   claim result.last_second() == plan.end() * 60
   claim every second: Int { are_same_parts(result.rig_at(second).parts, plan.parts) }
 
-  var stages = List<Stage>(), motions = List<Motion>(), skips = List<Skip>()
+  var stages = List<Stage>(), handovers = List<Rig>()
+  var motions = List<Motion>(), skips = List<Skip>()
   var stage = Stage { settled: plan.first_rig() }
   for minute in 0..=plan.end() {
     invariant are_same_parts(stage.settled.parts, plan.parts)
     invariant every past in stages { are_same_parts(past.settled.parts, plan.parts) }
 
     stage.finish_work(minute)
+    handovers.push(stage.rig_at(minute * 60))
     for clip in plan.clips.filter(clip => clip.start == minute) {
       if stage.obstacle_to(clip) is some(obstacle) {
         skips.push(Skip { clip, obstacle })
@@ -39,7 +42,7 @@ pub fn Rehearsal.new(plan: Plan) -> Rehearsal {
     stages.push(stage)
   }
 
-  Rehearsal { stages, motions, skips }
+  Rehearsal { stages, handovers, motions, skips }
 }
 
 pub fn Rehearsal.last_second(self) -> Int { (@stages.size - 1) * 60 }
@@ -49,8 +52,9 @@ pub fn Rehearsal.rig_at(self, second: Int) -> Rig {
   @stages[(second / 60).clamp(0, @stages.size - 1)].rig_at(second)
 }
 
-// How the work that has finished by this minute leaves things, before any more begins.
-pub fn Rehearsal.settled_at(self, minute: Int) -> Rig { @stages[minute].settled }
+// The instant that opens a minute: the clips that end there are done, and the next haven't begun.
+// Between two tilts that touch, this is the only time that the brake has the tube.
+pub fn Rehearsal.handover_at(self, minute: Int) -> Rig { @handovers[minute] }
 
 pub fn Rehearsal.obstacle_to(self, id: ClipId) -> Obstacle? {
   @skips.first_where(skip => skip.clip.id == id)?.obstacle

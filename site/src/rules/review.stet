@@ -6,8 +6,9 @@ import ./rig { Holder, Obstacle, Rig }
 import ./torque { total_load }
 import ./units { Limit, Torque, exceeds }
 
-// `hoisted` is in tenths of a kilogram.
-pub data Reading { torque: Torque, holder: Holder, hoisted: Int }
+// `taken_from` had the same turning force as the second opened. It differs from `holder` when a
+// clip starts by taking the tube over. `hoisted` is in tenths of a kilogram.
+pub data Reading { torque: Torque, holder: Holder, taken_from: Holder, hoisted: Int }
 
 pub type Carrier = holder(Holder) | hoist
 pub type Problem = unsafe_pull(ClipId) | overload(Carrier) | skipped(ClipId, Obstacle)
@@ -38,8 +39,7 @@ pub fn Review.new(plan: Plan) -> Review {
   }
 
   rehearsal = Rehearsal(plan)
-  readings =
-    List.filled_by(rehearsal.last_second() + 1, second => measure(rehearsal.rig_at(second)))
+  readings = List.filled_by(rehearsal.last_second() + 1, second => measure(rehearsal, second))
   var findings = unsafe_pulls(plan.clips, readings, plan.setup.limits.brake)
   findings += all_overloads(readings, plan.setup.limits)
   findings += rehearsal.skips.map(skip => during(skip.clip, :skipped(skip.clip.id, skip.obstacle)))
@@ -57,8 +57,15 @@ spec fn is_within(rig: Rig, limits: Limits) -> Bool {
   not exceeds(rig.torque(), limit) and total_load(rig.parts).hoist <= limits.hoist.units
 }
 
-fn measure(rig: Rig) -> Reading {
-  Reading { torque: rig.torque(), holder: rig.holder, hoisted: total_load(rig.parts).hoist }
+fn measure(rehearsal: Rehearsal, second: Size) -> Reading {
+  rig = rehearsal.rig_at(second)
+  taken_from = if second % 60 == 0 { rehearsal.handover_at(second / 60).holder } else { rig.holder }
+  Reading {
+    torque: rig.torque(),
+    holder: rig.holder,
+    taken_from,
+    hoisted: total_load(rig.parts).hoist,
+  }
 }
 
 fn during(clip: Clip, problem: Problem) -> Finding {
@@ -99,7 +106,8 @@ fn is_ever_over(readings: [Reading], first: Size, last: Size, limit: Limit) -> B
 
 pub fn Reading.overloads(self, carrier: Carrier, limits: Limits) -> Bool {
   match carrier {
-    :holder(holder) => @holder == holder and exceeds(@torque, limits.for_holder(holder))
+    :holder(holder) =>
+      (holder == @holder or holder == @taken_from) and exceeds(@torque, limits.for_holder(holder))
     :hoist => @hoisted > limits.hoist.units
   }
 }
@@ -134,6 +142,18 @@ fn overloads(readings: [Reading], carrier: Carrier, limits: Limits) -> List<Find
   }
 
   found
+}
+
+// The telescope to draw for a second. That's the handover if it alone is overloaded, since the
+// problem could never be seen otherwise.
+pub fn Review.rig_to_show(self, second: Size, limits: Limits) -> Rig {
+  reading = @readings[second]
+  if reading.overloads(:holder(reading.taken_from), limits)
+      and not reading.overloads(:holder(reading.holder), limits) {
+    return @rehearsal.handover_at(second / 60)
+  }
+
+  @rehearsal.rig_at(second)
 }
 
 // The first of these seconds that has the largest turning force.

@@ -57,3 +57,37 @@ test "a telescope that's out of balance is flagged before any clip is added" {
 test "a clip that can't be done is a finding" {
   expect found(plan_of([:insert_pin, :tilt(40)])) == [(:skipped(2, :pinned), 120, 240)]
 }
+
+test "the brake is checked before a tilt that starts the job" {
+  // With no camera, the tube puts 980.665 N·m on whatever holds it level.
+  var plan = plan_of([:tilt(90)])
+  plan.parts = plan.parts[1..]
+  plan.setup.limits.motor = 2000
+  expect found(plan) == [(:overload(:holder(:brake)), 0, 0)]
+}
+
+test "the brake is checked between two tilts that touch" {
+  var plan = plan_of([:tilt(0), :tilt(90)])
+  plan.parts = plan.parts[1..]
+  plan.setup.limits.motor = 2000
+  plan.setup.first_tilt = 90
+  expect found(plan) == [(:overload(:holder(:brake)), 120, 120)]
+}
+
+test "the pin is checked even if it's pulled at once" {
+  var plan = plan_of([:pull_pin, :insert_pin, :pull_pin])
+  plan.parts = plan.parts[1..]
+  plan.setup.limits = Limits { motor: 0, brake: 981, pin: 980, hoist: 1.0 }
+  plan.setup.starts_pinned = true
+  pin = Problem.overload(:holder(:pin))
+  expect found(plan) == [(pin, 0, 0), (pin, 240, 240)]
+  plan.setup.limits.pin = 981
+  expect found(plan) == []
+}
+
+test "the brake isn't blamed for a tilt that goes on while other clips end and begin" {
+  // The weight is 400 mm out at minute 1, which is 680 N·m at 30°, and it's back by minute 2.
+  var plan = plan_with([(:tilt(90), 0, 3), (:slide(2, 400), 0, 1), (:slide(2, 0), 1, 1)])
+  plan.setup.limits.motor = 2000
+  expect found(plan) == []
+}

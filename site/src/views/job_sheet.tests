@@ -4,6 +4,7 @@ import ../examples { Example }
 import ../rules/clip { Work }
 import ../rules/fixtures { plan_of, plan_with }
 import ../rules/plan { Plan }
+import ../rules/units { Degrees }
 
 with test_tabs
 
@@ -62,4 +63,31 @@ test "the sheet has every step of the fullest job" {
 
 test "an empty job's sheet says what to do" {
   expect sheet_for(plan_of([])).is_visible("There are no steps yet. Add clips on the Plan screen.")
+}
+
+// The Main weight is 700 mm short, which is 150 kg × 0.7 m × 9.80665, or 1,029.7 N·m, when level.
+fn tail_heavy_job(first_tilt: Degrees, works: [Work]) -> Plan {
+  var plan = Plan { ..Example.blank.plan(), clips: plan_of(works).clips }
+  plan.parts[3] = plan.parts[3].slid_to(700)
+  plan.setup.limits.motor = 2000
+  plan.setup.first_tilt = first_tilt
+  plan
+}
+
+const brake_warning = "Brake overloaded. It carries up to 1,030 N·m, and its limit is 800 N·m."
+
+test "a job that starts on an overloaded brake isn't clear, though the motor takes over at once" {
+  tab = sheet_for(tail_heavy_job(0, [:tilt(90)]))
+  expect tab.texts(css(".sheet-verdict > *"))
+    == ["Don't work from this sheet. It has 1 problem.", "At 0:00: {brake_warning}"]
+  expect tab.texts(css(".caution")) == ["⚠ {brake_warning}"]
+}
+
+test "an overload between two tilts is put on the step that sets the brake, and can be looked at" {
+  tab = sheet_for(tail_heavy_job(90, [:tilt(0), :tilt(90)]))
+  expect column(tab, 3).map(work => work.contains(brake_warning)) == [true, false]
+  tab.click("Plan")
+  tab.click(css(".finding b", text: "Brake overloaded"))
+  expect tab.texts(css(".reading p, .gauge.over b, .clock b"))
+    == ["Tail-heavy at 0°. The brake can't hold it.", "Brake", "2:00"]
 }

@@ -74,7 +74,7 @@ fn nudge_by_key(id: ClipId, event: KeyEvent) {
 }
 
 view AddMenu(lane: Lane) {
-  live offers = choices.offers(lane, job.review.rehearsal.settled_at(clips.next_start))
+  live offers = choices.offers(lane, job.review.rehearsal.handover_at(clips.next_start))
 
   <menus.Menu
     class="plain add tone-{lane.name}"
