@@ -1,10 +1,12 @@
-// The steps of the draft job sheet.
+// The steps of the draft job sheet. Each instruction is written from the motion that was checked.
 import fields
 import ./figures
 import ./rules/balance { Slide }
-import ./rules/clip { Clip, Work }
+import ./rules/clip { Clip }
 import ./rules/plan { Plan }
+import ./rules/rehearsal { Rehearsal }
 import ./rules/review { Finding, Review }
+import ./rules/rig { Motion }
 import ./words
 
 pub data Step {
@@ -23,12 +25,15 @@ pub fn steps(plan: Plan, review: Review) -> List<Step> {
   List.filled_by(clips.size, at => {
     clip = clips[at]
     (first, last) = (clip.start * 60, clip.end() * 60 - 1)
-    work = instruction(plan, clip.work, review.rehearsal.slides_of(clip.id))
     findings = review.findings.filter(finding => concerns(finding, clip, review))
     Step {
       number: at + 1,
       minutes: "{clip.start}–{clip.end()}",
-      instruction: work + overlaps(clip, clips),
+      instruction: if review.rehearsal.motion_of(clip.id) is some(motion) {
+        instruction(plan, motion) + overlaps(clip, clips, review.rehearsal)
+      } else {
+        "Leave out “{words.title(plan, clip.work)}”."
+      },
       carried_by: holders(review, clip),
       peak: figures.force(review.readings[review.peak_second(first, last)].torque),
       warnings: findings.map(finding => warning(plan, review, finding)),
@@ -67,9 +72,10 @@ fn holders(review: Review, clip: Clip) -> Text {
 }
 
 // The balance may depend on two steps being done together, so the crew has to be told.
-fn overlaps(clip: Clip, clips: [Clip]) -> Text {
+fn overlaps(clip: Clip, clips: [Clip], rehearsal: Rehearsal) -> Text {
   var note = ""
   for at, other in clips {
+    if rehearsal.motion_of(other.id) is none { continue }
     if other.id != clip.id and other.start < clip.end() and clip.start < other.end() {
       note += " Keep pace with step {at + 1}."
     }
@@ -78,11 +84,8 @@ fn overlaps(clip: Clip, clips: [Clip]) -> Text {
   note
 }
 
-fn instruction(plan: Plan, work: Work, slides: [Slide]) -> Text {
-  if not slides.is_empty() {
-    return slides.map(slide => slide_instruction(plan, slide)).join(" ")
-  }
-
+fn instruction(plan: Plan, motion: Motion) -> Text {
+  work = motion.clip.work
   part = work.subject().map(id => words.part_name(plan, id)) else ""
   match work {
     :take_weight(id, percent) => {
@@ -94,15 +97,23 @@ fn instruction(plan: Plan, work: Work, slides: [Slide]) -> Text {
     :pick_up(_) => "Lift {part} from the floor to its mount."
     :bolt_on(_) => "Bolt on {part}, with the hoist still holding it."
     :release(_) => "Ease {part} onto the telescope, and unhook."
-    :slide(_, to) => "Slide {part} to {figures.offset(to)}."
-    :balance(_) => "Check the balance. No counterweight is moved."
+    :slide(_, _) | :balance(_) => slide_instruction(plan, motion.slides)
     :tilt(to) => "Tilt the tube to {to}°, and set the brake."
     :insert_pin => "Insert the locking pin, and check that it's fully home."
     :pull_pin => "With the brake set, pull the locking pin."
   }
 }
 
-fn slide_instruction(plan: Plan, slide: Slide) -> Text {
+// The weights were checked as moving together. One alone could throw the tube out of balance.
+fn slide_instruction(plan: Plan, slides: [Slide]) -> Text {
+  match slides.map(slide => route(plan, slide)) {
+    [] => "Check the balance. No counterweight is moved."
+    [only] => "Slide {only}."
+    routes => "Slide these together, starting and finishing at the same time: {routes.join("; ")}."
+  }
+}
+
+fn route(plan: Plan, slide: Slide) -> Text {
   (from, to) = (figures.offset(slide.from), figures.offset(slide.to))
-  "Slide {words.part_name(plan, slide.part)} from {from} to {to}."
+  "{words.part_name(plan, slide.part)} from {from} to {to}"
 }

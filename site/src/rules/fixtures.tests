@@ -2,7 +2,7 @@
 import ./clip { Clip, Work }
 import ./plan { Limits, Plan, Setup }
 import ./part { Direction, Part, Position, Rail }
-import ./units { Mass, Millimeters }
+import ./units { Degrees, Mass, Millimeters }
 
 pub fn instrument(id: Int, mass: Mass, along: Millimeters, across: Millimeters = 0) -> Part {
   Part { id, name: "Camera {id}", mass, position: Position { along, across } }
@@ -72,4 +72,26 @@ pub fn jumbled_plan(picks: [(Pick, Few, Few)]) -> Plan {
   }
 
   plan_with(timed)
+}
+
+// A jumbled job that starts out of balance, at any tilt. Part 5 is a second weight, which slides
+// across. Some slides and tilts run on under the next clip.
+pub fn lopsided_plan(picks: [(Pick, Few, Few)], first_tilt: Degrees, starts_pinned: Bool) -> Plan {
+  var plan = jumbled_plan(picks)
+  plan.setup = Setup { ..plan.setup, first_tilt, starts_pinned }
+  plan.setup.limits = Limits { motor: 700, brake: 500, pin: 600, hoist: 150.0 }
+  plan.parts[0] = instrument(1, 100.0, -1600, across: 300)
+  plan.parts = plan.parts + [counterweight(5, 100.0, 900, direction: :across)]
+  plan.clips = plan.clips.map(clip => {
+    work = if clip.work is :balance(_) and clip.id % 3 == 0 {
+      :balance(:this_tilt)
+    } else {
+      clip.work
+    }
+
+    runs_on = work.lane is :weights | :tilt and clip.id % 2 == 0
+    Clip { ..clip, work, minutes: if runs_on { 2 } else { 1 } }
+  })
+
+  plan
 }

@@ -60,10 +60,12 @@ pub fn Rehearsal.obstacle_to(self, id: ClipId) -> Obstacle? {
   @skips.first_where(skip => skip.clip.id == id)?.obstacle
 }
 
-pub fn Rehearsal.slides_of(self, id: ClipId) -> List<Slide> {
-  motion = @motions.first_where(motion => motion.clip.id == id) else return []
-  motion.slides
+// It's none for a clip that was left out.
+pub fn Rehearsal.motion_of(self, id: ClipId) -> Motion? {
+  @motions.first_where(motion => motion.clip.id == id)
 }
+
+pub fn Rehearsal.slides_of(self, id: ClipId) -> List<Slide> { @motion_of(id)?.slides else [] }
 
 fn Stage.rig_at(self, second: Int) -> Rig {
   claim are_same_parts(result.parts, @settled.parts)

@@ -24,7 +24,7 @@ pub view JobSheet() {
     </div>
     <Steps/>
     <p class="fine">
-      "Positions are measured from the tilt axis, and plus is toward the nose or the top of a level tube. The figures are for gravity alone, with no wind, friction or jolts. Have an engineer check this draft before anyone works from it."
+      "Do each step at an even pace, over the minutes given, since that's how it was checked. Positions are measured from the tilt axis, and plus is toward the nose or the top of a level tube. The figures are for gravity alone, with no wind, friction or jolts. Have an engineer check this draft before anyone works from it."
     </p>
     <footer><span>"Planned by"</span><span>"Checked by"</span><span>"Date"</span></footer>
   </article>

@@ -1,0 +1,163 @@
+// A crew that has only the words on the sheet. It shares no code with the rehearsal.
+import ./rules/fixtures { Few, Pick, counterweight, instrument, lopsided_plan, plan_of, plan_with }
+import ./rules/part { Part }
+import ./rules/units { Degrees }
+
+// Something that the crew changes at an even pace, from one second up to another.
+type Dial = tilt | pin | spot(name: Text) | hoisted(name: Text)
+data Turn { dial: Dial, to: Int, first: Int, end: Int }
+
+fn number(text: Str) -> Int {
+  text.replace("−", "-").replace(",", "").to_int() else panic("{text} isn't a number")
+}
+
+fn inside(text: Str, before: Str, after: Str) -> Text {
+  rest = text.cut_text(before).1 else panic("{text} has no {before}")
+  rest.cut_text(after).0
+}
+
+fn seconds_of(step: Step) -> (Int, Int) {
+  (number(step.minutes.cut_text("–").0) * 60, number(inside(step.minutes, "–", " ")) * 60)
+}
+
+// Unless it's told to move the weights together, a crew moves one and then the next.
+fn read_slides(words: Str, first: Int, end: Int) -> List<Turn> {
+  moves = words.split_text("Weight ").filter(move => move.contains(" from "))
+  share = if words.contains("together") { 0 } else { (end - first) / moves.size }
+  List.filled_by(moves.size, at => Turn {
+    dial: :spot("Weight {moves[at].cut(' ').0}"),
+    to: number(inside(moves[at], " to ", " mm")),
+    first: first + at * share,
+    end: end - (moves.size - 1 - at) * share,
+  })
+}
+
+fn read_step(step: Step) -> List<Turn> {
+  (words, (first, end)) = (step.instruction, seconds_of(step))
+  (dial, to): (Dial, Int) = match words.cut(' ').0 {
+    "Slide" => return read_slides(words, first, end)
+    "Hook" => (:hoisted(inside(words, "on to ", ",")), number(inside(words, "take ", "%")) * 10)
+    "Unbolt" => (:hoisted(inside(words, "Unbolt ", ",")), 1000)
+    "Ease" => (:hoisted(inside(words, "Ease ", " onto")), 0)
+    "Tilt" => (:tilt, number(inside(words, " to ", "°")) * 10)
+    "Insert" => (:pin, 1)
+    "With" => (:pin, 0)
+    "Lower" | "Lift" | "Bolt" | "Check" | "Leave" => return []
+    else => panic("the crew can't follow: {words}")
+  }
+
+  [Turn { dial, to, first, end }]
+}
+
+// As on the page, work goes in thousandths, and is complete for its last second.
+fn setting(turns: [Turn], dial: Dial, start: Int, second: Int) -> Int {
+  var value = start
+  for turn in turns.filter(turn => turn.dial == dial and turn.first <= second) {
+    done = (second - turn.first) * 1000 / (turn.end - turn.first)
+    value = if second >= turn.end - 1 { turn.to } else { value + (turn.to - value) * done / 1000 }
+  }
+
+  value
+}
+
+fn felt_force(plan: Plan, turns: [Turn], second: Int) -> F64 {
+  angle = (F64(setting(turns, :tilt, plan.setup.first_tilt * 10, second)) / 10.0).to_radians()
+  var force = 0.0
+  for part in plan.parts {
+    var along = Int(part.position.along), across = Int(part.position.across)
+    if part.rail()?.direction == :along { along = setting(turns, :spot(part.name), along, second) }
+    if part.rail()?.direction == :across {
+      across = setting(turns, :spot(part.name), across, second)
+    }
+
+    off = setting(
+      turns,
+      :hoisted(part.name),
+      if part.place == :set_down { 1000 } else { 0 },
+      second,
+    )
+    kilograms = F64(part.mass.units * (1000 - off)) / 1e4
+    force += kilograms * 9.80665 * (F64(along) * angle.cos() - F64(across) * angle.sin()) / 1e3
+  }
+
+  force.abs()
+}
+
+// What has the tube once the work that starts before `begun` has begun.
+fn felt_holder(plan: Plan, turns: [Turn], second: Int, begun: Int) -> Text {
+  var is_pinned = plan.setup.starts_pinned
+  for turn in turns.filter(turn => turn.first < begun) {
+    if turn.dial == :tilt and second < turn.end { return "Motor" }
+    if turn.dial == :pin { is_pinned = turn.to == 1 and second >= turn.end }
+  }
+
+  if is_pinned { "Pin" } else { "Brake" }
+}
+
+// The page rounds a force up, and shares a weight in tenths of a kilogram.
+const slack = 2.0
+
+fn expect_sheet_is_true(plan: Plan) {
+  review = Review(plan)
+  rows = steps(plan, review)
+  turns = rows.flat_map(read_step)
+  forces = List.filled_by(plan.end() * 60 + 1, second => felt_force(plan, turns, second))
+  for step in rows {
+    (first, end) = seconds_of(step)
+    peak = forces[first..end].max() else panic("a step takes time")
+    expect (F64(number(step.peak.cut(' ').0)) - peak).abs() <= slack
+    var held_by = Set<Text>()
+    for second in first..end { held_by.add(felt_holder(plan, turns, second, second + 1)) }
+    expect step.carried_by == held_by.map(name => name).join(", ")
+  }
+
+  limits = plan.setup.limits
+  for (name, limit) in [("Motor", limits.motor), ("Brake", limits.brake), ("Pin", limits.pin)] {
+    warned = review.findings.filter(finding => words.headline(plan, finding) == "{name} overloaded")
+    for second, force in forces {
+      has_it = [second, second + 1].any(begun => felt_holder(plan, turns, second, begun) == name)
+      if warned.any(finding => finding.first <= second <= finding.last) {
+        expect has_it and force > F64(limit) - slack
+      } else {
+        expect not has_it or force <= F64(limit) + slack
+      }
+    }
+  }
+}
+
+test "a crew that follows the sheet meets the forces, holders and overloads that it gives" (
+  picks: List<(Pick, Few, Few)>,
+  first_tilt: Degrees,
+  starts_pinned: Bool,
+) {
+  set_time_limit(120s)
+  expect_sheet_is_true(lopsided_plan(picks, first_tilt, starts_pinned))
+}
+
+test "weights that keep the balance only by moving together are to be moved together" {
+  // At 45° the two offsets cancel. Either slide alone would put 1,387 N·m on the brake.
+  var plan = plan_of([:balance(:every_tilt)])
+  plan.setup.first_tilt = 45
+  plan.setup.limits.brake = 800
+  plan.parts = [
+    Part { ..instrument(1, 2000.0, 100, across: 100), role: :structure },
+    counterweight(2, 200.0, 1500),
+    counterweight(3, 200.0, 1500, direction: :across),
+  ]
+  expect_sheet_is_true(plan)
+  expect steps(plan, Review(plan)).map(step => (step.instruction, step.peak)) == [
+    (
+      "Slide these together, starting and finishing at the same time: Weight 2 from 0 mm to −1,000 mm; Weight 3 from 0 mm to −1,000 mm.",
+      "0 N·m",
+    ),
+  ]
+}
+
+test "a clip that was left out of the check isn't given as work, or as a position" {
+  plan = plan_with([(:slide(2, 801), 0, 2), (:tilt(30), 0, 2), (:insert_pin, 1, 2)])
+  expect steps(plan, Review(plan)).map(step => step.instruction) == [
+    "Leave out “Slide: Weight 2”.",
+    "Tilt the tube to 30°, and set the brake.",
+    "Leave out “Insert pin”.",
+  ]
+}
