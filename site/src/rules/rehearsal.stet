@@ -2,7 +2,10 @@
 import ./balance { Slide, suggest }
 import ./clip { Clip, ClipId, Work }
 import ./plan { Plan }
-import ./rig { Motion, Obstacle, Rig, are_same_parts }
+import ./rig { Aspect, Motion, Obstacle, Rig, are_same_parts, aspect_of }
+import ./units { whole }
+
+part proofs/rehearsal
 
 // One minute of the job: what the finished work has left, and the work that's going on.
 data Stage { settled: Rig, running: List<Motion> = [] }
@@ -11,27 +14,33 @@ pub data Skip { clip: Clip, obstacle: Obstacle }
 
 pub type Rehearsal {
   stages: List<Stage>,
-  handovers: List<Rig>,
   pub readonly motions: List<Motion>,
   pub readonly skips: List<Skip>,
 }
-  claim @stages.size >= 1 and @handovers.size == @stages.size
+  claim @stages.size >= 1
+  claim are_sound(@stages)
+  claim are_running(@motions, @stages)
 
 // A clip that can't be done is left out, and the rest of the job goes on without it.
 pub fn Rehearsal.new(plan: Plan) -> Rehearsal {
   claim result.last_second() == plan.end() * 60
   claim every second: Int { are_same_parts(result.rig_at(second).parts, plan.parts) }
 
-  var stages = List<Stage>(), handovers = List<Rig>()
-  var motions = List<Motion>(), skips = List<Skip>()
+  var stages = List<Stage>(), motions = List<Motion>(), skips = List<Skip>()
   var stage = Stage { settled: plan.first_rig() }
   for minute in 0..=plan.end() {
+    invariant stages.size == minute
     invariant are_same_parts(stage.settled.parts, plan.parts)
     invariant every past in stages { are_same_parts(past.settled.parts, plan.parts) }
+    invariant stage.is_sound() and are_sound(stages) and are_running(motions, stages)
+    invariant if minute == 0 { stage.running.is_empty() } else { stage == stages[minute - 1] }
+    invariant every motion in motions { motion.clip.start < minute }
 
     stage.finish_work(minute)
-    handovers.push(stage.rig_at(minute * 60))
     for clip in plan.clips.filter(clip => clip.start == minute) {
+      invariant stage.is_sound() and are_running(motions, stages) and stage.runs(motions, minute)
+      invariant every motion in motions { motion.clip.start <= minute }
+
       if stage.obstacle_to(clip) is some(obstacle) {
         skips.push(Skip { clip, obstacle })
       } else {
@@ -42,19 +51,73 @@ pub fn Rehearsal.new(plan: Plan) -> Rehearsal {
     stages.push(stage)
   }
 
-  Rehearsal { stages, handovers, motions, skips }
+  Rehearsal { stages, motions, skips }
 }
 
 pub fn Rehearsal.last_second(self) -> Int { (@stages.size - 1) * 60 }
 
 // After the job's end, the telescope stays as it was left.
 pub fn Rehearsal.rig_at(self, second: Int) -> Rig {
+  claim if 0 <= second <= @last_second() {
+    is_held_rightly(
+      result,
+      @motions.filter(motion => motion.clip.start * 60 <= second < motion.clip.end() * 60),
+    )
+  }
+
   @stages[(second / 60).clamp(0, @stages.size - 1)].rig_at(second)
 }
 
 // The instant that opens a minute: the clips that end there are done, and the next haven't begun.
 // Between two tilts that touch, this is the only time that the brake has the tube.
-pub fn Rehearsal.handover_at(self, minute: Int) -> Rig { @handovers[minute] }
+pub fn Rehearsal.handover_at(self, minute: Int) -> Rig {
+  require 0 <= minute * 60 <= @last_second()
+  claim is_held_rightly(
+    result,
+    @motions.filter(motion => motion.clip.start < minute < motion.clip.end()),
+  )
+
+  stage = @stages[minute]
+  going_on = stage.running.filter(motion => motion.clip.start < minute)
+  spec under_way = @motions.filter(motion => motion.clip.start < minute < motion.clip.end())
+  prove every motion in going_on { under_way.has(motion) }
+  prove every motion in under_way { going_on.has(motion) }
+  Stage { settled: stage.settled, running: going_on }.rig_at(minute * 60)
+}
+
+// The motor has the tube during a tilt, when it's free to turn. The pin has it while it's fully
+// home and nobody is working on it. The brake has it at all other times.
+pub spec fn is_held_rightly(rig: Rig, under_way: [Motion]) -> Bool {
+  if any motion in under_way { motion.clip.work is :tilt(_) } {
+    rig.holder == :motor and rig.is_free_to_turn()
+  } else if any motion in under_way { motion.clip.work is :insert_pin | :pull_pin } {
+    rig.holder == :brake
+  } else {
+    rig.holder == if rig.pin_depth == whole { :pin } else { :brake }
+  }
+}
+
+// From one second to the next, the tube never moves while it's pinned or hooked to the hoist.
+pub proof fn turns_only_when_free(rehearsal: Rehearsal, second: Int) {
+  require 0 <= second < rehearsal.last_second()
+
+  spec now = rehearsal.rig_at(second)
+  spec next = rehearsal.rig_at(second + 1)
+  claim if now.tilt != next.tilt {
+    now.holder == :motor
+      and now.is_free_to_turn()
+      and next.holder == :motor
+      and next.is_free_to_turn()
+  }
+
+  spec stage = rehearsal.stages[second / 60]
+  spec following = rehearsal.stages[(second + 1) / 60]
+  prove is_partway(now, stage.settled, stage.running, second)
+  prove is_partway(next, following.settled, following.running, second + 1)
+  if second % 60 == 59 {
+    turns_on_into_next_minute(rehearsal.motions, stage, following, (second + 1) / 60, now, next)
+  }
+}
 
 pub fn Rehearsal.obstacle_to(self, id: ClipId) -> Obstacle? {
   @skips.first_where(skip => skip.clip.id == id)?.obstacle
@@ -68,17 +131,33 @@ pub fn Rehearsal.motion_of(self, id: ClipId) -> Motion? {
 pub fn Rehearsal.slides_of(self, id: ClipId) -> List<Slide> { @motion_of(id)?.slides else [] }
 
 fn Stage.rig_at(self, second: Int) -> Rig {
+  proved require @is_sound()
   claim are_same_parts(result.parts, @settled.parts)
+  claim is_partway(result, @settled, @running, second)
+  claim is_held_rightly(result, @running)
 
   var rig = @settled
-  for motion in @running { rig.advance(motion, motion.clip.progress(second)) }
+  for done, motion in @running {
+    invariant are_same_parts(rig.parts, @settled.parts)
+    invariant is_partway(rig, @settled, @running[..done], second)
+
+    rig.advance(motion, motion.clip.progress(second))
+  }
+
   rig
 }
 
 fn Stage.finish_work(edit self, minute: Int) {
+  proved require @is_sound()
   claim are_same_parts(@settled.parts, old @settled.parts)
+  claim is_finished(@settled, old @settled, old @running, minute)
+  claim @running == (old @running).filter(motion => motion.clip.end() > minute)
+  claim @is_sound()
 
-  for motion in @running {
+  for done, motion in @running {
+    invariant are_same_parts(@settled.parts, old @settled.parts)
+    invariant is_finished(@settled, old @settled, @running[..done], minute)
+
     if motion.clip.end() == minute { @settled.finish(motion) }
   }
 
@@ -86,6 +165,9 @@ fn Stage.finish_work(edit self, minute: Int) {
 }
 
 fn Stage.obstacle_to(self, clip: Clip) -> Obstacle? {
+  proved require @is_sound()
+  claim if result is none { @has_room_for(clip.work) }
+
   if @running.any(motion => is_in_the_way(motion, clip.work)) { return :clash }
   @rig_at(clip.start * 60).obstacle_to(clip.work)
 }
@@ -95,6 +177,10 @@ fn is_in_the_way(motion: Motion, work: Work) -> Bool {
 }
 
 fn Stage.begin(edit self, clip: Clip) -> Motion {
+  proved require @is_sound() and @has_room_for(clip.work)
+  claim result.clip == clip and @running == old @running + [result]
+  claim @settled == old @settled and @is_sound()
+
   motion = Motion { clip, slides: slides_for(clip.work, @rig_at(clip.start * 60)) }
   @running.push(motion)
   motion

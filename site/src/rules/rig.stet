@@ -1,7 +1,7 @@
 // The telescope and its hoist at one moment, and what each kind of work does to them.
 import ./balance { Slide, suggest }
 import ./clip { Clip, Work }
-import ./part { Part, PartId, Place }
+import ./part { Part, PartId, Place, Position }
 import ./torque { imbalance }
 import ./units { Fraction, Tilt, Torque, between, whole }
 
@@ -33,12 +33,77 @@ pub table Obstacle | reason: Str {
 
 // Work that has begun. Its slides are fixed as it starts, so they're the ones on the job sheet.
 pub data Motion { clip: Clip, slides: List<Slide> }
+  where slides.is_empty() or clip.work.lane == :weights
 
-// No part has been lost or added, and each weighs what it did.
+// No part has been lost or added, and each has the weight and the rail that it had.
 pub spec fn are_same_parts(parts: [Part], before: [Part]) -> Bool {
   parts.size == before.size and every at in 0..parts.size {
-    parts[at].id == before[at].id and parts[at].mass == before[at].mass
+    parts[at].id == before[at].id
+      and parts[at].mass == before[at].mass
+      and parts[at].role == before[at].role
   }
+}
+
+// The pin is all the way out, and nothing is hooked to the hoist.
+pub spec fn Rig.is_free_to_turn(self) -> Bool {
+  @pin_depth == 0 and every part in @parts { part.place is :on_telescope | :set_down }
+}
+
+// Each kind of work changes just one aspect of the telescope.
+pub type Aspect = axis | positions | places
+
+pub spec fn aspect_of(work: Work) -> Aspect {
+  match work {
+    :tilt(_) | :insert_pin | :pull_pin => :axis
+    :balance(_) | :slide(_, _) => :positions
+    else => :places
+  }
+}
+
+pub spec fn Rig.agrees_with(self, other: Rig, aspect: Aspect) -> Bool {
+  @parts.size == other.parts.size and match aspect {
+    :axis => @tilt == other.tilt and @holder == other.holder and @pin_depth == other.pin_depth
+    :positions => every at in 0..@parts.size { @parts[at].position == other.parts[at].position }
+    :places => every at in 0..@parts.size { @parts[at].place == other.parts[at].place }
+  }
+}
+
+// The motion's aspect is as it would be this far into the work, had that begun from `start`.
+pub spec fn Rig.shows(self, motion: Motion, progress: Fraction, start: Rig) -> Bool {
+  @parts.size == start.parts.size and match motion.clip.work {
+    :tilt(to) => @tilt == between(start.tilt, to * 10, progress)
+      and @holder == :motor
+      and @pin_depth == start.pin_depth
+    :insert_pin => @tilt == start.tilt and @holder == start.holder and @pin_depth == progress
+    :pull_pin => @tilt == start.tilt and @holder == :brake and @pin_depth == whole - progress
+    :balance(_) | :slide(_, _) => every at in 0..@parts.size {
+      @parts[at].position == position_after(start.parts[at], motion.slides, progress)
+    }
+    else => every at in 0..@parts.size {
+      @parts[at].place == place_after(start.parts[at], motion.clip.work, progress)
+    }
+  }
+}
+
+pub spec fn Rig.shows_finished(self, motion: Motion, start: Rig) -> Bool {
+  @parts.size == start.parts.size and match motion.clip.work {
+    :tilt(to) => @tilt == to * 10 and @holder == :brake and @pin_depth == start.pin_depth
+    :insert_pin => @tilt == start.tilt and @holder == :pin and @pin_depth == whole
+    else => @shows(motion, whole, start)
+  }
+}
+
+pub spec fn position_after(part: Part, slides: [Slide], progress: Fraction) -> Position {
+  slide = slides.first_where(slide => slide.part == part.id) else return part.position
+  :counterweight(rail) = part.role else return part.position
+  part.position.moved(
+    rail.direction,
+    between(slide.from, slide.to, progress).clamp(rail.low, rail.high),
+  )
+}
+
+pub spec fn place_after(part: Part, work: Work, progress: Fraction) -> Place {
+  if work.subject() == part.id { place_during(work, part.place, progress) } else { part.place }
 }
 
 pub fn Rig.torque(self) -> Torque { imbalance(@parts, @tilt) }
@@ -84,6 +149,10 @@ fn obstacle_to_moving(part: Part, work: Work) -> Obstacle? {
 // Does some or all of the work, starting from how things were before it began.
 pub fn Rig.advance(edit self, motion: Motion, progress: Fraction) {
   claim are_same_parts(@parts, old @parts)
+  claim @shows(motion, progress, old self)
+  claim every aspect: Aspect {
+    aspect == aspect_of(motion.clip.work) or @agrees_with(old self, aspect)
+  }
 
   match motion.clip.work {
     :tilt(degrees) => {
@@ -98,6 +167,12 @@ pub fn Rig.advance(edit self, motion: Motion, progress: Fraction) {
 
 // Completes the work, and hands the turning force to whatever holds it next.
 pub fn Rig.finish(edit self, motion: Motion) {
+  claim are_same_parts(@parts, old @parts)
+  claim @shows_finished(motion, old self)
+  claim every aspect: Aspect {
+    aspect == aspect_of(motion.clip.work) or @agrees_with(old self, aspect)
+  }
+
   @advance(motion, whole)
   if motion.clip.work is :tilt(_) { @holder = :brake }
   if motion.clip.work is :insert_pin { @holder = :pin }

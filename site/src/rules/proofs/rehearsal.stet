@@ -1,0 +1,111 @@
+// What the proofs about a rehearsal rely on. None of it runs.
+part of rehearsal
+
+// Left alone, the tube is on the pin with that fully home, or on the brake with the pin right out.
+spec fn is_at_rest(rig: Rig) -> Bool {
+  (rig.holder == :pin and rig.pin_depth == whole) or (rig.holder == :brake and rig.pin_depth == 0)
+}
+
+spec fn is_ready_for(rig: Rig, work: Work) -> Bool {
+  match work {
+    :tilt(_) => rig.holder == :brake and rig.is_free_to_turn()
+    :insert_pin => rig.holder == :brake
+    :pull_pin => rig.holder == :pin
+    else => true
+  }
+}
+
+// No two motions share an aspect, and the hoist is idle during a tilt.
+spec fn Stage.is_sound(self) -> Bool {
+  is_at_rest(@settled)
+    and (every motion in @running { is_ready_for(@settled, motion.clip.work) })
+    and every later in 0..@running.size {
+      every earlier in 0..later {
+        are_apart(@running[earlier].clip.work, @running[later].clip.work)
+      }
+    }
+}
+
+spec fn are_apart(one: Work, other: Work) -> Bool {
+  aspect_of(one) != aspect_of(other)
+    and not (one is :tilt(_) and aspect_of(other) == :places)
+    and not (other is :tilt(_) and aspect_of(one) == :places)
+}
+
+spec fn Stage.has_room_for(self, work: Work) -> Bool {
+  is_ready_for(@settled, work) and every motion in @running { are_apart(motion.clip.work, work) }
+}
+
+spec fn is_partway(rig: Rig, settled: Rig, running: [Motion], second: Int) -> Bool {
+  (every motion in running { rig.shows(motion, motion.clip.progress(second), settled) })
+    and every aspect: Aspect {
+      rig.agrees_with(settled, aspect)
+        or any motion in running { aspect_of(motion.clip.work) == aspect }
+    }
+}
+
+spec fn is_finished(rig: Rig, settled: Rig, running: [Motion], minute: Int) -> Bool {
+  (every motion in running {
+    if motion.clip.end() == minute { rig.shows_finished(motion, settled) }
+  })
+    and every aspect: Aspect {
+      rig.agrees_with(settled, aspect) or any motion in running {
+        motion.clip.end() == minute and aspect_of(motion.clip.work) == aspect
+      }
+    }
+}
+
+// Each minute is sound, and starts from what the one before left.
+spec fn are_sound(stages: [Stage]) -> Bool {
+  (every stage in stages { stage.is_sound() }) and every minute in 1..stages.size {
+    is_finished(
+      stages[minute].settled,
+      stages[minute - 1].settled,
+      stages[minute - 1].running,
+      minute,
+    )
+  }
+}
+
+spec fn Stage.runs(self, motions: [Motion], minute: Int) -> Bool {
+  (every motion in @running {
+    motions.has(motion) and motion.clip.start <= minute < motion.clip.end()
+  })
+    and every motion in motions {
+      if motion.clip.start <= minute < motion.clip.end() { @running.has(motion) }
+    }
+}
+
+spec fn are_running(motions: [Motion], stages: [Stage]) -> Bool {
+  every minute, stage in stages { stage.runs(motions, minute) }
+}
+
+// If the tube moves as one minute passes into the next, the same tilt is running in both.
+proof fn turns_on_into_next_minute(
+  motions: [Motion],
+  stage: Stage,
+  following: Stage,
+  minute: Size,
+  now: Rig,
+  next: Rig,
+) {
+  require minute >= 1, stage.is_sound(), following.is_sound()
+  require stage.runs(motions, minute - 1), following.runs(motions, minute)
+  require is_finished(following.settled, stage.settled, stage.running, minute)
+  require is_partway(now, stage.settled, stage.running, minute * 60 - 1)
+  require is_partway(next, following.settled, following.running, minute * 60)
+  claim now.tilt == next.tilt or any motion in stage.running {
+    motion.clip.work is :tilt(_) and following.running.has(motion)
+  }
+
+  if not any motion in stage.running {
+    motion.clip.work is :tilt(_) and motion.clip.end() > minute
+  } {
+    prove now.tilt == following.settled.tilt
+    prove every motion in following.running {
+      if motion.clip.work is :tilt(_) { motion.clip.start == minute }
+    }
+
+    prove next.tilt == following.settled.tilt
+  }
+}
