@@ -1,5 +1,5 @@
 // Works out where the counterweights should go.
-import ./part { Part, PartId }
+import ./part { Part, PartId, have_own_ids }
 import ./torque { imbalance, leverage, part_torque }
 import ./units { Millimeters, Tilt, Torque, upright }
 
@@ -11,8 +11,12 @@ pub data Slide { key part: PartId, from: Millimeters, to: Millimeters }
 pub fn suggest(parts: [Part], tilt: Tilt, goal: Goal) -> List<Slide> {
   // Only a counterweight that's on the telescope is moved, and never past an end of its rail.
   claim every slide in result {
-    any part in parts { is_on_rail(slide, part) }
+    any part in parts {
+      is_on_rail(slide, part) and starts_at(slide, part) and part.place == :on_telescope
+    }
   }
+
+  claim if have_own_ids(parts) { are_distinct(result) }
 
   balanced = match goal {
     :this_tilt => balanced_at(parts, tilt)
@@ -33,9 +37,33 @@ pub fn suggest(parts: [Part], tilt: Tilt, goal: Goal) -> List<Slide> {
   slides
 }
 
-spec fn is_on_rail(slide: Slide, part: Part) -> Bool {
+// The slide is for this counterweight, and both of its ends are on the rail.
+pub spec fn is_on_rail(slide: Slide, part: Part) -> Bool {
   :counterweight(rail) = part.role else return false
-  part.id == slide.part and part.place == :on_telescope and rail.low <= slide.to <= rail.high
+  part.id == slide.part
+    and rail.low <= slide.from <= rail.high
+    and rail.low <= slide.to <= rail.high
+}
+
+pub spec fn are_on_rails(slides: [Slide], parts: [Part]) -> Bool {
+  every slide in slides {
+    any part in parts { is_on_rail(slide, part) }
+  }
+}
+
+pub spec fn starts_at(slide: Slide, part: Part) -> Bool { spot_of(part) == slide.from }
+
+// Where a counterweight is along its rail.
+pub spec fn spot_of(part: Part) -> Int? {
+  :counterweight(rail) = part.role else return none
+  Int(part.position.toward(rail.direction))
+}
+
+// No weight is sent to two places.
+pub spec fn are_distinct(slides: [Slide]) -> Bool {
+  every one in slides {
+    every other in slides { one.part != other.part or one == other }
+  }
 }
 
 // The weight with the most effect goes first, which leaves the finer ones to trim what's left.

@@ -32,6 +32,12 @@ pub data Part {
 // A weight divided among what carries it, in tenths of a kilogram.
 pub data Load { telescope: Int = 0, hoist: Int = 0, floor: Int = 0 }
 
+pub spec fn have_own_ids(parts: [Part]) -> Bool {
+  every one in 0..parts.size {
+    every other in 0..parts.size { one == other or parts[one].id != parts[other].id }
+  }
+}
+
 pub fn Rail.has(self, spot: Int) -> Bool { @low <= spot <= @high }
 
 pub fn Position.toward(self, direction: Direction) -> Millimeters {

@@ -1,7 +1,7 @@
 // Everything that the planner enters: the telescope, its limits and the clips.
 import json { Json }
 import ./clip { Clip, ClipId, Minute }
-import ./part { Name, Part, PartId }
+import ./part { Name, Part, PartId, have_own_ids }
 import ./rig { Holder, Rig }
 import ./units { Degrees, Limit, Mass, whole }
 
@@ -24,15 +24,23 @@ pub data Setup {
 }
 
 pub type Parts = List<Part>
-  where it.size <= max_parts
-    and Set.of(it.map(part => part.id)).size == it.size
-    and not it.any(part => part.is_hooked())
+  where it.size <= max_parts and ids_differ(it) and not it.any(part => part.is_hooked())
 
 pub type Clips = List<Clip>
   where it.size <= max_clips and Set.of(it.map(clip => clip.id)).size == it.size
 
 pub data Plan { setup: Setup, parts: Parts, clips: Clips }
 pub Plan is Json
+
+fn ids_differ(parts: [Part]) -> Bool {
+  claim result == have_own_ids(parts)
+
+  for at, part in parts {
+    if parts[..at].any(earlier => earlier.id == part.id) { return false }
+  }
+
+  true
+}
 
 pub fn Limits.for_holder(self, holder: Holder) -> Limit {
   match holder {
@@ -53,6 +61,14 @@ pub fn Plan.end(self) -> Minute {
 }
 
 pub fn Plan.first_rig(self) -> Rig {
+  claim have_own_ids(result.parts)
+
   rig = Rig { parts: @parts, tilt: @setup.first_tilt * 10 }
   if @setup.starts_pinned { Rig { ..rig, holder: :pin, pin_depth: whole } } else { rig }
+}
+
+test "ids differ just when a set of them is as large, which is how older saves were checked" (
+  parts: List<Part>,
+) {
+  expect ids_differ(parts) == (Set.of(parts.map(part => part.id)).size == parts.size)
 }

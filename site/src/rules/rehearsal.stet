@@ -1,9 +1,10 @@
 // Plays a plan through, so that the telescope can be looked at in any second of the job.
-import ./balance { Slide, suggest }
+import ./balance { Slide, are_distinct, are_on_rails, is_on_rail, spot_of, starts_at, suggest }
 import ./clip { Clip, ClipId, Work }
+import ./part { Place, have_own_ids }
 import ./plan { Plan }
 import ./rig { Aspect, Motion, Obstacle, Rig, are_same_parts, aspect_of }
-import ./units { whole }
+import ./units { between, whole }
 
 part proofs/rehearsal
 
@@ -13,18 +14,27 @@ data Stage { settled: Rig, running: List<Motion> = [] }
 pub data Skip { clip: Clip, obstacle: Obstacle }
 
 pub type Rehearsal {
+  pub readonly plan: Plan,
   stages: List<Stage>,
   pub readonly motions: List<Motion>,
   pub readonly skips: List<Skip>,
 }
-  claim @stages.size >= 1
+  // Every slide that's made, whether suggested or typed in, is on the rail that was entered.
+  claim every motion in @motions { are_on_rails(motion.slides, @plan.parts) }
+  claim every motion in @motions { @plan.clips.has(motion.clip) }
+  claim @stages.size == @plan.end() + 1
+  claim every stage in @stages { are_same_parts(stage.settled.parts, @plan.parts) }
+  claim @stages[0].settled == @plan.first_rig()
   claim are_sound(@stages)
   claim are_running(@motions, @stages)
 
 // A clip that can't be done is left out, and the rest of the job goes on without it.
 pub fn Rehearsal.new(plan: Plan) -> Rehearsal {
+  claim result.plan == plan
+
+  // Each clip is either done, or listed as left out.
+  claim every clip in plan.clips { is_listed(clip, result.motions, result.skips) }
   claim result.last_second() == plan.end() * 60
-  claim every second: Int { are_same_parts(result.rig_at(second).parts, plan.parts) }
 
   var stages = List<Stage>(), motions = List<Motion>(), skips = List<Skip>()
   var stage = Stage { settled: plan.first_rig() }
@@ -35,29 +45,32 @@ pub fn Rehearsal.new(plan: Plan) -> Rehearsal {
     invariant stage.is_sound() and are_sound(stages) and are_running(motions, stages)
     invariant if minute == 0 { stage.running.is_empty() } else { stage == stages[minute - 1] }
     invariant every motion in motions { motion.clip.start < minute }
-
-    stage.finish_work(minute)
-    for clip in plan.clips.filter(clip => clip.start == minute) {
-      invariant stage.is_sound() and are_running(motions, stages) and stage.runs(motions, minute)
-      invariant every motion in motions { motion.clip.start <= minute }
-
-      if stage.obstacle_to(clip) is some(obstacle) {
-        skips.push(Skip { clip, obstacle })
-      } else {
-        motions.push(stage.begin(clip))
-      }
+    invariant every motion in motions {
+      are_on_rails(motion.slides, plan.parts) and plan.clips.has(motion.clip)
     }
 
+    invariant (stages.first() else stage).settled == plan.first_rig()
+    invariant every clip in plan.clips { clip.start >= minute or is_listed(clip, motions, skips) }
+
+    stage.finish_work(minute)
+    (begun, left_out) = stage.begin_work(plan.clips.filter(clip => clip.start == minute))
+    motions += begun
+    skips += left_out
     stages.push(stage)
   }
 
-  Rehearsal { stages, motions, skips }
+  Rehearsal { plan, stages, motions, skips }
+}
+
+pub spec fn is_listed(clip: Clip, motions: [Motion], skips: [Skip]) -> Bool {
+  (any motion in motions { motion.clip == clip }) or any skip in skips { skip.clip == clip }
 }
 
 pub fn Rehearsal.last_second(self) -> Int { (@stages.size - 1) * 60 }
 
 // After the job's end, the telescope stays as it was left.
 pub fn Rehearsal.rig_at(self, second: Int) -> Rig {
+  claim are_same_parts(result.parts, @plan.parts)
   claim if 0 <= second <= @last_second() {
     is_held_rightly(
       result,
@@ -72,6 +85,7 @@ pub fn Rehearsal.rig_at(self, second: Int) -> Rig {
 // Between two tilts that touch, this is the only time that the brake has the tube.
 pub fn Rehearsal.handover_at(self, minute: Int) -> Rig {
   require 0 <= minute * 60 <= @last_second()
+  claim if minute == 0 { result == @plan.first_rig() }
   claim is_held_rightly(
     result,
     @motions.filter(motion => motion.clip.start < minute < motion.clip.end()),
@@ -119,6 +133,22 @@ pub proof fn turns_only_when_free(rehearsal: Rehearsal, second: Int) {
   }
 }
 
+// Throughout a clip, each of its weights has gone the same fraction of its way. So they start
+// together from where the slides say, and finish together where the slides say.
+pub proof fn slides_together(rehearsal: Rehearsal, motion: Motion, slide: Slide, second: Int) {
+  require rehearsal.motions.has(motion), motion.slides.has(slide)
+  require motion.clip.start * 60 <= second < motion.clip.end() * 60
+  claim every part in rehearsal.rig_at(second).parts {
+    if part.id == slide.part {
+      spot_of(part) == between(slide.from, slide.to, motion.clip.progress(second))
+    }
+  }
+
+  spec stage = rehearsal.stages[second / 60]
+  prove stage.running.has(motion)
+  prove rehearsal.rig_at(second).shows(motion, motion.clip.progress(second), stage.settled)
+}
+
 pub fn Rehearsal.obstacle_to(self, id: ClipId) -> Obstacle? {
   @skips.first_where(skip => skip.clip.id == id)?.obstacle
 }
@@ -135,11 +165,13 @@ fn Stage.rig_at(self, second: Int) -> Rig {
   claim are_same_parts(result.parts, @settled.parts)
   claim is_partway(result, @settled, @running, second)
   claim is_held_rightly(result, @running)
+  claim if @running.is_empty() { result == @settled }
 
   var rig = @settled
   for done, motion in @running {
     invariant are_same_parts(rig.parts, @settled.parts)
     invariant is_partway(rig, @settled, @running[..done], second)
+    invariant done > 0 or rig == @settled
 
     rig.advance(motion, motion.clip.progress(second))
   }
@@ -151,17 +183,47 @@ fn Stage.finish_work(edit self, minute: Int) {
   proved require @is_sound()
   claim are_same_parts(@settled.parts, old @settled.parts)
   claim is_finished(@settled, old @settled, old @running, minute)
+  claim if (old @running).is_empty() { @settled == old @settled }
   claim @running == (old @running).filter(motion => motion.clip.end() > minute)
   claim @is_sound()
 
   for done, motion in @running {
     invariant are_same_parts(@settled.parts, old @settled.parts)
     invariant is_finished(@settled, old @settled, @running[..done], minute)
+    invariant done > 0 or @settled == old @settled
 
     if motion.clip.end() == minute { @settled.finish(motion) }
   }
 
   @running.retain(motion => motion.clip.end() > minute)
+}
+
+fn Stage.begin_work(edit self, clips: [Clip]) -> (List<Motion>, List<Skip>) {
+  proved require @is_sound()
+  claim @settled == old @settled and @running == old @running + result.0 and @is_sound()
+  claim every motion in result.0 {
+    clips.has(motion.clip) and are_on_rails(motion.slides, @settled.parts)
+  }
+
+  claim every clip in clips { is_listed(clip, result.0, result.1) }
+
+  var begun = List<Motion>(), skips = List<Skip>()
+  for done, clip in clips {
+    invariant @settled == old @settled and @running == old @running + begun and @is_sound()
+    invariant every motion in begun {
+      clips.has(motion.clip) and are_on_rails(motion.slides, @settled.parts)
+    }
+
+    invariant every past in clips[..done] { is_listed(past, begun, skips) }
+
+    if @obstacle_to(clip) is some(obstacle) {
+      skips.push(Skip { clip, obstacle })
+    } else {
+      begun.push(@begin(clip))
+    }
+  }
+
+  (begun, skips)
 }
 
 fn Stage.obstacle_to(self, clip: Clip) -> Obstacle? {
@@ -180,6 +242,7 @@ fn Stage.begin(edit self, clip: Clip) -> Motion {
   proved require @is_sound() and @has_room_for(clip.work)
   claim result.clip == clip and @running == old @running + [result]
   claim @settled == old @settled and @is_sound()
+  claim are_on_rails(result.slides, @settled.parts)
 
   motion = Motion { clip, slides: slides_for(clip.work, @rig_at(clip.start * 60)) }
   @running.push(motion)
@@ -187,6 +250,10 @@ fn Stage.begin(edit self, clip: Clip) -> Motion {
 }
 
 fn slides_for(work: Work, rig: Rig) -> List<Slide> {
+  proved require have_own_ids(rig.parts) and is_ready_for(rig, work)
+  claim can_slide(rig, result) and are_on_rails(result, rig.parts)
+  claim result.is_empty() or work.lane == :weights
+
   match work {
     :balance(goal) => suggest(rig.parts, rig.tilt, goal)
     :slide(id, to) => {

@@ -11,14 +11,42 @@ spec fn is_ready_for(rig: Rig, work: Work) -> Bool {
     :tilt(_) => rig.holder == :brake and rig.is_free_to_turn()
     :insert_pin => rig.holder == :brake
     :pull_pin => rig.holder == :pin
-    else => true
+    :balance(_) => true
+    :slide(id, to) => every part in rig.parts {
+      if part.id == id {
+        part.role is :counterweight(rail) and rail.low <= to <= rail.high
+      }
+    }
+    else => every part in rig.parts {
+      if part.id == work.subject() { can_begin(work, part.place) }
+    }
+  }
+}
+
+spec fn can_begin(work: Work, place: Place) -> Bool {
+  match work {
+    :take_weight(_, _) => place is :on_telescope | :shared(_)
+    :unbolt(_) | :release(_) => place is :shared(_)
+    :set_down(_) | :bolt_on(_) => place is :on_hoist(_)
+    else => place is :set_down
+  }
+}
+
+spec fn can_slide(rig: Rig, slides: [Slide]) -> Bool {
+  are_distinct(slides) and every slide in slides {
+    every part in rig.parts {
+      if part.id == slide.part { is_on_rail(slide, part) and starts_at(slide, part) }
+    }
   }
 }
 
 // No two motions share an aspect, and the hoist is idle during a tilt.
 spec fn Stage.is_sound(self) -> Bool {
+  opaque
   is_at_rest(@settled)
+    and have_own_ids(@settled.parts)
     and (every motion in @running { is_ready_for(@settled, motion.clip.work) })
+    and (every motion in @running { can_slide(@settled, motion.slides) })
     and every later in 0..@running.size {
       every earlier in 0..later {
         are_apart(@running[earlier].clip.work, @running[later].clip.work)
@@ -45,6 +73,7 @@ spec fn is_partway(rig: Rig, settled: Rig, running: [Motion], second: Int) -> Bo
 }
 
 spec fn is_finished(rig: Rig, settled: Rig, running: [Motion], minute: Int) -> Bool {
+  opaque
   (every motion in running {
     if motion.clip.end() == minute { rig.shows_finished(motion, settled) }
   })
