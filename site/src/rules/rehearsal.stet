@@ -4,6 +4,7 @@ import ./clip { Clip, ClipId, Work }
 import ./part { Place, have_own_ids }
 import ./plan { Plan }
 import ./rig { Aspect, Motion, Obstacle, Rig, are_same_parts, aspect_of }
+import ./torque { are_hung_alike, same_weights_turn_alike, total_load }
 import ./units { between, whole }
 
 part proofs/rehearsal
@@ -85,18 +86,19 @@ pub fn Rehearsal.rig_at(self, second: Int) -> Rig {
 // Between two tilts that touch, this is the only time that the brake has the tube.
 pub fn Rehearsal.handover_at(self, minute: Int) -> Rig {
   require 0 <= minute * 60 <= @last_second()
+  claim is_handover(result, @stages[minute], minute)
   claim if minute == 0 { result == @plan.first_rig() }
+  claim are_same_parts(result.parts, @plan.parts)
   claim is_held_rightly(
     result,
     @motions.filter(motion => motion.clip.start < minute < motion.clip.end()),
   )
 
-  stage = @stages[minute]
-  going_on = stage.running.filter(motion => motion.clip.start < minute)
+  handover = @stages[minute].before(minute)
   spec under_way = @motions.filter(motion => motion.clip.start < minute < motion.clip.end())
-  prove every motion in going_on { under_way.has(motion) }
-  prove every motion in under_way { going_on.has(motion) }
-  Stage { settled: stage.settled, running: going_on }.rig_at(minute * 60)
+  prove every motion in handover.running { under_way.has(motion) }
+  prove every motion in under_way { handover.running.has(motion) }
+  handover.rig_at(minute * 60)
 }
 
 // The motor has the tube during a tilt, when it's free to turn. The pin has it while it's fully
@@ -133,6 +135,83 @@ pub proof fn turns_only_when_free(rehearsal: Rehearsal, second: Int) {
   }
 }
 
+// In each of its seconds, a clip is as far along as its progress says, whatever else is going on.
+pub proof fn does_each_motion(rehearsal: Rehearsal, motion: Motion, second: Int) {
+  require rehearsal.motions.has(motion), motion.clip.start * 60 <= second < motion.clip.end() * 60
+
+  spec start = rehearsal.handover_at(motion.clip.start)
+  claim rehearsal.rig_at(second).shows(motion, motion.clip.progress(second), start)
+
+  spec aspect = aspect_of(motion.clip.work)
+  spec stage = rehearsal.stages[second / 60]
+  prove stage.running.has(motion)
+  prove rehearsal.rig_at(second).shows(motion, motion.clip.progress(second), stage.settled)
+  keeps_its_start(rehearsal, motion, second / 60)
+}
+
+// When a clip ends, its work is complete. A tilt has left the tube on the brake, for instance.
+pub proof fn finishes_each_motion(rehearsal: Rehearsal, motion: Motion) {
+  require rehearsal.motions.has(motion)
+
+  spec start = rehearsal.handover_at(motion.clip.start)
+  claim rehearsal.handover_at(motion.clip.end()).shows_finished(motion, start)
+
+  spec end = motion.clip.end()
+  spec stage = rehearsal.stages[end - 1]
+  spec following = rehearsal.stages[end]
+  prove stage.running.has(motion) and stage.is_sound()
+  prove is_finished(following.settled, stage.settled, stage.running, end)
+  prove following.settled.shows_finished(motion, stage.settled)
+  prove every other in following.running {
+    if other.clip.start < end {
+      stage.running.has(other) and aspect_of(other.clip.work) != aspect_of(motion.clip.work)
+    }
+  }
+
+  prove rehearsal.handover_at(end).agrees_with(following.settled, aspect_of(motion.clip.work))
+  keeps_its_start(rehearsal, motion, end - 1)
+}
+
+// Nothing moves in a minute unless some clip is moving it.
+pub proof fn does_nothing_else(rehearsal: Rehearsal, aspect: Aspect, second: Int) {
+  require 0 <= second < rehearsal.last_second()
+  require every motion in rehearsal.motions {
+    aspect_of(motion.clip.work) != aspect
+      or not (motion.clip.start * 60 <= second < motion.clip.end() * 60)
+  }
+
+  spec start = rehearsal.handover_at(second / 60)
+  claim rehearsal.rig_at(second).agrees_with(start, aspect)
+  claim rehearsal.handover_at(second / 60 + 1).agrees_with(start, aspect)
+
+  spec stage = rehearsal.stages[second / 60]
+  spec following = rehearsal.stages[second / 60 + 1]
+  prove every motion in stage.running { aspect_of(motion.clip.work) != aspect }
+  prove start.agrees_with(stage.settled, aspect)
+  prove is_finished(following.settled, stage.settled, stage.running, second / 60 + 1)
+  prove following.settled.agrees_with(stage.settled, aspect)
+  prove every other in following.running {
+    if other.clip.start <= second / 60 { stage.running.has(other) }
+  }
+
+  prove rehearsal.handover_at(second / 60 + 1).agrees_with(following.settled, aspect)
+}
+
+// The clips that start at a handover take over the same turning force, and take nothing off the
+// hoist.
+pub proof fn hands_over_its_load(rehearsal: Rehearsal, minute: Int) {
+  require 0 <= minute * 60 <= rehearsal.last_second()
+
+  spec before = rehearsal.handover_at(minute)
+  spec after = rehearsal.rig_at(minute * 60)
+  claim after.torque() == before.torque()
+  claim total_load(after.parts).hoist >= total_load(before.parts).hoist
+
+  spec stage = rehearsal.stages[minute]
+  begins_smoothly(stage, minute, before, after)
+  same_weights_turn_alike(before.parts, after.parts, before.tilt)
+}
+
 // Throughout a clip, each of its weights has gone the same fraction of its way. So they start
 // together from where the slides say, and finish together where the slides say.
 pub proof fn slides_together(rehearsal: Rehearsal, motion: Motion, slide: Slide, second: Int) {
@@ -159,6 +238,11 @@ pub fn Rehearsal.motion_of(self, id: ClipId) -> Motion? {
 }
 
 pub fn Rehearsal.slides_of(self, id: ClipId) -> List<Slide> { @motion_of(id)?.slides else [] }
+
+// The stage without the work that starts at this minute.
+fn Stage.before(self, minute: Int) -> Stage {
+  Stage { settled: @settled, running: @running.filter(motion => motion.clip.start < minute) }
+}
 
 fn Stage.rig_at(self, second: Int) -> Rig {
   proved require @is_sound()

@@ -43,3 +43,22 @@ pub fn total_load(parts: [Part]) -> Load {
 
   total
 }
+
+// Each part is where it was, and leans on the telescope as it did. The hoist has no less of it.
+pub spec fn are_hung_alike(before: [Part], after: [Part]) -> Bool {
+  before.size == after.size and every at in 0..before.size {
+    after[at].position == before[at].position
+      and after[at].load().telescope == before[at].load().telescope
+      and after[at].load().hoist >= before[at].load().hoist
+  }
+}
+
+pub proof fn same_weights_turn_alike(before: [Part], after: [Part], tilt: Tilt) {
+  require are_hung_alike(before, after)
+  claim after.sum(part => part_torque(part, tilt)) == before.sum(part => part_torque(part, tilt))
+  claim after.sum(part => part.load().hoist) >= before.sum(part => part.load().hoist)
+
+  if before.size > 0 {
+    same_weights_turn_alike(before[..before.size - 1], after[..after.size - 1], tilt)
+  }
+}

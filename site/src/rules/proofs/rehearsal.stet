@@ -72,6 +72,19 @@ spec fn is_partway(rig: Rig, settled: Rig, running: [Motion], second: Int) -> Bo
     }
 }
 
+spec fn is_handover(rig: Rig, stage: Stage, minute: Size) -> Bool {
+  (every motion in stage.running {
+    if motion.clip.start < minute {
+      rig.shows(motion, motion.clip.progress(minute * 60), stage.settled)
+    }
+  })
+    and every aspect: Aspect {
+      rig.agrees_with(stage.settled, aspect) or any motion in stage.running {
+        motion.clip.start < minute and aspect_of(motion.clip.work) == aspect
+      }
+    }
+}
+
 spec fn is_finished(rig: Rig, settled: Rig, running: [Motion], minute: Int) -> Bool {
   opaque
   (every motion in running {
@@ -136,5 +149,64 @@ proof fn turns_on_into_next_minute(
     }
 
     prove next.tilt == following.settled.tilt
+  }
+}
+
+// While a motion runs, the finished work leaves its aspect as it was when the motion began.
+proof fn keeps_its_start(rehearsal: Rehearsal, motion: Motion, minute: Int) {
+  require rehearsal.motions.has(motion), motion.clip.start <= minute < motion.clip.end()
+  decreases minute
+
+  spec aspect = aspect_of(motion.clip.work)
+  spec stage = rehearsal.stages[minute]
+  claim stage.settled.agrees_with(rehearsal.handover_at(motion.clip.start), aspect)
+
+  prove stage.running.has(motion) and stage.is_sound()
+  if minute > motion.clip.start {
+    keeps_its_start(rehearsal, motion, minute - 1)
+    spec past = rehearsal.stages[minute - 1]
+    prove past.running.has(motion) and past.is_sound()
+    prove is_finished(stage.settled, past.settled, past.running, minute)
+    prove stage.settled.agrees_with(past.settled, aspect)
+  }
+}
+
+proof fn begins_smoothly(stage: Stage, minute: Size, before: Rig, after: Rig) {
+  require stage.is_sound(), every motion in stage.running { motion.clip.start <= minute }
+  require are_same_parts(before.parts, stage.settled.parts),
+    are_same_parts(after.parts, stage.settled.parts)
+  require is_handover(before, stage, minute)
+  require is_partway(after, stage.settled, stage.running, minute * 60)
+  claim after.tilt == before.tilt and are_hung_alike(before.parts, after.parts)
+
+  prove every motion in stage.running {
+    if motion.clip.start == minute {
+      motion.clip.progress(minute * 60) == 0
+        and before.agrees_with(stage.settled, aspect_of(motion.clip.work))
+    }
+  }
+
+  prove after.tilt == before.tilt
+  prove after.agrees_with(before, :positions)
+
+  if stage.running.first_where(
+    motion => aspect_of(motion.clip.work) == :places and motion.clip.start == minute
+  ) is some(motion) {
+    prove is_ready_for(stage.settled, motion.clip.work) and after.shows(motion, 0, stage.settled)
+    prove before.agrees_with(stage.settled, :places)
+    prove every at in 0..after.parts.size {
+      after.parts[at].place == before.parts[at].place
+        or takes_no_weight_yet(before.parts[at].place, after.parts[at].place)
+    }
+  } else {
+    prove after.agrees_with(before, :places)
+  }
+}
+
+spec fn takes_no_weight_yet(before: Place, after: Place) -> Bool {
+  match before {
+    :on_telescope => after == :shared(0)
+    :shared(_) => after == before
+    :on_hoist(_) | :set_down => after is :on_hoist(_)
   }
 }
