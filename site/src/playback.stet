@@ -9,7 +9,7 @@ pub var is_playing = false
 
 pub live last_second = job.review.rehearsal.last_second()
 pub live second = @position.to_int_clamped(0, @last_second)
-pub live rig = job.review.rig_to_show(@second, job.plan.setup.limits)
+pub live rig = job.review.rig_to_show(@second)
 
 pub fn seek(to: Int) {
   @is_playing = false

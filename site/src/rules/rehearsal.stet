@@ -4,7 +4,7 @@ import ./clip { Clip, ClipId, Work }
 import ./part { Place, have_own_ids }
 import ./plan { Plan }
 import ./rig { Aspect, Motion, Obstacle, Rig, are_same_parts, aspect_of }
-import ./torque { are_hung_alike, same_weights_turn_alike, total_load }
+import ./torque { are_hung_alike, same_weights_turn_alike }
 import ./units { between, whole }
 
 part proofs/rehearsal
@@ -23,6 +23,7 @@ pub type Rehearsal {
   // Every slide that's made, whether suggested or typed in, is on the rail that was entered.
   claim every motion in @motions { are_on_rails(motion.slides, @plan.parts) }
   claim every motion in @motions { @plan.clips.has(motion.clip) }
+  claim every skip in @skips { @plan.clips.has(skip.clip) }
   claim @stages.size == @plan.end() + 1
   claim every stage in @stages { are_same_parts(stage.settled.parts, @plan.parts) }
   claim @stages[0].settled == @plan.first_rig()
@@ -50,6 +51,7 @@ pub fn Rehearsal.new(plan: Plan) -> Rehearsal {
       are_on_rails(motion.slides, plan.parts) and plan.clips.has(motion.clip)
     }
 
+    invariant every skip in skips { plan.clips.has(skip.clip) }
     invariant (stages.first() else stage).settled == plan.first_rig()
     invariant every clip in plan.clips { clip.start >= minute or is_listed(clip, motions, skips) }
 
@@ -204,8 +206,8 @@ pub proof fn hands_over_its_load(rehearsal: Rehearsal, minute: Int) {
 
   spec before = rehearsal.handover_at(minute)
   spec after = rehearsal.rig_at(minute * 60)
-  claim after.torque() == before.torque()
-  claim total_load(after.parts).hoist >= total_load(before.parts).hoist
+  claim after.exact_torque() == before.exact_torque()
+  claim after.hoisted() >= before.hoisted()
 
   spec stage = rehearsal.stages[minute]
   begins_smoothly(stage, minute, before, after)
@@ -289,6 +291,7 @@ fn Stage.begin_work(edit self, clips: [Clip]) -> (List<Motion>, List<Skip>) {
     clips.has(motion.clip) and are_on_rails(motion.slides, @settled.parts)
   }
 
+  claim every skip in result.1 { clips.has(skip.clip) }
   claim every clip in clips { is_listed(clip, result.0, result.1) }
 
   var begun = List<Motion>(), skips = List<Skip>()

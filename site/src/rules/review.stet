@@ -1,7 +1,7 @@
 // Reads the loads in every second of a job, and finds what's wrong with it.
 import ./clip { Clip, ClipId }
 import ./plan { Limits, Plan }
-import ./rehearsal { Rehearsal }
+import ./rehearsal { Rehearsal, hands_over_its_load }
 import ./rig { Holder, Obstacle, Rig }
 import ./torque { total_load }
 import ./units { Limit, Torque, exceeds }
@@ -17,7 +17,13 @@ pub type Problem = unsafe_pull(ClipId) | overload(Carrier) | skipped(ClipId, Obs
 pub data Finding { problem: Problem, first: Int, last: Int }
 
 // There's a reading for each second, and the findings are in order of time.
-pub data Review { rehearsal: Rehearsal, readings: List<Reading>, findings: List<Finding> }
+pub type Review {
+  pub readonly rehearsal: Rehearsal,
+  pub readonly readings: List<Reading>,
+  pub readonly findings: List<Finding>,
+}
+  claim @readings.size == @rehearsal.last_second() + 1
+  claim every finding in @findings { 0 <= finding.first <= finding.last < @readings.size }
 
 pub fn Review.new(plan: Plan) -> Review {
   spec limits = plan.setup.limits
@@ -33,9 +39,48 @@ pub fn Review.new(plan: Plan) -> Review {
     }
   }
 
-  // Nobody is told that a job is clear if it overloads something, even for a second.
+  // A safe pull isn't flagged.
+  claim every finding in result.findings {
+    if finding.problem is :unsafe_pull(id) {
+      any clip in plan.clips {
+        clip.id == id
+          and clip.work == :pull_pin
+          and any second in clip.start * 60..=(clip.start + clip.minutes) * 60 {
+            exceeds(result.rehearsal.rig_at(second).torque(), limits.brake)
+          }
+      }
+    }
+  }
+
+  // The overloads that are listed for the motor, the brake, the pin or the hoist cover every second
+  // in which it's over its own limit, and no others.
+  claim every carrier: Carrier {
+    every second in 0..=plan.end() * 60 {
+      is_listed_at(result.findings, carrier, second)
+        == is_overloaded_at(result.rehearsal, carrier, second, limits)
+    }
+  }
+
+  // Nobody is told that a job is clear if it overloads something, even for a second, or only as it
+  // starts or as one clip hands over to the next. A clear job leaves no clip out, either.
   claim every second in 0..=plan.end() * 60 {
     result.findings.size > 0 or is_within(result.rehearsal.rig_at(second), limits)
+  }
+
+  claim every minute in 0..=plan.end() {
+    result.findings.size > 0 or is_within(result.rehearsal.handover_at(minute), limits)
+  }
+
+  claim result.findings.size > 0 or is_within(plan.first_rig(), limits)
+  claim every clip in plan.clips {
+    (any motion in result.rehearsal.motions { motion.clip == clip })
+      or any finding in result.findings { finding.problem is :skipped(id, _) and id == clip.id }
+  }
+
+  // The readings are those of this plan's rehearsal.
+  claim result.rehearsal.plan == plan
+  claim every second, reading in result.readings {
+    is_reading_of(reading, result.rehearsal, second)
   }
 
   rehearsal = Rehearsal(plan)
@@ -48,16 +93,56 @@ pub fn Review.new(plan: Plan) -> Review {
 }
 
 spec fn is_within(rig: Rig, limits: Limits) -> Bool {
-  limit = match rig.holder {
-    :motor => limits.motor
-    :brake => limits.brake
-    :pin => limits.pin
-  }
+  not is_overloaded(rig, :holder(rig.holder), limits) and not is_overloaded(rig, :hoist, limits)
+}
 
-  not exceeds(rig.torque(), limit) and total_load(rig.parts).hoist <= limits.hoist.units
+spec fn is_overloaded(rig: Rig, carrier: Carrier, limits: Limits) -> Bool {
+  size = rig.exact_torque().abs()
+  match carrier {
+    :holder(:motor) => rig.holder == :motor and size > limits.motor * 1_000_000_000
+    :holder(:brake) => rig.holder == :brake and size > limits.brake * 1_000_000_000
+    :holder(:pin) => rig.holder == :pin and size > limits.pin * 1_000_000_000
+    :hoist => rig.hoisted() > limits.hoist.units
+  }
+}
+
+// A handover counts as part of the second that it opens.
+spec fn is_overloaded_at(
+  rehearsal: Rehearsal,
+  carrier: Carrier,
+  second: Size,
+  limits: Limits,
+) -> Bool {
+  require second <= rehearsal.last_second()
+
+  is_overloaded(rehearsal.rig_at(second), carrier, limits)
+    or (second % 60 == 0 and is_overloaded(rehearsal.handover_at(second / 60), carrier, limits))
+}
+
+spec fn is_listed_at(findings: [Finding], carrier: Carrier, second: Int) -> Bool {
+  any finding in findings {
+    finding.problem == :overload(carrier) and finding.first <= second <= finding.last
+  }
+}
+
+spec fn is_reading_of(reading: Reading, rehearsal: Rehearsal, second: Size) -> Bool {
+  require second <= rehearsal.last_second()
+
+  rig = rehearsal.rig_at(second)
+  opening = if second % 60 == 0 { rehearsal.handover_at(second / 60) } else { rig }
+  reading.torque == rig.exact_torque()
+    and reading.holder == rig.holder
+    and reading.hoisted == rig.hoisted()
+    and reading.torque == opening.exact_torque()
+    and reading.taken_from == opening.holder
+    and reading.hoisted >= opening.hoisted()
 }
 
 fn measure(rehearsal: Rehearsal, second: Size) -> Reading {
+  require second <= rehearsal.last_second()
+  claim is_reading_of(result, rehearsal, second)
+
+  proof hands_over_its_load(rehearsal, second / 60)
   rig = rehearsal.rig_at(second)
   taken_from = if second % 60 == 0 { rehearsal.handover_at(second / 60).holder } else { rig.holder }
   Reading {
@@ -80,6 +165,17 @@ fn unsafe_pulls(clips: [Clip], readings: [Reading], brake: Limit) -> List<Findin
           and exceeds(readings[second].torque, brake) {
         any finding in result { finding.problem == :unsafe_pull(clip.id) }
       }
+    }
+  }
+
+  claim every finding in result {
+    any clip in clips {
+      finding == during(clip, :unsafe_pull(clip.id))
+        and clip.work == :pull_pin
+        and clip.end() * 60 < readings.size
+        and any second in clip.start * 60..=(clip.start + clip.minutes) * 60 {
+          exceeds(readings[second].torque, brake)
+        }
     }
   }
 
@@ -113,6 +209,16 @@ pub fn Reading.overloads(self, carrier: Carrier, limits: Limits) -> Bool {
 }
 
 fn all_overloads(readings: [Reading], limits: Limits) -> List<Finding> {
+  claim every carrier: Carrier {
+    every second, reading in readings {
+      reading.overloads(carrier, limits) == is_listed_at(result, carrier, second)
+    }
+  }
+
+  claim every found in result {
+    found.problem is :overload(_) and 0 <= found.first <= found.last < readings.size
+  }
+
   overloads(readings, :holder(:motor), limits)
     + overloads(readings, :holder(:brake), limits)
     + overloads(readings, :holder(:pin), limits)
@@ -125,6 +231,10 @@ fn overloads(readings: [Reading], carrier: Carrier, limits: Limits) -> List<Find
   claim every second in 0..readings.size {
     readings[second].overloads(carrier, limits)
       == any found in result { found.first <= second <= found.last }
+  }
+
+  claim every found in result {
+    found.problem == :overload(carrier) and 0 <= found.first <= found.last < readings.size
   }
 
   var found = List<Finding>(), first = 0
@@ -146,8 +256,8 @@ fn overloads(readings: [Reading], carrier: Carrier, limits: Limits) -> List<Find
 
 // The telescope to draw for a second. That's the handover if it alone is overloaded, since the
 // problem could never be seen otherwise.
-pub fn Review.rig_to_show(self, second: Size, limits: Limits) -> Rig {
-  reading = @readings[second]
+pub fn Review.rig_to_show(self, second: Size) -> Rig {
+  (reading, limits) = (@readings[second], @rehearsal.plan.setup.limits)
   if reading.overloads(:holder(reading.taken_from), limits)
       and not reading.overloads(:holder(reading.holder), limits) {
     return @rehearsal.handover_at(second / 60)
@@ -158,6 +268,12 @@ pub fn Review.rig_to_show(self, second: Size, limits: Limits) -> Rig {
 
 // The first of these seconds that has the largest turning force.
 pub fn Review.peak_second(self, first: Int, last: Int) -> Int {
+  require 0 <= first <= last < @readings.size
+  claim first <= result <= last
+  claim every second in first..=last {
+    @readings[second].torque.abs() <= @readings[result].torque.abs()
+  }
+
   var peak = first
   for second in first..=last {
     if @readings[second].torque.abs() > @readings[peak].torque.abs() { peak = second }
@@ -168,6 +284,17 @@ pub fn Review.peak_second(self, first: Int, last: Int) -> Int {
 
 // The second that shows a finding best.
 pub fn Review.worst_second(self, finding: Finding) -> Int {
+  require 0 <= finding.first <= finding.last < @readings.size
+  claim finding.first <= result <= finding.last
+  claim every reading in @readings[finding.first..finding.last + 1] {
+    match finding.problem {
+      :skipped(_, _) => true
+      :unsafe_pull(_) | :overload(:holder(_)) =>
+        reading.torque.abs() <= @readings[result].torque.abs()
+      :overload(:hoist) => reading.hoisted <= @readings[result].hoisted
+    }
+  }
+
   match finding.problem {
     :skipped(_, _) => finding.first
     :unsafe_pull(_) | :overload(:holder(_)) => @peak_second(finding.first, finding.last)

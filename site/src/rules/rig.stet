@@ -2,7 +2,7 @@
 import ./balance { Slide, suggest }
 import ./clip { Clip, Work }
 import ./part { Part, PartId, Place, Position }
-import ./torque { imbalance }
+import ./torque { imbalance, part_torque }
 import ./units { Fraction, Tilt, Torque, between, whole }
 
 // The pin carries the turning force only while it's fully home, and the motor only during a tilt.
@@ -106,7 +106,15 @@ pub spec fn place_after(part: Part, work: Work, progress: Fraction) -> Place {
   if work.subject() == part.id { place_during(work, part.place, progress) } else { part.place }
 }
 
-pub fn Rig.torque(self) -> Torque { imbalance(@parts, @tilt) }
+// The turning force and the hoist's load, as sums that can't overflow.
+pub spec fn Rig.exact_torque(self) -> Int { @parts.sum(part => part_torque(part, @tilt)) }
+pub spec fn Rig.hoisted(self) -> Int { @parts.sum(part => part.load().hoist) }
+
+pub fn Rig.torque(self) -> Torque {
+  claim result == @exact_torque()
+
+  imbalance(@parts, @tilt)
+}
 
 pub fn Rig.hooked_part(self) -> Part? { @parts.first_where(part => part.is_hooked()) }
 

@@ -5,8 +5,10 @@ import ./units { Tilt, Torque, upright }
 // This is 9.80665 m/s², scaled so that 0.1 kg at 1 mm comes out as a Torque.
 const gravity = 980_665.0
 
+type Pull = Int where 0 <= it <= 980_665
+
 // Gravity times the cosine of each Tilt.
-const level_pull: List<Int> = List.filled_by(upright + 1, tilt => {
+const level_pull: List<Pull> = List.filled_by(upright + 1, tilt => {
   (gravity * (F64(tilt) / 10.0).to_radians().cos()).round().to_int_clamped()
 })
 
@@ -21,6 +23,8 @@ pub fn leverage(direction: Direction, tilt: Tilt) -> Torque {
 // Only the weight that the telescope carries turns it. The hoist pulls straight up through the
 // part's center of mass.
 pub fn part_torque(part: Part, tilt: Tilt) -> Torque {
+  claim never panics
+
   along = part.position.along * leverage(:along, tilt)
   across = part.position.across * leverage(:across, tilt)
   part.load().telescope * (along + across)
