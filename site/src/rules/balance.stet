@@ -1,6 +1,9 @@
 // Works out where the counterweights should go.
 import ./part { Part, PartId, have_own_ids }
-import ./torque { imbalance, leverage, part_torque }
+import ./torque {
+  exact_imbalance, imbalance, is_bounded_by_both_ends, leverage, no_tilt_is_worse_than_both_ends,
+  part_torque, same_torques_add_up_alike,
+}
 import ./units { Millimeters, Tilt, Torque, upright }
 
 pub type Goal = every_tilt | this_tilt
@@ -18,23 +21,114 @@ pub fn suggest(parts: [Part], tilt: Tilt, goal: Goal) -> List<Slide> {
 
   claim if have_own_ids(parts) { are_distinct(result) }
 
+  // Once the slides are made, the tube is as well balanced as the goal asks.
+  claim if have_own_ids(parts) { meets_goal(slid(parts, result), parts, tilt, goal) }
+
   balanced = match goal {
     :this_tilt => balanced_at(parts, tilt)
+    :every_tilt => balanced_at_both_ends(parts)
+  }
 
-    // A tube that balances both level and upright balances at every tilt. Neither pass disturbs the
-    // other, since each rail has leverage in only one of them.
-    :every_tilt => balanced_at(balanced_at(parts, 0), upright)
+  slides_between(parts, balanced)
+}
+
+fn slides_between(parts: [Part], balanced: [Part]) -> List<Slide> {
+  proved require are_slid_from(balanced, parts)
+  claim every slide in result {
+    any part in parts {
+      is_on_rail(slide, part) and starts_at(slide, part) and part.place == :on_telescope
+    }
+  }
+
+  claim if have_own_ids(parts) {
+    are_distinct(result) and identical(slid(parts, result), balanced)
   }
 
   var slides = List<Slide>()
   for at, part in parts {
+    invariant every slide in slides {
+      any done in 0..at { is_slide_for(slide, parts[done], balanced[done]) }
+    }
+
+    invariant every done in 0..at {
+      balanced[done] == parts[done]
+        or any slide in slides { is_slide_for(slide, parts[done], balanced[done]) }
+    }
+
     rail = part.rail() else continue
     from = part.position.toward(rail.direction)
     to = balanced[at].position.toward(rail.direction)
     if part.can_slide() and to != from { slides.push(Slide { part: part.id, from, to }) }
   }
 
+  prove if have_own_ids(parts) {
+    every at in 0..parts.size { after_slides(parts[at], slides) == balanced[at] }
+  }
+
   slides
+}
+
+spec fn is_slide_for(slide: Slide, before: Part, after: Part) -> Bool {
+  is_on_rail(slide, before)
+    and starts_at(slide, before)
+    and before.place == :on_telescope
+    and spot_of(after) == slide.to
+}
+
+// The parts once these slides have been made.
+pub spec fn slid(parts: [Part], slides: [Slide]) -> [Part] {
+  parts.map(part => after_slides(part, slides))
+}
+
+pub spec fn after_slides(part: Part, slides: [Slide]) -> Part {
+  slide = slides.first_where(slide => slide.part == part.id) else return part
+  part.slid_to(slide.to)
+}
+
+// Balancing for every tilt can add to the force at one in between, where two errors had canceled.
+// It's left no larger there than what remains level and upright together.
+pub spec fn meets_goal(after: [Part], before: [Part], tilt: Tilt, goal: Goal) -> Bool {
+  match goal {
+    :this_tilt => improves(after, before, tilt)
+    :every_tilt => improves(after, before, 0)
+      and improves(after, before, upright)
+      and is_bounded_by_both_ends(after)
+  }
+}
+
+// The imbalance is no larger than it was, and every weight has done all that it can about it.
+pub spec fn improves(after: [Part], before: [Part], tilt: Tilt) -> Bool {
+  left = exact_imbalance(after, tilt)
+  left.abs() <= exact_imbalance(before, tilt).abs()
+    and every part in after { has_done_its_best(part, left, tilt) }
+}
+
+// What's left is at most half a millimeter's worth of this weight, or it's at the end of its rail
+// that helps the most. A part that can't slide, or has no leverage at this tilt, can do nothing.
+pub spec fn has_done_its_best(part: Part, left: Int, tilt: Tilt) -> Bool {
+  :counterweight(rail) = part.role else return true
+  per_millimeter = part.mass.units * leverage(rail.direction, tilt)
+  if part.place != :on_telescope or per_millimeter == 0 { return true }
+  best_end = if (left > 0) == (per_millimeter > 0) { rail.low } else { rail.high }
+  2 * left.abs() <= per_millimeter.abs() or part.position.toward(rail.direction) == best_end
+}
+
+// Nothing differs but where a weight that's on the telescope is along its rail.
+spec fn is_slid_from(after: Part, before: Part) -> Bool {
+  after == before
+    or (before.place == :on_telescope
+      and before.role is :counterweight(rail)
+      and after.id == before.id
+      and after.name == before.name
+      and after.mass == before.mass
+      and after.role == before.role
+      and after.place == before.place
+      and after.position
+        == before.position.moved(rail.direction, after.position.toward(rail.direction)))
+}
+
+spec fn are_slid_from(after: [Part], before: [Part]) -> Bool {
+  after.size == before.size and every at in 0..before.size { is_slid_from(after[at], before[at]) }
 }
 
 // The slide is for this counterweight, and both of its ends are on the rail.
@@ -66,18 +160,50 @@ pub spec fn are_distinct(slides: [Slide]) -> Bool {
   }
 }
 
+// A tube that balances both level and upright balances at every tilt. Neither pass disturbs the
+// other, since each rail has leverage in only one of them.
+fn balanced_at_both_ends(parts: [Part]) -> List<Part> {
+  claim are_slid_from(result, parts)
+  claim meets_goal(result, parts, 0, :every_tilt)
+
+  level = balanced_at(parts, 0)
+  balanced = balanced_at(level, upright)
+  proof same_torques_add_up_alike(parts, level, upright)
+  proof same_torques_add_up_alike(level, balanced, 0)
+  proof no_tilt_is_worse_than_both_ends(balanced)
+  balanced
+}
+
 // The weight with the most effect goes first, which leaves the finer ones to trim what's left.
 fn balanced_at(parts: [Part], tilt: Tilt) -> List<Part> {
-  claim result.size == parts.size
-  claim every at in 0..parts.size { result[at].role == parts[at].role }
-
-  // Balancing never leaves the tube worse off at that tilt.
-  claim imbalance(result, tilt).abs() <= imbalance(parts, tilt).abs()
+  claim are_slid_from(result, parts)
+  claim every at in 0..parts.size { effect(parts[at], tilt) != 0 or result[at] == parts[at] }
+  claim improves(result, parts, tilt)
 
   var balanced: List<Part> = parts
   order = List.filled_by(parts.size, at => at).sorted_by(at => -effect(parts[at], tilt).abs())
-  for at in order {
-    balanced[at] = counteract(balanced[at], imbalance(balanced, tilt), tilt)
+  prove every at in 0..parts.size { order.has(at) }
+  for done, at in order {
+    invariant are_slid_from(balanced, parts)
+    invariant every other in 0..parts.size {
+      effect(parts[other], tilt) != 0 or balanced[other] == parts[other]
+    }
+
+    invariant exact_imbalance(balanced, tilt).abs() <= exact_imbalance(parts, tilt).abs()
+    invariant every past in order[..done] {
+      has_done_its_best(balanced[past], exact_imbalance(balanced, tilt), tilt)
+    }
+
+    spec before = balanced
+    excess = imbalance(balanced, tilt)
+    balanced[at] = counteract(balanced[at], excess, tilt)
+    spec left = exact_imbalance(balanced, tilt)
+    prove left == excess + part_torque(balanced[at], tilt) - part_torque(before[at], tilt)
+    prove every past in order[..done] {
+      effect(before[at], tilt).abs() <= effect(before[past], tilt).abs()
+    }
+
+    prove every past in order[..done] { has_done_its_best(before[past], left, tilt) }
   }
 
   balanced
@@ -85,8 +211,12 @@ fn balanced_at(parts: [Part], tilt: Tilt) -> List<Part> {
 
 // Slides one part to the millimeter that cancels the most of a turning force.
 fn counteract(part: Part, excess: Torque, tilt: Tilt) -> Part {
-  claim result.role == part.role
-  claim (excess + part_torque(result, tilt) - part_torque(part, tilt)).abs() <= excess.abs()
+  spec left = excess + part_torque(result, tilt) - part_torque(part, tilt)
+  claim is_slid_from(result, part) and (effect(part, tilt) != 0 or result == part)
+  claim left.abs() <= excess.abs() and has_done_its_best(result, left, tilt)
+
+  // It overshoots by half a millimeter at the most.
+  claim (left > 0) == (excess > 0) or 2 * left.abs() <= effect(part, tilt).abs()
 
   rail = part.rail() else return part
   step = effect(part, tilt)
@@ -94,20 +224,24 @@ fn counteract(part: Part, excess: Torque, tilt: Tilt) -> Part {
 
   from = part.position.toward(rail.direction)
   wanted = nearest_quotient(excess, step)
-  slid = part.slid_to(from - wanted)
+  trimmed = part.slid_to(from - wanted)
 
-  spec moved = from - slid.position.toward(rail.direction)
+  spec moved = from - trimmed.position.toward(rail.direction)
 
   // The turning force changes in proportion to the distance moved.
-  prove part_torque(slid, tilt) == part_torque(part, tilt) - moved * step
+  prove part_torque(trimmed, tilt) == part_torque(part, tilt) - moved * step
   proof stopping_short_is_no_worse(excess, step, wanted, moved)
-  slid
+  trimmed
 }
 
 proof fn stopping_short_is_no_worse(excess: Int, step: Int, wanted: Int, moved: Int) {
   require step != 0 and 2 * (excess - wanted * step).abs() <= step.abs()
   require 0 <= moved <= wanted or wanted <= moved <= 0
-  claim (excess - moved * step).abs() <= excess.abs()
+
+  spec left = excess - moved * step
+  claim left.abs() <= excess.abs()
+  claim moved == wanted
+    or ((left > 0) == (excess > 0) and left != 0 and (wanted > 0) == ((left > 0) == (step > 0)))
 }
 
 // The turning force that's added by sliding a part one millimeter.

@@ -1,4 +1,5 @@
 import ./fixtures { counterweight, instrument }
+import ./units { newton_meters }
 
 fn after(parts: [Part], slides: [Slide]) -> List<Part> {
   parts.map(part => {
@@ -58,4 +59,13 @@ test "what's left is under half a millimeter's worth, or no weight can help" (
       expect imbalance(after(balanced, [Slide { part: part.id, from, to }]), tilt).abs() >= left
     }
   }
+}
+
+test "balancing for every tilt can add to the force at one tilt, if only one direction has a rail" {
+  // At 45° the camera's two offsets cancel. Only the one along the tube can be balanced.
+  parts = [instrument(1, 100.0, 1000, across: 1000), counterweight(2, 200.0, 800)]
+  balanced = after(parts, suggest(parts, 450, :every_tilt))
+  expect [0, 450].map(tilt => newton_meters(imbalance(parts, tilt))) == [981, 0]
+  expect [0, 450].map(tilt => newton_meters(imbalance(balanced, tilt))) == [0, 694]
+  expect suggest(parts, 450, :this_tilt) == []
 }

@@ -1,9 +1,11 @@
 // Plays a plan through, so that the telescope can be looked at in any second of the job.
-import ./balance { Slide, are_distinct, are_on_rails, is_on_rail, spot_of, starts_at, suggest }
+import ./balance {
+  Slide, are_distinct, are_on_rails, is_on_rail, meets_goal, slid, spot_of, starts_at, suggest,
+}
 import ./clip { Clip, ClipId, Work }
 import ./part { Place, have_own_ids }
 import ./plan { Plan }
-import ./rig { Aspect, Motion, Obstacle, Rig, are_same_parts, aspect_of }
+import ./rig { Aspect, Motion, Obstacle, Rig, are_same_parts, are_slides_for, aspect_of }
 import ./torque { are_hung_alike, same_weights_turn_alike }
 import ./units { between, whole }
 
@@ -27,6 +29,7 @@ pub type Rehearsal {
   claim @stages.size == @plan.end() + 1
   claim every stage in @stages { are_same_parts(stage.settled.parts, @plan.parts) }
   claim @stages[0].settled == @plan.first_rig()
+  claim every minute, stage in @stages { stage.balances_at(minute) }
   claim are_sound(@stages)
   claim are_running(@motions, @stages)
 
@@ -52,6 +55,7 @@ pub fn Rehearsal.new(plan: Plan) -> Rehearsal {
     }
 
     invariant every skip in skips { plan.clips.has(skip.clip) }
+    invariant every at, past in stages { past.balances_at(at) }
     invariant (stages.first() else stage).settled == plan.first_rig()
     invariant every clip in plan.clips { clip.start >= minute or is_listed(clip, motions, skips) }
 
@@ -214,6 +218,28 @@ pub proof fn hands_over_its_load(rehearsal: Rehearsal, minute: Int) {
   same_weights_turn_alike(before.parts, after.parts, before.tilt)
 }
 
+// A Balance clip that starts with nothing else going on meets its goal, for the telescope as it is
+// then.
+pub proof fn balances_what_it_finds(rehearsal: Rehearsal, motion: Motion) {
+  require rehearsal.motions.has(motion)
+  require every other in rehearsal.motions {
+    other == motion or not (other.clip.start <= motion.clip.start < other.clip.end())
+  }
+
+  claim balances(motion.slides, motion.clip.work, rehearsal.handover_at(motion.clip.start))
+
+  spec stage = rehearsal.stages[motion.clip.start]
+  prove stage.running.has(motion) and every other in stage.running { other == motion }
+  prove stage.running[0] == motion and stage.balances_at(motion.clip.start)
+  prove stage.before(motion.clip.start).running.is_empty()
+  prove rehearsal.handover_at(motion.clip.start) == stage.settled
+}
+
+pub spec fn balances(slides: [Slide], work: Work, rig: Rig) -> Bool {
+  :balance(goal) = work else return true
+  meets_goal(slid(rig.parts, slides), rig.parts, rig.tilt, goal)
+}
+
 // Throughout a clip, each of its weights has gone the same fraction of its way. So they start
 // together from where the slides say, and finish together where the slides say.
 pub proof fn slides_together(rehearsal: Rehearsal, motion: Motion, slide: Slide, second: Int) {
@@ -291,6 +317,10 @@ fn Stage.begin_work(edit self, clips: [Clip]) -> (List<Motion>, List<Skip>) {
     clips.has(motion.clip) and are_on_rails(motion.slides, @settled.parts)
   }
 
+  claim if (old @running).is_empty() and result.0.first() is some(first) {
+    balances(first.slides, first.clip.work, @settled)
+  }
+
   claim every skip in result.1 { clips.has(skip.clip) }
   claim every clip in clips { is_listed(clip, result.0, result.1) }
 
@@ -299,6 +329,10 @@ fn Stage.begin_work(edit self, clips: [Clip]) -> (List<Motion>, List<Skip>) {
     invariant @settled == old @settled and @running == old @running + begun and @is_sound()
     invariant every motion in begun {
       clips.has(motion.clip) and are_on_rails(motion.slides, @settled.parts)
+    }
+
+    invariant if (old @running).is_empty() and begun.first() is some(first) {
+      balances(first.slides, first.clip.work, @settled)
     }
 
     invariant every past in clips[..done] { is_listed(past, begun, skips) }
@@ -330,6 +364,7 @@ fn Stage.begin(edit self, clip: Clip) -> Motion {
   claim result.clip == clip and @running == old @running + [result]
   claim @settled == old @settled and @is_sound()
   claim are_on_rails(result.slides, @settled.parts)
+  claim if (old @running).is_empty() { balances(result.slides, clip.work, @settled) }
 
   motion = Motion { clip, slides: slides_for(clip.work, @rig_at(clip.start * 60)) }
   @running.push(motion)
@@ -339,7 +374,7 @@ fn Stage.begin(edit self, clip: Clip) -> Motion {
 fn slides_for(work: Work, rig: Rig) -> List<Slide> {
   proved require have_own_ids(rig.parts) and is_ready_for(rig, work)
   claim can_slide(rig, result) and are_on_rails(result, rig.parts)
-  claim result.is_empty() or work.lane == :weights
+  claim are_slides_for(result, work) and balances(result, work, rig)
 
   match work {
     :balance(goal) => suggest(rig.parts, rig.tilt, goal)

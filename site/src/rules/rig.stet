@@ -2,7 +2,7 @@
 import ./balance { Slide, suggest }
 import ./clip { Clip, Work }
 import ./part { Part, PartId, Place, Position }
-import ./torque { imbalance, part_torque }
+import ./torque { exact_imbalance, imbalance }
 import ./units { Fraction, Tilt, Torque, between, whole }
 
 // The pin carries the turning force only while it's fully home, and the motor only during a tilt.
@@ -32,8 +32,16 @@ pub table Obstacle | reason: Str {
 }
 
 // Work that has begun. Its slides are fixed as it starts, so they're the ones on the job sheet.
-pub data Motion { clip: Clip, slides: List<Slide> }
-  where slides.is_empty() or clip.work.lane == :weights
+pub data Motion { clip: Clip, slides: List<Slide> } where are_slides_for(slides, clip.work)
+
+// A Slide clip sends its weight to the position that was typed in, and only Balance moves several.
+pub fn are_slides_for(slides: [Slide], work: Work) -> Bool {
+  match work {
+    :slide(part, to) => slides is [only] and only.part == part and only.to == to
+    :balance(_) => true
+    else => slides.is_empty()
+  }
+}
 
 // No part has been lost or added, and each has the weight and the rail that it had.
 pub spec fn are_same_parts(parts: [Part], before: [Part]) -> Bool {
@@ -107,7 +115,7 @@ pub spec fn place_after(part: Part, work: Work, progress: Fraction) -> Place {
 }
 
 // The turning force and the hoist's load, as sums that can't overflow.
-pub spec fn Rig.exact_torque(self) -> Int { @parts.sum(part => part_torque(part, @tilt)) }
+pub spec fn Rig.exact_torque(self) -> Int { exact_imbalance(@parts, @tilt) }
 pub spec fn Rig.hoisted(self) -> Int { @parts.sum(part => part.load().hoist) }
 
 pub fn Rig.torque(self) -> Torque {

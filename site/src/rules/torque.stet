@@ -14,6 +14,15 @@ const level_pull: List<Pull> = List.filled_by(upright + 1, tilt => {
 
 // The turning force that's added by moving 0.1 kg one millimeter in this direction.
 pub fn leverage(direction: Direction, tilt: Tilt) -> Torque {
+  // Only distance along a level tube turns it, and only distance across an upright one.
+  claim if tilt == 0 {
+    result == if direction == :along { 980_665 } else { 0 }
+  }
+
+  claim if tilt == upright {
+    result == if direction == :along { 0 } else { -980_665 }
+  }
+
   match direction {
     :along => level_pull[tilt]
     :across => -level_pull[upright - tilt]
@@ -31,6 +40,11 @@ pub fn part_torque(part: Part, tilt: Tilt) -> Torque {
 }
 
 pub fn imbalance(parts: [Part], tilt: Tilt) -> Torque { parts.sum(part => part_torque(part, tilt)) }
+
+// The same, as a sum that can't overflow.
+pub spec fn exact_imbalance(parts: [Part], tilt: Tilt) -> Int {
+  parts.sum(part => part_torque(part, tilt))
+}
 
 pub fn total_load(parts: [Part]) -> Load {
   claim result.telescope + result.hoist + result.floor == parts.sum(part => part.mass.units)
@@ -59,10 +73,66 @@ pub spec fn are_hung_alike(before: [Part], after: [Part]) -> Bool {
 
 pub proof fn same_weights_turn_alike(before: [Part], after: [Part], tilt: Tilt) {
   require are_hung_alike(before, after)
-  claim after.sum(part => part_torque(part, tilt)) == before.sum(part => part_torque(part, tilt))
+  claim exact_imbalance(after, tilt) == exact_imbalance(before, tilt)
   claim after.sum(part => part.load().hoist) >= before.sum(part => part.load().hoist)
 
   if before.size > 0 {
     same_weights_turn_alike(before[..before.size - 1], after[..after.size - 1], tilt)
+  }
+}
+
+pub spec fn is_bounded_by_both_ends(parts: [Part]) -> Bool {
+  every tilt: Tilt {
+    exact_imbalance(parts, tilt).abs()
+      <= exact_imbalance(parts, 0).abs() + exact_imbalance(parts, upright).abs()
+  }
+}
+
+// So a tube that balances both level and upright balances at every tilt.
+pub proof fn no_tilt_is_worse_than_both_ends(parts: [Part]) {
+  claim is_bounded_by_both_ends(parts)
+
+  spec (level, raised) = (exact_imbalance(parts, 0), exact_imbalance(parts, upright))
+  prove every tilt: Tilt {
+    exact_imbalance(parts, tilt).abs() <= level.abs() + raised.abs()
+  } by {
+    mixes_both_ends(parts, tilt)
+    mix_is_bounded(
+      exact_imbalance(parts, tilt),
+      level,
+      raised,
+      leverage(:along, tilt),
+      -leverage(:across, tilt),
+    )
+  }
+}
+
+proof fn mixes_both_ends(parts: [Part], tilt: Tilt) {
+  claim exact_imbalance(parts, tilt) * 980_665
+    == exact_imbalance(parts, 0) * leverage(:along, tilt)
+      - exact_imbalance(parts, upright) * leverage(:across, tilt)
+
+  if parts.last() is some(last) {
+    mixes_both_ends(parts[..parts.size - 1], tilt)
+    prove part_torque(last, tilt) * 980_665
+      == part_torque(last, 0) * leverage(:along, tilt)
+        - part_torque(last, upright) * leverage(:across, tilt)
+  }
+}
+
+proof fn mix_is_bounded(mix: Int, level: Int, raised: Int, cosine: Int, sine: Int) {
+  require 0 <= cosine <= 980_665,
+    0 <= sine <= 980_665,
+    mix * 980_665 == level * cosine + raised * sine
+  claim mix.abs() <= level.abs() + raised.abs()
+}
+
+pub proof fn same_torques_add_up_alike(one: [Part], other: [Part], tilt: Tilt) {
+  require one.size == other.size
+  require every at in 0..one.size { part_torque(one[at], tilt) == part_torque(other[at], tilt) }
+  claim exact_imbalance(one, tilt) == exact_imbalance(other, tilt)
+
+  if one.size > 0 {
+    same_torques_add_up_alike(one[..one.size - 1], other[..one.size - 1], tilt)
   }
 }

@@ -210,3 +210,9 @@ spec fn takes_no_weight_yet(before: Place, after: Place) -> Bool {
     :on_hoist(_) | :set_down => after is :on_hoist(_)
   }
 }
+
+// Work that began on an idle telescope was worked out from it.
+spec fn Stage.balances_at(self, minute: Int) -> Bool {
+  first = @running.first() else return true
+  first.clip.start != minute or balances(first.slides, first.clip.work, @settled)
+}
