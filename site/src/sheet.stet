@@ -1,7 +1,7 @@
 // The steps of the draft job sheet. Each instruction is written from the motion that was checked.
 import fields
 import ./figures
-import ./rules/balance { Slide }
+import ./rules/balance { Slide, are_on_rails, is_on_rail }
 import ./rules/clip { Clip }
 import ./rules/plan { Plan }
 import ./rules/rehearsal { Rehearsal }
@@ -20,7 +20,10 @@ pub data Step {
 
 pub Step is fields.Fields
 
-pub fn steps(plan: Plan, review: Review) -> List<Step> {
+pub fn steps(review: Review) -> List<Step> {
+  claim result.size == review.rehearsal.plan.clips.size
+
+  plan = review.rehearsal.plan
   clips = plan.clips.sorted_by(clip => clip.start)
   List.filled_by(clips.size, at => {
     clip = clips[at]
@@ -30,7 +33,7 @@ pub fn steps(plan: Plan, review: Review) -> List<Step> {
       number: at + 1,
       minutes: "{clip.start}–{clip.end()}",
       instruction: if review.rehearsal.motion_of(clip.id) is some(motion) {
-        instruction(plan, motion) + overlaps(clip, clips, review.rehearsal)
+        instruction(review.rehearsal, motion) + overlaps(clip, clips, review.rehearsal)
       } else {
         "Leave out “{words.title(plan, clip.work)}”."
       },
@@ -84,8 +87,11 @@ fn overlaps(clip: Clip, clips: [Clip], rehearsal: Rehearsal) -> Text {
   note
 }
 
-fn instruction(plan: Plan, motion: Motion) -> Text {
-  work = motion.clip.work
+fn instruction(rehearsal: Rehearsal, motion: Motion) -> Text {
+  // The crew is never given work that wasn't checked.
+  proved require rehearsal.motions.has(motion)
+
+  (plan, work) = (rehearsal.plan, motion.clip.work)
   part = work.subject().map(id => words.part_name(plan, id)) else ""
   match work {
     :take_weight(id, percent) => {
@@ -106,6 +112,8 @@ fn instruction(plan: Plan, motion: Motion) -> Text {
 
 // The weights were checked as moving together. One alone could throw the tube out of balance.
 fn slide_instruction(plan: Plan, slides: [Slide]) -> Text {
+  proved require are_on_rails(slides, plan.parts)
+
   match slides.map(slide => route(plan, slide)) {
     [] => "Check the balance. No counterweight is moved."
     [only] => "Slide {only}."
@@ -114,6 +122,9 @@ fn slide_instruction(plan: Plan, slides: [Slide]) -> Text {
 }
 
 fn route(plan: Plan, slide: Slide) -> Text {
+  // Both of the positions that are printed are on the rail that was entered for that weight.
+  proved require any part in plan.parts { is_on_rail(slide, part) }
+
   (from, to) = (figures.offset(slide.from), figures.offset(slide.to))
   "{words.part_name(plan, slide.part)} from {from} to {to}"
 }

@@ -99,7 +99,7 @@ const slack = 2.0
 
 fn expect_sheet_is_true(plan: Plan) {
   review = Review(plan)
-  rows = steps(plan, review)
+  rows = steps(review)
   turns = rows.flat_map(read_step)
   forces = List.filled_by(plan.end() * 60 + 1, second => felt_force(plan, turns, second))
   for step in rows {
@@ -145,7 +145,7 @@ test "weights that keep the balance only by moving together are to be moved toge
     counterweight(3, 200.0, 1500, direction: :across),
   ]
   expect_sheet_is_true(plan)
-  expect steps(plan, Review(plan)).map(step => (step.instruction, step.peak)) == [
+  expect steps(Review(plan)).map(step => (step.instruction, step.peak)) == [
     (
       "Slide these together, starting and finishing at the same time: Weight 2 from 0 mm to −1,000 mm; Weight 3 from 0 mm to −1,000 mm.",
       "0 N·m",
@@ -155,7 +155,7 @@ test "weights that keep the balance only by moving together are to be moved toge
 
 test "a clip that was left out of the check isn't given as work, or as a position" {
   plan = plan_with([(:slide(2, 801), 0, 2), (:tilt(30), 0, 2), (:insert_pin, 1, 2)])
-  expect steps(plan, Review(plan)).map(step => step.instruction) == [
+  expect steps(Review(plan)).map(step => step.instruction) == [
     "Leave out “Slide: Weight 2”.",
     "Tilt the tube to 30°, and set the brake.",
     "Leave out “Insert pin”.",

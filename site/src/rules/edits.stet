@@ -29,6 +29,8 @@ pub fn next_break(plan: Plan, from: Minute) -> Minute {
 // Later clips are pushed along together, just far enough to make room. It's none if the job is
 // full.
 pub fn inserted(plan: Plan, work: Work, start: Minute) -> (Plan, ClipId)? {
+  claim if result is some((longer, _)) { longer.parts == plan.parts and longer.setup == plan.setup }
+
   end = start + work.usual_minutes
   later = plan.clips.filter(clip => clip.start >= start)
   delay = max(end - (later.map(clip => Int(clip.start)).min() else end), 0)

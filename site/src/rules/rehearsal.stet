@@ -240,6 +240,15 @@ pub spec fn balances(slides: [Slide], work: Work, rig: Rig) -> Bool {
   meets_goal(slid(rig.parts, slides), rig.parts, rig.tilt, goal)
 }
 
+// In every second, and so at the job's start and end, each weight is on the rail that was entered.
+pub proof fn keeps_weights_on_their_rails(rehearsal: Rehearsal, second: Int) {
+  claim every at, part in rehearsal.rig_at(second).parts {
+    if rehearsal.plan.parts[at].role is :counterweight(rail) {
+      spot_of(part) is some(spot) and rail.low <= spot <= rail.high
+    }
+  }
+}
+
 // Throughout a clip, each of its weights has gone the same fraction of its way. So they start
 // together from where the slides say, and finish together where the slides say.
 pub proof fn slides_together(rehearsal: Rehearsal, motion: Motion, slide: Slide, second: Int) {
@@ -262,10 +271,17 @@ pub fn Rehearsal.obstacle_to(self, id: ClipId) -> Obstacle? {
 
 // It's none for a clip that was left out.
 pub fn Rehearsal.motion_of(self, id: ClipId) -> Motion? {
+  claim (result is none) == every motion in @motions { motion.clip.id != id }
+  claim if result is some(motion) { @motions.has(motion) and motion.clip.id == id }
+
   @motions.first_where(motion => motion.clip.id == id)
 }
 
-pub fn Rehearsal.slides_of(self, id: ClipId) -> List<Slide> { @motion_of(id)?.slides else [] }
+pub fn Rehearsal.slides_of(self, id: ClipId) -> List<Slide> {
+  claim are_on_rails(result, @plan.parts)
+
+  @motion_of(id)?.slides else []
+}
 
 // The stage without the work that starts at this minute.
 fn Stage.before(self, minute: Int) -> Stage {

@@ -1,5 +1,5 @@
 // Looks for one clip that would make a job safer.
-import ./balance { Slide }
+import ./balance { Slide, are_on_rails }
 import ./clip { Minute, Work }
 import ./edits
 import ./plan { Plan }
@@ -12,6 +12,10 @@ const cures: List<Work> = [:balance(:every_tilt), :balance(:this_tilt), :insert_
 // Each cure is tried just ahead of the work that causes the first overload. It's offered only if a
 // review of the whole job then finds fewer problems, and no clip has become impossible.
 pub fn find(plan: Plan, review: Review) -> Remedy? {
+  claim if result is some(remedy) {
+    are_on_rails(remedy.slides, plan.parts) and remedy.problems_left < review.findings.size
+  }
+
   trouble = try review.findings.first_where(finding => finding.problem is not :skipped(_, _))
   start = last_break(plan, trouble.first / 60)
   for work in cures {

@@ -1,4 +1,5 @@
-import ./fixtures { counterweight, plan_of }
+import ./fixtures { Few, Pick, counterweight, lopsided_plan, plan_of }
+import ./units { Degrees }
 
 fn remedy_for(plan: Plan) -> Remedy? { find(plan, Review(plan)) }
 
@@ -22,4 +23,19 @@ test "nothing is offered when the rail is too short to help, or nothing is wrong
   plan.parts[1] = counterweight(2, 200.0, 100)
   expect remedy_for(plan) is none
   expect remedy_for(plan_of([:tilt(10)])) is none
+}
+
+test "taking a suggestion makes the slides and leaves the problems that it said it would" (
+  picks: List<(Pick, Few, Few)>,
+  first_tilt: Degrees,
+  starts_pinned: Bool,
+) {
+  plan = lopsided_plan(picks, first_tilt, starts_pinned)
+  remedy = remedy_for(plan) else return
+  (cured, id) = edits.inserted(plan, remedy.work, remedy.start) else panic("it was offered")
+  after = Review(cured)
+  expect after.findings.size == remedy.problems_left
+  expect after.rehearsal.slides_of(id) == remedy.slides
+  expect Review(plan).rehearsal.motions
+    .all(done => after.rehearsal.motion_of(done.clip.id) is not none)
 }

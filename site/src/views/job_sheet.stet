@@ -90,7 +90,7 @@ view Steps() {
     data_table.column("peak", "Peak force", sortable: false, numeric: true),
   ]
   live table = data_table.table(
-    sheet.steps(job.plan, job.review),
+    sheet.steps(job.review),
     step => "{step.number}",
     @columns,
     query: data_table.Query { page_size: max_clips },
