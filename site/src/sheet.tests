@@ -122,6 +122,20 @@ fn expect_sheet_is_true(plan: Plan) {
         expect not has_it or force <= F64(limit) + slack
       }
     }
+
+    // A step carries the warning if the overload comes during it, or as it hands over.
+    for step in rows {
+      (first, end) = seconds_of(step)
+      var worst = if felt_holder(plan, turns, end, end) == name { forces[end] } else { 0.0 }
+      for second in first..end {
+        if felt_holder(plan, turns, second, second + 1) == name {
+          worst = max(worst, forces[second])
+        }
+      }
+
+      is_warned = step.warnings.any(warning => warning.starts_with("{name} overloaded"))
+      expect is_warned or worst <= F64(limit) + slack
+    }
   }
 }
 

@@ -25,6 +25,9 @@ pub type Review {
   claim @readings.size == @rehearsal.last_second() + 1
   claim every finding in @findings { 0 <= finding.first <= finding.last < @readings.size }
 
+  // The readings are those of the rehearsal.
+  claim every second, reading in @readings { is_reading_of(reading, @rehearsal, second) }
+
 pub fn Review.new(plan: Plan) -> Review {
   spec limits = plan.setup.limits
 
@@ -77,11 +80,8 @@ pub fn Review.new(plan: Plan) -> Review {
       or any finding in result.findings { finding.problem is :skipped(id, _) and id == clip.id }
   }
 
-  // The readings are those of this plan's rehearsal.
+  // It's this plan that was rehearsed.
   claim result.rehearsal.plan == plan
-  claim every second, reading in result.readings {
-    is_reading_of(reading, result.rehearsal, second)
-  }
 
   rehearsal = Rehearsal(plan)
   readings = List.filled_by(rehearsal.last_second() + 1, second => measure(rehearsal, second))
@@ -257,6 +257,17 @@ fn overloads(readings: [Reading], carrier: Carrier, limits: Limits) -> List<Find
 // The telescope to draw for a second. That's the handover if it alone is overloaded, since the
 // problem could never be seen otherwise.
 pub fn Review.rig_to_show(self, second: Size) -> Rig {
+  require second < @readings.size
+  claim result.exact_torque() == @readings[second].torque
+
+  // If the motor, brake or pin is overloaded in that second, one is shown overloaded.
+  spec entered = @rehearsal.plan.setup.limits
+  claim every holder: Holder {
+    if is_overloaded_at(@rehearsal, :holder(holder), second, entered) {
+      is_overloaded(result, :holder(result.holder), entered)
+    }
+  }
+
   (reading, limits) = (@readings[second], @rehearsal.plan.setup.limits)
   if reading.overloads(:holder(reading.taken_from), limits)
       and not reading.overloads(:holder(reading.holder), limits) {
