@@ -148,7 +148,6 @@ pub proof fn does_each_motion(rehearsal: Rehearsal, motion: Motion, second: Int)
   spec start = rehearsal.handover_at(motion.clip.start)
   claim rehearsal.rig_at(second).shows(motion, motion.clip.progress(second), start)
 
-  spec aspect = aspect_of(motion.clip.work)
   spec stage = rehearsal.stages[second / 60]
   prove stage.running.has(motion)
   prove rehearsal.rig_at(second).shows(motion, motion.clip.progress(second), stage.settled)
@@ -166,7 +165,6 @@ pub proof fn finishes_each_motion(rehearsal: Rehearsal, motion: Motion) {
   spec stage = rehearsal.stages[end - 1]
   spec following = rehearsal.stages[end]
   prove stage.running.has(motion) and stage.is_sound()
-  prove is_finished(following.settled, stage.settled, stage.running, end)
   prove following.settled.shows_finished(motion, stage.settled)
   prove every other in following.running {
     if other.clip.start < end {
@@ -194,7 +192,6 @@ pub proof fn does_nothing_else(rehearsal: Rehearsal, aspect: Aspect, second: Int
   spec following = rehearsal.stages[second / 60 + 1]
   prove every motion in stage.running { aspect_of(motion.clip.work) != aspect }
   prove start.agrees_with(stage.settled, aspect)
-  prove is_finished(following.settled, stage.settled, stage.running, second / 60 + 1)
   prove following.settled.agrees_with(stage.settled, aspect)
   prove every other in following.running {
     if other.clip.start <= second / 60 { stage.running.has(other) }
@@ -323,6 +320,20 @@ fn Stage.finish_work(edit self, minute: Int) {
     if motion.clip.end() == minute { @settled.finish(motion) }
   }
 
+  // The work that goes on was left undisturbed by the work that ended.
+  prove every motion in @running {
+    if motion.clip.end() > minute {
+      @settled.agrees_with(old @settled, aspect_of(motion.clip.work))
+    }
+  }
+
+  // So it can still be done.
+  prove every motion in @running {
+    if motion.clip.end() > minute {
+      is_ready_for(@settled, motion.clip.work) and can_slide(@settled, motion.slides)
+    }
+  }
+
   @running.retain(motion => motion.clip.end() > minute)
 }
 
@@ -341,18 +352,7 @@ fn Stage.begin_work(edit self, clips: [Clip]) -> (List<Motion>, List<Skip>) {
   claim every clip in clips { is_listed(clip, result.0, result.1) }
 
   var begun = List<Motion>(), skips = List<Skip>()
-  for done, clip in clips {
-    invariant @settled == old @settled and @running == old @running + begun and @is_sound()
-    invariant every motion in begun {
-      clips.has(motion.clip) and are_on_rails(motion.slides, @settled.parts)
-    }
-
-    invariant if (old @running).is_empty() and begun.first() is some(first) {
-      balances(first.slides, first.clip.work, @settled)
-    }
-
-    invariant every past in clips[..done] { is_listed(past, begun, skips) }
-
+  for clip in clips {
     if @obstacle_to(clip) is some(obstacle) {
       skips.push(Skip { clip, obstacle })
     } else {

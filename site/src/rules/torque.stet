@@ -97,13 +97,6 @@ pub proof fn no_tilt_is_worse_than_both_ends(parts: [Part]) {
     exact_imbalance(parts, tilt).abs() <= level.abs() + raised.abs()
   } by {
     mixes_both_ends(parts, tilt)
-    mix_is_bounded(
-      exact_imbalance(parts, tilt),
-      level,
-      raised,
-      leverage(:along, tilt),
-      -leverage(:across, tilt),
-    )
   }
 }
 
@@ -112,19 +105,7 @@ proof fn mixes_both_ends(parts: [Part], tilt: Tilt) {
     == exact_imbalance(parts, 0) * leverage(:along, tilt)
       - exact_imbalance(parts, upright) * leverage(:across, tilt)
 
-  if parts.last() is some(last) {
-    mixes_both_ends(parts[..parts.size - 1], tilt)
-    prove part_torque(last, tilt) * 980_665
-      == part_torque(last, 0) * leverage(:along, tilt)
-        - part_torque(last, upright) * leverage(:across, tilt)
-  }
-}
-
-proof fn mix_is_bounded(mix: Int, level: Int, raised: Int, cosine: Int, sine: Int) {
-  require 0 <= cosine <= 980_665,
-    0 <= sine <= 980_665,
-    mix * 980_665 == level * cosine + raised * sine
-  claim mix.abs() <= level.abs() + raised.abs()
+  if parts.last() is some(last) { mixes_both_ends(parts[..parts.size - 1], tilt) }
 }
 
 pub proof fn same_torques_add_up_alike(one: [Part], other: [Part], tilt: Tilt) {

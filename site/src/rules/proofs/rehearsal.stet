@@ -143,12 +143,9 @@ proof fn turns_on_into_next_minute(
   if not any motion in stage.running {
     motion.clip.work is :tilt(_) and motion.clip.end() > minute
   } {
-    prove now.tilt == following.settled.tilt
     prove every motion in following.running {
       if motion.clip.work is :tilt(_) { motion.clip.start == minute }
     }
-
-    prove next.tilt == following.settled.tilt
   }
 }
 
