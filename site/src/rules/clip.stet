@@ -50,6 +50,13 @@ pub fn Clip.end(self) -> Minute { @start + @minutes }
 // How far along the work is at a second of the job. It's complete for the clip's last second, so
 // that the motor is checked at the very end of a tilt, before the brake takes over.
 pub fn Clip.progress(self, second: Int) -> Fraction {
+  // It starts from nothing, and keeps within a thousandth of an even pace until its last second.
+  spec elapsed = second - @start * 60
+  spec length = @minutes * 60
+  claim if elapsed <= 0 { result == 0 }
+  claim if 0 <= elapsed < length - 1 { result * length <= elapsed * 1000 < (result + 1) * length }
+  claim if elapsed >= length - 1 { result == 1000 }
+
   if second >= @end() * 60 - 1 { return whole }
   max(second - @start * 60, 0) * whole / (@minutes * 60)
 }

@@ -62,6 +62,9 @@ pub fn Plan.end(self) -> Minute {
 
 pub fn Plan.first_rig(self) -> Rig {
   claim have_own_ids(result.parts)
+  claim result.parts == @parts and result.tilt == @setup.first_tilt * 10
+  claim result.holder == if @setup.starts_pinned { :pin } else { :brake }
+  claim result.pin_depth == if @setup.starts_pinned { whole } else { 0 }
 
   rig = Rig { parts: @parts, tilt: @setup.first_tilt * 10 }
   if @setup.starts_pinned { Rig { ..rig, holder: :pin, pin_depth: whole } } else { rig }

@@ -43,6 +43,9 @@ pub fn between(from: Int, to: Int, progress: Fraction) -> Int {
   claim min(from, to) <= result <= max(from, to)
   claim if progress == whole { result == to }
 
+  // It's less than one unit from the exact value.
+  claim ((result - from) * 1000 - (to - from) * progress).abs() < 1000
+
   from + (to - from) * progress / whole
 }
 
