@@ -21,43 +21,65 @@ The job is kept in the browser. **Save** and **Open** move it to and from a file
 
 ## The rules
 
-These are proved for every job, in site/src/rules.
+A *handover* is the instant that opens a minute, when the clips that end there are done and the next haven't begun. The job's starting state is one. Between two tilts that touch, it's the only time that the brake has the tube.
+
+These are proved for every job. The files are in site/src/rules, apart from sheet.stet.
 
 | Rule | Where |
 |-|-|
-| Each part is on the telescope, on the hoist, shared between them or set down. Its shares are never negative and add up to its whole weight, and the totals add up too. | part.stet, torque.stet |
-| In every second, the job has just the parts that were entered, at their entered weights. | rehearsal.stet |
-| Pulling the pin is flagged if the imbalance exceeds the brake's limit in any second of the pull. | review.stet |
-| A job with no problems listed overloads nothing in any second. Each overload covers just the seconds that are over the limit. | review.stet |
-| A suggested position is on that counterweight's rail, and the weight is on the telescope. | balance.stet |
-| The step that balances for one tilt never makes the imbalance at that tilt worse. | balance.stet |
+| **Weight.** Each part is on the telescope, on the hoist, shared between them or set down. Its shares are never negative and add up to its whole weight, and the totals add up too. | part.stet, torque.stet |
+| In every second, the job has just the parts that were entered, with their entered weights and rails. | rehearsal.stet |
+| **Problems.** Pulling the pin is flagged if the imbalance exceeds the brake's limit in any second of the pull, or as it ends. A safe pull isn't flagged. | review.stet |
+| The overloads listed for the motor, the brake, the pin and the hoist each cover just the seconds in which that one is over its own limit. A handover counts with the second that it opens. | review.stet |
+| A job with no problems listed overloads nothing at its start, in any second or at any handover, and leaves no clip out. | review.stet |
+| The readings behind the chart, the problems and the sheet are those of this job's rehearsal. A problem's worst second has the largest load of its seconds. | review.stet |
 | A turning force, rounded for display, is over a limit exactly when the unrounded one is. | units.stet |
+| **What holds the tube.** The motor has it during a tilt. The pin has it while it's fully home and isn't being inserted or pulled. The brake has it at all other times. | rehearsal.stet |
+| The tube never moves unless the motor has it, the pin is right out and nothing is hooked to the hoist. | rehearsal.stet |
+| **Motion.** A tilt, a slide or the pin goes at an even pace, and is complete for its clip's last second. A clip's weights move together. Nothing moves unless a clip is moving it. | rehearsal.stet, clip.stet |
+| The sheet gives work only for a clip that the rehearsal did, and is handed the slides that were checked. | sheet.stet |
+| **Counterweights.** A suggested position is on that weight's rail, and the weight is on the telescope. | balance.stet |
+| Every weight is on its entered rail in every second. So are both ends of every slide that the sheet gives, whether suggested or typed in, and of those in a suggested fix. | rehearsal.stet, sheet.stet, remedy.stet |
+| Balancing for this tilt never makes the imbalance at that tilt worse. For each weight that has leverage there, what's left is at most half a millimeter's worth of it, or it's at the end of its rail that helps. | balance.stet |
+| Balancing for every tilt does the same both level and upright. At any tilt in between, what's left is no more than those two remainders together. | balance.stet |
 
-That every counterweight is on its rail is also checked whenever a part is made, moved or read from a file.
+### Where the proofs stop
 
-The proofs take the calculated turning force, and the choice of what carries it, as given. **These are only tested:**
+- They take the formula for the turning force as given, apart from its leverage when level and upright.
+- They cover whole seconds and handovers, and not the time in between. Most cover only calls that return, and don't rule out a panic.
+- Balancing for every tilt **can add to the force at one tilt,** where two errors had canceled and the rails can cure only one. The review flags any overload that comes of it.
+- A Balance clip is proved to meet its goal for the telescope that it starts on, if nothing else is going on in its first minute. It doesn't allow for other clips' work.
+- They stop at values. No claim says what's drawn, or how a number or an instruction is worded.
+- A page that left every clip out, and flagged it, would keep these rules.
 
-- The turning force itself, against answers worked by hand and in floating point.
-- What each clip does, which clips can't be done, and whether the motor, brake or pin has the load.
-- That a safe pull isn't flagged.
-- That the suggested positions balance the tube to the nearest millimeter, or as far as the rails allow.
-- The suggested fix, editing, Undo, saving, and all that's drawn or written on the job sheet.
+### Only tested
+
+- The turning force, against answers worked by hand and in floating point.
+- The sheet's words. In sheet.tests, a model crew that shares no code with the rehearsal follows them through generated jobs, and has to meet the peaks, holders and overloads of the motor, brake and pin that the page gives.
+- How a part's weight passes between the bolts, the hoist and the floor, and that the hoist holds one part at a time.
+- That a clip which can be done isn't left out, and the reason that's given for one that is.
+- That the suggested fix does what it says. Editing, Undo, saving, and all that's drawn.
+
+### Checked as it runs
+
+Whenever a part or a job is made, changed or read from a file, each counterweight has to be on its rail, and no two parts or clips may share an id.
 
 ## What it takes for granted
 
 The brief leaves these open, so they're this page's choices. The sheet is a draft for an engineer to check.
 
-- The tube turns on one axis, from level to upright. Only gravity counts, with no wind, friction, inertia or safety margin. Loads are checked once for each second of the job.
-- The pin carries the tube only while it's fully home, and can go in at any tilt. The motor carries it during a tilt, and the brake at all other times.
+- The tube turns on one axis, from level to upright. Only gravity counts, with no wind, friction, inertia or safety margin. Loads are checked once for each second of the job, and at each handover.
+- The pin carries the tube only while it's fully home, and can go in at any tilt. The motor carries it during a tilt, and the brake at all other times. The brake is set between two tilts even if they touch, so it has to hold the tube there.
 - There's one hoist, which pulls straight up through a part's center of mass. The tube can't tilt while it's hooked on. Clearances aren't checked.
-- Work goes at an even pace. Any weight that's still on the bolts passes to the hoist during the unbolting.
-- A clip that can't be done, such as unbolting a part that nothing holds, is flagged and left out. After an overload, the job goes on as if the tube had held.
+- Work goes at an even pace. A Balance clip's weights move together, and the sheet says so. Moving them one at a time isn't checked, and could overload the brake.
+- Any weight that's still on the bolts passes to the hoist during the unbolting.
+- A clip that can't be done, such as unbolting a part that nothing holds, is flagged and left out, on the sheet too. After an overload, the job goes on as if the tube had held.
 - A job may end with the pin in or a part on the hoist. The sheet says so, and it isn't counted as a problem.
 - A job has up to 24 parts, 120 clips and 480 minutes.
 
 ## The code
 
-In site/src, rules/ has the model, with no vars or views. job.stet and playback.stet hold the state, and views/ draws it.
+In site/src, rules/ has the model, with no vars or views, and rules/proofs/ has what the proofs about a rehearsal rely on. job.stet and playback.stet hold the state, and views/ draws it.
 
 The page uses Stet's look, data_table, undo, uploads, icons, dialog, menus, tabs, toasts, tooltips and shortcuts, and sortable's dragging helper. It leaves out three parts that might have fitted:
 
