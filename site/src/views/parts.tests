@@ -73,3 +73,11 @@ test "a form that was left open doesn't undo another tab's change" {
   expect first.is_visible("Another tab has changed this part. Cancel, and open it again.")
   expect second.count(css("tbody tr")) == 4
 }
+
+test "a position that's entered with the page's own minus sign stays behind the axis" {
+  tab = open_parts()
+  tab.click("Change Camera")
+  tab.type("Along the tube (mm)", "−1400")
+  tab.click("Save part")
+  expect tab.texts(css("tbody tr:nth-child(2) td"))[2] == "−1,400 mm"
+}
