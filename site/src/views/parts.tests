@@ -1,4 +1,5 @@
 import test_tabs { BrowserTab, css, open_tab }
+import ../rules/units { Millimeters }
 
 with test_tabs
 
@@ -80,4 +81,29 @@ test "a position that's entered with the page's own minus sign stays behind the 
   tab.type("Along the tube (mm)", "−1400")
   tab.click("Save part")
   expect tab.texts(css("tbody tr:nth-child(2) td"))[2] == "−1,400 mm"
+}
+
+test "every field for a position reads one back as the page prints it" (spot: Millimeters) {
+  set_time_limit(120s)
+  printed = figures.offset(spot)
+  typed = printed.replace(" mm", "")
+  tab = open_parts()
+  tab.click("Change Main weight")
+  for field in ["Along the tube (mm)", "Across the tube (mm)", "From (mm)"] {
+    tab.type(field, typed)
+  }
+
+  other_end = figures.offset(if spot == -700 { -1 } else { -700 })
+  tab.type("To (mm)", other_end.replace(" mm", ""))
+  tab.click("Save part")
+  row = tab.texts(css("tbody tr:nth-child(4) td"))
+  expect row[2..4] == [printed, printed]
+  expect row[0].contains(" {printed}") and row[0].contains(" {other_end}")
+
+  tab.click("Plan")
+  tab.click("Add to Weights")
+  tab.click("Add Slide")
+  tab.type("To (mm)", typed)
+  tab.press("enter")
+  expect tab.value("To (mm)") == "{spot}"
 }
