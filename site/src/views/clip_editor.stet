@@ -76,14 +76,10 @@ view Settings(clip: Clip) {
       />
     </label>
     :slide(part, to) => {
+      // A number field would drop the minus sign that the page prints.
       <label>
         "To (mm)"
-        <input
-          type="number"
-          class="long"
-          value={to}
-          on.change={clips.set_work(clip.id, :slide(part, value))}
-        />
+        <input class="long" value={to} on.change={clips.set_work(clip.id, :slide(part, value))}/>
       </label>
       if job.plan.part(part)?.rail() is some(rail) {
         <span class="note">"Rail: {figures.offset(rail.low)} to {figures.offset(rail.high)}"</span>

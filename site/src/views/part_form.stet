@@ -8,7 +8,8 @@ import ../rules/units { Mass, Millimeters }
 
 type Kind = instrument | counterweight | structure
 
-// The form's fields. Those for the rail are there only for a counterweight.
+// The form's fields. Those for the rail are there only for a counterweight. A position goes in a
+// text field, since a number field drops the minus sign that the page prints.
 data Entry {
   name: Name,
   mass: Mass,
@@ -68,11 +69,11 @@ pub view PartForm(part: Part?, on.close) {
       <div class="fields">
         <label>
           "Along the tube (mm)"
-          <input name="along" type="number" value={part?.position.along} required/>
+          <input name="along" value={part?.position.along} required/>
         </label>
         <label>
           "Across the tube (mm)"
-          <input name="across" type="number" value={part?.position.across else 0} required/>
+          <input name="across" value={part?.position.across else 0} required/>
         </label>
       </div>
       <small class="muted">
@@ -103,8 +104,8 @@ view RailFields(rail: Rail?) {
         <option value="across">"across"</option>
       </select>
     </label>
-    <label>"From (mm)" <input name="first_end" type="number" value={rail?.low} required/></label>
-    <label>"To (mm)" <input name="second_end" type="number" value={rail?.high} required/></label>
+    <label>"From (mm)" <input name="first_end" value={rail?.low} required/></label>
+    <label>"To (mm)" <input name="second_end" value={rail?.high} required/></label>
   </div>
 }
 

@@ -105,5 +105,7 @@ test "every field for a position reads one back as the page prints it" (spot: Mi
   tab.click("Add Slide")
   tab.type("To (mm)", typed)
   tab.press("enter")
+  tab.reload()
+  tab.click(css(".tone-weights .clip"))
   expect tab.value("To (mm)") == "{spot}"
 }
