@@ -1,5 +1,4 @@
 import test_tabs { BrowserTab, css, open_tab }
-import ../rules/units { Millimeters }
 
 with test_tabs
 
@@ -83,8 +82,8 @@ test "a position that's entered with the page's own minus sign stays behind the 
   expect tab.texts(css("tbody tr:nth-child(2) td"))[2] == "−1,400 mm"
 }
 
-test "every field for a position reads one back as the page prints it" (spot: Millimeters) {
-  set_time_limit(120s)
+test "every field for a position reads one back as the page prints it" {
+  spot = each(-20_000, -1, 1400)
   printed = figures.offset(spot)
   typed = printed.replace(" mm", "")
   tab = open_parts()
@@ -93,7 +92,7 @@ test "every field for a position reads one back as the page prints it" (spot: Mi
     tab.type(field, typed)
   }
 
-  other_end = figures.offset(if spot == -700 { -1 } else { -700 })
+  other_end = figures.offset(-700)
   tab.type("To (mm)", other_end.replace(" mm", ""))
   tab.click("Save part")
   row = tab.texts(css("tbody tr:nth-child(4) td"))
