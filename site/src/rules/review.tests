@@ -91,3 +91,28 @@ test "the brake isn't blamed for a tilt that goes on while other clips end and b
   plan.setup.limits.motor = 2000
   expect found(plan) == []
 }
+
+test "the brake is checked until the pin is home, while a lift goes on" {
+  // The hoist has half of the camera as the pin goes home, which leaves 490.3 N·m.
+  var plan = plan_with([(:insert_pin, 0, 1), (:take_weight(1, 100), 0, 2)])
+  plan.setup.limits.brake = 490
+  expect found(plan) == [(:overload(:holder(:brake)), 59, 59)]
+  plan.setup.limits.brake = 491
+  expect found(plan) == []
+}
+
+test "the motor is checked until its tilt ends, while a slide goes on" {
+  // The weight is 200 mm out as the tube comes level, which is 392.3 N·m.
+  var plan = plan_with([(:tilt(0), 0, 1), (:slide(2, 400), 0, 2)])
+  plan.setup.first_tilt = 30
+  plan.setup.limits = Limits { motor: 392, brake: 800, pin: 2000, hoist: 150.0 }
+  expect found(plan) == [(:overload(:holder(:motor)), 59, 59)]
+}
+
+test "a lift in two clips and one slide that keep the balance aren't flagged as the first ends" {
+  // Rounding to thousandths of the way leaves under 2 N·m.
+  var plan =
+    plan_with([(:take_weight(1, 50), 0, 1), (:take_weight(1, 100), 1, 1), (:slide(2, -500), 0, 2)])
+  plan.setup.limits.brake = 2
+  expect found(plan) == []
+}
