@@ -215,6 +215,21 @@ pub proof fn hands_over_its_load(rehearsal: Rehearsal, minute: Int) {
   same_weights_turn_alike(before.parts, after.parts, before.tilt)
 }
 
+// Whatever has the tube in a minute's last second is checked against the force at the handover that
+// follows. So a force that's still rising can't get past a holder that's about to let go.
+pub proof fn holds_until_the_handover(rehearsal: Rehearsal, minute: Int) {
+  require 0 < minute * 60 <= rehearsal.last_second()
+
+  spec before = rehearsal.rig_at(minute * 60 - 1)
+  spec after = rehearsal.handover_at(minute)
+  claim before.exact_torque() == after.exact_torque()
+
+  ends_smoothly(rehearsal, minute, :axis)
+  ends_smoothly(rehearsal, minute, :positions)
+  ends_smoothly(rehearsal, minute, :places)
+  same_weights_turn_alike(before.parts, after.parts, before.tilt)
+}
+
 // A Balance clip that starts with nothing else going on meets its goal, for the telescope as it is
 // then.
 pub proof fn balances_what_it_finds(rehearsal: Rehearsal, motion: Motion) {

@@ -200,6 +200,38 @@ proof fn begins_smoothly(stage: Stage, minute: Size, before: Rig, after: Rig) {
   }
 }
 
+// A minute's last second differs from the next handover only in what has the tube.
+proof fn ends_smoothly(rehearsal: Rehearsal, minute: Int, aspect: Aspect) {
+  require 0 < minute * 60 <= rehearsal.last_second()
+
+  spec before = rehearsal.rig_at(minute * 60 - 1)
+  spec after = rehearsal.handover_at(minute)
+  claim if aspect == :axis { before.tilt == after.tilt } else { before.agrees_with(after, aspect) }
+
+  spec stage = rehearsal.stages[minute - 1]
+  spec following = rehearsal.stages[minute]
+  prove stage.is_sound() and is_partway(before, stage.settled, stage.running, minute * 60 - 1)
+  prove is_finished(following.settled, stage.settled, stage.running, minute)
+  prove every other in following.running {
+    if other.clip.start < minute { stage.running.has(other) }
+  }
+
+  if stage.running.first_where(motion => aspect_of(motion.clip.work) == aspect) is some(motion) {
+    prove every other in stage.running { other == motion or aspect_of(other.clip.work) != aspect }
+    prove before.shows(motion, motion.clip.progress(minute * 60), stage.settled)
+    if motion.clip.end() == minute {
+      prove following.settled.shows_finished(motion, stage.settled)
+      prove after.agrees_with(following.settled, aspect)
+    } else {
+      prove following.running.has(motion) and following.settled.agrees_with(stage.settled, aspect)
+      prove after.shows(motion, motion.clip.progress(minute * 60), following.settled)
+    }
+  } else {
+    prove following.settled.agrees_with(stage.settled, aspect)
+    prove after.agrees_with(following.settled, aspect)
+  }
+}
+
 spec fn takes_no_weight_yet(before: Place, after: Place) -> Bool {
   match before {
     :on_telescope => after == :shared(0)
