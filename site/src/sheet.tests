@@ -49,12 +49,13 @@ fn read_step(step: Step) -> List<Turn> {
   [Turn { dial, to, first, end }]
 }
 
-// As on the page, work goes in thousandths, and is complete for its last second.
+// As on the page, work goes in thousandths, and a minute's last second shows how the minute ends.
 fn setting(turns: [Turn], dial: Dial, start: Int, second: Int) -> Int {
   var value = start
+  now = second + (second % 60) / 59
   for turn in turns.filter(turn => turn.dial == dial and turn.first <= second) {
-    done = (second - turn.first) * 1000 / (turn.end - turn.first)
-    value = if second >= turn.end - 1 { turn.to } else { value + (turn.to - value) * done / 1000 }
+    done = (now - turn.first) * 1000 / (turn.end - turn.first)
+    value = if now >= turn.end { turn.to } else { value + (turn.to - value) * done / 1000 }
   }
 
   value

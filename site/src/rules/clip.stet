@@ -47,18 +47,20 @@ pub fn Work.subject(self) -> PartId? {
 
 pub fn Clip.end(self) -> Minute { @start + @minutes }
 
-// How far along the work is at a second of the job. It's complete for the clip's last second, so
-// that the motor is checked at the very end of a tilt, before the brake takes over.
+// How far along the work is at a second of the job. A minute's last second shows how that minute
+// ends. So the motor is checked at the very end of a tilt, before the brake takes over, with all
+// other work as it is then.
 pub fn Clip.progress(self, second: Int) -> Fraction {
-  // It starts from nothing, and keeps within a thousandth of an even pace until its last second.
-  spec elapsed = second - @start * 60
+  // It starts from nothing, and keeps within a thousandth of an even pace until it's complete.
+  spec elapsed = second - @start * 60 + if second % 60 == 59 { 1 } else { 0 }
   spec length = @minutes * 60
   claim if elapsed <= 0 { result == 0 }
-  claim if 0 <= elapsed < length - 1 { result * length <= elapsed * 1000 < (result + 1) * length }
-  claim if elapsed >= length - 1 { result == 1000 }
+  claim if 0 <= elapsed < length { result * length <= elapsed * 1000 < (result + 1) * length }
+  claim if elapsed >= length { result == 1000 }
 
-  if second >= @end() * 60 - 1 { return whole }
-  max(second - @start * 60, 0) * whole / (@minutes * 60)
+  shown = if second % 60 == 59 { second + 1 } else { second }
+  if shown >= @end() * 60 { return whole }
+  max(shown - @start * 60, 0) * whole / (@minutes * 60)
 }
 
 // Whether two pieces of work can't be done at the same time.

@@ -40,7 +40,7 @@ test "a tube that's safe upright overloads the motor on the way down" {
 test "the pin and the hoist have limits too" {
   var plan = plan_of([:insert_pin, :take_weight(1, 100), :release(1)])
   plan.setup.limits = Limits { motor: 200, brake: 500, pin: 491, hoist: 75.0 }
-  expect found(plan) == [(:overload(:holder(:pin)), 181, 299), (:overload(:hoist), 211, 269)]
+  expect found(plan) == [(:overload(:holder(:pin)), 181, 298), (:overload(:hoist), 211, 269)]
 }
 
 test "two overloads with a calm between them are two findings" {
