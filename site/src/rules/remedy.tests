@@ -39,3 +39,17 @@ test "taking a suggestion makes the slides and leaves the problems that it said 
   expect Review(plan).rehearsal.motions
     .all(done => after.rehearsal.motion_of(done.clip.id) is not none)
 }
+
+test "a balance that would join two overloads into one larger one isn't offered" {
+  // The weight is set 392 N·m tail-heavy, so that the lifts put only 589 N·m on the brake. Balanced
+  // first, they would put 981 N·m on it, and it would stay overloaded between them.
+  var plan = plan_of([:take_weight(1, 100), :take_weight(1, 60), :take_weight(1, 100)])
+  plan.parts[1] = plan.parts[1].slid_to(-200)
+  expect remedy_for(plan) == Remedy { work: :insert_pin, start: 0, slides: [], problems_left: 0 }
+}
+
+test "a pin that would itself be overloaded isn't offered" {
+  var plan = plan_of([:take_weight(1, 100), :take_weight(1, 20), :take_weight(1, 100)])
+  plan.setup.limits.pin = 100
+  expect remedy_for(plan) is none
+}
