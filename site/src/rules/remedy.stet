@@ -3,7 +3,7 @@ import ./balance { Slide, are_on_rails }
 import ./clip { Minute, Work }
 import ./edits
 import ./plan { Plan }
-import ./review { Review }
+import ./review { Carrier, Review }
 
 pub data Remedy { work: Work, start: Minute, slides: List<Slide>, problems_left: Int }
 
@@ -14,6 +14,13 @@ const cures: List<Work> = [:balance(:every_tilt), :balance(:this_tilt), :insert_
 pub fn find(plan: Plan, review: Review) -> Remedy? {
   claim if result is some(remedy) {
     are_on_rails(remedy.slides, plan.parts) and remedy.problems_left < review.findings.size
+  }
+
+  // Taking it leaves as many problems as it says, and makes nothing's worst overload any worse.
+  claim if result is some(remedy) {
+    edits.inserted(plan, remedy.work, remedy.start) is some((cured, _))
+      and Review(cured).findings.size == remedy.problems_left
+      and every carrier: Carrier { is_no_worse_for(carrier, Review(cured), review) }
   }
 
   trouble = try review.findings.first_where(finding => finding.problem is not :skipped(_, _))
@@ -34,6 +41,20 @@ pub fn find(plan: Plan, review: Review) -> Remedy? {
   }
 
   none
+}
+
+// If it's overloaded afterward, it was overloaded before, and by at least as much.
+spec fn is_no_worse_for(carrier: Carrier, after: Review, before: Review) -> Bool {
+  every now in after.readings {
+    if now.overloads(carrier, after.rehearsal.plan.setup.limits) {
+      any was in before.readings {
+        was.overloads(carrier, before.rehearsal.plan.setup.limits) and match carrier {
+          :holder(_) => now.torque.abs() <= was.torque.abs()
+          :hoist => now.hoisted <= was.hoisted
+        }
+      }
+    }
+  }
 }
 
 // The last minute up to this one at which no clip is partway through.
