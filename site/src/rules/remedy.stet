@@ -4,13 +4,15 @@ import ./clip { Minute, Work }
 import ./edits
 import ./plan { Plan }
 import ./review { Carrier, Review }
+import ./rig { Holder }
 
 pub data Remedy { work: Work, start: Minute, slides: List<Slide>, problems_left: Int }
 
 const cures: List<Work> = [:balance(:every_tilt), :balance(:this_tilt), :insert_pin]
 
 // Each cure is tried just ahead of the work that causes the first overload. It's offered only if a
-// review of the whole job then finds fewer problems, and no clip has become impossible.
+// review of the whole job then finds fewer problems, and no clip has become impossible. Fewer isn't
+// enough by itself, since two overloads can join into one that's larger.
 pub fn find(plan: Plan, review: Review) -> Remedy? {
   claim if result is some(remedy) {
     are_on_rails(remedy.slides, plan.parts) and remedy.problems_left < review.findings.size
@@ -30,7 +32,9 @@ pub fn find(plan: Plan, review: Review) -> Remedy? {
     after = Review(cured)
     breaks_a_clip =
       after.rehearsal.skips.any(skip => review.rehearsal.obstacle_to(skip.clip.id) is none)
-    if after.findings.size < review.findings.size and not breaks_a_clip {
+    if after.findings.size < review.findings.size
+        and not breaks_a_clip
+        and not adds_strain(after, review) {
       return Remedy {
         work,
         start,
@@ -41,6 +45,14 @@ pub fn find(plan: Plan, review: Review) -> Remedy? {
   }
 
   none
+}
+
+fn adds_strain(after: Review, before: Review) -> Bool {
+  claim result or every carrier: Carrier { is_no_worse_for(carrier, after, before) }
+
+  Holder.all.any(
+    holder => after.worst_overload(:holder(holder)) > before.worst_overload(:holder(holder))
+  ) or after.worst_overload(:hoist) > before.worst_overload(:hoist)
 }
 
 // If it's overloaded afterward, it was overloaded before, and by at least as much.

@@ -208,6 +208,10 @@ pub fn Reading.overloads(self, carrier: Carrier, limits: Limits) -> Bool {
   }
 }
 
+fn Reading.load_on(self, carrier: Carrier) -> Int {
+  if carrier == :hoist { @hoisted } else { @torque.abs() }
+}
+
 fn all_overloads(readings: [Reading], limits: Limits) -> List<Finding> {
   claim every carrier: Carrier {
     every second, reading in readings {
@@ -291,6 +295,27 @@ pub fn Review.peak_second(self, first: Int, last: Int) -> Int {
   }
 
   peak
+}
+
+// The largest load that's over this one's limit at any time in the job, or 0 if none is.
+pub fn Review.worst_overload(self, carrier: Carrier) -> Int {
+  spec entered = @rehearsal.plan.setup.limits
+  claim every reading in @readings {
+    if reading.overloads(carrier, entered) { 0 < reading.load_on(carrier) <= result }
+  }
+
+  claim result == 0 or any reading in @readings {
+    reading.overloads(carrier, entered) and reading.load_on(carrier) == result
+  }
+
+  var worst = 0
+  for reading in @readings {
+    if reading.overloads(carrier, @rehearsal.plan.setup.limits) {
+      worst = max(worst, reading.load_on(carrier))
+    }
+  }
+
+  worst
 }
 
 // The second that shows a finding best.
