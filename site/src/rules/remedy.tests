@@ -53,3 +53,22 @@ test "a pin that would itself be overloaded isn't offered" {
   plan.setup.limits.pin = 100
   expect remedy_for(plan) is none
 }
+
+test "a tilt that leaves too much on the brake is cured by balancing before it" {
+  // The weight puts 784.5 N·m on a level tube, which the motor can take and the brake can't.
+  var plan = plan_of([:tilt(0)])
+  plan.parts[1] = plan.parts[1].slid_to(400)
+  plan.setup.first_tilt = 90
+  plan.setup.limits.motor = 2000
+  slides: List<Slide> = [Slide { part: 2, from: 400, to: 0 }]
+  expect remedy_for(plan)
+    == Remedy { work: :balance(:every_tilt), start: 0, slides, problems_left: 0 }
+}
+
+test "an overloaded hoist doesn't hide the cure for a later pull" {
+  var plan = plan_of([:insert_pin, :take_weight(1, 100), :pull_pin])
+  plan.setup.limits.hoist = 90.0
+  slides: List<Slide> = [Slide { part: 2, from: 0, to: -500 }]
+  expect remedy_for(plan)
+    == Remedy { work: :balance(:every_tilt), start: 4, slides, problems_left: 1 }
+}
