@@ -1,4 +1,5 @@
 import ./fixtures { Few, Pick, counterweight, lopsided_plan, plan_of }
+import ./plan { Limits }
 import ./units { Degrees }
 
 fn remedy_for(plan: Plan) -> Remedy? { find(plan, Review(plan)) }
@@ -71,4 +72,20 @@ test "an overloaded hoist doesn't hide the cure for a later pull" {
   slides: List<Slide> = [Slide { part: 2, from: 0, to: -500 }]
   expect remedy_for(plan)
     == Remedy { work: :balance(:every_tilt), start: 4, slides, problems_left: 1 }
+}
+
+test "a job that starts safely, and that balancing first would clear, is offered a fix" (
+  first_tilt: Degrees,
+  to: Degrees,
+  pins: Bool,
+  strengths: (Few, Few, Few),
+) {
+  // The weight is 400 mm out, so the force is 784.5 N·m × the cosine of the tilt.
+  var plan = plan_of([if pins { :insert_pin } else { :tilt(to) }])
+  plan.parts[1] = plan.parts[1].slid_to(400)
+  plan.setup.first_tilt = first_tilt
+  (motor, brake, pin) = (strengths.0 * 300, strengths.1 * 300, strengths.2 * 300)
+  plan.setup.limits = Limits { motor, brake, pin, hoist: 150.0 }
+  if not Review(Plan { ..plan, clips: [] }).findings.is_empty() { return }
+  expect Review(plan).findings.is_empty() or remedy_for(plan)?.problems_left == 0
 }
