@@ -3,7 +3,7 @@ import ./balance { Slide, are_on_rails }
 import ./clip { Minute, Work }
 import ./edits
 import ./plan { Plan }
-import ./review { Carrier, Review }
+import ./review { Carrier, Finding, Review }
 import ./rig { Holder }
 
 pub data Remedy { work: Work, start: Minute, slides: List<Slide>, problems_left: Int }
@@ -25,8 +25,8 @@ pub fn find(plan: Plan, review: Review) -> Remedy? {
       and every carrier: Carrier { is_no_worse_for(carrier, Review(cured), review) }
   }
 
-  trouble = try review.findings.first_where(finding => finding.problem is not :skipped(_, _))
-  start = last_break(plan, trouble.first / 60)
+  cause = try review.findings.filter_map(finding => cause_of(finding, review)).first()
+  start = last_break(plan, cause / 60)
   for work in cures {
     (cured, id) = edits.inserted(plan, work, start) else continue
     after = Review(cured)
@@ -45,6 +45,18 @@ pub fn find(plan: Plan, review: Review) -> Remedy? {
   }
 
   none
+}
+
+// A second of the work that brings a problem on. It's none if no balance or pin could help.
+fn cause_of(finding: Finding, review: Review) -> Int? {
+  match finding.problem {
+    :skipped(_, _) | :overload(:hoist) => none
+
+    // A holder that's handed too much owes that to the work which has just ended.
+    :overload(:holder(holder)) if review.readings[finding.first].taken_from == holder =>
+      max(finding.first - 1, 0)
+    :overload(:holder(_)) | :unsafe_pull(_) => finding.first
+  }
 }
 
 fn adds_strain(after: Review, before: Review) -> Bool {
