@@ -176,3 +176,10 @@ test "a clip that was left out of the check isn't given as work, or as a positio
     "Leave out “Insert pin”.",
   ]
 }
+
+test "a counterweight that's bolted on is given the position that was checked" {
+  var plan = plan_of([:pick_up(2), :bolt_on(2), :release(2)])
+  plan.parts[1] = Part { ..plan.parts[1].slid_to(100), place: :set_down }
+  expect steps(Review(plan))[1].instruction
+    == "Bolt on Weight 2 at +100 mm along, with the hoist still holding it."
+}
