@@ -1,6 +1,7 @@
 // A crew that has only the words on the sheet. It shares no code with the rehearsal.
 import ./rules/fixtures { Few, Pick, counterweight, instrument, lopsided_plan, plan_of, plan_with }
-import ./rules/part { Part }
+import ./rules/clip { Work }
+import ./rules/part { Direction, Part }
 import ./rules/units { Degrees }
 
 // Something that the crew changes at an even pace, from one second up to another.
@@ -32,10 +33,18 @@ fn read_slides(words: Str, first: Int, end: Int) -> List<Turn> {
   })
 }
 
+// Unless it's told where, a crew bolts a weight on in the middle of its rail.
+fn read_mounting(words: Str, first: Int, end: Int) -> Turn {
+  name = inside(words, "Bolt on ", ", with").cut_text(" at ").0
+  to = if words.contains(" at ") { number(inside(words, " at ", " mm")) } else { 0 }
+  Turn { dial: :spot(name), to, first, end }
+}
+
 fn read_step(step: Step) -> List<Turn> {
   (words, (first, end)) = (step.instruction, seconds_of(step))
   (dial, to): (Dial, Int) = match words.cut(' ').0 {
     "Slide" => return read_slides(words, first, end)
+    "Bolt" if words.starts_with("Bolt on Weight ") => return [read_mounting(words, first, end)]
     "Hook" => (:hoisted(inside(words, "on to ", ",")), number(inside(words, "take ", "%")) * 10)
     "Unbolt" => (:hoisted(inside(words, "Unbolt ", ",")), 1000)
     "Ease" => (:hoisted(inside(words, "Ease ", " onto")), 0)
@@ -182,4 +191,21 @@ test "a counterweight that's bolted on is given the position that was checked" {
   plan.parts[1] = Part { ..plan.parts[1].slid_to(100), place: :set_down }
   expect steps(Review(plan))[1].instruction
     == "Bolt on Weight 2 at +100 mm along, with the hoist still holding it."
+}
+
+type Spot = Int where -800 <= it <= 800
+
+test "a crew puts a counterweight on, or back on, where it was checked" (
+  spot: Spot,
+  direction: Direction,
+  starts_on_floor: Bool,
+) {
+  set_time_limit(120s)
+  off: List<Work> = [:slide(2, -spot), :take_weight(2, 90), :unbolt(2), :set_down(2)]
+  on: List<Work> = [:pick_up(2), :bolt_on(2), :release(2)]
+  var plan = plan_of(if starts_on_floor { on } else { off + on })
+  plan.setup.first_tilt = 30
+  plan.parts[1] = counterweight(2, 200.0, 800, direction: direction).slid_to(spot)
+  if starts_on_floor { plan.parts[1].place = :set_down }
+  expect_sheet_is_true(plan)
 }
