@@ -101,7 +101,14 @@ fn instruction(rehearsal: Rehearsal, motion: Motion) -> Text {
     :unbolt(_) => "Unbolt {part}, easing all of its weight onto the hoist."
     :set_down(_) => "Lower {part} to the floor, and unhook."
     :pick_up(_) => "Lift {part} from the floor to its mount."
-    :bolt_on(_) => "Bolt on {part}, with the hoist still holding it."
+    :bolt_on(id) => {
+      rig = rehearsal.handover_at(motion.clip.start)
+      bolted = rig.parts.first_where(found => found.id == id) else panic("the part is missing")
+
+      // A counterweight could go anywhere on its rail, so the crew has to be told where.
+      spot = words.spot_on_rail(bolted).map(spot => " at {spot}") else ""
+      "Bolt on {part}{spot}, with the hoist still holding it."
+    }
     :release(_) => "Ease {part} onto the telescope, and unhook."
     :slide(_, _) | :balance(_) => slide_instruction(plan, motion.slides)
     :tilt(to) => "Tilt the tube to {to}°, and set the brake."

@@ -2,11 +2,17 @@
 import ./figures
 import ./rules/balance { Slide }
 import ./rules/clip { ClipId, Work }
-import ./rules/part { PartId }
+import ./rules/part { Part, PartId }
 import ./rules/plan { Plan }
 import ./rules/review { Finding, Review }
 
 pub fn part_name(plan: Plan, id: PartId) -> Text { plan.part(id)?.name else "Missing part" }
+
+// It's none for a part that has no rail.
+pub fn spot_on_rail(part: Part) -> Text? {
+  rail = try part.rail()
+  "{figures.offset(part.position.toward(rail.direction))} {rail.direction.name}"
+}
 
 // What goes after the name of the work, such as the part that it's done to.
 pub fn detail(plan: Plan, work: Work) -> Text? {

@@ -7,6 +7,7 @@ import ../rules/part { Part }
 import ../rules/plan { max_clips }
 import ../rules/rig { Rig }
 import ../sheet { Step }
+import ../words
 
 pub view JobSheet() {
   live rehearsal = job.review.rehearsal
@@ -71,11 +72,8 @@ view State(title: Str, rig: Rig) {
 
 fn whereabouts(part: Part) -> Text {
   match part.place {
-    :on_telescope => {
-      rail = part.rail() else return "on the telescope"
-      "{figures.offset(part.position.toward(rail.direction))} {rail.direction.name}"
-    }
-    :shared(_) => "bolted on, and still hooked to the hoist"
+    :on_telescope => words.spot_on_rail(part) else "on the telescope"
+    :shared(_) => "{words.spot_on_rail(part) else "bolted on"}, and still hooked to the hoist"
     :on_hoist(_) => "still hanging on the hoist"
     :set_down => "on the floor"
   }

@@ -56,6 +56,11 @@ test "steps that overlap say so" {
   expect work[2] == "Unbolt Camera, easing all of its weight onto the hoist."
 }
 
+test "a counterweight that's left hooked on is listed with its position" {
+  tab = sheet_for(plan_of([:slide(2, 100), :take_weight(2, 10)]))
+  expect tab.is_visible("Weight 2 (200 kg): +100 mm along, and still hooked to the hoist")
+}
+
 test "the sheet has every step of the fullest job" {
   plan = plan_with(List.filled_by(120, at => (Work.tilt(at % 90), at, 1)))
   expect column(sheet_for(plan), 1).size == 120
