@@ -40,8 +40,18 @@ fn read_mounting(words: Str, first: Int, end: Int) -> Turn {
   Turn { dial: :spot(name), to, first, end }
 }
 
-fn read_step(step: Step) -> List<Turn> {
-  (words, (first, end)) = (step.instruction, seconds_of(step))
+// Steps that keep pace start together and finish together.
+fn paced_seconds(step: Step, rows: [Step]) -> (Int, Int) {
+  together = rows.filter(
+    row => row == step or step.instruction.contains("Keep pace with step {row.number}.")
+  )
+  first = together.map(row => seconds_of(row).0).min() else panic("the step is on the sheet")
+  end = together.map(row => seconds_of(row).1).max() else panic("the step is on the sheet")
+  (first, end)
+}
+
+fn read_step(step: Step, rows: [Step]) -> List<Turn> {
+  (words, (first, end)) = (step.instruction, paced_seconds(step, rows))
   (dial, to): (Dial, Int) = match words.cut(' ').0 {
     "Slide" => return read_slides(words, first, end)
     "Bolt" if words.starts_with("Bolt on Weight ") => return [read_mounting(words, first, end)]
@@ -110,7 +120,7 @@ const slack = 2.0
 fn expect_sheet_is_true(plan: Plan) {
   review = Review(plan)
   rows = steps(review)
-  turns = rows.flat_map(read_step)
+  turns = rows.flat_map(step => read_step(step, rows))
   forces = List.filled_by(plan.end() * 60 + 1, second => felt_force(plan, turns, second))
   for step in rows {
     (first, end) = seconds_of(step)
