@@ -78,9 +78,11 @@ fn holders(review: Review, clip: Clip) -> Text {
 fn overlaps(clip: Clip, clips: [Clip], rehearsal: Rehearsal) -> Text {
   var note = ""
   for at, other in clips {
-    if rehearsal.motion_of(other.id) is none { continue }
-    if other.id != clip.id and other.start < clip.end() and clip.start < other.end() {
+    if other.id == clip.id or rehearsal.motion_of(other.id) is none { continue }
+    if other.start == clip.start and other.end() == clip.end() {
       note += " Keep pace with step {at + 1}."
+    } else if other.start < clip.end() and clip.start < other.end() {
+      note += " Step {at + 1} overlaps this one, but keeps to its own minutes."
     }
   }
 
