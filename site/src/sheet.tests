@@ -227,3 +227,10 @@ test "a pin that has to be home early in a lift isn't paced by that lift" {
   expect steps(Review(plan))[0].instruction
     == "Insert the locking pin, and check that it's fully home. Step 2 overlaps this one, but keeps to its own minutes."
 }
+
+test "two weights with one name are told apart" {
+  var plan = plan_of([:slide(2, 400), :slide(5, 400)])
+  plan.parts = plan.parts + [Part { ..counterweight(5, 20.0, 800), name: "Weight 2" }]
+  expect steps(Review(plan)).map(step => step.instruction)
+    == ["Slide Weight 2 #1 from 0 mm to +400 mm.", "Slide Weight 2 #2 from 0 mm to +400 mm."]
+}
