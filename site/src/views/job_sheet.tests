@@ -2,7 +2,7 @@ import json
 import test_tabs { BrowserTab, css, open_tab }
 import ../examples { Example }
 import ../rules/clip { Work }
-import ../rules/fixtures { plan_of, plan_with }
+import ../rules/fixtures { Few, plan_of, plan_with }
 import ../rules/plan { Plan }
 import ../rules/units { Degrees }
 
@@ -95,4 +95,25 @@ test "an overload between two tilts is put on the step that sets the brake, and 
   tab.click(css(".finding b", text: "Brake overloaded"))
   expect tab.texts(css(".reading p, .gauge.over b, .clock b"))
     == ["Tail-heavy at 0°. The brake can't hold it.", "Brake", "2:00"]
+}
+
+test "every part has a name of its own, which is the same on every screen" (names: [Few; 4]) {
+  var plan = Example.blank.plan()
+  for at, pick in names {
+    plan.parts[at + 1].name = ["Weight", "weight", "Weight #1", "Camera"][pick]
+  }
+
+  tab = sheet_for(plan)
+  listed =
+    tab.texts(css(".facts section:last-child p"))[1..].map(line => copy line.cut_text(" (").0)
+  expect Set.of(listed.map(name => name.lower_ascii())).size == 4
+  tab.click("Plan")
+  expect tab.texts(css(".part text")) == listed
+  expect tab.texts(css(".ledger span:first-child"))[1..] == listed
+  tab.click("Add to Hoist")
+  tab.click("Add Take weight")
+  expect listed.all(name => tab.count(css("option", text: name)) == 1)
+  expect tab.texts(css(".clip small")) == [listed[0]]
+  tab.click("Parts and limits")
+  expect tab.texts(css("tbody b"))[1..] == listed
 }
