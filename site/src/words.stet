@@ -1,4 +1,5 @@
 // How clips and problems are described.
+import unicode
 import ./figures
 import ./rules/balance { Slide }
 import ./rules/clip { ClipId, Work }
@@ -6,7 +7,26 @@ import ./rules/part { Part, PartId }
 import ./rules/plan { Plan }
 import ./rules/review { Finding, Review }
 
-pub fn part_name(plan: Plan, id: PartId) -> Text { plan.part(id)?.name else "Missing part" }
+// Parts that were given the same name are numbered, so that a crew can't take one for another.
+pub fn part_name(plan: Plan, id: PartId) -> Text {
+  name = plan.part(id)?.name else return "Missing part"
+  namesakes = parts_named(plan, name)
+  if namesakes.size == 1 { return name }
+
+  var number = 0
+  for namesake in namesakes {
+    number += 1
+    while not parts_named(plan, "{name} #{number}").is_empty() { number += 1 }
+    if namesake == id { break }
+  }
+
+  "{name} #{number}"
+}
+
+fn parts_named(plan: Plan, name: Str) -> List<PartId> {
+  wanted = unicode.name_key(name)
+  plan.parts.filter(part => unicode.name_key(part.name) == wanted).map(part => part.id)
+}
 
 // It's none for a part that has no rail.
 pub fn spot_on_rail(part: Part) -> Text? {

@@ -48,7 +48,7 @@ view PartPicker(clip: Clip, chosen: PartId) {
 
   <select aria-label="Part" value={chosen} on.change={choose(value)}>
     for part in choices.subjects(clip.work, job.plan.parts) {
-      <option value="{part.id}">{part.name}</option>
+      <option value="{part.id}">{words.part_name(job.plan, part.id)}</option>
     }
   </select>
 }

@@ -6,6 +6,7 @@ import ../rules/part { Part }
 import ../rules/rig { Holder }
 import ../rules/torque { total_load }
 import ../rules/units { exceeds, newton_meters }
+import ../words
 
 pub view Gauges() {
   live limits = job.plan.setup.limits
@@ -75,7 +76,10 @@ view Ledger(parts: [Part]) {
     </dl>
     <ul class="ledger">
       for part in parts {
-        <li><span>{part.name}</span><span class="place">{whereabouts(part)}</span></li>
+        <li>
+          <span>{words.part_name(job.plan, part.id)}</span>
+          <span class="place">{whereabouts(part)}</span>
+        </li>
       }
     </ul>
   </div>

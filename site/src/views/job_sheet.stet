@@ -65,7 +65,8 @@ view State(title: Str, rig: Rig) {
       "Tilted {figures.angle(rig.tilt)}, with {figures.force(rig.torque())} on the {rig.holder.name}"
     </p>
     for part in rig.parts if part.role != :structure {
-      <p>"{part.name} ({figures.kilograms(part.mass.units)}): {whereabouts(part)}"</p>
+      name = words.part_name(job.plan, part.id)
+      <p>"{name} ({figures.kilograms(part.mass.units)}): {whereabouts(part)}"</p>
     }
   </section>
 }

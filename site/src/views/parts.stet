@@ -7,6 +7,8 @@ import ../figures
 import ../job
 import ../rules/edits
 import ../rules/part { Part, PartId }
+import ../rules/plan { Plan }
+import ../words
 import ./part_form { PartForm }
 
 data Row { id: PartId, name: Text, note: Text, mass: Int, along: Int, across: Int }
@@ -24,7 +26,11 @@ pub view Parts() {
     data_table.column("across", "Across", numeric: true),
     data_table.actions_column("Actions", width: 96),
   ]
-  live table = data_table.table(job.plan.parts.map(to_row), row => "{row.id}", @columns)
+  live table = data_table.table(
+    job.plan.parts.map(part => to_row(job.plan, part)),
+    row => "{row.id}",
+    @columns,
+  )
 
   <section>
     <header>
@@ -84,7 +90,7 @@ fn remove(row: Row) {
   job.commit(changed)
 }
 
-fn to_row(part: Part) -> Row {
+fn to_row(plan: Plan, part: Part) -> Row {
   role: Text = match part.role {
     :structure => "Fixed structure"
     :instrument => "Instrument"
@@ -94,7 +100,7 @@ fn to_row(part: Part) -> Row {
 
   Row {
     id: part.id,
-    name: part.name,
+    name: words.part_name(plan, part.id),
     note: if part.place == :set_down { "{role}, starts on the floor" } else { role },
     mass: part.mass.units,
     along: part.position.along,

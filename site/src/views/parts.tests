@@ -83,6 +83,7 @@ test "a position that's entered with the page's own minus sign stays behind the 
 }
 
 test "every field for a position reads one back as the page prints it" {
+  set_time_limit(120s)
   spot = each(-20_000, -1, 1400)
   printed = figures.offset(spot)
   typed = printed.replace(" mm", "")

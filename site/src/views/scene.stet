@@ -5,6 +5,7 @@ import ../rules/part { Part }
 import ../rules/plan { Plan, Tube }
 import ../rules/rig { Rig }
 import ../rules/units { Tilt, exceeds }
+import ../words
 import ./forces { Holders, TorqueArrow }
 import ./layout { Layout, Point, beam, degrees, floor, height, lean, pivot, travel, width }
 
@@ -38,7 +39,12 @@ pub view Scene(plan: Plan, rig: Rig) {
     <Mount rig={rig}/>
     <BalanceMarks rig={rig} layout={@layout}/>
     for part in rig.parts {
-      <PartShape part={part} tilt={rig.tilt} layout={@layout}/>
+      <PartShape
+        part={part}
+        name={words.part_name(plan, part.id)}
+        tilt={rig.tilt}
+        layout={@layout}
+      />
     }
     <g transform={pivot.translation()}>
       <Holders rig={rig} is_over={@is_over}/>
@@ -146,7 +152,7 @@ view BalanceMarks(rig: Rig, layout: Layout) {
   }
 }
 
-view PartShape(part: Part, tilt: Tilt, layout: Layout) {
+view PartShape(part: Part, name: Str, tilt: Tilt, layout: Layout) {
   live side = layout.side(part)
 
   if travel(part) is [low, high] {
@@ -173,15 +179,17 @@ view PartShape(part: Part, tilt: Tilt, layout: Layout) {
         </g>
       }
     </g>
-    if part.role != :structure { <PartName part={part} clearance={@side * 0.6 + 7.0}/> }
+    if part.role != :structure {
+      <PartName part={part} name={name} clearance={@side * 0.6 + 7.0}/>
+    }
   </g>
 }
 
 // A counterweight's name is kept off its rail.
-view PartName(part: Part, clearance: F64) {
+view PartName(part: Part, name: Str, clearance: F64) {
   match (part.rail()?.direction, part.place) {
-    (some(:along), :on_telescope) => <text y={-clearance}>{part.name}</text>
-    (some(:across), :on_telescope) => <text class="ahead" x={clearance} y="-2">{part.name}</text>
-    else => <text y={clearance + 8.0}>{part.name}</text>
+    (some(:along), :on_telescope) => <text y={-clearance}>{name}</text>
+    (some(:across), :on_telescope) => <text class="ahead" x={clearance} y="-2">{name}</text>
+    else => <text y={clearance + 8.0}>{name}</text>
   }
 }
