@@ -62,3 +62,13 @@ test "a safe job can be built from nothing, one clip after another" {
   expect tab.texts(css(".verdict, .reading p, .clock"))
     == ["No problems found", "In balance at 90°. The brake has it.", "25:00 / 25:00"]
 }
+
+test "a file whose tube starts on the floor is drawn, and the sheet says where that is" {
+  var plan = Example.blank.plan()
+  plan.parts[0].place = :set_down
+  tab = open_tab("/")
+  open_text(tab, json.encode(plan))
+  expect tab.count(css(".part")) == 5
+  tab.click("Job sheet")
+  expect tab.count(css("p", text: "Tube and mirrors (2,400 kg): on the floor")) == 2
+}
