@@ -24,3 +24,11 @@ test "every part has a place in the picture, all through any job" (picks: List<(
     for part in rig.parts { expect beam < layout.center(part, rig.tilt).y < floor }
   }
 }
+
+test "every part has a place in the picture, in any job that a file can hold" (plan: Plan) {
+  (layout, rehearsal) = (Layout(plan), Rehearsal(plan))
+  for minute in 0..=plan.end() {
+    rig = rehearsal.rig_at(minute * 60)
+    for part in rig.parts { expect beam < layout.center(part, rig.tilt).y < floor }
+  }
+}
