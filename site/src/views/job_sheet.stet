@@ -64,7 +64,7 @@ view State(title: Str, rig: Rig) {
     <p>
       "Tilted {figures.angle(rig.tilt)}, with {figures.force(rig.torque())} on the {rig.holder.name}"
     </p>
-    for part in rig.parts if part.role != :structure {
+    for part in rig.parts if part.role != :structure or part.place != :on_telescope {
       name = words.part_name(job.plan, part.id)
       <p>"{name} ({figures.kilograms(part.mass.units)}): {whereabouts(part)}"</p>
     }

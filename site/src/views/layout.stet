@@ -35,7 +35,7 @@ pub fn Layout.new(plan: Plan) -> Layout {
   Layout {
     scale: min(room_above / above, room_below / below),
     heaviest: movable.map(part => part.mass.units).max() else 1,
-    parked: movable.filter(part => {
+    parked: plan.parts.filter(part => {
       part.place == :set_down or plan.clips.any(clip => clip.work == :unbolt(part.id))
     }),
   }
@@ -60,8 +60,10 @@ pub fn Layout.on_tube(self, position: Position, tilt: Tilt) -> Point {
   }
 }
 
-// A heavier part is drawn larger. Counterweights are solid metal, so they're smaller.
+// A heavier part is drawn larger. Counterweights are solid metal, so they're smaller. A fixed
+// structure is just a mark.
 pub fn Layout.side(self, part: Part) -> F64 {
+  if part.role == :structure { return 14.0 }
   bulk = (F64(part.mass.units) / F64(@heaviest)).cbrt()
   max(bulk * (if part.role == :instrument { 52.0 } else { 28.0 }), 12.0)
 }
