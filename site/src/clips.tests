@@ -148,3 +148,11 @@ test "an entry that's left by clicking another clip goes to the clip that it was
   tab.click("Tilt: to 70°, minute 34 to 38")
   expect tab.texts(css(".tone-tilt .clip small")) == ["to 10°", "to 70°"]
 }
+
+test "Delete takes the clip that the keys just moved, and not one that was clicked earlier" {
+  tab = open_tab("/")
+  tab.click("Pull pin, minute 32 to 34")
+  tab.press_in("Insert pin, minute 4 to 6", "right")
+  tab.press("delete")
+  expect tab.texts(css(".tone-pin .clip b")) == ["Pull pin"]
+}
