@@ -156,3 +156,16 @@ test "Delete takes the clip that the keys just moved, and not one that was click
   tab.press("delete")
   expect tab.texts(css(".tone-pin .clip b")) == ["Pull pin"]
 }
+
+test "a key that's pressed on a clip changes that clip alone, and leaves no other selected" {
+  (key, after) = each(("left", "minute 3 to 5"), ("right", "minute 5 to 7"), ("delete", ""))
+  tab = open_tab("/")
+  if each(true, false) { tab.click("Pull pin, minute 32 to 34") }
+  tab.press_in("Insert pin, minute 4 to 6", key)
+  expect tab.attribute("Pull pin, minute 32 to 34", "aria-pressed") == "false"
+  if key == "delete" {
+    expect tab.texts(css(".tone-pin .clip b")) == ["Pull pin"]
+  } else {
+    expect tab.attribute("Insert pin, {after}", "aria-pressed") == "true"
+  }
+}
