@@ -62,7 +62,9 @@ fn grip_at(event: PointerEvent) -> Grip {
   if event.width - event.x < min(10.0, event.width / 3.0) { :end } else { :body }
 }
 
-fn nudge_by_key(id: ClipId, event: KeyEvent) {
+// These keys select the clip, as a drag does, since the page's Delete key takes the selected one.
+fn press_key(id: ClipId, event: KeyEvent) {
+  if event.key is "ArrowLeft" | "ArrowRight" | "Delete" { job.select(id) }
   minutes = match event.key {
     "ArrowLeft" => -1
     "ArrowRight" => 1
@@ -103,7 +105,7 @@ view ClipButton(clip: Clip, ...button) {
     style.grid-column="{clip.start + 1} / span {clip.minutes}"
     aria-pressed={job.selected?.id == clip.id}
     on.click={job.select(clip.id)}
-    on.keydown={nudge_by_key(clip.id, event)}
+    on.keydown={press_key(clip.id, event)}
     ...
   >
     <b>{clip.work.label}</b>
