@@ -1,4 +1,6 @@
-import ./fixtures { Few, Pick, jumbled_plan, plan_of, plan_with }
+import ./clip { Lane }
+import ./fixtures { Few, Pick, jumbled_plan, lopsided_plan, plan_of, plan_with }
+import ./part { Part }
 import ./torque { total_load }
 
 test "a job with no clips stays as it starts" {
@@ -76,5 +78,74 @@ test "no job loses weight, jolts the tube or moves it while it's held" (
 
     if rig.holder == :pin { expect rig.pin_depth == 1000 }
     before = rig
+  }
+}
+
+// A slow model of which clips can be done. It looks back over the earlier clips, and has no Rig.
+type Hold = bolts | both | hoist | floor
+
+fn hold_on(part: Part, finished: [Work]) -> Hold {
+  moves = finished.filter(work => work.subject() == part.id and work is not :slide(_, _))
+  match moves.last() {
+    none => if part.place == :set_down { :floor } else { :bolts }
+    some(:take_weight(_, _) | :bolt_on(_)) => :both
+    some(:unbolt(_) | :pick_up(_)) => :hoist
+    some(:set_down(_)) => :floor
+    else => :bolts
+  }
+}
+
+fn is_ready(plan: Plan, finished: [Work], work: Work) -> Bool {
+  last_pin = finished.last_where(done => done.lane == :pin)
+  is_pinned = last_pin.map(done => done == :insert_pin) else plan.setup.starts_pinned
+  hooked = plan.parts.filter(part => hold_on(part, finished) is :both | :hoist).map(part => part.id)
+  id = work.subject() else return match work {
+    :tilt(_) => not is_pinned and hooked.is_empty()
+    :insert_pin => not is_pinned
+    :pull_pin => is_pinned
+    else => true
+  }
+
+  part = plan.part(id) else return false
+  hold = hold_on(part, finished)
+  part.role != :structure and match work {
+    :take_weight(_, _) => hold == :both or (hold == :bolts and hooked.is_empty())
+    :unbolt(_) | :release(_) => hold == :both
+    :set_down(_) | :bolt_on(_) => hold == :hoist
+    :pick_up(_) => hold == :floor and hooked.is_empty()
+    :slide(_, to) => hold == :bolts and part.rail() is some(rail) and rail.low <= to <= rail.high
+    else => false
+  }
+}
+
+// Weights can slide during any other kind of work, and the pin can be worked during a lift.
+table can_overlap(one: Lane, other: Lane) -> Bool {
+  :weights         | :weights         => false
+  :weights         | _                => true
+  _                | :weights         => true
+  :pin             | :hoist or :bolts => true
+  :hoist or :bolts | :pin             => true
+  _                | _                => false
+}
+
+test "a clip is left out just when it can't be done" (
+  picks: List<(Pick, Few, Few)>,
+  starts_pinned: Bool,
+) {
+  plan = lopsided_plan(picks, 0, starts_pinned)
+  rehearsal = Rehearsal(plan)
+  var begun = List<Clip>()
+  for clip in plan.clips.sorted_by(clip => clip.start) {
+    finished = begun.filter(other => other.end() <= clip.start).map(other => other.work)
+    part = clip.work.subject()
+    has_room = begun.filter(other => other.end() > clip.start).all(other => {
+      has_part = part is not none and other.work.subject() == part
+      is_sliding_it = rehearsal.slides_of(other.id).any(slide => part == slide.part)
+      can_overlap(other.work.lane, clip.work.lane) and not has_part and not is_sliding_it
+    })
+
+    can_be_done = has_room and is_ready(plan, finished, clip.work)
+    expect (rehearsal.motion_of(clip.id) is not none) == can_be_done
+    if can_be_done { begun.push(clip) }
   }
 }
