@@ -169,3 +169,13 @@ test "a key that's pressed on a clip changes that clip alone, and leaves no othe
     expect tab.attribute("Insert pin, {after}", "aria-pressed") == "true"
   }
 }
+
+test "a Balance clip that starts with a lift says that it goes by how things start" {
+  tab = open_tab("/")
+  tab.click("Add to Weights")
+  tab.click("Add Balance")
+  enter(tab, "Start", "10")
+  expect tab.is_visible("Take weight: Camera, minute 10 to 14")
+  expect tab.texts(css(".note"))
+    == ["As this clip starts, no counterweight can improve the balance."]
+}
