@@ -128,11 +128,7 @@ table can_overlap(one: Lane, other: Lane) -> Bool {
   _                | _                => false
 }
 
-test "a clip is left out just when it can't be done" (
-  picks: List<(Pick, Few, Few)>,
-  starts_pinned: Bool,
-) {
-  plan = lopsided_plan(picks, 0, starts_pinned)
+fn expect_just_the_impossible_left_out(plan: Plan) {
   rehearsal = Rehearsal(plan)
   var begun = List<Clip>()
   for clip in plan.clips.sorted_by(clip => clip.start) {
@@ -147,5 +143,31 @@ test "a clip is left out just when it can't be done" (
     can_be_done = has_room and is_ready(plan, finished, clip.work)
     expect (rehearsal.motion_of(clip.id) is not none) == can_be_done
     if can_be_done { begun.push(clip) }
+  }
+}
+
+test "a clip is left out just when it can't be done" (
+  picks: List<(Pick, Few, Few)>,
+  starts_pinned: Bool,
+) {
+  expect_just_the_impossible_left_out(lopsided_plan(picks, 0, starts_pinned))
+}
+
+test "two clips overlap just when they can, wherever the camera and the pin are" {
+  works: List<Work> = [
+    :take_weight(1, 90), :unbolt(1), :set_down(1), :pick_up(1), :bolt_on(1), :release(1),
+    :take_weight(2, 90), :pick_up(3), :slide(2, 100), :balance(:every_tilt), :tilt(30), :insert_pin,
+    :pull_pin,
+  ]
+  var lead_up = plan_of(works[..each(0..4)])
+  lead_up.setup.starts_pinned = each(true, false)
+  for first in works {
+    for second in works {
+      pair: List<Clip> = [
+        Clip { id: 8, work: first, start: 6, minutes: 2 },
+        Clip { id: 9, work: second, start: 7, minutes: 2 },
+      ]
+      expect_just_the_impossible_left_out(Plan { ..lead_up, clips: lead_up.clips + pair })
+    }
   }
 }
