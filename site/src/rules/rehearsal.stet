@@ -172,7 +172,6 @@ pub proof fn finishes_each_motion(rehearsal: Rehearsal, motion: Motion) {
     }
   }
 
-  prove rehearsal.handover_at(end).agrees_with(following.settled, aspect_of(motion.clip.work))
   keeps_its_start(rehearsal, motion, end - 1)
 }
 
@@ -193,9 +192,6 @@ pub proof fn does_nothing_else(rehearsal: Rehearsal, aspect: Aspect, second: Int
   prove every motion in stage.running { aspect_of(motion.clip.work) != aspect }
   prove start.agrees_with(stage.settled, aspect)
   prove following.settled.agrees_with(stage.settled, aspect)
-  prove every other in following.running {
-    if other.clip.start <= second / 60 { stage.running.has(other) }
-  }
 
   prove rehearsal.handover_at(second / 60 + 1).agrees_with(following.settled, aspect)
 }

@@ -227,7 +227,6 @@ proof fn ends_smoothly(rehearsal: Rehearsal, minute: Int, aspect: Aspect) {
       prove after.shows(motion, motion.clip.progress(minute * 60), following.settled)
     }
   } else {
-    prove following.settled.agrees_with(stage.settled, aspect)
     prove after.agrees_with(following.settled, aspect)
   }
 }
