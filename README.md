@@ -19,9 +19,20 @@ It opens on a camera swap with a mistake in it. Press **Play** to watch it go wr
 
 The job is kept in the browser. **Save** and **Open** move it to and from a file.
 
+## Open questions for the owner
+
+The brief doesn't settle these. Each gives what the page does today, and what it could do instead.
+
+- **Is it a problem to end pinned, with more imbalance than the brake can hold?** Today it isn't. The sheet gives the force that's left on the pin, and a suggested pin can "clear every problem" that way. Whoever pulls it next would swing the tube. It could be flagged, as could a part that's left on the hoist.
+- **How much must the hoist hold before the bolts come out?** Today 1% will do, since the rest is taken to pass over smoothly. A real part would drop onto the rope. There could be a least share.
+- **Can a crew move several weights together?** A Balance clip is checked that way, and the sheet says so. One at a time can put 1,387 N·m on the brake in a step that reads 0. They could be checked and printed one after another.
+- **Should a Balance clip allow for work that overlaps it?** Today it goes by the telescope as it starts, so one that starts with a lift moves nothing, and the overload is flagged. It could aim at the state in which it ends.
+- **Do parts need to be kept from colliding?** Today two instruments can share a mount, and two weights can pass through each other. Checking that needs their sizes.
+- **Must the last edits outlast a crash?** A browser that's killed can lose a minute of them. Stet's `:unsent` storage wouldn't, but saved jobs would have to be moved into it.
+
 ## The rules
 
-A *handover* is the instant that opens a minute, when the clips that end there are done and the next haven't begun. The job's starting state is one. Between two tilts that touch, it's the only time that the brake has the tube.
+A *handover* is the instant that opens a minute, when the clips that end there are done and the next haven't begun. The job's starting state is one. Between two tilts that touch, it's the only time that the brake has the tube. A minute's last second shows all work as it is when that minute ends.
 
 These are proved for every job. The files are in site/src/rules, apart from sheet.stet.
 
@@ -31,6 +42,7 @@ These are proved for every job. The files are in site/src/rules, apart from shee
 | In every second, the job has just the parts that were entered, with their entered weights and rails. | rehearsal.stet |
 | **Problems.** Pulling the pin is flagged if the imbalance exceeds the brake's limit in any second of the pull, or as it ends. A safe pull isn't flagged. | review.stet |
 | The overloads listed for the motor, the brake, the pin and the hoist each cover just the seconds in which that one is over its own limit. A handover counts with the second that it opens. | review.stet |
+| A minute's last second has the turning force of the handover after it. So the motor or the brake is checked up to the instant that it lets go. | rehearsal.stet |
 | A job with no problems listed overloads nothing at its start, in any second or at any handover, and leaves no clip out. | review.stet |
 | The readings behind the chart, the problems and the sheet are those of this job's rehearsal. A problem's worst second has the largest load of its seconds. | review.stet |
 | A turning force, rounded for display, is over a limit exactly when the unrounded one is. | units.stet |
@@ -42,23 +54,27 @@ These are proved for every job. The files are in site/src/rules, apart from shee
 | Every weight is on its entered rail in every second. So are both ends of every slide that the sheet gives, whether suggested or typed in, and of those in a suggested fix. | rehearsal.stet, sheet.stet, remedy.stet |
 | Balancing for this tilt never makes the imbalance at that tilt worse. For each weight that has leverage there, what's left is at most half a millimeter's worth of it, or it's at the end of its rail that helps. | balance.stet |
 | Balancing for every tilt does the same both level and upright. At any tilt in between, what's left is no more than those two remainders together. | balance.stet |
+| **A suggested fix** leaves the number of problems that it says, which is fewer than before. It overloads no motor, brake, pin or hoist that was within its limit all through the job, and adds nothing to the worst overload of one that wasn't. | remedy.stet |
 
 ### Where the proofs stop
 
 - They take the formula for the turning force as given, apart from its leverage when level and upright.
-- They cover whole seconds and handovers, and not the time in between. Most cover only calls that return, and don't rule out a panic.
+- They cover whole seconds and handovers, and not the time in between. A peak partway through a tilt can fall between two readings, and so read low: 9,807 for 9,810 N·m in a one-minute tilt through 90°. Most cover only calls that return, and don't rule out a panic.
 - Balancing for every tilt **can add to the force at one tilt,** where two errors had canceled and the rails can cure only one. The review flags any overload that comes of it.
 - A Balance clip is proved to meet its goal for the telescope that it starts on, if nothing else is going on in its first minute. It doesn't allow for other clips' work.
 - They stop at values. No claim says what's drawn, or how a number or an instruction is worded.
-- A page that left every clip out, and flagged it, would keep these rules.
+- A suggested fix may move an overload to another step. Balancing for a missing camera unbalances the tube once it's back, and the page then lists that.
+- A page that left every clip out and flagged it, or that never suggested a fix, would keep these rules.
 
 ### Only tested
 
 - The turning force, against answers worked by hand and in floating point.
 - The sheet's words. In sheet.tests, a model crew that shares no code with the rehearsal follows them through generated jobs, and has to meet the peaks, holders and overloads of the motor, brake and pin that the page gives.
 - How a part's weight passes between the bolts, the hoist and the floor, and that the hoist holds one part at a time.
-- That a clip which can be done isn't left out, and the reason that's given for one that is.
-- That the suggested fix does what it says. Editing, Undo, saving, and all that's drawn.
+- That a clip is left out just when it can't be done, against a model in rehearsal.tests. The reason that's given is tested by examples.
+- That a fix is found, and that it makes the slides that it names and leaves no more clips out. It's looked for only ahead of the first overload of the motor, brake or pin.
+- That every part has a name of its own on every screen. Parts that were given the same one are numbered, as in "Weight #2".
+- Editing, Undo, saving, and all that's drawn.
 
 ### Checked as it runs
 
@@ -71,7 +87,8 @@ The brief leaves these open, so they're this page's choices. The sheet is a draf
 - The tube turns on one axis, from level to upright. Only gravity counts, with no wind, friction, inertia or safety margin. Loads are checked once for each second of the job, and at each handover.
 - The pin carries the tube only while it's fully home, and can go in at any tilt. The motor carries it during a tilt, and the brake at all other times. The brake is set between two tilts even if they touch, so it has to hold the tube there.
 - There's one hoist, which pulls straight up through a part's center of mass. The tube can't tilt while it's hooked on. Clearances aren't checked.
-- Work goes at an even pace. A Balance clip's weights move together, and the sheet says so. Moving them one at a time isn't checked, and could overload the brake.
+- Work goes at an even pace. A Balance clip's weights move together, and the sheet says so. Moving them one at a time isn't checked, and could overload the brake. Steps that overlap each keep to their own minutes.
+- A counterweight is bolted on at its entered position, or where it was when it came off, and the sheet says where.
 - Any weight that's still on the bolts passes to the hoist during the unbolting.
 - A clip that can't be done, such as unbolting a part that nothing holds, is flagged and left out, on the sheet too. After an overload, the job goes on as if the tube had held.
 - A job may end with the pin in or a part on the hoist. The sheet says so, and it isn't counted as a problem.
