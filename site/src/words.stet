@@ -79,7 +79,10 @@ pub fn explanation(plan: Plan, review: Review, finding: Finding) -> Text {
 }
 
 pub fn destinations(plan: Plan, slides: [Slide]) -> Text {
-  if slides.is_empty() { return "As this clip starts, no counterweight can improve the balance." }
+  if slides.is_empty() {
+    return "As this clip starts, no counterweight can improve the balance."
+  }
+
   slides.map(slide => "{part_name(plan, slide.part)} to {figures.offset(slide.to)}").join(", ")
 }
 
