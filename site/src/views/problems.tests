@@ -1,0 +1,50 @@
+import json
+import test_tabs { BrowserTab, css, open_tab }
+import ../examples { Example }
+import ../rules/clip { Clip, Work }
+import ../rules/plan { Plan }
+
+with test_tabs
+
+const camera = 2
+const camera_off: List<Work> = [:take_weight(camera, 90), :unbolt(camera), :set_down(camera)]
+
+// New job's telescope, with clips that follow one another at their usual lengths.
+fn new_job(works: [Work]) -> Plan {
+  var plan = Example.blank.plan()
+  for at, work in works {
+    clip = Clip { id: at + 1, work, start: plan.end(), minutes: work.usual_minutes }
+    plan.clips = plan.clips + [clip]
+  }
+
+  plan
+}
+
+fn open_job(plan: Plan) -> BrowserTab {
+  tab = open_tab("/")
+  tab.store(:local, "telescope-job", json.encode(plan))
+  tab
+}
+
+fn listed(tab: BrowserTab) -> List<Text> { tab.texts(css(".verdict, .finding > *")) }
+
+const ends_pinned = "Ends pinned out of balance"
+const too_much = "The imbalance is 2,648 N·m, and the brake holds only 800 N·m."
+
+test "a job that ends pinned with more than the brake can hold has a problem" {
+  tab = open_job(new_job([:insert_pin] + camera_off))
+  expect listed(tab) == ["1 problem", ends_pinned, "15:00", too_much]
+}
+
+test "a part that's left hanging on the hoist is another problem" {
+  tab = open_job(new_job([:insert_pin] + camera_off[..2]))
+  expect listed(tab) == [
+    "2 problems",
+    ends_pinned,
+    "11:00",
+    too_much,
+    "Camera left on the hoist",
+    "11:00",
+    "It's still hooked on when the job ends.",
+  ]
+}
