@@ -80,6 +80,12 @@ pub fn Review.new(plan: Plan) -> Review {
       or any finding in result.findings { finding.problem is :skipped(id, _) and id == clip.id }
   }
 
+  // Whoever comes after a clear job finds nothing on the hoist, and can pull the pin.
+  spec left = result.rehearsal.rig_at(plan.end() * 60)
+  claim result.findings.size > 0 or left.exact_torque().abs() <= limits.brake * 1_000_000_000
+  claim result.findings.size > 0
+    or every part in left.parts { part.place is :on_telescope | :set_down }
+
   // It's this plan that was rehearsed.
   claim result.rehearsal.plan == plan
 
