@@ -23,7 +23,6 @@ The job is kept in the browser. **Save** and **Open** move it to and from a file
 
 The brief doesn't settle these. Each gives what the page does today, and what it could do instead.
 
-- **Is it a problem to end pinned, with more imbalance than the brake can hold?** Today it isn't. The sheet gives the force that's left on the pin, and a suggested pin can "clear every problem" that way. Whoever pulls it next would swing the tube. It could be flagged, as could a part that's left on the hoist.
 - **How much must the hoist hold before the bolts come out?** Today 1% will do, since the rest is taken to pass over smoothly. A real part would drop onto the rope. There could be a least share.
 - **Can a crew move several weights together?** A Balance clip is checked that way, and the sheet says so. One at a time can put 1,387 N·m on the brake in a step that reads 0. They could be checked and printed one after another.
 - **Should a Balance clip allow for work that overlaps it?** Today it goes by the telescope as it starts, so one that starts with a lift moves nothing, and the overload is flagged. It could aim at the state in which it ends.
@@ -44,6 +43,8 @@ These are proved for every job. The files are in site/src/rules, apart from shee
 | The overloads listed for the motor, the brake, the pin and the hoist each cover just the seconds in which that one is over its own limit. A handover counts with the second that it opens. | review.stet |
 | A minute's last second has the turning force of the handover after it. So the motor or the brake is checked up to the instant that it lets go. | rehearsal.stet |
 | A job with no problems listed overloads nothing at its start, in any second or at any handover, and leaves no clip out. | review.stet |
+| **Endings.** Ending pinned with more imbalance than the brake's limit is a problem, and so is each part that's left hooked to the hoist. They're listed at the job's last moment, and only when they're true. | review.stet |
+| A job with no problems listed ends with nothing on the hoist, and with an imbalance that the brake alone can hold. | review.stet |
 | The readings behind the chart, the problems and the sheet are those of this job's rehearsal. A problem's worst second has the largest load of its seconds. | review.stet |
 | A turning force, rounded for display, is over a limit exactly when the unrounded one is. | units.stet |
 | **What holds the tube.** The motor has it during a tilt. The pin has it while it's fully home and isn't being inserted or pulled. The brake has it at all other times. | rehearsal.stet |
@@ -54,7 +55,7 @@ These are proved for every job. The files are in site/src/rules, apart from shee
 | Every weight is on its entered rail in every second. So are both ends of every slide that the sheet gives, whether suggested or typed in, and of those in a suggested fix. | rehearsal.stet, sheet.stet, remedy.stet |
 | Balancing for this tilt never makes the imbalance at that tilt worse. For each weight that has leverage there, what's left is at most half a millimeter's worth of it, or it's at the end of its rail that helps. | balance.stet |
 | Balancing for every tilt does the same both level and upright. At any tilt in between, what's left is no more than those two remainders together. | balance.stet |
-| **A suggested fix** leaves the number of problems that it says, which is fewer than before. It overloads no motor, brake, pin or hoist that was within its limit all through the job, and adds nothing to the worst overload of one that wasn't. | remedy.stet |
+| **A suggested fix** leaves the number of problems that it says, counting those with the ending. It leaves fewer of the others, or as many of those and fewer with the ending. It overloads no motor, brake, pin or hoist that was within its limit all through the job, and adds nothing to the worst overload of one that wasn't. | remedy.stet |
 
 ### Where the proofs stop
 
@@ -91,7 +92,7 @@ The brief leaves these open, so they're this page's choices. The sheet is a draf
 - A counterweight is bolted on at its entered position, or where it was when it came off, and the sheet says where.
 - Any weight that's still on the bolts passes to the hoist during the unbolting.
 - A clip that can't be done, such as unbolting a part that nothing holds, is flagged and left out, on the sheet too. After an overload, the job goes on as if the tube had held.
-- A job may end with the pin in or a part on the hoist. The sheet says so, and it isn't counted as a problem.
+- A job may end with the pin in, if the brake could hold the tube. The sheet warns of an unsafe ending at the top and at the step that ends the job.
 - A job has up to 24 parts, 120 clips and 480 minutes.
 
 ## The code

@@ -54,6 +54,7 @@ fn concerns(finding: Finding, clip: Clip, review: Review) -> Bool {
   match finding.problem {
     :unsafe_pull(id) | :skipped(id, _) => id == clip.id
     :overload(:hoist) => overlaps
+    :ends_unbalanced | :left_on_hoist(_) => finding.first == end
 
     // A handover belongs to the step that leads up to it, or to the job's first step.
     :overload(:holder(holder)) => {

@@ -223,7 +223,8 @@ test "a crew puts a counterweight on, or back on, where it was checked" (
 test "a pin that has to be home early in a lift isn't paced by that lift" {
   // The brake holds the first quarter of the lift, but not the whole of it.
   plan = plan_with([(:insert_pin, 0, 2), (:take_weight(1, 100), 0, 8)])
-  expect Review(plan).findings == []
+  expect Review(plan).findings.map(finding => finding.problem)
+    == [:ends_unbalanced, :left_on_hoist(1)]
   expect steps(Review(plan))[0].instruction
     == "Insert the locking pin, and check that it's fully home. Step 2 overlaps this one, but keeps to its own minutes."
 }

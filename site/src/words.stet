@@ -54,6 +54,8 @@ pub fn headline(plan: Plan, finding: Finding) -> Text {
     :overload(:holder(holder)) => "{holder.label} overloaded"
     :overload(:hoist) => "Hoist overloaded"
     :skipped(id, _) => "“{clip_title(plan, id)}” can't be done"
+    :ends_unbalanced => "Ends pinned out of balance"
+    :left_on_hoist(id) => "{part_name(plan, id)} left on the hoist"
   }
 }
 
@@ -66,7 +68,7 @@ pub fn explanation(plan: Plan, review: Review, finding: Finding) -> Text {
   (worst, limits) = (review.readings[review.worst_second(finding)], plan.setup.limits)
   force = figures.force(worst.torque)
   match finding.problem {
-    :unsafe_pull(_) =>
+    :unsafe_pull(_) | :ends_unbalanced =>
       "The imbalance is {force}, and the brake holds only {figures.limit(limits.brake)}."
     :overload(:holder(holder)) =>
       "It carries up to {force}, and its limit is {figures.limit(limits.for_holder(holder))}."
@@ -75,6 +77,7 @@ pub fn explanation(plan: Plan, review: Review, finding: Finding) -> Text {
       "It carries up to {load}, and its limit is {limit}."
     }
     :skipped(_, obstacle) => obstacle.reason
+    :left_on_hoist(_) => "It's still hooked on when the job ends."
   }
 }
 

@@ -11,46 +11,57 @@ pub data Remedy { work: Work, start: Minute, slides: List<Slide>, problems_left:
 const cures: List<Work> = [:balance(:every_tilt), :balance(:this_tilt), :insert_pin]
 
 // Each cure is tried just ahead of the work that causes the first overload. It's offered only if a
-// review of the whole job then finds fewer problems, and no clip has become impossible. Fewer isn't
+// review of the whole job then has a lower tally, and no clip has become impossible. Lower isn't
 // enough by itself, since two overloads can join into one that's larger.
 pub fn find(plan: Plan, review: Review) -> Remedy? {
-  claim if result is some(remedy) {
-    are_on_rails(remedy.slides, plan.parts) and remedy.problems_left < review.findings.size
-  }
+  claim if result is some(remedy) { are_on_rails(remedy.slides, plan.parts) }
 
   // Taking it leaves as many problems as it says, and makes nothing's worst overload any worse.
   claim if result is some(remedy) {
     edits.inserted(plan, remedy.work, remedy.start) is some((cured, _))
       and Review(cured).findings.size == remedy.problems_left
+      and has_fewer_problems(Review(cured), review)
       and every carrier: Carrier { is_no_worse_for(carrier, Review(cured), review) }
   }
 
   cause = try review.findings.filter_map(finding => cause_of(finding, review)).first()
   start = last_break(plan, cause / 60)
+  before = tally(review)
+
+  // A cure that only mends the ending gives way to a later one that mends something else.
+  var for_ending: Remedy? = none
   for work in cures {
     (cured, id) = edits.inserted(plan, work, start) else continue
     after = Review(cured)
     breaks_a_clip =
       after.rehearsal.skips.any(skip => review.rehearsal.obstacle_to(skip.clip.id) is none)
-    if after.findings.size < review.findings.size
-        and not breaks_a_clip
-        and not adds_strain(after, review) {
-      return Remedy {
-        work,
-        start,
-        slides: after.rehearsal.slides_of(id),
-        problems_left: after.findings.size,
-      }
-    }
+    if tally(after) >= before or breaks_a_clip or adds_strain(after, review) { continue }
+
+    slides = after.rehearsal.slides_of(id)
+    remedy = Remedy { work, start, slides, problems_left: after.findings.size }
+    if tally(after).0 < before.0 { return remedy }
+    if for_ending is none { for_ending = remedy }
   }
 
-  none
+  for_ending
 }
 
-// A second of the work that brings a problem on. It's none if no balance or pin could help.
+// Problems with a job's ending rank below the rest, so they count only in the second number.
+fn tally(review: Review) -> (Int, Int) {
+  (review.findings.count(finding => not finding.problem.is_ending()), review.findings.size)
+}
+
+// It has fewer problems apart from its ending, or as many of those and fewer in all.
+spec fn has_fewer_problems(after: Review, before: Review) -> Bool {
+  now = after.findings.count(found => found.problem is not :ends_unbalanced | :left_on_hoist(_))
+  was = before.findings.count(found => found.problem is not :ends_unbalanced | :left_on_hoist(_))
+  now < was or (now == was and after.findings.size < before.findings.size)
+}
+
+// A second of the work that brings a problem on. It's none if no earlier balance or pin is wanted.
 fn cause_of(finding: Finding, review: Review) -> Int? {
   match finding.problem {
-    :skipped(_, _) | :overload(:hoist) => none
+    :skipped(_, _) | :overload(:hoist) | :ends_unbalanced | :left_on_hoist(_) => none
 
     // A holder that's handed too much owes that to the work which has just ended.
     :overload(:holder(holder)) if review.readings[finding.first].taken_from == holder =>

@@ -6,13 +6,16 @@ fn remedy_for(plan: Plan) -> Remedy? { find(plan, Review(plan)) }
 
 test "an unsafe pull is cured by balancing first" {
   slides: List<Slide> = [Slide { part: 2, from: 0, to: -500 }]
+
+  // The camera is still left on the hoist.
   expect remedy_for(plan_of([:insert_pin, :take_weight(1, 100), :pull_pin]))
-    == Remedy { work: :balance(:every_tilt), start: 4, slides, problems_left: 0 }
+    == Remedy { work: :balance(:every_tilt), start: 4, slides, problems_left: 1 }
 }
 
 test "a lift that overloads the brake is cured by pinning before it starts" {
+  // The job then ends pinned out of balance, with the camera still on the hoist.
   remedy = remedy_for(plan_of([:tilt(10), :take_weight(1, 100)]))
-  expect remedy == Remedy { work: :insert_pin, start: 2, slides: [], problems_left: 0 }
+  expect remedy == Remedy { work: :insert_pin, start: 2, slides: [], problems_left: 2 }
 }
 
 test "a pin isn't offered if it would block a later tilt" {
@@ -46,7 +49,7 @@ test "a balance that would join two overloads into one larger one isn't offered"
   // first, they would put 981 N·m on it, and it would stay overloaded between them.
   var plan = plan_of([:take_weight(1, 100), :take_weight(1, 60), :take_weight(1, 100)])
   plan.parts[1] = plan.parts[1].slid_to(-200)
-  expect remedy_for(plan) == Remedy { work: :insert_pin, start: 0, slides: [], problems_left: 0 }
+  expect remedy_for(plan) == Remedy { work: :insert_pin, start: 0, slides: [], problems_left: 2 }
 }
 
 test "a pin that would itself be overloaded isn't offered" {
@@ -71,7 +74,7 @@ test "an overloaded hoist doesn't hide the cure for a later pull" {
   plan.setup.limits.hoist = 90.0
   slides: List<Slide> = [Slide { part: 2, from: 0, to: -500 }]
   expect remedy_for(plan)
-    == Remedy { work: :balance(:every_tilt), start: 4, slides, problems_left: 1 }
+    == Remedy { work: :balance(:every_tilt), start: 4, slides, problems_left: 2 }
 }
 
 test "a job that starts safely, and that balancing first would clear, is offered a fix" (
@@ -88,4 +91,14 @@ test "a job that starts safely, and that balancing first would clear, is offered
   plan.setup.limits = Limits { motor, brake, pin, hoist: 150.0 }
   if not Review(Plan { ..plan, clips: [] }).findings.is_empty() { return }
   expect Review(plan).findings.is_empty() or remedy_for(plan)?.problems_left == 0
+}
+
+test "a cure that only mends the ending is offered, unless another mends an overload" {
+  // The weight adds 196 N·m, so the job ends with 589 N·m, or with 392 N·m if it's balanced first.
+  // Either way the first lift overloads the brake. A pin would block a tilt, and suits a pull.
+  middle = each(Work.tilt(0), :pull_pin)
+  var plan = plan_of([:take_weight(1, 100), :release(1), middle, :insert_pin, :take_weight(1, 40)])
+  plan.parts[1] = plan.parts[1].slid_to(100)
+  expect remedy_for(plan).map(remedy => (remedy.work, remedy.problems_left))
+    == (if middle == :pull_pin { Work.insert_pin } else { :balance(:every_tilt) }, 2)
 }

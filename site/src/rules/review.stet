@@ -1,5 +1,6 @@
 // Reads the loads in every second of a job, and finds what's wrong with it.
 import ./clip { Clip, ClipId }
+import ./part { PartId }
 import ./plan { Limits, Plan }
 import ./rehearsal { Rehearsal, hands_over_its_load }
 import ./rig { Holder, Obstacle, Rig }
@@ -11,7 +12,15 @@ import ./units { Limit, Torque, exceeds }
 pub data Reading { torque: Torque, holder: Holder, taken_from: Holder, hoisted: Int }
 
 pub type Carrier = holder(Holder) | hoist
-pub type Problem = unsafe_pull(ClipId) | overload(Carrier) | skipped(ClipId, Obstacle)
+
+pub type Problem =
+  | unsafe_pull(ClipId)
+  | overload(Carrier)
+  | skipped(ClipId, Obstacle)
+  | ends_unbalanced  // The pin is left with more than the brake could take from it.
+  | left_on_hoist(PartId)
+
+pub fn Problem.is_ending(self) -> Bool { self is :ends_unbalanced | :left_on_hoist(_) }
 
 // A problem, with the first and the last second in which it's there.
 pub data Finding { problem: Problem, first: Int, last: Int }
@@ -86,6 +95,9 @@ pub fn Review.new(plan: Plan) -> Review {
   claim result.findings.size > 0
     or every part in left.parts { part.place is :on_telescope | :set_down }
 
+  // An unsafe ending is listed whatever else is wrong, at the job's last moment. A safe one isn't.
+  claim lists_ending(result.findings, left, plan.end() * 60, limits.brake)
+
   // It's this plan that was rehearsed.
   claim result.rehearsal.plan == plan
 
@@ -94,8 +106,28 @@ pub fn Review.new(plan: Plan) -> Review {
   var findings = unsafe_pulls(plan.clips, readings, plan.setup.limits.brake)
   findings += all_overloads(readings, plan.setup.limits)
   findings += rehearsal.skips.map(skip => during(skip.clip, :skipped(skip.clip.id, skip.obstacle)))
+  end = rehearsal.last_second()
+  findings += unsafe_endings(rehearsal.rig_at(end), end, plan.setup.limits.brake)
   findings.sort_by(finding => finding.first)
   Review { rehearsal, readings, findings }
+}
+
+spec fn lists_ending(findings: [Finding], left: Rig, end: Int, brake: Limit) -> Bool {
+  is_unbalanced = left.holder == :pin and left.exact_torque().abs() > brake * 1_000_000_000
+  (not is_unbalanced or any finding in findings { finding.problem == :ends_unbalanced })
+    and (every part in left.parts {
+      part.place is :on_telescope | :set_down
+        or any finding in findings { finding.problem == :left_on_hoist(part.id) }
+    })
+    and every finding in findings {
+      is_at_end = finding.first == end and finding.last == end
+      match finding.problem {
+        :ends_unbalanced => is_at_end and is_unbalanced
+        :left_on_hoist(id) => is_at_end
+          and any part in left.parts { part.id == id and part.place is :shared(_) | :on_hoist(_) }
+        else => true
+      }
+    }
 }
 
 spec fn is_within(rig: Rig, limits: Limits) -> Bool {
@@ -161,6 +193,20 @@ fn measure(rehearsal: Rehearsal, second: Size) -> Reading {
 
 fn during(clip: Clip, problem: Problem) -> Finding {
   Finding { problem, first: clip.start * 60, last: clip.end() * 60 }
+}
+
+// A tube that isn't left pinned is on the brake, where too much is an overload already.
+fn unsafe_endings(left: Rig, end: Int, brake: Limit) -> List<Finding> {
+  claim lists_ending(result, left, end, brake)
+  claim every finding in result { finding.problem.is_ending() }
+
+  var found = List<Finding>()
+  if left.holder == :pin and exceeds(left.torque(), brake) {
+    found.push(Finding { problem: :ends_unbalanced, first: end, last: end })
+  }
+
+  hooked = left.parts.filter(part => part.is_hooked())
+  found + hooked.map(part => Finding { problem: :left_on_hoist(part.id), first: end, last: end })
 }
 
 fn unsafe_pulls(clips: [Clip], readings: [Reading], brake: Limit) -> List<Finding> {
@@ -330,16 +376,17 @@ pub fn Review.worst_second(self, finding: Finding) -> Int {
   claim finding.first <= result <= finding.last
   claim every reading in @readings[finding.first..finding.last + 1] {
     match finding.problem {
-      :skipped(_, _) => true
-      :unsafe_pull(_) | :overload(:holder(_)) =>
+      :skipped(_, _) | :left_on_hoist(_) => true
+      :unsafe_pull(_) | :overload(:holder(_)) | :ends_unbalanced =>
         reading.torque.abs() <= @readings[result].torque.abs()
       :overload(:hoist) => reading.hoisted <= @readings[result].hoisted
     }
   }
 
   match finding.problem {
-    :skipped(_, _) => finding.first
-    :unsafe_pull(_) | :overload(:holder(_)) => @peak_second(finding.first, finding.last)
+    :skipped(_, _) | :left_on_hoist(_) => finding.first
+    :unsafe_pull(_) | :overload(:holder(_)) | :ends_unbalanced =>
+      @peak_second(finding.first, finding.last)
     :overload(:hoist) => {
       var worst = finding.first
       for second in finding.first..=finding.last {

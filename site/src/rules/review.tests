@@ -1,18 +1,24 @@
+import ./clip { Work }
 import ./fixtures { plan_of, plan_with }
 
 fn found(plan: Plan) -> List<(Problem, Int, Int)> {
   Review(plan).findings.map(finding => (finding.problem, finding.first, finding.last))
 }
 
+// Many of these jobs stop with the camera still hooked on.
+fn camera_left(second: Int) -> (Problem, Int, Int) { (:left_on_hoist(1), second, second) }
+
 test "a balanced job has no findings" {
   expect found(plan_of([])) == []
-  expect found(plan_of([:insert_pin, :take_weight(1, 100), :balance(:every_tilt), :pull_pin])) == []
+  lift: List<Work> = [:insert_pin, :take_weight(1, 100), :balance(:every_tilt), :pull_pin]
+  expect found(plan_of(lift)) == [camera_left(480)]
+  expect found(plan_of(lift + [:unbolt(1), :set_down(1)])) == []
 }
 
 test "lifting a camera with no pin overloads the brake from the second it passes the limit" {
   // The limit of 500 N·m is reached at 50.99 kg, which is 61.2 seconds into the lift.
   plan = plan_of([:take_weight(1, 100)])
-  expect found(plan) == [(:overload(:holder(:brake)), 62, 120)]
+  expect found(plan) == [(:overload(:holder(:brake)), 62, 120), camera_left(120)]
   expect Review(plan).worst_second(Review(plan).findings[0]) == 119
 }
 
@@ -20,9 +26,10 @@ test "pulling the pin is flagged just over the brake's limit, and not just under
   // With the camera on the hoist, the imbalance is 980.665 N·m.
   var plan = plan_of([:insert_pin, :take_weight(1, 100), :pull_pin])
   plan.setup.limits.brake = 980
-  expect found(plan) == [(:unsafe_pull(3), 240, 360), (:overload(:holder(:brake)), 240, 360)]
+  expect found(plan)
+    == [(:unsafe_pull(3), 240, 360), (:overload(:holder(:brake)), 240, 360), camera_left(360)]
   plan.setup.limits.brake = 981
-  expect found(plan) == []
+  expect found(plan) == [camera_left(360)]
 }
 
 test "a pull that starts in balance is flagged if the balance is lost before it ends" {
@@ -45,7 +52,9 @@ test "the pin and the hoist have limits too" {
 
 test "two overloads with a calm between them are two findings" {
   plan = plan_of([:take_weight(1, 100), :release(1), :take_weight(1, 100)])
-  expect found(plan).map(finding => finding.1) == [62, 302]
+  brake = Problem.overload(:holder(:brake))
+  expect found(plan).map(finding => (finding.0, finding.1))
+    == [(brake, 62), (brake, 302), (:left_on_hoist(1), 360)]
 }
 
 test "a telescope that's out of balance is flagged before any clip is added" {
@@ -96,9 +105,10 @@ test "the brake is checked until the pin is home, while a lift goes on" {
   // The hoist has half of the camera as the pin goes home, which leaves 490.3 N·m.
   var plan = plan_with([(:insert_pin, 0, 1), (:take_weight(1, 100), 0, 2)])
   plan.setup.limits.brake = 490
-  expect found(plan) == [(:overload(:holder(:brake)), 59, 59)]
+  ending: List<(Problem, Int, Int)> = [(:ends_unbalanced, 120, 120), camera_left(120)]
+  expect found(plan) == [(:overload(:holder(:brake)), 59, 59)] + ending
   plan.setup.limits.brake = 491
-  expect found(plan) == []
+  expect found(plan) == ending
 }
 
 test "the motor is checked until its tilt ends, while a slide goes on" {
@@ -114,5 +124,27 @@ test "a lift in two clips and one slide that keep the balance aren't flagged as 
   var plan =
     plan_with([(:take_weight(1, 50), 0, 1), (:take_weight(1, 100), 1, 1), (:slide(2, -500), 0, 2)])
   plan.setup.limits.brake = 2
-  expect found(plan) == []
+  expect found(plan) == [camera_left(120)]
+}
+
+test "a job with no clips ends as it starts" {
+  var plan = plan_of([])
+  plan.parts = plan.parts[1..]
+  plan.setup.starts_pinned = true
+  expect found(plan) == [(:ends_unbalanced, 0, 0)]
+}
+
+test "a pinned ending goes by the final tilt" {
+  // With no camera there's 980.665 N·m when level, 505.1 N·m at 59° and 490.3 N·m at 60°.
+  to = each(59, 60)
+  var plan = plan_of([:tilt(to), :insert_pin])
+  plan.parts = plan.parts[1..]
+  plan.setup.first_tilt = 90
+  plan.setup.limits.motor = 2000
+  expect found(plan).has((:ends_unbalanced, 240, 240)) == (to == 59)
+}
+
+test "a job's last moment is the end of its last clip, even one that's left out" {
+  expect found(plan_of([:take_weight(1, 1), :pull_pin]))
+    == [(:skipped(2, :not_pinned), 120, 240), camera_left(240)]
 }

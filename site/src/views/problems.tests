@@ -48,3 +48,32 @@ test "a part that's left hanging on the hoist is another problem" {
     "It's still hooked on when the job ends.",
   ]
 }
+
+test "a job may end pinned with just what the brake can hold" {
+  var plan = new_job([:insert_pin] + camera_off)
+  plan.setup.limits.brake = 2647
+  expect open_job(plan).texts(css(".verdict, .finding b")) == ["1 problem", ends_pinned]
+  plan.setup.limits.brake = 2648
+  expect listed(open_job(plan)) == ["No problems found"]
+}
+
+test "a pin is suggested though it trades an overload for an unsafe ending" {
+  tab = open_job(new_job(camera_off))
+  expect tab.texts(css(".verdict, .finding b")) == ["1 problem", "Brake overloaded"]
+  expect tab.texts(css(".suggestion > *")) == ["Insert pin at minute 0", "That leaves 1 problem."]
+  tab.click("Insert pin at minute 0")
+  expect listed(tab) == ["1 problem", ends_pinned, "15:00", too_much]
+}
+
+test "the sheet counts an unsafe ending, and warns of it at the last step" {
+  tab = open_job(new_job([:insert_pin] + camera_off[..2]))
+  tab.click("Job sheet")
+  warnings = [
+    "{ends_pinned}. {too_much}",
+    "Camera left on the hoist. It's still hooked on when the job ends.",
+  ]
+  expect tab.texts(css(".sheet-verdict b")) == ["Don't work from this sheet. It has 2 problems."]
+  expect tab.texts(css(".sheet-verdict p")) == warnings.map(warning => "At 11:00: {warning}")
+  expect tab.texts(css("tr:last-child .caution")) == warnings.map(warning => "⚠ {warning}")
+  expect tab.count(css(".caution")) == 2
+}
