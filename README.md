@@ -73,7 +73,7 @@ These are proved for every job. The files are in site/src/rules, apart from shee
 - The sheet's words. In sheet.tests, a model crew that shares no code with the rehearsal follows them through generated jobs, and has to meet the peaks, holders and overloads of the motor, brake and pin that the page gives.
 - How a part's weight passes between the bolts, the hoist and the floor, and that the hoist holds one part at a time.
 - That a clip is left out just when it can't be done, against a model in rehearsal.tests. The reason that's given is tested by examples.
-- That a fix is found, and that it makes the slides that it names and leaves no more clips out. It's looked for only ahead of the first overload of the motor, brake or pin.
+- That a fix is found, and that it makes the slides that it names and leaves no more clips out. It's looked for ahead of the first overload of the motor, brake or pin. If nothing is overloaded, the hoist included, and the job ends pinned out of balance, a Balance is tried at its end.
 - That every part has a name of its own on every screen. Parts that were given the same one are numbered, as in "Weight #2".
 - Editing, Undo, saving, and all that's drawn.
 

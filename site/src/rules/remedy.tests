@@ -1,4 +1,4 @@
-import ./fixtures { Few, Pick, counterweight, lopsided_plan, plan_of }
+import ./fixtures { Few, Pick, counterweight, instrument, lopsided_plan, plan_of, plan_with }
 import ./plan { Limits }
 import ./units { Degrees }
 
@@ -101,4 +101,44 @@ test "a cure that only mends the ending is offered, unless another mends an over
   plan.parts[1] = plan.parts[1].slid_to(100)
   expect remedy_for(plan).map(remedy => (remedy.work, remedy.problems_left))
     == (if middle == :pull_pin { Work.insert_pin } else { :balance(:every_tilt) }, 2)
+}
+
+const pinned_removal: List<Work> = [:insert_pin, :take_weight(1, 100), :unbolt(1), :set_down(1)]
+
+test "a job that ends pinned out of balance is cured by balancing at its end" {
+  slides: List<Slide> = [Slide { part: 2, from: 0, to: -500 }]
+  expect remedy_for(plan_of(pinned_removal))
+    == Remedy { work: :balance(:every_tilt), start: 8, slides, problems_left: 0 }
+
+  // A clip that's left out and a part that's left on the hoist are still counted.
+  expect remedy_for(plan_of(pinned_removal[..3] + [:tilt(10)]))
+    == Remedy { work: :balance(:every_tilt), start: 8, slides, problems_left: 2 }
+}
+
+test "an ending that only balancing for its own tilt can cure is offered that" {
+  // At 45° there's 693 N·m, and the only weight slides along the tube.
+  var plan = plan_of([])
+  plan.parts = [instrument(1, 100.0, 0, across: 1000), counterweight(2, 200.0, 800)]
+  (plan.setup.first_tilt, plan.setup.starts_pinned) = (45, true)
+  slides: List<Slide> = [Slide { part: 2, from: 0, to: 500 }]
+  expect remedy_for(plan)
+    == Remedy { work: :balance(:this_tilt), start: 0, slides, problems_left: 0 }
+}
+
+test "a Balance isn't offered at the end if it wouldn't cure it, or something is overloaded" {
+  var plan = plan_of(pinned_removal)
+  match each(0..3) {
+    0 => plan.parts[1] = counterweight(2, 200.0, 100)
+    1 => plan.setup.limits.hoist = 90.0
+    else => plan.setup.limits.pin = 900
+  }
+
+  expect remedy_for(plan) is none
+}
+
+test "a Balance is offered at the end only if there's room for it" {
+  (clips, end, fits) = each((1, 476, true), (1, 477, false), (119, 119, true), (120, 120, false))
+  var plan = plan_with(List.filled_by(clips, at => (Work.slide(2, 400), end - 1 - at, 1)))
+  plan.setup.starts_pinned = true
+  expect remedy_for(plan)?.start == if fits { end } else { none }
 }

@@ -77,3 +77,11 @@ test "the sheet counts an unsafe ending, and warns of it at the last step" {
   expect tab.texts(css("tr:last-child .caution")) == warnings.map(warning => "⚠ {warning}")
   expect tab.count(css(".caution")) == 2
 }
+
+test "a Balance is suggested at the end of a job that's left pinned out of balance" {
+  tab = open_job(new_job([:insert_pin] + camera_off))
+  expect tab.texts(css(".suggestion > *"))
+    == ["Balance at minute 15", "Main weight to −400 mm. That clears every problem."]
+  tab.click("Balance at minute 15")
+  expect listed(tab) == ["No problems found"]
+}
