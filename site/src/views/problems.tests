@@ -1,7 +1,7 @@
 import json
 import test_tabs { BrowserTab, css, open_tab }
 import ../examples { Example }
-import ../rules/clip { Clip, Work }
+import ../rules/clip { Clip, Percent, Work }
 import ../rules/plan { Plan }
 
 with test_tabs
@@ -84,4 +84,25 @@ test "a Balance is suggested at the end of a job that's left pinned out of balan
     == ["Balance at minute 15", "Main weight to −400 mm. That clears every problem."]
   tab.click("Balance at minute 15")
   expect listed(tab) == ["No problems found"]
+}
+
+fn removal_holding(percent: Percent) -> Plan {
+  new_job(
+    [:insert_pin, :take_weight(camera, percent)]
+      + camera_off[1..]
+      + [:balance(:every_tilt), :pull_pin]
+  )
+}
+
+test "a part is unbolted only if the hoist holds 80% of it" {
+  expect listed(open_job(removal_holding(80))) == ["No problems found"]
+  tab = open_job(removal_holding(each(1, 79)))
+  expect tab.texts(css(".verdict, .finding b")) == [
+    "3 problems",
+    "“Unbolt: Camera” can't be done",
+    "“Set down: Camera” can't be done",
+    "Camera left on the hoist",
+  ]
+  expect tab.texts(css(".finding span"))[0]
+    == "The hoist has to hold at least 80% of the part, or it would drop onto the rope."
 }
