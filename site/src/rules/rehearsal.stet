@@ -196,6 +196,18 @@ pub proof fn does_nothing_else(rehearsal: Rehearsal, aspect: Aspect, second: Int
   prove rehearsal.handover_at(second / 60 + 1).agrees_with(following.settled, aspect)
 }
 
+// Bolts come out only of a part that the hoist already holds by at least 80%.
+pub proof fn unbolts_only_what_is_held(rehearsal: Rehearsal, motion: Motion) {
+  require rehearsal.motions.has(motion)
+  claim every part in rehearsal.handover_at(motion.clip.start).parts {
+    if motion.clip.work == :unbolt(part.id) { part.place is :shared(hoisted) and hoisted >= 800 }
+  }
+
+  spec stage = rehearsal.stages[motion.clip.start]
+  prove stage.running.has(motion) and stage.is_sound()
+  keeps_its_start(rehearsal, motion, motion.clip.start)
+}
+
 // The clips that start at a handover take over the same turning force, and take nothing off the
 // hoist.
 pub proof fn hands_over_its_load(rehearsal: Rehearsal, minute: Int) {

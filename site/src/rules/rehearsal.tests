@@ -1,4 +1,4 @@
-import ./clip { Lane }
+import ./clip { Lane, Percent }
 import ./fixtures { Few, Pick, jumbled_plan, lopsided_plan, plan_of, plan_with }
 import ./part { Part }
 import ./torque { total_load }
@@ -82,13 +82,14 @@ test "no job loses weight, jolts the tube or moves it while it's held" (
 }
 
 // A slow model of which clips can be done. It looks back over the earlier clips, and has no Rig.
-type Hold = bolts | both | hoist | floor
+type Hold = bolts | both(percent: Int) | hoist | floor
 
 fn hold_on(part: Part, finished: [Work]) -> Hold {
   moves = finished.filter(work => work.subject() == part.id and work is not :slide(_, _))
   match moves.last() {
     none => if part.place == :set_down { :floor } else { :bolts }
-    some(:take_weight(_, _) | :bolt_on(_)) => :both
+    some(:take_weight(_, percent)) => :both(percent)
+    some(:bolt_on(_)) => :both(100)
     some(:unbolt(_) | :pick_up(_)) => :hoist
     some(:set_down(_)) => :floor
     else => :bolts
@@ -98,7 +99,8 @@ fn hold_on(part: Part, finished: [Work]) -> Hold {
 fn is_ready(plan: Plan, finished: [Work], work: Work) -> Bool {
   last_pin = finished.last_where(done => done.lane == :pin)
   is_pinned = last_pin.map(done => done == :insert_pin) else plan.setup.starts_pinned
-  hooked = plan.parts.filter(part => hold_on(part, finished) is :both | :hoist).map(part => part.id)
+  hooked =
+    plan.parts.filter(part => hold_on(part, finished) is :both(_) | :hoist).map(part => part.id)
   id = work.subject() else return match work {
     :tilt(_) => not is_pinned and hooked.is_empty()
     :insert_pin => not is_pinned
@@ -109,8 +111,9 @@ fn is_ready(plan: Plan, finished: [Work], work: Work) -> Bool {
   part = plan.part(id) else return false
   hold = hold_on(part, finished)
   part.role != :structure and match work {
-    :take_weight(_, _) => hold == :both or (hold == :bolts and hooked.is_empty())
-    :unbolt(_) | :release(_) => hold == :both
+    :take_weight(_, _) => hold is :both(_) or (hold == :bolts and hooked.is_empty())
+    :unbolt(_) => hold is :both(percent) and percent >= 80
+    :release(_) => hold is :both(_)
     :set_down(_) | :bolt_on(_) => hold == :hoist
     :pick_up(_) => hold == :floor and hooked.is_empty()
     :slide(_, to) => hold == :bolts and part.rail() is some(rail) and rail.low <= to <= rail.high
@@ -170,4 +173,20 @@ test "two clips overlap just when they can, wherever the camera and the pin are"
       expect_just_the_impossible_left_out(Plan { ..lead_up, clips: lead_up.clips + pair })
     }
   }
+}
+
+test "an Unbolt goes by the share that the hoist has then, however it came to have it" (
+  lifts: List<(Percent, Few)>,
+) {
+  works = lifts[..min(lifts.size, 6)].flat_map(((percent, next)) => {
+    runs: List<List<Work>> = [
+      [],
+      [:unbolt(1)],
+      [:release(1), :unbolt(1)],
+      [:bolt_on(1), :unbolt(1)],
+    ]
+    [Work.take_weight(1, percent)] + runs[next]
+  })
+
+  expect_just_the_impossible_left_out(plan_of(works))
 }
