@@ -23,7 +23,6 @@ The job is kept in the browser. **Save** and **Open** move it to and from a file
 
 The brief doesn't settle these. Each gives what the page does today, and what it could do instead.
 
-- **How much must the hoist hold before the bolts come out?** Today 1% will do, since the rest is taken to pass over smoothly. A real part would drop onto the rope. There could be a least share.
 - **Can a crew move several weights together?** A Balance clip is checked that way, and the sheet says so. One at a time can put 1,387 N·m on the brake in a step that reads 0. They could be checked and printed one after another.
 - **Should a Balance clip allow for work that overlaps it?** Today it goes by the telescope as it starts, so one that starts with a lift moves nothing, and the overload is flagged. It could aim at the state in which it ends.
 - **Do parts need to be kept from colliding?** Today two instruments can share a mount, and two weights can pass through each other. Checking that needs their sizes.
@@ -39,6 +38,7 @@ These are proved for every job. The files are in site/src/rules, apart from shee
 |-|-|
 | **Weight.** Each part is on the telescope, on the hoist, shared between them or set down. Its shares are never negative and add up to its whole weight, and the totals add up too. | part.stet, torque.stet |
 | In every second, the job has just the parts that were entered, with their entered weights and rails. | rehearsal.stet |
+| No part is unbolted unless the hoist's share of it is already at least 80%. | rehearsal.stet |
 | **Problems.** Pulling the pin is flagged if the imbalance exceeds the brake's limit in any second of the pull, or as it ends. A safe pull isn't flagged. | review.stet |
 | The overloads listed for the motor, the brake, the pin and the hoist each cover just the seconds in which that one is over its own limit. A handover counts with the second that it opens. | review.stet |
 | A minute's last second has the turning force of the handover after it. So the motor or the brake is checked up to the instant that it lets go. | rehearsal.stet |
@@ -91,7 +91,7 @@ The brief leaves these open, so they're this page's choices. The sheet is a draf
 - Work goes at an even pace. A Balance clip's weights move together, and the sheet says so. Moving them one at a time isn't checked, and could overload the brake. Steps that overlap each keep to their own minutes.
 - A counterweight is bolted on at its entered position, or where it was when it came off, and the sheet says where.
 - Any weight that's still on the bolts passes to the hoist during the unbolting.
-- A clip that can't be done, such as unbolting a part that nothing holds, is flagged and left out, on the sheet too. After an overload, the job goes on as if the tube had held.
+- A clip that can't be done, such as unbolting a part with less than 80% of it on the hoist, is flagged and left out, on the sheet too. After an overload, the job goes on as if the tube had held.
 - A job may end with the pin in, if the brake could hold the tube. The sheet warns of an unsafe ending at the top and at the step that ends the job.
 - A job has up to 24 parts, 120 clips and 480 minutes.
 

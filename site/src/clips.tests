@@ -50,7 +50,9 @@ test "deleting the lift flags the unbolting, and Undo and Redo step through that
   expect tab.is_disabled("Undo")
   tab.click("Take weight: Camera, minute 6 to 10")
   tab.click("Delete clip")
-  expect tab.is_visible("The hoist isn't holding the part, so it would fall.")
+  expect tab.is_visible(
+    "The hoist isn't holding the part, so it would fall. It has to hold at least 80%."
+  )
   tab.click("Undo")
   expect tab.count(css(".skipped")) == 0
   tab.click("Redo")

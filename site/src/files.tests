@@ -72,3 +72,13 @@ test "a file whose tube starts on the floor is drawn, and the sheet says where t
   tab.click("Job sheet")
   expect tab.count(css("p", text: "Tube and mirrors (2,400 kg): on the floor")) == 2
 }
+
+test "a file with too small a share to unbolt opens, with that share as it was entered" {
+  var plan = Example.upright_trap.plan()
+  plan.clips[1].work = :take_weight(2, 50)
+  tab = open_tab("/")
+  open_text(tab, json.encode(plan))
+  tab.click("Take weight: Camera, minute 2 to 6")
+  expect tab.value("Hoist takes (%)") == "50"
+  expect tab.texts(css(".tone-bolts .skipped b")) == ["Unbolt"]
+}

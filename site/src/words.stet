@@ -94,7 +94,7 @@ pub table purpose(work: Work) -> Str {
   :set_down(_)       => "Lower an unbolted part to the floor"
   :pick_up(_)        => "Raise a part from the floor to its mount"
   :release(_)        => "Ease a bolted part onto the telescope, and unhook"
-  :unbolt(_)         => "Free a part that the hoist is holding"
+  :unbolt(_)         => "Free a part once the hoist holds 80% of it"
   :bolt_on(_)        => "Fasten a part that's hanging at its mount"
   :balance(_)        => "Have the counterweights' positions worked out"
   :slide(_, _)       => "Move one counterweight to a position that you choose"

@@ -27,7 +27,10 @@ pub fn offers(lane: Lane, rig: Rig) -> List<Work> {
 fn on_best_part(kind: Work, rig: Rig) -> Work? {
   if kind.subject() is none { return kind }
   works = subjects(kind, rig.parts).map(part => done_to(kind, part))
-  works.first_where(work => rig.obstacle_to(work) is none) else try works.first()
+
+  // An Unbolt is meant for the part that's hooked on, even if the hoist has too little of it.
+  works.first_where(work => rig.obstacle_to(work) is none | some(:barely_held))
+    else try works.first()
 }
 
 pub fn subjects(work: Work, parts: [Part]) -> List<Part> {

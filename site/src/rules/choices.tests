@@ -10,3 +10,9 @@ test "work that no part suits isn't offered" {
   expect offers(:hoist, Rig { parts: [], tilt: 0 }) == []
   expect offers(:weights, Rig { parts: [instrument(1, 1.0, 0)], tilt: 0 }).size == 1
 }
+
+test "an Unbolt is offered on the part that's hooked on, whatever its share" {
+  var rig = plan_of([]).first_rig()
+  rig.parts[1].place = :shared(each(10, 900))
+  expect offers(:bolts, rig)[0] == :unbolt(2)
+}

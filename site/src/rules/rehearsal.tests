@@ -17,7 +17,7 @@ test "the motor carries a tilt to its very end, and then the brake holds it" {
 }
 
 test "clips run in the order of their times, and not of the list" {
-  rehearsal = Rehearsal(plan_with([(:unbolt(1), 5, 1), (:take_weight(1, 50), 0, 1)]))
+  rehearsal = Rehearsal(plan_with([(:unbolt(1), 5, 1), (:take_weight(1, 80), 0, 1)]))
   expect rehearsal.skips == []
   expect rehearsal.rig_at(360).parts[0].place == :on_hoist(0)
 }

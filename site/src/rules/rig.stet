@@ -15,11 +15,15 @@ pub table Holder | label: Str {
 
 pub data Rig { parts: List<Part>, tilt: Tilt, holder: Holder = :brake, pin_depth: Fraction = 0 }
 
+// The hoist has to hold this much of a part before its bolts come out.
+const least_to_unbolt: Fraction = 800
+
 // Why some work can't be done.
 pub table Obstacle | reason: Str {
   no_such_part     | "That part is missing, or can't be moved like this."
   not_mounted      | "The part isn't bolted to the telescope."
-  would_fall       | "The hoist isn't holding the part, so it would fall."
+  would_fall       | "The hoist isn't holding the part, so it would fall. It has to hold at least 80%."
+  barely_held      | "The hoist has to hold at least 80% of the part, or it would drop onto the rope."
   not_hanging      | "The part isn't hanging free on the hoist."
   not_on_floor     | "The part isn't on the floor."
   not_hooked       | "The hoist isn't hooked to that part."
@@ -146,6 +150,7 @@ pub fn Rig.obstacle_to(self, work: Work) -> Obstacle? {
 fn obstacle_to_moving(part: Part, work: Work) -> Obstacle? {
   match (work, part.place) {
     (:take_weight(_, _), :on_telescope | :shared(_)) => none
+    (:unbolt(_), :shared(hoisted)) if hoisted < least_to_unbolt => :barely_held
     (:unbolt(_) | :release(_), :shared(_)) => none
     (:unbolt(_), :on_telescope) => :would_fall
     (:release(_), :on_telescope) => :not_hooked

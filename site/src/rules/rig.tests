@@ -48,6 +48,7 @@ test "the pin holds only while it's fully home" {
 
 test "nothing can leave a part in midair" {
   expect after([]).obstacle_to(:unbolt(1)) == :would_fall
+  expect after([:take_weight(1, 79)]).obstacle_to(:unbolt(1)) == :barely_held
   expect after([:take_weight(1, 100), :unbolt(1)]).obstacle_to(:release(1)) == :not_mounted
   expect after([]).obstacle_to(:bolt_on(3)) == :not_hanging
 }

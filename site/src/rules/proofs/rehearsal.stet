@@ -26,7 +26,8 @@ spec fn is_ready_for(rig: Rig, work: Work) -> Bool {
 spec fn can_begin(work: Work, place: Place) -> Bool {
   match work {
     :take_weight(_, _) => place is :on_telescope | :shared(_)
-    :unbolt(_) | :release(_) => place is :shared(_)
+    :unbolt(_) => place is :shared(hoisted) and hoisted >= 800
+    :release(_) => place is :shared(_)
     :set_down(_) | :bolt_on(_) => place is :on_hoist(_)
     else => place is :set_down
   }
