@@ -1,7 +1,9 @@
 import json
 import test_tabs { BrowserTab, css, open_tab }
 import ../examples { Example }
-import ../rules/clip { Clip, Percent, Work }
+import ../rules/clip { Clip, Length, Percent, Work }
+import ../rules/fixtures { counterweight, instrument }
+import ../rules/part { Part }
 import ../rules/plan { Plan }
 
 with test_tabs
@@ -105,4 +107,43 @@ test "a part is unbolted only if the hoist holds 80% of it" {
   ]
   expect tab.texts(css(".finding span"))[0]
     == "The hoist has to hold at least 80% of the part, or it would drop onto the rope."
+}
+
+// At 45° the structure's two offsets cancel, until a weight has balanced just one of them. That
+// leaves 200 kg·m × sin 45° × 9.80665, or 1,386.9 N·m.
+fn crossed_job(weights: [Part], minutes: Length) -> Plan {
+  var plan = Example.blank.plan()
+  plan.setup.first_tilt = 45
+  plan.parts = [Part { ..instrument(9, 2000.0, 100, across: 100), role: :structure }] + weights
+  plan.clips = [Clip { id: 1, work: :balance(:every_tilt), start: 0, minutes }]
+  plan
+}
+
+const long_and_cross: List<Part> = [
+  Part { ..counterweight(1, 200.0, 1500), name: "Long" },
+  Part { ..counterweight(2, 200.0, 1500, direction: :across), name: "Cross" },
+]
+
+test "a Balance clip is checked with one weight moved and the other not" {
+  tab = open_job(crossed_job(long_and_cross, 2))
+  expect tab.texts(css(".verdict, .finding :is(b, span)"))
+    == ["1 problem", "Brake overloaded", "It carries up to 1,387 N·m, and its limit is 800 N·m."]
+}
+
+test "the moment between two slides is checked exactly, in the shortest clip" {
+  weights = [
+    Part { ..counterweight(1, 200.0, 600), name: "A" },
+    Part { ..counterweight(2, 100.0, 1500), name: "B" },
+    Part { ..counterweight(3, 200.0, 1500, direction: :across), name: "C" },
+  ]
+  var plan = crossed_job(weights, 1)
+  plan.setup.limits.brake = 1387
+  expect listed(open_job(plan)) == ["No problems found"]
+  plan.setup.limits.brake = 1386
+  expect listed(open_job(plan)) == [
+    "1 problem",
+    "Brake overloaded",
+    "0:40",
+    "It carries up to 1,387 N·m, and its limit is 1,386 N·m.",
+  ]
 }
