@@ -21,10 +21,10 @@ fn seconds_of(step: Step) -> (Int, Int) {
   (number(step.minutes.cut_text("–").0) * 60, number(inside(step.minutes, "–", " ")) * 60)
 }
 
-// Unless it's told to move the weights together, a crew moves one and then the next.
+// A crew can't keep two weights in step, so it moves one and then the next.
 fn read_slides(words: Str, first: Int, end: Int) -> List<Turn> {
   moves = words.split_text("Weight ").filter(move => move.contains(" from "))
-  share = if words.contains("together") { 0 } else { (end - first) / moves.size }
+  share = (end - first) / moves.size
   List.filled_by(moves.size, at => Turn {
     dial: :spot("Weight {moves[at].cut(' ').0}"),
     to: number(inside(moves[at], " to ", " mm")),

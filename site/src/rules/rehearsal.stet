@@ -285,6 +285,15 @@ pub proof fn slides_together(rehearsal: Rehearsal, motion: Motion, slide: Slide,
   prove rehearsal.rig_at(second).shows(motion, motion.clip.progress(second), stage.settled)
 }
 
+// From one second to the next, at most one weight moves.
+pub proof fn moves_one_weight_at_a_time(rehearsal: Rehearsal, second: Int, one: Int, other: Int) {
+  require 0 <= second < rehearsal.last_second(), 0 <= one < other < rehearsal.plan.parts.size
+
+  spec now = rehearsal.rig_at(second).parts
+  spec next = rehearsal.rig_at(second + 1).parts
+  claim now[one].position == next[one].position or now[other].position == next[other].position
+}
+
 pub fn Rehearsal.obstacle_to(self, id: ClipId) -> Obstacle? {
   @skips.first_where(skip => skip.clip.id == id)?.obstacle
 }

@@ -1,6 +1,6 @@
 import ./clip { Lane, Percent }
 import ./fixtures { Few, Pick, jumbled_plan, lopsided_plan, plan_of, plan_with }
-import ./part { Part }
+import ./part { Part, Position, Rail }
 import ./torque { total_load }
 
 test "a job with no clips stays as it starts" {
@@ -189,4 +189,45 @@ test "an Unbolt goes by the share that the hoist has then, however it came to ha
   })
 
   expect_just_the_impossible_left_out(plan_of(works))
+}
+
+// Each weight's best place is 1,000 mm along. Their ids and weights are in no order.
+fn weights_from(spots: [Int]) -> List<Part> {
+  List.filled_by(spots.size, at => Part {
+    id: at * 7 % 24,
+    name: "Weight",
+    mass: if at % 3 == 1 { 200.0 } else { 50.0 },
+    position: Position { along: spots[at], across: 0 },
+    role: :counterweight(Rail { direction: :along, low: 1000, high: 2000 }),
+  })
+}
+
+test "a Balance clip's weights take even turns, in the parts' order, and each arrival is seen" {
+  (count, minutes, some_stay) = (each(1..=24), each(1, 2, 7), each(false, true))
+  spots = List.filled_by(count, at => if some_stay and at % 4 == 1 { 1000 } else { 2000 })
+  plan = Plan { ..plan_with([(:balance(:every_tilt), 3, minutes)]), parts: weights_from(spots) }
+  rehearsal = Rehearsal(plan)
+  movers = List.filled_by(count, at => at).filter(at => spots[at] == 2000)
+  (length, turn) = (minutes * 60, minutes * 60 / movers.size)
+  seen = List.filled_by(length + 1, second => {
+    parts = rehearsal.rig_at(180 + second).parts
+    movers.map(at => Int(parts[at].position.along))
+  })
+
+  var began = 0
+  for done, _ in movers {
+    handed_over = List.filled_by(movers.size, at => if at <= done { 1000 } else { 2000 })
+    end = seen.find_last_where(along => along == handed_over) else panic("the arrival is never seen")
+    expect turn <= end - began <= turn + 1
+
+    // A minute's last second shows how the minute ends.
+    for second in began..end {
+      gone = (second + (second % 60) / 59 - began) * 1000 / (end - began)
+      expect seen[second] == handed_over[..done] + [2000 - gone] + handed_over[done + 1..]
+    }
+
+    began = end
+  }
+
+  expect began == length
 }
