@@ -23,7 +23,6 @@ The job is kept in the browser. **Save** and **Open** move it to and from a file
 
 The brief doesn't settle these. Each gives what the page does today, and what it could do instead.
 
-- **Can a crew move several weights together?** A Balance clip is checked that way, and the sheet says so. One at a time can put 1,387 N·m on the brake in a step that reads 0. They could be checked and printed one after another.
 - **Should a Balance clip allow for work that overlaps it?** Today it goes by the telescope as it starts, so one that starts with a lift moves nothing, and the overload is flagged. It could aim at the state in which it ends.
 - **Do parts need to be kept from colliding?** Today two instruments can share a mount, and two weights can pass through each other. Checking that needs their sizes.
 - **Must the last edits outlast a crash?** A browser that's killed can lose a minute of them. Stet's `:unsent` storage wouldn't, but saved jobs would have to be moved into it.
@@ -49,7 +48,9 @@ These are proved for every job. The files are in site/src/rules, apart from shee
 | A turning force, rounded for display, is over a limit exactly when the unrounded one is. | units.stet |
 | **What holds the tube.** The motor has it during a tilt. The pin has it while it's fully home and isn't being inserted or pulled. The brake has it at all other times. | rehearsal.stet |
 | The tube never moves unless the motor has it, the pin is right out and nothing is hooked to the hoist. | rehearsal.stet |
-| **Motion.** A tilt, a slide or the pin goes at an even pace, and is complete for its clip's last second. A clip's weights move together. Nothing moves unless a clip is moving it. | rehearsal.stet, clip.stet |
+| **Motion.** A tilt, a slide or the pin goes at an even pace, and is complete for its clip's last second. Nothing moves unless a clip is moving it. | rehearsal.stet, clip.stet |
+| Two weights never move in the same second. A Balance clip's weights take turns, in the order of the parts list, and get equal parts of its time to within a second. | rehearsal.stet, rig.stet |
+| The moment when one weight has arrived and the next hasn't begun is one of the seconds that are checked, however short the clip. | rehearsal.stet |
 | The sheet gives work only for a clip that the rehearsal did, and is handed the slides that were checked. | sheet.stet |
 | **Counterweights.** A suggested position is on that weight's rail, and the weight is on the telescope. | balance.stet |
 | Every weight is on its entered rail in every second. So are both ends of every slide that the sheet gives, whether suggested or typed in, and of those in a suggested fix. | rehearsal.stet, sheet.stet, remedy.stet |
@@ -70,7 +71,7 @@ These are proved for every job. The files are in site/src/rules, apart from shee
 ### Only tested
 
 - The turning force, against answers worked by hand and in floating point.
-- The sheet's words. In sheet.tests, a model crew that shares no code with the rehearsal follows them through generated jobs, and has to meet the peaks, holders and overloads of the motor, brake and pin that the page gives.
+- The sheet's words, including the order and times of a Balance clip's slides. In sheet.tests, a model crew that shares no code with the rehearsal follows them through generated jobs, and has to meet the peaks, holders and overloads of the motor, brake and pin that the page gives.
 - How a part's weight passes between the bolts, the hoist and the floor, and that the hoist holds one part at a time.
 - That a clip is left out just when it can't be done, against a model in rehearsal.tests. The reason that's given is tested by examples.
 - That a fix is found, and that it makes the slides that it names and leaves no more clips out. It's looked for ahead of the first overload of the motor, brake or pin. If nothing is overloaded, the hoist included, and the job ends pinned out of balance, a Balance is tried at its end.
@@ -88,7 +89,7 @@ The brief leaves these open, so they're this page's choices. The sheet is a draf
 - The tube turns on one axis, from level to upright. Only gravity counts, with no wind, friction, inertia or safety margin. Loads are checked once for each second of the job, and at each handover.
 - The pin carries the tube only while it's fully home, and can go in at any tilt. The motor carries it during a tilt, and the brake at all other times. The brake is set between two tilts even if they touch, so it has to hold the tube there.
 - There's one hoist, which pulls straight up through a part's center of mass. The tube can't tilt while it's hooked on. Clearances aren't checked.
-- Work goes at an even pace. A Balance clip's weights move together, and the sheet says so. Moving them one at a time isn't checked, and could overload the brake. Steps that overlap each keep to their own minutes.
+- Work goes at an even pace. A Balance clip's weights move one at a time, and one that stays put takes no time. Only the order on the sheet is checked, and another could overload the brake. Steps that overlap each keep to their own minutes.
 - A counterweight is bolted on at its entered position, or where it was when it came off, and the sheet says where.
 - Any weight that's still on the bolts passes to the hoist during the unbolting.
 - A clip that can't be done, such as unbolting a part with less than 80% of it on the hoist, is flagged and left out, on the sheet too. After an overload, the job goes on as if the tube had held.

@@ -113,21 +113,29 @@ fn instruction(rehearsal: Rehearsal, motion: Motion) -> Text {
       "Bolt on {part}{spot}, with the hoist still holding it."
     }
     :release(_) => "Ease {part} onto the telescope, and unhook."
-    :slide(_, _) | :balance(_) => slide_instruction(plan, motion.slides)
+    :slide(_, _) | :balance(_) => slide_instruction(plan, motion)
     :tilt(to) => "Tilt the tube to {to}°, and set the brake."
     :insert_pin => "Insert the locking pin, and check that it's fully home."
     :pull_pin => "With the brake set, pull the locking pin."
   }
 }
 
-// The weights were checked as moving together. One alone could throw the tube out of balance.
-fn slide_instruction(plan: Plan, slides: [Slide]) -> Text {
-  proved require are_on_rails(slides, plan.parts)
+// The weights were checked in this order. Another could throw the tube further out of balance.
+fn slide_instruction(plan: Plan, motion: Motion) -> Text {
+  proved require are_on_rails(motion.slides, plan.parts)
 
-  match slides.map(slide => route(plan, slide)) {
+  match motion.slides {
     [] => "Check the balance. No counterweight is moved."
-    [only] => "Slide {only}."
-    routes => "Slide these together, starting and finishing at the same time: {routes.join("; ")}."
+    [only] => "Slide {route(plan, only)}."
+    slides => {
+      var turns = List<Text>()
+      for at, slide in slides {
+        (first, end) = (figures.clock(motion.turn(at).first), figures.clock(motion.turn(at).end))
+        turns.push("{route(plan, slide)} ({first} to {end})")
+      }
+
+      "Slide these in order, and finish each before starting the next: {turns.join("; then ")}."
+    }
   }
 }
 

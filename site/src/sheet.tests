@@ -21,16 +21,33 @@ fn seconds_of(step: Step) -> (Int, Int) {
   (number(step.minutes.cut_text("–").0) * 60, number(inside(step.minutes, "–", " ")) * 60)
 }
 
-// A crew can't keep two weights in step, so it moves one and then the next.
+fn second_at(clock: Str) -> Int {
+  number(clock.cut(':').0) * 60 + number(inside(clock, ":", " "))
+}
+
+// A crew can't keep two weights in step. It goes by the times that it's given, and they have to let
+// it finish each slide before the next, and fill the step.
 fn read_slides(words: Str, first: Int, end: Int) -> List<Turn> {
-  moves = words.split_text("Weight ").filter(move => move.contains(" from "))
-  share = (end - first) / moves.size
-  List.filled_by(moves.size, at => Turn {
-    dial: :spot("Weight {moves[at].cut(' ').0}"),
-    to: number(inside(moves[at], " to ", " mm")),
-    first: first + at * share,
-    end: end - (moves.size - 1 - at) * share,
-  })
+  var turns = List<Turn>()
+  for move in words.split_text("Weight ").filter(move => move.contains(" from ")) {
+    began = turns.last()?.end else first
+    times = if move.contains("(") {
+      inside(move, "(", ")").split_text(" to ").map(second_at)
+    } else {
+      [first, end]
+    }
+
+    expect times[0] == began
+    turns.push(Turn {
+      dial: :spot("Weight {move.cut(' ').0}"),
+      to: number(inside(move, " to ", " mm")),
+      first: began,
+      end: times[1],
+    })
+  }
+
+  expect turns.last()?.end == end
+  turns
 }
 
 // Unless it's told where, a crew bolts a weight on in the middle of its rail.
@@ -168,8 +185,8 @@ test "a crew that follows the sheet meets the forces, holders and overloads that
   expect_sheet_is_true(lopsided_plan(picks, first_tilt, starts_pinned))
 }
 
-test "weights that keep the balance only by moving together are to be moved together" {
-  // At 45° the two offsets cancel. Either slide alone would put 1,387 N·m on the brake.
+test "the sheet gives the slides in the order that was checked, with the force between them" {
+  // At 45° the two offsets cancel. Either slide alone puts 1,387 N·m on the brake.
   var plan = plan_of([:balance(:every_tilt)])
   plan.setup.first_tilt = 45
   plan.setup.limits.brake = 800
@@ -181,8 +198,8 @@ test "weights that keep the balance only by moving together are to be moved toge
   expect_sheet_is_true(plan)
   expect steps(Review(plan)).map(step => (step.instruction, step.peak)) == [
     (
-      "Slide these together, starting and finishing at the same time: Weight 2 from 0 mm to −1,000 mm; Weight 3 from 0 mm to −1,000 mm.",
-      "0 N·m",
+      "Slide these in order, and finish each before starting the next: Weight 2 from 0 mm to −1,000 mm (0:00 to 1:00); then Weight 3 from 0 mm to −1,000 mm (1:00 to 2:00).",
+      "1,387 N·m",
     ),
   ]
 }

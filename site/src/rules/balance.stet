@@ -19,7 +19,7 @@ pub fn suggest(parts: [Part], tilt: Tilt, goal: Goal) -> List<Slide> {
     }
   }
 
-  claim if have_own_ids(parts) { are_distinct(result) }
+  claim result.size <= parts.size and if have_own_ids(parts) { are_in_order(result, parts) }
 
   // Once the slides are made, the tube is as well balanced as the goal asks.
   claim if have_own_ids(parts) { meets_goal(slid(parts, result), parts, tilt, goal) }
@@ -40,12 +40,14 @@ fn slides_between(parts: [Part], balanced: [Part]) -> List<Slide> {
     }
   }
 
+  claim result.size <= parts.size
   claim if have_own_ids(parts) {
-    are_distinct(result) and identical(slid(parts, result), balanced)
+    are_in_order(result, parts) and identical(slid(parts, result), balanced)
   }
 
   var slides = List<Slide>()
   for at, part in parts {
+    invariant slides.size <= at and if have_own_ids(parts) { are_in_order(slides, parts) }
     invariant every slide in slides {
       any done in 0..at { is_slide_for(slide, parts[done], balanced[done]) }
     }
@@ -153,10 +155,16 @@ pub spec fn spot_of(part: Part) -> Int? {
   Int(part.position.toward(rail.direction))
 }
 
-// No weight is sent to two places.
-pub spec fn are_distinct(slides: [Slide]) -> Bool {
-  every one in slides {
-    every other in slides { one.part != other.part or one == other }
+// The slides follow the order of the parts, so no weight has two of them.
+pub spec fn are_in_order(slides: [Slide], parts: [Part]) -> Bool {
+  every later in 0..slides.size {
+    every earlier in 0..later {
+      every one in 0..parts.size {
+        every other in 0..=one {
+          parts[one].id != slides[earlier].part or parts[other].id != slides[later].part
+        }
+      }
+    }
   }
 }
 

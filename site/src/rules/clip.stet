@@ -47,20 +47,43 @@ pub fn Work.subject(self) -> PartId? {
 
 pub fn Clip.end(self) -> Minute { @start + @minutes }
 
-// How far along the work is at a second of the job. A minute's last second shows how that minute
+// The time from one second of the job up to another.
+pub data Span { first: Int, end: Int } where 0 <= first < end <= max_minutes * 60
+
+// How far along some work is at a second of the job. A minute's last second shows how that minute
 // ends. So the motor is checked at the very end of a tilt, before the brake takes over, with all
 // other work as it is then.
-pub fn Clip.progress(self, second: Int) -> Fraction {
-  // It starts from nothing, and keeps within a thousandth of an even pace until it's complete.
-  spec elapsed = second - @start * 60 + if second % 60 == 59 { 1 } else { 0 }
-  spec length = @minutes * 60
-  claim if elapsed <= 0 { result == 0 }
-  claim if 0 <= elapsed < length { result * length <= elapsed * 1000 < (result + 1) * length }
-  claim if elapsed >= length { result == 1000 }
+pub fn Span.progress(self, second: Int) -> Fraction {
+  claim is_even_pace(result, second, @first, @end - @first)
 
   shown = if second % 60 == 59 { second + 1 } else { second }
-  if shown >= @end() * 60 { return whole }
-  max(shown - @start * 60, 0) * whole / (@minutes * 60)
+  if shown >= @end { return whole }
+  if shown <= @first { return 0 }
+  (shown - @first) * whole / (@end - @first)
+}
+
+pub fn Clip.progress(self, second: Int) -> Fraction {
+  claim is_even_pace(result, second, @start * 60, @minutes * 60)
+
+  Span { first: @start * 60, end: @end() * 60 }.progress(second)
+}
+
+// It starts from nothing, and keeps within a thousandth of an even pace until it's complete.
+spec fn is_even_pace(progress: Int, second: Int, first: Int, length: Int) -> Bool {
+  elapsed = second - first + if second % 60 == 59 { 1 } else { 0 }
+  if elapsed <= 0 { return progress == 0 }
+  if elapsed >= length { return progress == 1000 }
+  progress * length <= elapsed * 1000 < (progress + 1) * length
+}
+
+// The second at which some of the clip's turns are done, if its time is shared out among `turns`.
+pub fn Clip.after_turns(self, done: Int, turns: Int) -> Int {
+  require 0 <= done <= turns, 0 < turns < 60
+
+  // It's never a minute's last second, which shows a later moment than its own.
+  claim result % 60 != 59
+
+  @start * 60 + @minutes * 60 * done / turns
 }
 
 // Whether two pieces of work can't be done at the same time.

@@ -1,11 +1,13 @@
 // Plays a plan through, so that the telescope can be looked at in any second of the job.
 import ./balance {
-  Slide, are_distinct, are_on_rails, is_on_rail, meets_goal, slid, spot_of, starts_at, suggest,
+  Slide, are_in_order, are_on_rails, is_on_rail, meets_goal, slid, spot_of, starts_at, suggest,
 }
-import ./clip { Clip, ClipId, Work }
-import ./part { Place, have_own_ids }
-import ./plan { Plan }
-import ./rig { Aspect, Motion, Obstacle, Rig, are_same_parts, are_slides_for, aspect_of }
+import ./clip { Clip, ClipId, Work, max_minutes }
+import ./part { Part, Place, have_own_ids }
+import ./plan { Plan, max_parts }
+import ./rig {
+  Aspect, Motion, Obstacle, Rig, are_same_parts, are_slides_for, aspect_of, position_after,
+}
 import ./torque { are_hung_alike, same_weights_turn_alike }
 import ./units { between, whole }
 
@@ -146,11 +148,11 @@ pub proof fn does_each_motion(rehearsal: Rehearsal, motion: Motion, second: Int)
   require rehearsal.motions.has(motion), motion.clip.start * 60 <= second < motion.clip.end() * 60
 
   spec start = rehearsal.handover_at(motion.clip.start)
-  claim rehearsal.rig_at(second).shows(motion, motion.clip.progress(second), start)
+  claim rehearsal.rig_at(second).shows(motion, second, start)
 
   spec stage = rehearsal.stages[second / 60]
   prove stage.running.has(motion)
-  prove rehearsal.rig_at(second).shows(motion, motion.clip.progress(second), stage.settled)
+  prove rehearsal.rig_at(second).shows(motion, second, stage.settled)
   keeps_its_start(rehearsal, motion, second / 60)
 }
 
@@ -269,20 +271,52 @@ pub proof fn keeps_weights_on_their_rails(rehearsal: Rehearsal, second: Int) {
   }
 }
 
-// Throughout a clip, each of its weights has gone the same fraction of its way. So they start
-// together from where the slides say, and finish together where the slides say.
-pub proof fn slides_together(rehearsal: Rehearsal, motion: Motion, slide: Slide, second: Int) {
-  require rehearsal.motions.has(motion), motion.slides.has(slide)
+// Each of a clip's weights waits where its slide starts, goes at an even pace in its own turn, and
+// then stays where its slide ends.
+pub proof fn slides_in_its_turn(rehearsal: Rehearsal, motion: Motion, at: Int, second: Int) {
+  require rehearsal.motions.has(motion), 0 <= at < motion.slides.size
   require motion.clip.start * 60 <= second < motion.clip.end() * 60
+
+  spec slide = motion.slides[at]
   claim every part in rehearsal.rig_at(second).parts {
     if part.id == slide.part {
-      spot_of(part) == between(slide.from, slide.to, motion.clip.progress(second))
+      spot_of(part) == between(slide.from, slide.to, motion.turn(at).progress(second))
     }
   }
 
   spec stage = rehearsal.stages[second / 60]
   prove stage.running.has(motion)
-  prove rehearsal.rig_at(second).shows(motion, motion.clip.progress(second), stage.settled)
+  prove rehearsal.rig_at(second).shows(motion, second, stage.settled)
+}
+
+// The turns are taken in the order of the parts list.
+pub proof fn slides_in_order(rehearsal: Rehearsal, motion: Motion) {
+  require rehearsal.motions.has(motion)
+  claim are_in_order(motion.slides, rehearsal.plan.parts)
+
+  spec stage = rehearsal.stages[motion.clip.start]
+  prove stage.running.has(motion) and stage.is_sound()
+  prove are_in_order(motion.slides, stage.settled.parts)
+}
+
+// As a turn begins, there's a second in which the earlier weights have all arrived, and the rest
+// haven't moved.
+pub proof fn pauses_between_slides(rehearsal: Rehearsal, motion: Motion, next: Int, at: Int) {
+  require rehearsal.motions.has(motion)
+  require 0 <= next < motion.slides.size, 0 <= at < motion.slides.size
+
+  spec slide = motion.slides[at]
+  spec second = motion.turn(next).first
+  claim motion.clip.start * 60 <= second < motion.clip.end() * 60
+  claim every part in rehearsal.rig_at(second).parts {
+    if part.id == slide.part {
+      spot_of(part) == if at < next { slide.to } else { slide.from }
+    }
+  }
+
+  if at < next { turns_follow_one_another(motion, at, next) }
+  if next < at { turns_follow_one_another(motion, next, at) }
+  slides_in_its_turn(rehearsal, motion, at, second)
 }
 
 // From one second to the next, at most one weight moves.
@@ -292,6 +326,27 @@ pub proof fn moves_one_weight_at_a_time(rehearsal: Rehearsal, second: Int, one: 
   spec now = rehearsal.rig_at(second).parts
   spec next = rehearsal.rig_at(second + 1).parts
   claim now[one].position == next[one].position or now[other].position == next[other].position
+
+  spec stage = rehearsal.stages[second / 60]
+  if second % 60 == 59 {
+    spec minute = (second + 1) / 60
+    ends_smoothly(rehearsal, minute, :positions)
+    begins_smoothly(
+      rehearsal.stages[minute],
+      minute,
+      rehearsal.handover_at(minute),
+      rehearsal.rig_at(second + 1),
+    )
+  } else {
+    prove is_partway(rehearsal.rig_at(second), stage.settled, stage.running, second)
+    prove is_partway(rehearsal.rig_at(second + 1), stage.settled, stage.running, second + 1)
+    if stage.running.first_where(motion => aspect_of(motion.clip.work) == :positions)
+        is some(motion) {
+      prove rehearsal.rig_at(second).shows(motion, second, stage.settled)
+      prove rehearsal.rig_at(second + 1).shows(motion, second + 1, stage.settled)
+      moves_one_at_most(motion, stage.settled.parts[one], stage.settled.parts[other], second)
+    }
+  }
 }
 
 pub fn Rehearsal.obstacle_to(self, id: ClipId) -> Obstacle? {
@@ -330,7 +385,7 @@ fn Stage.rig_at(self, second: Int) -> Rig {
     invariant is_partway(rig, @settled, @running[..done], second)
     invariant done > 0 or rig == @settled
 
-    rig.advance(motion, motion.clip.progress(second))
+    rig.advance(motion, second)
   }
 
   rig
@@ -420,7 +475,7 @@ fn Stage.begin(edit self, clip: Clip) -> Motion {
 }
 
 fn slides_for(work: Work, rig: Rig) -> List<Slide> {
-  proved require have_own_ids(rig.parts) and is_ready_for(rig, work)
+  proved require have_own_ids(rig.parts) and rig.parts.size <= max_parts and is_ready_for(rig, work)
   claim can_slide(rig, result) and are_on_rails(result, rig.parts)
   claim are_slides_for(result, work) and balances(result, work, rig)
 

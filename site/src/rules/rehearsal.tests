@@ -217,7 +217,8 @@ test "a Balance clip's weights take even turns, in the parts' order, and each ar
   var began = 0
   for done, _ in movers {
     handed_over = List.filled_by(movers.size, at => if at <= done { 1000 } else { 2000 })
-    end = seen.find_last_where(along => along == handed_over) else panic("the arrival is never seen")
+    end = seen.find_last_where(along => along == handed_over)
+      else panic("the arrival is never seen")
     expect turn <= end - began <= turn + 1
 
     // A minute's last second shows how the minute ends.

@@ -1,7 +1,8 @@
 // The telescope and its hoist at one moment, and what each kind of work does to them.
 import ./balance { Slide, suggest }
-import ./clip { Clip, Work }
+import ./clip { Clip, Span, Work }
 import ./part { Part, PartId, Place, Position }
+import ./plan { max_parts }
 import ./torque { exact_imbalance, imbalance }
 import ./units { Fraction, Tilt, Torque, between, whole }
 
@@ -42,9 +43,29 @@ pub data Motion { clip: Clip, slides: List<Slide> } where are_slides_for(slides,
 pub fn are_slides_for(slides: [Slide], work: Work) -> Bool {
   match work {
     :slide(part, to) => slides is [only] and only.part == part and only.to == to
-    :balance(_) => true
+    :balance(_) => slides.size <= max_parts
     else => slides.is_empty()
   }
+}
+
+// When one of the slides is made. They're made one after another, in equal parts of the clip's
+// time.
+pub fn Motion.turn(self, at: Int) -> Span {
+  require 0 <= at < @slides.size
+
+  // The turns fill the clip, and each is within a second of an equal part of it.
+  claim if at == 0 { result.first == @clip.start * 60 }
+  claim if at == @slides.size - 1 { result.end == @clip.end() * 60 }
+  claim ((result.end - result.first) * @slides.size - @clip.minutes * 60).abs() < @slides.size
+
+  Span { first: @clip.after_turns(at, @slides.size), end: @clip.after_turns(at + 1, @slides.size) }
+}
+
+// Where the weight of one of the slides is on its rail.
+pub fn Motion.spot(self, at: Int, second: Int) -> Int {
+  require 0 <= at < @slides.size
+
+  between(@slides[at].from, @slides[at].to, @turn(at).progress(second))
 }
 
 // No part has been lost or added, and each has the weight and the rail that it had.
@@ -80,8 +101,9 @@ pub spec fn Rig.agrees_with(self, other: Rig, aspect: Aspect) -> Bool {
   }
 }
 
-// The motion's aspect is as it would be this far into the work, had that begun from `start`.
-pub spec fn Rig.shows(self, motion: Motion, progress: Fraction, start: Rig) -> Bool {
+// The motion's aspect is as it would be at this second, had the work begun from `start`.
+pub spec fn Rig.shows(self, motion: Motion, second: Int, start: Rig) -> Bool {
+  progress = motion.clip.progress(second)
   @parts.size == start.parts.size and match motion.clip.work {
     :tilt(to) => @tilt == between(start.tilt, to * 10, progress)
       and @holder == :motor
@@ -89,7 +111,7 @@ pub spec fn Rig.shows(self, motion: Motion, progress: Fraction, start: Rig) -> B
     :insert_pin => @tilt == start.tilt and @holder == start.holder and @pin_depth == progress
     :pull_pin => @tilt == start.tilt and @holder == :brake and @pin_depth == whole - progress
     :balance(_) | :slide(_, _) => every at in 0..@parts.size {
-      @parts[at].position == position_after(start.parts[at], motion.slides, progress)
+      @parts[at].position == position_after(start.parts[at], motion, second)
     }
     else => every at in 0..@parts.size {
       @parts[at].place == place_after(start.parts[at], motion.clip.work, progress)
@@ -101,17 +123,14 @@ pub spec fn Rig.shows_finished(self, motion: Motion, start: Rig) -> Bool {
   @parts.size == start.parts.size and match motion.clip.work {
     :tilt(to) => @tilt == to * 10 and @holder == :brake and @pin_depth == start.pin_depth
     :insert_pin => @tilt == start.tilt and @holder == :pin and @pin_depth == whole
-    else => @shows(motion, whole, start)
+    else => @shows(motion, motion.clip.end() * 60, start)
   }
 }
 
-pub spec fn position_after(part: Part, slides: [Slide], progress: Fraction) -> Position {
-  slide = slides.first_where(slide => slide.part == part.id) else return part.position
+pub spec fn position_after(part: Part, motion: Motion, second: Int) -> Position {
+  at = motion.slides.find_where(slide => slide.part == part.id) else return part.position
   :counterweight(rail) = part.role else return part.position
-  part.position.moved(
-    rail.direction,
-    between(slide.from, slide.to, progress).clamp(rail.low, rail.high),
-  )
+  part.position.moved(rail.direction, motion.spot(at, second).clamp(rail.low, rail.high))
 }
 
 pub spec fn place_after(part: Part, work: Work, progress: Fraction) -> Place {
@@ -167,14 +186,15 @@ fn obstacle_to_moving(part: Part, work: Work) -> Obstacle? {
   }
 }
 
-// Does some or all of the work, starting from how things were before it began.
-pub fn Rig.advance(edit self, motion: Motion, progress: Fraction) {
+// Does the work up to a second of the job, starting from how things were before it began.
+pub fn Rig.advance(edit self, motion: Motion, second: Int) {
   claim are_same_parts(@parts, old @parts)
-  claim @shows(motion, progress, old self)
+  claim @shows(motion, second, old self)
   claim every aspect: Aspect {
     aspect == aspect_of(motion.clip.work) or @agrees_with(old self, aspect)
   }
 
+  progress = motion.clip.progress(second)
   match motion.clip.work {
     :tilt(degrees) => {
       @tilt = between(@tilt, degrees * 10, progress)
@@ -182,7 +202,7 @@ pub fn Rig.advance(edit self, motion: Motion, progress: Fraction) {
     }
     :insert_pin => @pin_depth = progress
     :pull_pin => (@pin_depth, @holder) = (whole - progress, :brake)
-    else => for edit part in @parts { move_part(edit part, motion, progress) }
+    else => for edit part in @parts { move_part(edit part, motion, second) }
   }
 }
 
@@ -194,16 +214,16 @@ pub fn Rig.finish(edit self, motion: Motion) {
     aspect == aspect_of(motion.clip.work) or @agrees_with(old self, aspect)
   }
 
-  @advance(motion, whole)
+  @advance(motion, motion.clip.end() * 60)
   if motion.clip.work is :tilt(_) { @holder = :brake }
   if motion.clip.work is :insert_pin { @holder = :pin }
 }
 
-fn move_part(edit part: Part, motion: Motion, progress: Fraction) {
-  if motion.slides.first_where(slide => slide.part == part.id) is some(slide) {
-    part = part.slid_to(between(slide.from, slide.to, progress))
+fn move_part(edit part: Part, motion: Motion, second: Int) {
+  if motion.slides.find_where(slide => slide.part == part.id) is some(at) {
+    part = part.slid_to(motion.spot(at, second))
   } else if motion.clip.work.subject() == part.id {
-    part.place = place_during(motion.clip.work, part.place, progress)
+    part.place = place_during(motion.clip.work, part.place, motion.clip.progress(second))
   }
 }
 

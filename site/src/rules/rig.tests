@@ -32,13 +32,13 @@ test "a camera comes off and goes back on" {
 
 test "the rest of the weight passes to the hoist as the bolts come out" {
   var rig = after([:take_weight(1, 80)])
-  rig.advance(motion(:unbolt(1)), 250)
+  rig.advance(motion(:unbolt(1)), 15)
   expect rig.parts[0].place == :shared(850)
 }
 
 test "the pin holds only while it's fully home" {
   var rig = level_rig()
-  rig.advance(motion(:insert_pin), 999)
+  rig.advance(motion(:insert_pin), 59)
   expect rig.holder == :brake
   rig.finish(motion(:insert_pin))
   expect rig.holder == :pin

@@ -27,7 +27,7 @@ test "the sheet gives each step in order, with its holder, its peak and the weig
   expect column(tab, 2)[7..] == ["28–32", "32–36", "36–38", "38–42"]
   expect column(tab, 3)[2] == "Hook on to Camera, and take 90% of its weight (162 kg)."
   expect column(tab, 3)[8]
-    == "Slide these together, starting and finishing at the same time: Main weight from +1,400 mm to +760 mm; Trim weight from −100 mm to −220 mm."
+    == "Slide these in order, and finish each before starting the next: Main weight from +1,400 mm to +760 mm (32:00 to 34:00); then Trim weight from −100 mm to −220 mm (34:00 to 36:00)."
   expect column(tab, 4).join(" ") == "Motor Brake Pin Pin Pin Pin Pin Pin Pin Brake Motor"
   expect column(tab, 5).join(" ").replace(" N·m", "")
     == "0 0 2,384 2,648 2,648 2,648 2,648 2,648 942 0 0"

@@ -146,4 +146,32 @@ test "the moment between two slides is checked exactly, in the shortest clip" {
     "0:40",
     "It carries up to 1,387 N·m, and its limit is 1,386 N·m.",
   ]
+  tab = open_job(plan)
+  tab.click("Job sheet")
+  expect tab.texts(css(".instruction p"))[0].cut_text("next: ").1
+    == "A from 0 mm to −600 mm (0:00 to 0:20); then B from 0 mm to −800 mm (0:20 to 0:40); then C from 0 mm to −1,000 mm (0:40 to 1:00)."
+}
+
+test "the side view and the chart show one weight moving at a time" {
+  (second, long, cross, force) =
+    each((30, -500, 0, "694"), (60, -1000, 0, "1,387"), (90, -1000, -500, "694"))
+  tab = open_job(crossed_job(long_and_cross, 2))
+  tab.type("Playhead", "{second}")
+  expect tab.texts(css(".reading strong, .peak")) == ["{force} N·m", "1,387 N·m"]
+  drawn = [1, 2].map(id => tab.attribute(css("[data-part='{id}']"), "transform"))
+
+  // They're drawn just as in a job that starts with them there.
+  placed =
+    open_job(crossed_job([long_and_cross[0].slid_to(long), long_and_cross[1].slid_to(cross)], 2))
+  expect drawn == [1, 2].map(id => placed.attribute(css("[data-part='{id}']"), "transform"))
+}
+
+test "a Balance isn't suggested if it would overload the pin between its slides" {
+  // The job ends with 417 N·m. Balancing for every tilt would pass through 1,803 N·m.
+  var plan = Plan { ..crossed_job(long_and_cross, 2), clips: [] }
+  plan.parts[0].position.across = 130
+  (plan.setup.starts_pinned, plan.setup.limits.brake) = (true, 400)
+  (pin, moves) = each((1803, "Long to −1,000 mm, Cross to −1,300 mm"), (1802, "Long to +300 mm"))
+  plan.setup.limits.pin = pin
+  expect open_job(plan).texts(css(".suggestion p")) == ["{moves}. That clears every problem."]
 }

@@ -34,7 +34,7 @@ spec fn can_begin(work: Work, place: Place) -> Bool {
 }
 
 spec fn can_slide(rig: Rig, slides: [Slide]) -> Bool {
-  are_distinct(slides) and every slide in slides {
+  are_in_order(slides, rig.parts) and every slide in slides {
     every part in rig.parts {
       if part.id == slide.part { is_on_rail(slide, part) and starts_at(slide, part) }
     }
@@ -46,6 +46,7 @@ spec fn Stage.is_sound(self) -> Bool {
   opaque
   is_at_rest(@settled)
     and have_own_ids(@settled.parts)
+    and @settled.parts.size <= max_parts
     and (every motion in @running { is_ready_for(@settled, motion.clip.work) })
     and (every motion in @running { can_slide(@settled, motion.slides) })
     and every later in 0..@running.size {
@@ -66,18 +67,15 @@ spec fn Stage.has_room_for(self, work: Work) -> Bool {
 }
 
 spec fn is_partway(rig: Rig, settled: Rig, running: [Motion], second: Int) -> Bool {
-  (every motion in running { rig.shows(motion, motion.clip.progress(second), settled) })
-    and every aspect: Aspect {
-      rig.agrees_with(settled, aspect)
-        or any motion in running { aspect_of(motion.clip.work) == aspect }
-    }
+  (every motion in running { rig.shows(motion, second, settled) }) and every aspect: Aspect {
+    rig.agrees_with(settled, aspect)
+      or any motion in running { aspect_of(motion.clip.work) == aspect }
+  }
 }
 
 spec fn is_handover(rig: Rig, stage: Stage, minute: Size) -> Bool {
   (every motion in stage.running {
-    if motion.clip.start < minute {
-      rig.shows(motion, motion.clip.progress(minute * 60), stage.settled)
-    }
+    if motion.clip.start < minute { rig.shows(motion, minute * 60, stage.settled) }
   })
     and every aspect: Aspect {
       rig.agrees_with(stage.settled, aspect) or any motion in stage.running {
@@ -190,7 +188,8 @@ proof fn begins_smoothly(stage: Stage, minute: Size, before: Rig, after: Rig) {
   if stage.running.first_where(
     motion => aspect_of(motion.clip.work) == :places and motion.clip.start == minute
   ) is some(motion) {
-    prove is_ready_for(stage.settled, motion.clip.work) and after.shows(motion, 0, stage.settled)
+    prove is_ready_for(stage.settled, motion.clip.work)
+      and after.shows(motion, minute * 60, stage.settled)
     prove before.agrees_with(stage.settled, :places)
     prove every at in 0..after.parts.size {
       after.parts[at].place == before.parts[at].place
@@ -219,13 +218,13 @@ proof fn ends_smoothly(rehearsal: Rehearsal, minute: Int, aspect: Aspect) {
 
   if stage.running.first_where(motion => aspect_of(motion.clip.work) == aspect) is some(motion) {
     prove every other in stage.running { other == motion or aspect_of(other.clip.work) != aspect }
-    prove before.shows(motion, motion.clip.progress(minute * 60), stage.settled)
+    prove before.shows(motion, minute * 60, stage.settled)
     if motion.clip.end() == minute {
       prove following.settled.shows_finished(motion, stage.settled)
       prove after.agrees_with(following.settled, aspect)
     } else {
       prove following.running.has(motion) and following.settled.agrees_with(stage.settled, aspect)
-      prove after.shows(motion, motion.clip.progress(minute * 60), following.settled)
+      prove after.shows(motion, minute * 60, following.settled)
     }
   } else {
     prove after.agrees_with(following.settled, aspect)
@@ -244,4 +243,30 @@ spec fn takes_no_weight_yet(before: Place, after: Place) -> Bool {
 spec fn Stage.balances_at(self, minute: Int) -> Bool {
   first = @running.first() else return true
   first.clip.start != minute or balances(first.slides, first.clip.work, @settled)
+}
+
+// A turn doesn't begin until all of the earlier ones are over.
+proof fn turns_follow_one_another(motion: Motion, earlier: Int, later: Int) {
+  require 0 <= earlier < later < motion.slides.size
+  claim motion.turn(earlier).end <= motion.turn(later).first
+}
+
+// A weight moves between two seconds of a minute only if the first of them is in its turn.
+proof fn moves_only_in_its_turn(motion: Motion, at: Int, second: Int) {
+  require 0 <= at < motion.slides.size, 0 <= second < max_minutes * 60, second % 60 != 59
+  claim motion.spot(at, second) == motion.spot(at, second + 1)
+    or motion.turn(at).first <= second < motion.turn(at).end
+}
+
+proof fn moves_one_at_most(motion: Motion, one: Part, other: Part, second: Int) {
+  require one.id != other.id, 0 <= second < max_minutes * 60, second % 60 != 59
+  claim position_after(one, motion, second) == position_after(one, motion, second + 1)
+    or position_after(other, motion, second) == position_after(other, motion, second + 1)
+
+  if motion.slides.find_where(slide => slide.part == one.id) is some(first)
+      and motion.slides.find_where(slide => slide.part == other.id) is some(last) {
+    moves_only_in_its_turn(motion, first, second)
+    moves_only_in_its_turn(motion, last, second)
+    turns_follow_one_another(motion, min(first, last), max(first, last))
+  }
 }
