@@ -44,3 +44,20 @@ test "a job that starts pinned can't begin with a tilt" {
   expect tab.texts(css(".reading p")) == ["In balance at 15°. The pin has it."]
   expect tab.is_visible("“Tilt: to 0°” can't be done")
 }
+
+fn refusals(tab: BrowserTab) -> Text { tab.texts(css("#notices, .toast")).join(" ") }
+
+test "a bad hoist limit or slide position is refused with what's allowed" {
+  (field, text, allowed) =
+    each(("Hoist (kg)", "0", "0.1 to 50,000 kg"), ("To (mm)", "99999", "−20,000 to 20,000 mm"))
+  tab = open_tab("/")
+  tab.click("Add to Weights")
+  tab.click("Add Slide")
+  if field == "Hoist (kg)" { tab.click("Parts and limits") }
+  saved = tab.stored(:local, "telescope-job")
+  tab.type(field, text)
+  tab.press("enter")
+  expect refusals(tab).contains(allowed)
+  tab.click("Job sheet")
+  expect tab.stored(:local, "telescope-job") == saved
+}
