@@ -61,3 +61,29 @@ test "a bad hoist limit or slide position is refused with what's allowed" {
   tab.click("Job sheet")
   expect tab.stored(:local, "telescope-job") == saved
 }
+
+test "every field that refuses an entry says what it wants, and leaves the job alone" {
+  set_time_limit(120s)
+  tab = open_tab("/")
+  tab.click("Add to Weights")
+  tab.click("Add Slide")
+  place = each(
+    "Parts and limits",
+    "Slide: Main weight, minute 0 to 3",
+    "Tilt: to 0°, minute 3 to 7",
+    "Take weight: Camera, minute 9 to 13",
+  )
+  tab.click(place)
+  fields = tab.texts(css("label:has(input:not([type=checkbox], [type=file]))"))
+  expect fields.size >= 3
+  saved = tab.stored(:local, "telescope-job")
+  for field in fields {
+    tab.reload()
+    tab.click(place)
+    tab.type(field, "9".repeat(121))
+    tab.press("enter")
+    expect refusals(tab).contains("{field}: Enter ")
+      or refusals(tab).contains("{field}: Value must be ")
+    expect tab.stored(:local, "telescope-job") == saved
+  }
+}
