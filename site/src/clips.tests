@@ -181,3 +181,15 @@ test "a Balance clip that starts with a lift says that it goes by how things sta
   expect tab.texts(css(".note"))
     == ["As this clip starts, no counterweight can improve the balance."]
 }
+
+test "a position that's left by clicking another clip is saved, or refused with what's allowed" {
+  (text, kept) = each(("−5", "-5"), ("99999", "600"))
+  tab = open_tab("/")
+  tab.click("Add to Weights")
+  tab.click("Add Slide")
+  tab.type("To (mm)", text)
+  tab.click("Tilt: to 0°, minute 3 to 7")
+  expect tab.screen().contains("from −20,000 to 20,000 mm") == (kept == "600")
+  tab.click("Slide: Main weight, minute 0 to 3")
+  expect tab.value("To (mm)") == kept
+}

@@ -1,5 +1,7 @@
 // The settings of the selected clip.
+import editing { Draft }
 import icons { Icon }
+import widgets/toasts
 import ../clips
 import ../figures
 import ../job
@@ -7,6 +9,7 @@ import ../rules/choices
 import ../rules/clip { Clip }
 import ../rules/edits { Nudge }
 import ../rules/part { PartId }
+import ../rules/units { Millimeters }
 import ../words
 
 pub view ClipEditor(clip: Clip) {
@@ -76,11 +79,7 @@ view Settings(clip: Clip) {
       />
     </label>
     :slide(part, to) => {
-      // A number field would drop the minus sign that the page prints.
-      <label>
-        "To (mm)"
-        <input class="long" value={to} on.change={clips.set_work(clip.id, :slide(part, value))}/>
-      </label>
+      <Destination to={to} on.enter={clips.set_work(clip.id, :slide(part, value))}/>
       if job.plan.part(part)?.rail() is some(rail) {
         <span class="note">"Rail: {figures.offset(rail.low)} to {figures.offset(rail.high)}"</span>
       }
@@ -102,4 +101,24 @@ view Settings(clip: Clip) {
     }
     else => {}
   }
+}
+
+// A number field would drop the minus sign that the page prints. A draft hands over a bad entry
+// too, and without one the page would say only "This isn't valid".
+view Destination(to: Millimeters, on.enter: Millimeters) {
+  var draft = Draft.of(to)
+
+  task follow_job {
+    restart on to
+
+    @draft.set(to)
+  }
+
+  fn enter() {
+    if @draft.value() is some(entered) { return on.enter(entered) }
+    toasts.show("To (mm): Enter a whole number from −20,000 to 20,000 mm.", kind: :error)
+    @draft.set(to)
+  }
+
+  <label>"To (mm)" <input class="long" value={edit @draft} on.change={enter()}/></label>
 }

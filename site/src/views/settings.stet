@@ -1,18 +1,31 @@
 // The job's name, the equipment's limits, and how the telescope starts.
+import editing { Draft }
+import widgets/toasts
 import ../job
+import ../rules/part { Name }
 import ../rules/plan { Limits, Plan, Setup, Tube }
+import ../rules/units { Mass }
 
 live setup = job.plan.setup
 
 fn save(setup: Setup) { job.commit(Plan { ..job.plan, setup }) }
 
 pub view JobSettings() {
+  live title: Text = @setup.title
+
+  fn rename(entered: Str) {
+    name = Name.of(entered) else {
+      toasts.show("Title: Enter a short name.", kind: :error)
+      return
+    }
+
+    save(Setup { ..@setup, title: name })
+  }
+
   <section>
     <h2>"Job"</h2>
     <div class="job-fields">
-      <label>
-        "Title" <input value={@setup.title} on.change={save(Setup { ..@setup, title: value })}/>
-      </label>
+      <label>"Title" <input value={@title} on.change={rename(value)}/></label>
       <label>
         "Starting tilt (degrees)"
         <input
@@ -73,17 +86,29 @@ pub view LimitSettings() {
           on.change={change(Limits { ..@limits, pin: value })}
         />
       </label>
-      <label>
-        "Hoist (kg)"
-        <input
-          inputmode="decimal"
-          value={@limits.hoist}
-          on.change={change(Limits { ..@limits, hoist: value })}
-        />
-      </label>
+      <HoistLimit limit={@limits.hoist} on.enter={change(Limits { ..@limits, hoist: value })}/>
     </div>
     <small class="muted">"Enter safe working limits. The page adds no margin of its own."</small>
   </section>
+}
+
+// A draft hands over a bad entry too. Without one, the page would say only "This isn't valid".
+view HoistLimit(limit: Mass, on.enter: Mass) {
+  var draft = Draft.of(limit)
+
+  task follow_job {
+    restart on limit
+
+    @draft.set(limit)
+  }
+
+  fn enter() {
+    if @draft.value() is some(entered) { return on.enter(entered) }
+    toasts.show("Hoist (kg): Enter from 0.1 to 50,000 kg, with at most one decimal.", kind: :error)
+    @draft.set(limit)
+  }
+
+  <label>"Hoist (kg)" <input inputmode="decimal" value={edit @draft} on.change={enter()}/></label>
 }
 
 pub view TubeSettings() {

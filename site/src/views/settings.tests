@@ -78,12 +78,31 @@ test "every field that refuses an entry says what it wants, and leaves the job a
   expect fields.size >= 3
   saved = tab.stored(:local, "telescope-job")
   for field in fields {
-    tab.reload()
-    tab.click(place)
     tab.type(field, "9".repeat(121))
     tab.press("enter")
     expect refusals(tab).contains("{field}: Enter ")
       or refusals(tab).contains("{field}: Value must be ")
     expect tab.stored(:local, "telescope-job") == saved
   }
+}
+
+test "a text field goes back to the job's value after a bad entry, and follows Undo" {
+  (field, before, good, bad) = each(
+    ("Hoist (kg)", "250.0", "12.5", "heavy"),
+    ("To (mm)", "600", "-5", "1.5"),
+    ("Title", "Swap the camera for the spectrograph", "Tuesday", " "),
+  )
+  tab = open_tab("/")
+  tab.click("Add to Weights")
+  tab.click("Add Slide")
+  if field != "To (mm)" { tab.click("Parts and limits") }
+  for text in [good, bad, ""] {
+    tab.type(field, text)
+    tab.press("enter")
+    expect tab.value(field) == good and tab.is_focused(field)
+  }
+
+  expect not tab.screen().contains("isn't valid")
+  tab.click("Undo")
+  expect tab.value(field) == before
 }
