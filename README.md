@@ -19,13 +19,13 @@ It opens on a camera swap with a mistake in it. Press **Play** to watch it go wr
 
 The job is kept in the browser. **Save** and **Open** move it to and from a file.
 
-## Open questions for the owner
+## Limits
 
-The brief doesn't settle these. Each gives what the page does today, and what it could do instead.
-
-- **Should a Balance clip allow for work that overlaps it?** Today it goes by the telescope as it starts, so one that starts with a lift moves nothing, and the overload is flagged. It could aim at the state in which it ends.
-- **Do parts need to be kept from colliding?** Today two instruments can share a mount, and two weights can pass through each other. Checking that needs their sizes.
-- **Must the last edits outlast a crash?** A browser that's killed can lose a minute of them. Stet's `:unsent` storage wouldn't, but saved jobs would have to be moved into it.
+- **A Balance clip goes by the telescope as it starts.** It doesn't allow for work that overlaps it, so one that starts with a lift moves nothing. Any overload is flagged.
+- **Balancing for every tilt can add to the force at one tilt,** where two errors had canceled and the rails can cure only one. Any overload is flagged.
+- **Collisions aren't checked.** Two instruments can share a mount, and two weights can pass through each other.
+- **A browser that's killed may lose its last edits,** up to a minute of them.
+- A job has up to 24 parts, 120 clips and 480 minutes.
 
 ## The rules
 
@@ -62,8 +62,7 @@ These are proved for every job. The files are in site/src/rules, apart from shee
 
 - They take the formula for the turning force as given, apart from its leverage when level and upright.
 - They cover whole seconds and handovers, and not the time in between. A peak partway through a tilt can fall between two readings, and so read low: 9,807 for 9,810 N·m in a one-minute tilt through 90°. Most cover only calls that return, and don't rule out a panic.
-- Balancing for every tilt **can add to the force at one tilt,** where two errors had canceled and the rails can cure only one. The review flags any overload that comes of it.
-- A Balance clip is proved to meet its goal for the telescope that it starts on, if nothing else is going on in its first minute. It doesn't allow for other clips' work.
+- A Balance clip is proved to meet its goal for the telescope that it starts on, if nothing else is going on in its first minute. That's once all of its slides are made. Between them the force can be larger, and the review flags any overload.
 - They stop at values. No claim says what's drawn, or how a number or an instruction is worded.
 - A suggested fix may move an overload to another step. Balancing for a missing camera unbalances the tube once it's back, and the page then lists that.
 - A page that left every clip out and flagged it, or that never suggested a fix, would keep these rules.
@@ -74,9 +73,9 @@ These are proved for every job. The files are in site/src/rules, apart from shee
 - The sheet's words, including the order and times of a Balance clip's slides. In sheet.tests, a model crew that shares no code with the rehearsal follows them through generated jobs, and has to meet the peaks, holders and overloads of the motor, brake and pin that the page gives.
 - How a part's weight passes between the bolts, the hoist and the floor, and that the hoist holds one part at a time.
 - That a clip is left out just when it can't be done, against a model in rehearsal.tests. The reason that's given is tested by examples.
-- That a fix is found, and that it makes the slides that it names and leaves no more clips out. It's looked for ahead of the first overload of the motor, brake or pin. If nothing is overloaded, the hoist included, and the job ends pinned out of balance, a Balance is tried at its end.
+- That a fix is found, and that it makes the slides that it names and leaves no more clips out. It's looked for ahead of the first overload of the motor, brake or pin. If nothing is overloaded, the hoist included, and the job ends pinned out of balance, a Balance is tried at its end. A fix that only mends the ending is offered last.
 - That every part has a name of its own on every screen. Parts that were given the same one are numbered, as in "Weight #2".
-- Editing, Undo, saving, and all that's drawn.
+- Editing, what a field says when it refuses an entry, Undo, saving, and all that's drawn.
 
 ### Checked as it runs
 
@@ -94,7 +93,6 @@ The brief leaves these open, so they're this page's choices. The sheet is a draf
 - Any weight that's still on the bolts passes to the hoist during the unbolting.
 - A clip that can't be done, such as unbolting a part with less than 80% of it on the hoist, is flagged and left out, on the sheet too. After an overload, the job goes on as if the tube had held.
 - A job may end with the pin in, if the brake could hold the tube. The sheet warns of an unsafe ending at the top and at the step that ends the job.
-- A job has up to 24 parts, 120 clips and 480 minutes.
 
 ## The code
 
