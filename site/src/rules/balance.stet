@@ -47,7 +47,6 @@ fn slides_between(parts: [Part], balanced: [Part]) -> List<Slide> {
 
   var slides = List<Slide>()
   for at, part in parts {
-    invariant slides.size <= at and if have_own_ids(parts) { are_in_order(slides, parts) }
     invariant every slide in slides {
       any done in 0..at { is_slide_for(slide, parts[done], balanced[done]) }
     }

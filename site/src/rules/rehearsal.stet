@@ -287,6 +287,10 @@ pub proof fn slides_in_its_turn(rehearsal: Rehearsal, motion: Motion, at: Int, s
   spec stage = rehearsal.stages[second / 60]
   prove stage.running.has(motion)
   prove rehearsal.rig_at(second).shows(motion, second, stage.settled)
+
+  // The slides are in the parts' order, so this is the weight's only one.
+  slides_in_order(rehearsal, motion)
+  prove motion.slides.find_where(other => other.part == slide.part) == at
 }
 
 // The turns are taken in the order of the parts list.
@@ -296,7 +300,6 @@ pub proof fn slides_in_order(rehearsal: Rehearsal, motion: Motion) {
 
   spec stage = rehearsal.stages[motion.clip.start]
   prove stage.running.has(motion) and stage.is_sound()
-  prove are_in_order(motion.slides, stage.settled.parts)
 }
 
 // As a turn begins, there's a second in which the earlier weights have all arrived, and the rest
@@ -342,8 +345,6 @@ pub proof fn moves_one_weight_at_a_time(rehearsal: Rehearsal, second: Int, one: 
     prove is_partway(rehearsal.rig_at(second + 1), stage.settled, stage.running, second + 1)
     if stage.running.first_where(motion => aspect_of(motion.clip.work) == :positions)
         is some(motion) {
-      prove rehearsal.rig_at(second).shows(motion, second, stage.settled)
-      prove rehearsal.rig_at(second + 1).shows(motion, second + 1, stage.settled)
       moves_one_at_most(motion, stage.settled.parts[one], stage.settled.parts[other], second)
     }
   }

@@ -138,14 +138,6 @@ proof fn turns_on_into_next_minute(
   claim now.tilt == next.tilt or any motion in stage.running {
     motion.clip.work is :tilt(_) and following.running.has(motion)
   }
-
-  if not any motion in stage.running {
-    motion.clip.work is :tilt(_) and motion.clip.end() > minute
-  } {
-    prove every motion in following.running {
-      if motion.clip.work is :tilt(_) { motion.clip.start == minute }
-    }
-  }
 }
 
 // While a motion runs, the finished work leaves its aspect as it was when the motion began.
@@ -265,7 +257,10 @@ proof fn moves_one_at_most(motion: Motion, one: Part, other: Part, second: Int) 
 
   if motion.slides.find_where(slide => slide.part == one.id) is some(first)
       and motion.slides.find_where(slide => slide.part == other.id) is some(last) {
+    // One weight can move only in its own turn.
     moves_only_in_its_turn(motion, first, second)
+
+    // The same goes for the other, and no second is in two turns.
     moves_only_in_its_turn(motion, last, second)
     turns_follow_one_another(motion, min(first, last), max(first, last))
   }
