@@ -19,6 +19,16 @@ It opens on a camera swap with a mistake in it. Press **Play** to watch it go wr
 
 The job is kept in the browser. **Save** and **Open** move it to and from a file.
 
+## Weights that aren't known exactly
+
+Each part has a tolerance, **Give or take (kg)**, from 0 to less than its weight, with at most one decimal. Its true weight is anywhere in that range, is the same all through the job, and is independent of the other parts. A hoist's share is a share of the true weight.
+
+- **The worst case** is the largest load that any true weights give at a moment. It's found separately for the turning force and the hoist. Every check against a limit goes by it, as do the gauges, the overload colors and the suggested fixes.
+- **The starting balance was measured** says that the telescope as it starts has exactly its entered turning force, at every tilt. A part's error then counts only for what has changed since. It doesn't affect the hoist.
+- **A problem** gives the load as entered too, if that figure differs at its worst moment. One about turning force then names the part to weigh, whose tolerance adds most there. On a tie, that's the first in the list.
+- **A Balance clip** and "Where the weight is" go by the entered weights.
+- **If any part has a tolerance,** the playhead, the chart and the sheet give both figures. With the box on too, the sheet tells the crew to confirm the starting balance.
+
 ## Limits
 
 - **A Balance clip goes by the telescope as it starts.** It doesn't allow for work that overlaps it, so one that starts with a lift moves nothing. Any overload is flagged.
