@@ -12,6 +12,10 @@ pub fn kilograms(tenths: Int) -> Text {
   "{(tenths / 10).with_commas()}{fraction} kg"
 }
 
+pub fn give_or_take(tenths: Int, tolerance: Int) -> Text {
+  if tolerance == 0 { kilograms(tenths) } else { "{kilograms(tenths)} ± {kilograms(tolerance)}" }
+}
+
 // The sign is always shown, since a missed one would put a weight on the wrong side of the axis.
 pub fn offset(millimeters: Int) -> Text {
   sign = if millimeters > 0 { "+" } else if millimeters < 0 { "−" } else { "" }

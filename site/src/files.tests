@@ -25,6 +25,9 @@ test "a file that breaks a rule is refused" {
     (`"minutes":5`, `"minutes":480`),
     (`"place":"set_down"`, `"place":{"on_hoist":0}`),
     ("setup", "junk"),
+    (`"mass":180.0,"tolerance":0.0`, `"mass":180.0,"tolerance":180.0`),
+    (`"mass":180.0,"tolerance":0.0`, `"mass":180.0,"tolerance":-1.0`),
+    (`"mass":180.0,"tolerance":0.0`, `"mass":180.0,"tolerance":0.05`),
   )
   expect good.contains(from)
   tab = open_tab("/")
@@ -81,4 +84,35 @@ test "a file with too small a share to unbolt opens, with that share as it was e
   tab.click("Take weight: Camera, minute 2 to 6")
   expect tab.value("Hoist takes (%)") == "50"
   expect tab.texts(css(".tone-bolts .skipped b")) == ["Unbolt"]
+}
+
+test "a saved file keeps its tolerances and its box" {
+  tab = open_tab("/")
+  tab.click("Parts and limits")
+  tab.click("The starting balance was measured")
+  tab.click("Change Camera")
+  tab.type("Give or take (kg)", "10.5")
+  tab.click("Save part")
+  tab.click("Save")
+  other = open_tab("/", browser: "colleague")
+  open_text(other, tab.downloads()[0].text())
+  other.reload()
+  other.click("Parts and limits")
+  expect other.is_visible("180 kg ± 10.5 kg")
+  expect other.is_checked("The starting balance was measured")
+}
+
+test "a file from before there were tolerances opens, and gives the answers that it gave then" {
+  older = json.encode(Example.upright_trap.plan())
+    .replace(`"tolerance":0.0,`, "")
+    .replace(`,"is_start_measured":false`, "")
+  expect not older.contains("tolerance") and not older.contains("measured")
+  tab = open_tab("/")
+  open_text(tab, older)
+  expect tab.texts(css(".finding span")) == [
+    "It carries up to 2,489 N·m, and its limit is 400 N·m.",
+    "It carries up to 2,489 N·m, and its limit is 800 N·m.",
+  ]
+  tab.click("Parts and limits")
+  expect not tab.is_checked("The starting balance was measured")
 }

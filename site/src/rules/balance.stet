@@ -122,6 +122,7 @@ spec fn is_slid_from(after: Part, before: Part) -> Bool {
       and after.id == before.id
       and after.name == before.name
       and after.mass == before.mass
+      and after.tolerance == before.tolerance
       and after.role == before.role
       and after.place == before.place
       and after.position

@@ -1,5 +1,5 @@
 // A part of the telescope: what it weighs, where it's mounted, and what carries its weight.
-import ./units { Fraction, Mass, Millimeters, whole }
+import ./units { Fraction, Mass, Millimeters, Tolerance, whole }
 
 pub type PartId = Int
 pub type Name = Text where not it.is_blank() and it.size <= 120, "Enter a short name."
@@ -24,10 +24,13 @@ pub data Part {
   key id: PartId,
   name: Name,
   mass: Mass,
+  tolerance: Tolerance = 0.0,
   position: Position,
   role: Role = :instrument,
   place: Place = :on_telescope,
-} where role.allows(position), "A counterweight has to be on its rail."
+}
+  where role.allows(position) and tolerance < mass,
+    "A counterweight has to be on its rail, and a tolerance less than the weight."
 
 // A weight divided among what carries it, in tenths of a kilogram.
 pub data Load { telescope: Int = 0, hoist: Int = 0, floor: Int = 0 }

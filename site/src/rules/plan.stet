@@ -21,6 +21,9 @@ pub data Setup {
   tube: Tube = Tube {},
   first_tilt: Degrees = 0,
   starts_pinned: Bool = false,
+
+  // The telescope as it starts is known to have its entered turning force, at every tilt.
+  is_start_measured: Bool = false,
 }
 
 pub type Parts = List<Part>

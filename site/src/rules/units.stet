@@ -8,6 +8,10 @@ pub const torque_per_newton_meter = 1_000_000_000
 pub type Kilograms = Decimal(1)
 pub type Mass = Kilograms where 0.1 <= it <= 50_000.0, "Enter from 0.1 to 50,000 kg."
 
+// How far a true weight may be from the one that was entered, either way.
+pub type Tolerance = Kilograms
+  where 0.0 <= it < 50_000.0, "Enter 0 or more, and less than the part's weight."
+
 // A distance from the axis that the tube tilts on.
 pub type Millimeters = Int where -max_reach <= it <= max_reach, "Enter from -20,000 to 20,000 mm."
 

@@ -1,10 +1,11 @@
 // The dialog in which a part is added or changed.
 import widgets/dialog
+import ../figures
 import ../job
 import ../rules/edits
 import ../rules/part { Direction, Name, Part, Position, Rail, Role }
 import ../rules/plan { max_parts }
-import ../rules/units { Mass, Millimeters }
+import ../rules/units { Mass, Millimeters, Tolerance }
 
 type Kind = instrument | counterweight | structure
 
@@ -13,6 +14,7 @@ type Kind = instrument | counterweight | structure
 data Entry {
   name: Name,
   mass: Mass,
+  tolerance: Tolerance? = none,
   along: Millimeters,
   across: Millimeters,
   direction: Direction = :along,
@@ -28,6 +30,12 @@ pub view PartForm(part: Part?, on.close) {
   fn save(entry: Entry) {
     if part is some(opened) and job.plan.part(opened.id) != opened {
       @problem = "Another tab has changed this part. Cancel, and open it again."
+      return
+    }
+
+    if entry.tolerance is some(tolerance) and tolerance >= entry.mass {
+      weight = figures.kilograms(entry.mass.units)
+      @problem = "Give or take has to be 0 or more, and less than the part's weight of {weight}."
       return
     }
 
@@ -64,6 +72,9 @@ pub view PartForm(part: Part?, on.close) {
         </label>
         <label>
           "Weight (kg)" <input name="mass" inputmode="decimal" value={part?.mass} required/>
+        </label>
+        <label>
+          "Give or take (kg)" <input name="tolerance" inputmode="decimal" value={part?.tolerance}/>
         </label>
       </div>
       <div class="fields">
@@ -129,6 +140,6 @@ fn Entry.to_part(self, id: Int, kind: Kind) -> Part? {
   }
 
   if not role.allows(position) { return none }
-  part = Part { id, name: @name.trim(), mass: @mass, position, role }
+  part = Part { id, name: @name.trim(), mass: @mass, tolerance: @tolerance else 0.0, position, role }
   if @is_set_down { Part { ..part, place: :set_down } } else { part }
 }

@@ -11,7 +11,7 @@ import ../rules/plan { Plan }
 import ../words
 import ./part_form { PartForm }
 
-data Row { id: PartId, name: Text, note: Text, mass: Int, along: Int, across: Int }
+data Row { id: PartId, name: Text, note: Text, mass: Int, tolerance: Int, along: Int, across: Int }
 Row is fields.Fields
 
 type Editing = nothing | new_part | existing(Part)
@@ -57,7 +57,7 @@ pub view Parts() {
 view Cell(row: Row, field: Str) {
   match field {
     "name" => <div class="two-lines"><b>{row.name}</b><small class="muted">{row.note}</small></div>
-    "mass" => "{figures.kilograms(row.mass)}"
+    "mass" => "{figures.give_or_take(row.mass, row.tolerance)}"
     "along" => "{figures.offset(row.along)}"
     "across" => "{figures.offset(row.across)}"
     else => <span class="row-buttons">
@@ -103,6 +103,7 @@ fn to_row(plan: Plan, part: Part) -> Row {
     name: words.part_name(plan, part.id),
     note: if part.place == :set_down { "{role}, starts on the floor" } else { role },
     mass: part.mass.units,
+    tolerance: part.tolerance.units,
     along: part.position.along,
     across: part.position.across,
   }

@@ -109,3 +109,46 @@ test "every field for a position reads one back as the page prints it" {
   tab.click(css(".tone-weights .clip"))
   expect tab.value("To (mm)") == "{spot}"
 }
+
+fn change_camera(tab: BrowserTab, field: Str, text: Str) {
+  tab.click("Change Camera")
+  tab.type(field, text)
+  tab.click("Save part")
+}
+
+fn weights(tab: BrowserTab) -> List<Text> { tab.texts(css("tbody td:nth-child(2)")) }
+
+test "a tolerance is listed unless it's 0 or blank, and follows Undo" {
+  tab = open_parts()
+  change_camera(tab, "Give or take (kg)", "179.9")
+  expect weights(tab) == ["2,400 kg", "180 kg ± 179.9 kg", "120 kg", "150 kg", "60 kg"]
+  change_camera(tab, "Give or take (kg)", each("", "0"))
+  expect weights(tab)[1] == "180 kg"
+  tab.click("Undo")
+  expect weights(tab)[1] == "180 kg ± 179.9 kg"
+}
+
+test "a bad tolerance is refused with what's allowed" {
+  (text, allowed) = each(
+    ("180", "Give or take has to be 0 or more, and less than the part's weight of 180 kg."),
+    ("-1", "Enter 0 or more, and less than the part's weight."),
+    ("0.05", "Enter a plain number such as 1.5, with at most 1 decimal place."),
+  )
+  tab = open_parts()
+  change_camera(tab, "Give or take (kg)", text)
+  expect tab.is_visible(allowed)
+  tab.click("Cancel")
+  expect tab.is_disabled("Undo")
+}
+
+test "a weight that's no more than its tolerance is refused" {
+  tab = open_parts()
+  change_camera(tab, "Give or take (kg)", "10")
+  change_camera(tab, "Weight (kg)", "10")
+  expect tab.is_visible(
+    "Give or take has to be 0 or more, and less than the part's weight of 10 kg."
+  )
+  tab.type("Weight (kg)", "10.1")
+  tab.click("Save part")
+  expect weights(tab)[1] == "10.1 kg ± 10 kg"
+}

@@ -45,6 +45,17 @@ pub view JobSettings() {
       />
       "The pin is in at the start"
     </label>
+    <label>
+      <input
+        type="checkbox"
+        checked={@setup.is_start_measured}
+        on.change={save(Setup { ..@setup, is_start_measured: checked })}
+      />
+      "The starting balance was measured"
+    </label>
+    <small class="muted">
+      "If it was, a part's “give or take” counts toward the turning force only once that part is moved."
+    </small>
   </section>
 }
 

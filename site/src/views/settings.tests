@@ -106,3 +106,14 @@ test "a text field goes back to the job's value after a bad entry, and follows U
   tab.click("Undo")
   expect tab.value(field) == before
 }
+
+test "the starting balance isn't measured at first, and its box follows Undo" {
+  box = "The starting balance was measured"
+  tab = open_tab("/")
+  tab.click("Parts and limits")
+  expect not tab.is_checked(box)
+  tab.click(box)
+  expect tab.is_checked(box)
+  tab.click("Undo")
+  expect not tab.is_checked(box)
+}
