@@ -1,5 +1,5 @@
 // The turning force that gravity puts on the tube, and the totals of where the weight is.
-import ./part { Direction, Load, Part }
+import ./part { Direction, Load, Part, Position }
 import ./units { Tilt, Torque, upright }
 
 // This is 9.80665 m/s², scaled so that 0.1 kg at 1 mm comes out as a Torque.
@@ -29,14 +29,17 @@ pub fn leverage(direction: Direction, tilt: Tilt) -> Torque {
   }
 }
 
+// The turning force of 0.1 kg at this position.
+pub fn arm(position: Position, tilt: Tilt) -> Torque {
+  position.along * leverage(:along, tilt) + position.across * leverage(:across, tilt)
+}
+
 // Only the weight that the telescope carries turns it. The hoist pulls straight up through the
 // part's center of mass.
 pub fn part_torque(part: Part, tilt: Tilt) -> Torque {
   claim never panics
 
-  along = part.position.along * leverage(:along, tilt)
-  across = part.position.across * leverage(:across, tilt)
-  part.load().telescope * (along + across)
+  part.load().telescope * arm(part.position, tilt)
 }
 
 pub fn imbalance(parts: [Part], tilt: Tilt) -> Torque { parts.sum(part => part_torque(part, tilt)) }
