@@ -38,7 +38,7 @@ pub fn steps(review: Review) -> List<Step> {
         "Leave out “{words.title(plan, clip.work)}”."
       },
       carried_by: holders(review, clip),
-      peak: figures.force(review.readings[review.peak_second(first, last)].torque),
+      peak: figures.force(review.readings[review.peak_second(first, last, :as_entered)].torque),
       warnings: findings.map(finding => warning(plan, review, finding)),
     }
   })

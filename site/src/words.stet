@@ -6,6 +6,8 @@ import ./rules/clip { ClipId, Work }
 import ./rules/part { Part, PartId }
 import ./rules/plan { Plan }
 import ./rules/review { Finding, Review }
+import ./rules/units { newton_meters }
+import ./rules/worst { part_to_weigh }
 
 // Parts that were given the same name are numbered, so that a crew can't take one for another.
 pub fn part_name(plan: Plan, id: PartId) -> Text {
@@ -65,20 +67,38 @@ fn clip_title(plan: Plan, id: ClipId) -> Text {
 }
 
 pub fn explanation(plan: Plan, review: Review, finding: Finding) -> Text {
-  (worst, limits) = (review.readings[review.worst_second(finding)], plan.setup.limits)
-  force = figures.force(worst.torque)
+  second = review.worst_second(finding)
+  (reading, limits) = (review.readings[second], plan.setup.limits)
+  (worst, entered) = (figures.force(reading.worst_torque), figures.force(reading.torque))
+  force = with_entered(worst, entered)
   match finding.problem {
-    :unsafe_pull(_) | :ends_unbalanced =>
-      "The imbalance is {force}, and the brake holds only {figures.limit(limits.brake)}."
+    :unsafe_pull(_) | :ends_unbalanced => {
+      size = if worst == entered { force } else { "up to {force}" }
+      "The imbalance is {size}, and the brake holds only {figures.limit(limits.brake)}."
+        + advice(review, second)
+    }
     :overload(:holder(holder)) =>
       "It carries up to {force}, and its limit is {figures.limit(limits.for_holder(holder))}."
+        + advice(review, second)
     :overload(:hoist) => {
-      (load, limit) = (figures.kilograms(worst.hoisted), figures.kilograms(limits.hoist.units))
-      "It carries up to {load}, and its limit is {limit}."
+      load = with_entered(figures.kilograms(reading.worst_hoisted), figures.kilograms(reading.hoisted))
+      "It carries up to {load}, and its limit is {figures.kilograms(limits.hoist.units)}."
     }
     :skipped(_, obstacle) => obstacle.reason
     :left_on_hoist(_) => "It's still hooked on when the job ends."
   }
+}
+
+fn with_entered(worst: Str, entered: Str) -> Text {
+  if worst == entered { worst } else { "{worst} ({entered} as entered)" }
+}
+
+// No part is named if the tolerances add too little to change the figure.
+fn advice(review: Review, second: Int) -> Text {
+  (plan, reading) = (review.plan, review.readings[second])
+  if newton_meters(reading.worst_torque) == newton_meters(reading.torque) { return "" }
+  at = part_to_weigh(plan, review.rehearsal.rig_at(second)) else panic("no tolerance adds anything")
+  " The part to weigh is {part_name(plan, plan.parts[at].id)}."
 }
 
 pub fn destinations(plan: Plan, slides: [Slide]) -> Text {

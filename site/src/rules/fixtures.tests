@@ -2,7 +2,7 @@
 import ./clip { Clip, Work }
 import ./plan { Limits, Plan, Setup }
 import ./part { Direction, Part, Position, Rail }
-import ./units { Degrees, Mass, Millimeters }
+import ./units { Degrees, Mass, Millimeters, Tolerance }
 
 pub fn instrument(id: Int, mass: Mass, along: Millimeters, across: Millimeters = 0) -> Part {
   Part { id, name: "Camera {id}", mass, position: Position { along, across } }
@@ -93,5 +93,13 @@ pub fn lopsided_plan(picks: [(Pick, Few, Few)], first_tilt: Degrees, starts_pinn
     Clip { ..clip, work, minutes: if runs_on { 2 } else { 1 } }
   })
 
+  plan
+}
+
+// Each of a lopsided plan's parts is given a tolerance of up to 30 kg.
+pub fn with_tolerances(exact: Plan, widths: [Few; 5], is_start_measured: Bool) -> Plan {
+  var plan = exact
+  plan.setup.is_start_measured = is_start_measured
+  for at, width in widths { plan.parts[at].tolerance = Tolerance.units([0, 1, 47, 300][width]) }
   plan
 }

@@ -63,6 +63,13 @@ pub fn Plan.end(self) -> Minute {
   @clips.map(clip => clip.end()).max() else 0
 }
 
+pub fn Plan.has_tolerances(self) -> Bool { @parts.any(part => part.tolerance != 0.0) }
+
+// The same job, with every weight taken to be exact.
+pub fn Plan.as_entered(self) -> Plan {
+  Plan { ..self, parts: @parts.map(part => Part { ..part, tolerance: 0.0 }) }
+}
+
 pub fn Plan.first_rig(self) -> Rig {
   claim have_own_ids(result.parts)
   claim result.parts == @parts and result.tilt == @setup.first_tilt * 10

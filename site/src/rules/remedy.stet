@@ -96,11 +96,11 @@ fn adds_strain(after: Review, before: Review) -> Bool {
 // If it's overloaded afterward, it was overloaded before, and by at least as much.
 spec fn is_no_worse_for(carrier: Carrier, after: Review, before: Review) -> Bool {
   every now in after.readings {
-    if now.overloads(carrier, after.rehearsal.plan.setup.limits) {
+    if now.overloads(carrier, after.plan.setup.limits) {
       any was in before.readings {
-        was.overloads(carrier, before.rehearsal.plan.setup.limits) and match carrier {
-          :holder(_) => now.torque.abs() <= was.torque.abs()
-          :hoist => now.hoisted <= was.hoisted
+        was.overloads(carrier, before.plan.setup.limits) and match carrier {
+          :holder(_) => now.worst_torque <= was.worst_torque
+          :hoist => now.worst_hoisted <= was.worst_hoisted
         }
       }
     }

@@ -142,3 +142,12 @@ test "a Balance is offered at the end only if there's room for it" {
   plan.setup.starts_pinned = true
   expect remedy_for(plan)?.start == if fits { end } else { none }
 }
+
+test "a pin that only the worst case would overload isn't offered" {
+  // The lift puts 981 N·m on the pin as entered, and 1,079 N·m if the tube is 10 kg heavier.
+  var plan = plan_of([:take_weight(1, 100)])
+  plan.parts[3].tolerance = 10.0
+  plan.setup.limits.pin = each(1078, 1079)
+  expect remedy_for(plan)?.work
+    == if plan.setup.limits.pin == 1079 { Work.insert_pin } else { none }
+}

@@ -1,4 +1,4 @@
-// Reads the loads in every second of a job, and finds what's wrong with it.
+// Reads the loads in every second of a job, and finds what's wrong with it in the worst case.
 import ./clip { Clip, ClipId }
 import ./part { PartId }
 import ./plan { Limits, Plan }
@@ -6,10 +6,22 @@ import ./rehearsal { Rehearsal, hands_over_its_load }
 import ./rig { Holder, Obstacle, Rig }
 import ./torque { total_load }
 import ./units { Limit, Torque, exceeds }
+import ./worst { force_on, most_hoisted }
 
 // `taken_from` had the same turning force as the second opened. It differs from `holder` when a
-// clip starts by taking the tube over. `hoisted` is in tenths of a kilogram.
-pub data Reading { torque: Torque, holder: Holder, taken_from: Holder, hoisted: Int }
+// clip starts by taking the tube over. `hoisted` is in tenths of a kilogram. It and `torque`
+// are as entered, and `worst_torque` is a size.
+pub data Reading {
+  torque: Torque,
+  worst_torque: Torque,
+  holder: Holder,
+  taken_from: Holder,
+  hoisted: Int,
+  worst_hoisted: Int,
+}
+
+// Which weights a figure goes by.
+pub type Basis = as_entered | at_worst
 
 pub type Carrier = holder(Holder) | hoist
 
@@ -27,25 +39,25 @@ pub data Finding { problem: Problem, first: Int, last: Int }
 
 // There's a reading for each second, and the findings are in order of time.
 pub type Review {
+  pub readonly plan: Plan,
   pub readonly rehearsal: Rehearsal,
   pub readonly readings: List<Reading>,
   pub readonly findings: List<Finding>,
 }
+  // The rehearsal isn't shown the tolerances, so they can't change where a weight is sent.
+  claim @rehearsal.plan == @plan.as_entered()
   claim @readings.size == @rehearsal.last_second() + 1
   claim every finding in @findings { 0 <= finding.first <= finding.last < @readings.size }
 
   // The readings are those of the rehearsal.
-  claim every second, reading in @readings { is_reading_of(reading, @rehearsal, second) }
+  claim every second, reading in @readings { is_reading_of(reading, @plan, @rehearsal, second) }
 
 pub fn Review.new(plan: Plan) -> Review {
-  spec limits = plan.setup.limits
-
   // Pulling the pin is flagged if the imbalance is over the brake's limit in any second of the
   // pull.
   claim every clip in plan.clips {
     every second in clip.start * 60..=(clip.start + clip.minutes) * 60 {
-      if clip.work == :pull_pin
-          and exceeds(result.rehearsal.rig_at(second).torque(), limits.brake) {
+      if clip.work == :pull_pin and is_too_much_for_brake(plan, result.rehearsal.rig_at(second)) {
         any finding in result.findings { finding.problem == :unsafe_pull(clip.id) }
       }
     }
@@ -58,7 +70,7 @@ pub fn Review.new(plan: Plan) -> Review {
         clip.id == id
           and clip.work == :pull_pin
           and any second in clip.start * 60..=(clip.start + clip.minutes) * 60 {
-            exceeds(result.rehearsal.rig_at(second).torque(), limits.brake)
+            is_too_much_for_brake(plan, result.rehearsal.rig_at(second))
           }
       }
     }
@@ -69,21 +81,21 @@ pub fn Review.new(plan: Plan) -> Review {
   claim every carrier: Carrier {
     every second in 0..=plan.end() * 60 {
       is_listed_at(result.findings, carrier, second)
-        == is_overloaded_at(result.rehearsal, carrier, second, limits)
+        == is_overloaded_at(plan, result.rehearsal, carrier, second)
     }
   }
 
   // Nobody is told that a job is clear if it overloads something, even for a second, or only as it
   // starts or as one clip hands over to the next. A clear job leaves no clip out, either.
   claim every second in 0..=plan.end() * 60 {
-    result.findings.size > 0 or is_within(result.rehearsal.rig_at(second), limits)
+    result.findings.size > 0 or is_within(plan, result.rehearsal.rig_at(second))
   }
 
   claim every minute in 0..=plan.end() {
-    result.findings.size > 0 or is_within(result.rehearsal.handover_at(minute), limits)
+    result.findings.size > 0 or is_within(plan, result.rehearsal.handover_at(minute))
   }
 
-  claim result.findings.size > 0 or is_within(plan.first_rig(), limits)
+  claim result.findings.size > 0 or is_within(plan, plan.as_entered().first_rig())
   claim every clip in plan.clips {
     (any motion in result.rehearsal.motions { motion.clip == clip })
       or any finding in result.findings { finding.problem is :skipped(id, _) and id == clip.id }
@@ -91,29 +103,33 @@ pub fn Review.new(plan: Plan) -> Review {
 
   // Whoever comes after a clear job finds nothing on the hoist, and can pull the pin.
   spec left = result.rehearsal.rig_at(plan.end() * 60)
-  claim result.findings.size > 0 or left.exact_torque().abs() <= limits.brake * 1_000_000_000
+  claim result.findings.size > 0 or not is_too_much_for_brake(plan, left)
   claim result.findings.size > 0
     or every part in left.parts { part.place is :on_telescope | :set_down }
 
   // An unsafe ending is listed whatever else is wrong, at the job's last moment. A safe one isn't.
-  claim lists_ending(result.findings, left, plan.end() * 60, limits.brake)
+  claim lists_ending(result.findings, plan, left, plan.end() * 60)
 
   // It's this plan that was rehearsed.
-  claim result.rehearsal.plan == plan
+  claim result.plan == plan
 
-  rehearsal = Rehearsal(plan)
-  readings = List.filled_by(rehearsal.last_second() + 1, second => measure(rehearsal, second))
+  rehearsal = Rehearsal(plan.as_entered())
+  readings = List.filled_by(rehearsal.last_second() + 1, second => measure(plan, rehearsal, second))
   var findings = unsafe_pulls(plan.clips, readings, plan.setup.limits.brake)
   findings += all_overloads(readings, plan.setup.limits)
   findings += rehearsal.skips.map(skip => during(skip.clip, :skipped(skip.clip.id, skip.obstacle)))
   end = rehearsal.last_second()
-  findings += unsafe_endings(rehearsal.rig_at(end), end, plan.setup.limits.brake)
+  findings += unsafe_endings(plan, rehearsal.rig_at(end), end)
   findings.sort_by(finding => finding.first)
-  Review { rehearsal, readings, findings }
+  Review { plan, rehearsal, readings, findings }
 }
 
-spec fn lists_ending(findings: [Finding], left: Rig, end: Int, brake: Limit) -> Bool {
-  is_unbalanced = left.holder == :pin and left.exact_torque().abs() > brake * 1_000_000_000
+spec fn is_too_much_for_brake(plan: Plan, rig: Rig) -> Bool {
+  force_on(plan, rig).worst() > plan.setup.limits.brake * 1_000_000_000
+}
+
+spec fn lists_ending(findings: [Finding], plan: Plan, left: Rig, end: Int) -> Bool {
+  is_unbalanced = left.holder == :pin and is_too_much_for_brake(plan, left)
   (not is_unbalanced or any finding in findings { finding.problem == :ends_unbalanced })
     and (every part in left.parts {
       part.place is :on_telescope | :set_down
@@ -130,31 +146,26 @@ spec fn lists_ending(findings: [Finding], left: Rig, end: Int, brake: Limit) -> 
     }
 }
 
-spec fn is_within(rig: Rig, limits: Limits) -> Bool {
-  not is_overloaded(rig, :holder(rig.holder), limits) and not is_overloaded(rig, :hoist, limits)
+spec fn is_within(plan: Plan, rig: Rig) -> Bool {
+  not is_overloaded(plan, rig, :holder(rig.holder)) and not is_overloaded(plan, rig, :hoist)
 }
 
-spec fn is_overloaded(rig: Rig, carrier: Carrier, limits: Limits) -> Bool {
-  size = rig.exact_torque().abs()
+spec fn is_overloaded(plan: Plan, rig: Rig, carrier: Carrier) -> Bool {
+  (size, limits) = (force_on(plan, rig).worst(), plan.setup.limits)
   match carrier {
     :holder(:motor) => rig.holder == :motor and size > limits.motor * 1_000_000_000
     :holder(:brake) => rig.holder == :brake and size > limits.brake * 1_000_000_000
     :holder(:pin) => rig.holder == :pin and size > limits.pin * 1_000_000_000
-    :hoist => rig.hoisted() > limits.hoist.units
+    :hoist => most_hoisted(plan, rig) > limits.hoist.units
   }
 }
 
 // A handover counts as part of the second that it opens.
-spec fn is_overloaded_at(
-  rehearsal: Rehearsal,
-  carrier: Carrier,
-  second: Size,
-  limits: Limits,
-) -> Bool {
+spec fn is_overloaded_at(plan: Plan, rehearsal: Rehearsal, carrier: Carrier, second: Size) -> Bool {
   require second <= rehearsal.last_second()
 
-  is_overloaded(rehearsal.rig_at(second), carrier, limits)
-    or (second % 60 == 0 and is_overloaded(rehearsal.handover_at(second / 60), carrier, limits))
+  is_overloaded(plan, rehearsal.rig_at(second), carrier)
+    or (second % 60 == 0 and is_overloaded(plan, rehearsal.handover_at(second / 60), carrier))
 }
 
 spec fn is_listed_at(findings: [Finding], carrier: Carrier, second: Int) -> Bool {
@@ -163,7 +174,7 @@ spec fn is_listed_at(findings: [Finding], carrier: Carrier, second: Int) -> Bool
   }
 }
 
-spec fn is_reading_of(reading: Reading, rehearsal: Rehearsal, second: Size) -> Bool {
+spec fn is_reading_of(reading: Reading, plan: Plan, rehearsal: Rehearsal, second: Size) -> Bool {
   require second <= rehearsal.last_second()
 
   rig = rehearsal.rig_at(second)
@@ -174,20 +185,27 @@ spec fn is_reading_of(reading: Reading, rehearsal: Rehearsal, second: Size) -> B
     and reading.torque == opening.exact_torque()
     and reading.taken_from == opening.holder
     and reading.hoisted >= opening.hoisted()
+    and reading.worst_torque == force_on(plan, rig).worst()
+    and reading.worst_hoisted == most_hoisted(plan, rig)
+    and reading.worst_torque == force_on(plan, opening).worst()
+    and reading.worst_hoisted >= most_hoisted(plan, opening)
 }
 
-fn measure(rehearsal: Rehearsal, second: Size) -> Reading {
+fn measure(plan: Plan, rehearsal: Rehearsal, second: Size) -> Reading {
   require second <= rehearsal.last_second()
-  claim is_reading_of(result, rehearsal, second)
+  claim is_reading_of(result, plan, rehearsal, second)
 
   proof hands_over_its_load(rehearsal, second / 60)
   rig = rehearsal.rig_at(second)
   taken_from = if second % 60 == 0 { rehearsal.handover_at(second / 60).holder } else { rig.holder }
+  force = force_on(plan, rig)
   Reading {
-    torque: rig.torque(),
+    torque: force.entered,
+    worst_torque: force.worst(),
     holder: rig.holder,
     taken_from,
     hoisted: total_load(rig.parts).hoist,
+    worst_hoisted: most_hoisted(plan, rig),
   }
 }
 
@@ -196,12 +214,12 @@ fn during(clip: Clip, problem: Problem) -> Finding {
 }
 
 // A tube that isn't left pinned is on the brake, where too much is an overload already.
-fn unsafe_endings(left: Rig, end: Int, brake: Limit) -> List<Finding> {
-  claim lists_ending(result, left, end, brake)
+fn unsafe_endings(plan: Plan, left: Rig, end: Int) -> List<Finding> {
+  claim lists_ending(result, plan, left, end)
   claim every finding in result { finding.problem.is_ending() }
 
   var found = List<Finding>()
-  if left.holder == :pin and exceeds(left.torque(), brake) {
+  if left.holder == :pin and exceeds(force_on(plan, left).worst(), plan.setup.limits.brake) {
     found.push(Finding { problem: :ends_unbalanced, first: end, last: end })
   }
 
@@ -214,7 +232,7 @@ fn unsafe_pulls(clips: [Clip], readings: [Reading], brake: Limit) -> List<Findin
     every second in clip.start * 60..=(clip.start + clip.minutes) * 60 {
       if clip.work == :pull_pin
           and second < readings.size
-          and exceeds(readings[second].torque, brake) {
+          and exceeds(readings[second].worst_torque, brake) {
         any finding in result { finding.problem == :unsafe_pull(clip.id) }
       }
     }
@@ -226,7 +244,7 @@ fn unsafe_pulls(clips: [Clip], readings: [Reading], brake: Limit) -> List<Findin
         and clip.work == :pull_pin
         and clip.end() * 60 < readings.size
         and any second in clip.start * 60..=(clip.start + clip.minutes) * 60 {
-          exceeds(readings[second].torque, brake)
+          exceeds(readings[second].worst_torque, brake)
         }
     }
   }
@@ -243,10 +261,10 @@ fn unsafe_pulls(clips: [Clip], readings: [Reading], brake: Limit) -> List<Findin
 
 fn is_ever_over(readings: [Reading], first: Size, last: Size, limit: Limit) -> Bool {
   require last < readings.size
-  claim result == any second in first..=last { exceeds(readings[second].torque, limit) }
+  claim result == any second in first..=last { exceeds(readings[second].worst_torque, limit) }
 
   for second in first..=last {
-    if exceeds(readings[second].torque, limit) { return true }
+    if exceeds(readings[second].worst_torque, limit) { return true }
   }
 
   false
@@ -254,14 +272,22 @@ fn is_ever_over(readings: [Reading], first: Size, last: Size, limit: Limit) -> B
 
 pub fn Reading.overloads(self, carrier: Carrier, limits: Limits) -> Bool {
   match carrier {
-    :holder(holder) =>
-      (holder == @holder or holder == @taken_from) and exceeds(@torque, limits.for_holder(holder))
-    :hoist => @hoisted > limits.hoist.units
+    :holder(holder) => (holder == @holder or holder == @taken_from)
+      and exceeds(@worst_torque, limits.for_holder(holder))
+    :hoist => @worst_hoisted > limits.hoist.units
   }
 }
 
 fn Reading.load_on(self, carrier: Carrier) -> Int {
-  if carrier == :hoist { @hoisted } else { @torque.abs() }
+  if carrier == :hoist { @worst_hoisted } else { @worst_torque }
+}
+
+// The size of the turning force.
+pub fn Reading.force(self, basis: Basis) -> Torque {
+  match basis {
+    :as_entered => @torque.abs()
+    :at_worst => @worst_torque
+  }
 }
 
 fn all_overloads(readings: [Reading], limits: Limits) -> List<Finding> {
@@ -315,16 +341,16 @@ fn overloads(readings: [Reading], carrier: Carrier, limits: Limits) -> List<Find
 pub fn Review.rig_to_show(self, second: Size) -> Rig {
   require second < @readings.size
   claim result.exact_torque() == @readings[second].torque
+  claim force_on(@plan, result).worst() == @readings[second].worst_torque
 
   // If the motor, brake or pin is overloaded in that second, one is shown overloaded.
-  spec entered = @rehearsal.plan.setup.limits
   claim every holder: Holder {
-    if is_overloaded_at(@rehearsal, :holder(holder), second, entered) {
-      is_overloaded(result, :holder(result.holder), entered)
+    if is_overloaded_at(@plan, @rehearsal, :holder(holder), second) {
+      is_overloaded(@plan, result, :holder(result.holder))
     }
   }
 
-  (reading, limits) = (@readings[second], @rehearsal.plan.setup.limits)
+  (reading, limits) = (@readings[second], @plan.setup.limits)
   if reading.overloads(:holder(reading.taken_from), limits)
       and not reading.overloads(:holder(reading.holder), limits) {
     return @rehearsal.handover_at(second / 60)
@@ -334,16 +360,16 @@ pub fn Review.rig_to_show(self, second: Size) -> Rig {
 }
 
 // The first of these seconds that has the largest turning force.
-pub fn Review.peak_second(self, first: Int, last: Int) -> Int {
+pub fn Review.peak_second(self, first: Int, last: Int, basis: Basis) -> Int {
   require 0 <= first <= last < @readings.size
   claim first <= result <= last
   claim every second in first..=last {
-    @readings[second].torque.abs() <= @readings[result].torque.abs()
+    @readings[second].force(basis) <= @readings[result].force(basis)
   }
 
   var peak = first
   for second in first..=last {
-    if @readings[second].torque.abs() > @readings[peak].torque.abs() { peak = second }
+    if @readings[second].force(basis) > @readings[peak].force(basis) { peak = second }
   }
 
   peak
@@ -351,7 +377,7 @@ pub fn Review.peak_second(self, first: Int, last: Int) -> Int {
 
 // The largest load that's over this one's limit at any time in the job, or 0 if none is.
 pub fn Review.worst_overload(self, carrier: Carrier) -> Int {
-  spec entered = @rehearsal.plan.setup.limits
+  spec entered = @plan.setup.limits
   claim every reading in @readings {
     if reading.overloads(carrier, entered) { 0 < reading.load_on(carrier) <= result }
   }
@@ -362,7 +388,7 @@ pub fn Review.worst_overload(self, carrier: Carrier) -> Int {
 
   var worst = 0
   for reading in @readings {
-    if reading.overloads(carrier, @rehearsal.plan.setup.limits) {
+    if reading.overloads(carrier, @plan.setup.limits) {
       worst = max(worst, reading.load_on(carrier))
     }
   }
@@ -378,19 +404,19 @@ pub fn Review.worst_second(self, finding: Finding) -> Int {
     match finding.problem {
       :skipped(_, _) | :left_on_hoist(_) => true
       :unsafe_pull(_) | :overload(:holder(_)) | :ends_unbalanced =>
-        reading.torque.abs() <= @readings[result].torque.abs()
-      :overload(:hoist) => reading.hoisted <= @readings[result].hoisted
+        reading.worst_torque <= @readings[result].worst_torque
+      :overload(:hoist) => reading.worst_hoisted <= @readings[result].worst_hoisted
     }
   }
 
   match finding.problem {
     :skipped(_, _) | :left_on_hoist(_) => finding.first
     :unsafe_pull(_) | :overload(:holder(_)) | :ends_unbalanced =>
-      @peak_second(finding.first, finding.last)
+      @peak_second(finding.first, finding.last, :at_worst)
     :overload(:hoist) => {
       var worst = finding.first
       for second in finding.first..=finding.last {
-        if @readings[second].hoisted > @readings[worst].hoisted { worst = second }
+        if @readings[second].worst_hoisted > @readings[worst].worst_hoisted { worst = second }
       }
 
       worst

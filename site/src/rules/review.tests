@@ -1,5 +1,6 @@
 import ./clip { Work }
-import ./fixtures { plan_of, plan_with }
+import ./fixtures { Few, Pick, lopsided_plan, plan_of, plan_with, with_tolerances }
+import ./units { Degrees }
 
 fn found(plan: Plan) -> List<(Problem, Int, Int)> {
   Review(plan).findings.map(finding => (finding.problem, finding.first, finding.last))
@@ -147,4 +148,53 @@ test "a pinned ending goes by the final tilt" {
 test "a job's last moment is the end of its last clip, even one that's left out" {
   expect found(plan_of([:take_weight(1, 1), :pull_pin]))
     == [(:skipped(2, :not_pinned), 120, 240), camera_left(240)]
+}
+
+test "a problem's worst moment goes by the worst case" {
+  // As entered, the lift goes from 20 kg·m tail-heavy to 30 nose-heavy. At worst it's 110, then 75.
+  var plan = plan_of([:take_weight(1, 50)])
+  plan.parts[0].tolerance = 90.0
+  plan.parts[1] = plan.parts[1].slid_to(-100)
+  review = Review(plan)
+  expect found(plan) == [(:overload(:holder(:brake)), 0, 120), camera_left(120)]
+  expect review.worst_second(review.findings[0]) == 0
+  expect review.peak_second(0, 120, :as_entered) == 119
+}
+
+test "the hoist's worst case is that of the part that it's holding" {
+  var plan = plan_of([:insert_pin, :take_weight(1, 100), :unbolt(1), :set_down(1), :pick_up(3)])
+  plan.parts[2].tolerance = 49.0
+  plan.parts[0].mass = 60.0
+  plan.setup.limits.hoist = 55.0
+  review = Review(plan)
+  worst = review.findings
+    .filter(finding => finding.problem == :overload(:hoist))
+    .map(finding => review.readings[review.worst_second(finding)])
+  expect worst.map(reading => (reading.hoisted, reading.worst_hoisted)) == [(600, 600), (500, 990)]
+}
+
+test "wider tolerances never lower a worst case, or change where a weight is sent" (
+  picks: List<(Pick, Few, Few)>,
+  first_tilt: Degrees,
+  widths: [Few; 5],
+  is_start_measured: Bool,
+) {
+  set_time_limit(120s)
+  exact = lopsided_plan(picks, first_tilt, false)
+  var before = Review(with_tolerances(exact, [0; 5], is_start_measured)), so_far: [Few; 5] = [0; 5]
+  for reading in before.readings {
+    expect reading.worst_torque == reading.torque.abs() and reading.worst_hoisted == reading.hoisted
+  }
+
+  for at, width in widths {
+    so_far[at] = width
+    after = Review(with_tolerances(exact, so_far, is_start_measured))
+    expect after.rehearsal.motions == before.rehearsal.motions
+    for second, was in before.readings {
+      now = after.readings[second]
+      expect now.worst_torque >= was.worst_torque and now.worst_hoisted >= was.worst_hoisted
+    }
+
+    before = after
+  }
 }

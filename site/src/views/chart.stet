@@ -12,7 +12,7 @@ const seconds_per_point = 10
 data Stretch { key first: Int, last: Int, holder: Holder }
 
 live limits = job.plan.setup.limits
-live peak = job.review.readings[job.review.peak_second(0, playback.last_second)].torque
+live peak = job.review.readings[job.review.peak_second(0, playback.last_second, :as_entered)].torque
 
 // The pin's limit may be off the top, since it's often large enough to flatten everything else.
 live ceiling = F64(max(max(newton_meters(@peak), @limits.brake), max(@limits.motor, 1))) * 1.1
@@ -89,7 +89,7 @@ fn stretches(readings: [Reading]) -> List<Stretch> {
 fn points(stretch: Stretch) -> Text {
   var seconds: List<Int> = [stretch.first]
   for from in stretch.first..=stretch.last by seconds_per_point {
-    seconds.push(job.review.peak_second(from, min(from + seconds_per_point - 1, stretch.last)))
+    seconds.push(job.review.peak_second(from, min(from + seconds_per_point - 1, stretch.last), :as_entered))
   }
 
   seconds.push(stretch.last)
