@@ -17,6 +17,7 @@ import ./views/problems { Problems }
 import ./views/scene { Scene }
 import ./views/settings { JobSettings, LimitSettings, TubeSettings }
 import ./views/timeline { Timeline }
+import ./words
 
 table Screen | label: Str {
   telescope  | "Parts and limits"
@@ -79,9 +80,7 @@ view Telescope() {
       <div class="picture"><Scene plan={job.plan} rig={@rig}/></div>
       <figcaption>
         "As the job starts: "
-        <b>
-          "{figures.leaning(@rig.torque())}, {figures.force(@rig.torque())} on the {@rig.holder.name}"
-        </b>
+        <b>"{figures.leaning(@rig.torque())}, {words.holding(job.plan, @rig)}"</b>
       </figcaption>
     </figure>
     <div class="entries"><JobSettings/><LimitSettings/><Parts/><TubeSettings/></div>

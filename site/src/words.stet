@@ -6,8 +6,9 @@ import ./rules/clip { ClipId, Work }
 import ./rules/part { Part, PartId }
 import ./rules/plan { Plan }
 import ./rules/review { Finding, Review }
+import ./rules/rig { Rig }
 import ./rules/units { newton_meters }
-import ./rules/worst { part_to_weigh }
+import ./rules/worst { force_on, part_to_weigh }
 
 // Parts that were given the same name are numbered, so that a crew can't take one for another.
 pub fn part_name(plan: Plan, id: PartId) -> Text {
@@ -99,6 +100,14 @@ fn advice(review: Review, second: Int) -> Text {
   if newton_meters(reading.worst_torque) == newton_meters(reading.torque) { return "" }
   at = part_to_weigh(plan, review.rehearsal.rig_at(second)) else panic("no tolerance adds anything")
   " The part to weigh is {part_name(plan, plan.parts[at].id)}."
+}
+
+// The turning force, and what has it.
+pub fn holding(plan: Plan, rig: Rig) -> Text {
+  force = force_on(plan, rig)
+  entered = "{figures.force(force.entered)} on the {rig.holder.name}"
+  if not plan.has_tolerances() { return entered }
+  "{entered} as entered, and {figures.force(force.worst())} at worst"
 }
 
 pub fn destinations(plan: Plan, slides: [Slide]) -> Text {

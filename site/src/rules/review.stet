@@ -375,6 +375,12 @@ pub fn Review.peak_second(self, first: Int, last: Int, basis: Basis) -> Int {
   peak
 }
 
+pub fn Review.peak(self, first: Int, last: Int, basis: Basis) -> Torque {
+  require 0 <= first <= last < @readings.size
+
+  @readings[@peak_second(first, last, basis)].force(basis)
+}
+
 // The largest load that's over this one's limit at any time in the job, or 0 if none is.
 pub fn Review.worst_overload(self, carrier: Carrier) -> Int {
   spec entered = @plan.setup.limits

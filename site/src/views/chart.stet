@@ -2,7 +2,7 @@
 import ../figures
 import ../job
 import ../playback
-import ../rules/review { Reading }
+import ../rules/review { Basis, Reading }
 import ../rules/rig { Holder }
 import ../rules/units { newton_meters }
 
@@ -12,7 +12,7 @@ const seconds_per_point = 10
 data Stretch { key first: Int, last: Int, holder: Holder }
 
 live limits = job.plan.setup.limits
-live peak = job.review.readings[job.review.peak_second(0, playback.last_second, :as_entered)].torque
+live peak = job.review.peak(0, playback.last_second, :at_worst)
 
 // The pin's limit may be off the top, since it's often large enough to flatten everything else.
 live ceiling = F64(max(max(newton_meters(@peak), @limits.brake), max(@limits.motor, 1))) * 1.1
@@ -27,9 +27,17 @@ pub view Chart(minutes: Int) {
   }
 
   <div class="track-name legend">
-    <b>"Turning force"</b>
-    <span>"peaks at"</span>
-    <span class="peak">{figures.force(@peak)}</span>
+    if job.plan.has_tolerances() {
+      <b>"Peak force"</b>
+      <span class="key worst">"at worst"</span>
+      <span class="peak">{figures.force(@peak)}</span>
+      <span class="key entered">"as entered"</span>
+      <span class="peak">{figures.force(job.review.peak(0, playback.last_second, :as_entered))}</span>
+    } else {
+      <b>"Turning force"</b>
+      <span>"peaks at"</span>
+      <span class="peak">{figures.force(@peak)}</span>
+    }
     <span class="key">"limit"</span>
   </div>
   <svg
@@ -61,13 +69,14 @@ pub view Chart(minutes: Int) {
 }
 
 view Trace(stretch: Stretch) {
-  live line = points(stretch)
+  live line = points(stretch, :at_worst)
 
   (left, right) = (stretch.first, stretch.last + 1)
 
   <g class="tone-{stretch.holder.name}">
     <polygon points="{left},100 {@line} {right},100"/>
     <polyline points={@line}/>
+    if job.plan.has_tolerances() { <polyline class="entered" points={points(stretch, :as_entered)}/> }
     <path class="limit" d="M{left} {level(@limits.for_holder(stretch.holder))} H{right}"/>
   </g>
 }
@@ -86,14 +95,14 @@ fn stretches(readings: [Reading]) -> List<Stretch> {
 }
 
 // Each point is the highest of the seconds that it stands for, so no peak is smoothed away.
-fn points(stretch: Stretch) -> Text {
+fn points(stretch: Stretch, basis: Basis) -> Text {
   var seconds: List<Int> = [stretch.first]
   for from in stretch.first..=stretch.last by seconds_per_point {
-    seconds.push(job.review.peak_second(from, min(from + seconds_per_point - 1, stretch.last), :as_entered))
+    seconds.push(job.review.peak_second(from, min(from + seconds_per_point - 1, stretch.last), basis))
   }
 
   seconds.push(stretch.last)
-  seconds.map(at => "{at},{level(newton_meters(job.review.readings[at].torque))}").join(" ")
+  seconds.map(at => "{at},{level(newton_meters(job.review.readings[at].force(basis)))}").join(" ")
 }
 
 fn level(force: Int) -> Text { (99.0 - F64(force) / @ceiling * 99.0).to_fixed(1) }

@@ -2,13 +2,15 @@
 // around the pivot.
 import ../figures
 import ../rules/rig { Holder, Rig }
-import ../rules/units { Limit, Torque, newton_meters, whole }
+import ../rules/units { Limit, newton_meters, whole }
+import ../rules/worst { Force }
 
 const radius = 156.0
 
-// The arrow turns the way that the tube would. It grows with the force, ever more slowly, and is
-// half of its full length at the brake's limit.
-pub view TorqueArrow(torque: Torque, brake: Limit, is_over: Bool) {
+// The arrow turns the way that the tube would with the entered weights. It grows with the force,
+// ever more slowly, and is half of its full length at the brake's limit.
+pub view TorqueArrow(force: Force, brake: Limit, is_over: Bool) {
+  torque = force.entered
   size = F64(newton_meters(torque))
   sweep = 4.0 + 50.0 * size / (size + F64(max(brake, 1)))
   (x, y) = (radius * sweep.to_radians().sin(), -radius * sweep.to_radians().cos())
@@ -18,16 +20,25 @@ pub view TorqueArrow(torque: Torque, brake: Limit, is_over: Bool) {
       <path class="shaft" d="M0 {-radius} A{radius} {radius} 0 0 1 {x} {y}"/>
       <path d="M-2 {-radius - 10.0} l17 11 l-18 9 Z" transform="rotate({sweep})"/>
     </g>
+  }
+  for line, words in force_lines(force) key line {
     <text
       class="force"
-      class.over={is_over}
+      class.over={is_over and line == 0}
+      class.entered={line == 1}
       text-anchor={if torque > 0 { "end" } else { "start" }}
       x={if torque > 0 { -10 } else { 10 }}
-      y={-radius + 6.0}
+      y={-radius + 6.0 + F64(line * 22)}
     >
-      {figures.force(torque)}
+      {words}
     </text>
   }
+}
+
+fn force_lines(force: Force) -> List<Text> {
+  (worst, entered) = (figures.force(force.worst()), figures.force(force.entered))
+  if worst != entered { return ["{worst} at worst", "{entered} as entered"] }
+  if force.entered == 0 { [] } else { [entered] }
 }
 
 pub view Holders(rig: Rig, is_over: Bool) {

@@ -1,6 +1,7 @@
 .reading strong { font-size: 2.1rem; line-height: 1.1; letter-spacing: -0.02em }
 .reading p { margin: 0; color: var(--muted-foreground) }
-.reading.over :is(strong, p) { color: var(--alarm) }
+.reading b { color: var(--foreground) }
+.reading.over :is(strong, span, p:not(.entered)) { color: var(--alarm) }
 
 .gauges { display: grid; gap: 7px }
 .gauge { display: grid; grid-template-columns: 1fr auto; gap: 2px; font-size: 0.8125rem }

@@ -6,22 +6,31 @@ import ../rules/part { Part }
 import ../rules/rig { Holder }
 import ../rules/torque { total_load }
 import ../rules/units { exceeds, newton_meters }
+import ../rules/worst { force_on, most_hoisted }
 import ../words
 
 pub view Gauges() {
   live limits = job.plan.setup.limits
-  live torque = playback.rig.torque()
-  live is_over = exceeds(@torque, @limits.for_holder(playback.rig.holder))
-  live hoisted = total_load(playback.rig.parts).hoist
+  live force = force_on(job.plan, playback.rig)
+  live worst = @force.worst()
+  live holder_limit = @limits.for_holder(playback.rig.holder)
+  live is_over = exceeds(@worst, @holder_limit)
+  live hoisted = most_hoisted(job.plan, playback.rig)
 
   <section class="panel" aria-label="At the playhead">
     <div class="reading" class.over={@is_over}>
       <h2>"Turning force"</h2>
-      <strong>{figures.force(@torque)}</strong>
+      <strong>{figures.force(@worst)}</strong>
+      if job.plan.has_tolerances() {
+        <span>" at worst"</span>
+        <p class="entered"><b>{figures.force(@force.entered)}</b>" as entered"</p>
+      }
       <p>
-        "{figures.leaning(@torque)} at {figures.angle(playback.rig.tilt)}. "
-        if @is_over {
+        "{figures.leaning(@force.entered)} at {figures.angle(playback.rig.tilt)}. "
+        if exceeds(@force.entered, @holder_limit) {
           "The {playback.rig.holder.name} can't hold it."
+        } else if @is_over {
+          "The {playback.rig.holder.name} may not hold it."
         } else {
           "The {playback.rig.holder.name} has it."
         }
@@ -31,7 +40,7 @@ pub view Gauges() {
       for holder in Holder.all {
         is_holding = holder == playback.rig.holder
         (load, limit) =
-          (if is_holding { newton_meters(@torque) } else { 0 }, @limits.for_holder(holder))
+          (if is_holding { newton_meters(@worst) } else { 0 }, @limits.for_holder(holder))
         <Gauge
           class="tone-{holder.name}"
           label={holder.label}
@@ -59,7 +68,10 @@ pub view Gauges() {
 view Gauge(label: Str, load: Int, limit: Int, is_idle: Bool, children: view(), ...div) {
   <div class="gauge" class.idle={is_idle} class.over={load > limit} ...>
     <b>{label}</b>
-    <span>children()</span>
+    <span>
+      if job.plan.has_tolerances() and not is_idle { "up to " }
+      children()
+    </span>
     <div class="bar"><div style.width="{min(load * 100 / max(limit, 1), 100)}%"></div></div>
   </div>
 }

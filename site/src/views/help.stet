@@ -20,6 +20,9 @@ pub view Help(on.close) {
         <li><b>"To move a clip:"</b>" drag it, or use the left and right arrow keys."</li>
       </ul>
       <p>
+        "If you aren't sure of a weight, enter a “Give or take” for that part. The job is then checked for the worst case, and a Balance clip still goes by the entered weights."
+      </p>
+      <p>
         "The pin holds the tube only while it's fully home, the motor during a tilt, and the brake at all other times. A clip that can't be done is flagged and left out. Only gravity is counted, so wind, friction and jolts are yours to allow for."
       </p>
       <shortcuts.Sheet commands={keys.commands}/>

@@ -60,8 +60,8 @@ pub view PartForm(part: Part?, on.close) {
       <h2>
         if part is none { "Add a part" } else { "Change this part" }
       </h2>
-      <label>"Name" <input name="name" value={part?.name else ""} required autofocus/></label>
       <div class="fields">
+        <label>"Name" <input name="name" value={part?.name else ""} required autofocus/></label>
         <label>
           "Kind"
           <select value={edit @kind}>
@@ -70,6 +70,8 @@ pub view PartForm(part: Part?, on.close) {
             <option value="structure">"Fixed structure"</option>
           </select>
         </label>
+      </div>
+      <div class="fields">
         <label>
           "Weight (kg)" <input name="mass" inputmode="decimal" value={part?.mass} required/>
         </label>

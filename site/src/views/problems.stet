@@ -26,6 +26,7 @@ pub view Problems() {
     if @findings.is_empty() {
       <p class="muted">
         "Every second of the job is within the limits that you entered for the motor, brake, pin and hoist."
+        if job.plan.has_tolerances() { " That holds for any weights within their tolerances." }
       </p>
     }
     <ul>

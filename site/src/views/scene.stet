@@ -5,14 +5,16 @@ import ../rules/part { Part }
 import ../rules/plan { Plan, Tube }
 import ../rules/rig { Rig }
 import ../rules/units { Tilt, exceeds }
+import ../rules/worst { force_on }
 import ../words
 import ./forces { Holders, TorqueArrow }
 import ./layout { Layout, Point, beam, degrees, floor, height, lean, pivot, travel, width }
 
 pub view Scene(plan: Plan, rig: Rig) {
   live layout = Layout(plan)
-  live torque = rig.torque()
-  live is_over = exceeds(@torque, plan.setup.limits.for_holder(rig.holder))
+  live force = force_on(plan, rig)
+  live limit = plan.setup.limits.for_holder(rig.holder)
+  live is_over = exceeds(@force.worst(), @limit)
 
   <svg
     class="scene"
@@ -28,9 +30,10 @@ pub view Scene(plan: Plan, rig: Rig) {
       <Hoist hook={Point { x: 56.0, y: beam + 50.0 }}/>
     }
     <g class="tube" transform="{pivot.translation()} rotate({-degrees(rig.tilt)})">
-      // A red ghost shows which way an overloaded tube would swing.
-      if @is_over {
-        <g class="swing" class.nose-down={@torque > 0}>
+      // A red ghost shows which way an overloaded tube would swing, which may be either.
+      for at, torque in [min(@force.low, 0), max(@force.high, 0)] key at {
+        if not exceeds(torque, @limit) { continue }
+        <g class="swing" class.nose-down={torque > 0}>
           <TubeOutline tube={plan.setup.tube} layout={@layout}/>
         </g>
       }
@@ -48,7 +51,7 @@ pub view Scene(plan: Plan, rig: Rig) {
     }
     <g transform={pivot.translation()}>
       <Holders rig={rig} is_over={@is_over}/>
-      <TorqueArrow torque={@torque} brake={plan.setup.limits.brake} is_over={@is_over}/>
+      <TorqueArrow force={@force} brake={plan.setup.limits.brake} is_over={@is_over}/>
     </g>
   </svg>
 }

@@ -151,3 +151,65 @@ test "a problem reads as it always has if the tolerances don't change its figure
   expect listed(open_job(Example.camera_swap.plan(), [(1, 0.1)]))
     == listed(open_job(Example.camera_swap.plan(), [], is_measured: true))
 }
+
+fn under_playhead(tab: BrowserTab, second: Int) -> List<Text> {
+  tab.type("Playhead", "{second}")
+  tab.texts(css(".reading :is(strong, span, p)"))
+}
+
+test "the playhead, the side view and the start's caption give both forces" {
+  tab = open_job(mended_swap(), both_instruments)
+  expect under_playhead(tab, 0)
+    == ["113 N·m", "at worst", "0 N·m as entered", "In balance at 40°. The motor has it."]
+  expect tab.texts(css(".force")) == ["113 N·m at worst", "0 N·m as entered"]
+  tab.click("Parts and limits")
+  expect tab.texts(css("figcaption b"))
+    == ["In balance, 0 N·m on the brake as entered, and 113 N·m at worst"]
+  tab.click("The starting balance was measured")
+  tab.click("Plan")
+  expect under_playhead(tab, 0)[..3] == ["0 N·m", "at worst", "0 N·m as entered"]
+}
+
+test "the worst case follows each part's error from the start of a job to its end" {
+  tab = open_job(removal(), [(camera, 10.0), (main_weight, 5.0)])
+  expect [0, 1140].map(second => under_playhead(tab, second)[0]) == ["216 N·m", "20 N·m"]
+  expect tab.texts(css(".place"))[3] == "150 kg on telescope"
+  expect under_playhead(open_job(seesaw(99), []), 0)[..3]
+    == ["99 N·m", "at worst", "0 N·m as entered"]
+}
+
+test "the gauges and the colors go by the worst case, in which the tube could swing either way" {
+  tab = open_job(mended_swap(), both_instruments, is_measured: true)
+
+  // The errors are 44 kg·m along and 1.2 across, which add most at 1.6°.
+  tab.click(css(".finding b", text: "Motor overloaded"))
+  expect tab.texts(css(".reading.over :is(strong, p)"))
+    == ["432 N·m", "0 N·m as entered", "In balance at 2°. The motor may not hold it."]
+  expect tab.texts(css(".gauge.over > :is(b, span)")) == ["Motor", "up to 432 of 400 N·m"]
+  expect tab.texts(css(".device.over, .force.over")) == ["Motor", "432 N·m at worst"]
+  expect tab.count(css(".swing")) == 2 and tab.count(css(".swing.nose-down")) == 1
+}
+
+test "the hoist's gauge has the heaviest weight, and “Where the weight is” the entered one" {
+  var plan = removal()
+  plan.setup.limits.hoist = 190.0
+  tab = open_job(plan, [(camera, 10.1)], is_measured: each(false, true))
+  tab.type("Playhead", "720")
+  expect tab.texts(css(".gauge.over span")) == ["up to 190.1 kg of 190 kg"]
+  expect tab.texts(css(".totals dd"))[1] == "180 kg"
+  expect tab.texts(css(".place"))[1] == "180 kg on hoist"
+}
+
+test "the chart draws both forces to the worst case's scale, and says which is which" {
+  tab = open_job(mended_swap(), both_instruments, is_measured: true)
+  expect tab.texts(css(".legend span"))
+    == ["at worst", "2,795 N·m", "as entered", "2,648 N·m", "limit"]
+
+  // The peak is drawn 90 units above the baseline at 99, so 2,648 N·m is 85.3 above it, and 432 is
+  // 13.9.
+  worst = tab.attribute(css(".chart .tone-pin polyline:not(.entered)"), "points") else ""
+  entered = tab.attribute(css(".chart .tone-pin polyline.entered"), "points") else ""
+  expect worst.contains(" 900,9.0 ") and worst.ends_with(" 2159,85.1")
+  expect entered.contains(" 900,13.7 ") and entered.ends_with(" 2159,99.0")
+  expect open_job(mended_swap(), [], is_measured: true).count(css(".entered")) == 0
+}
