@@ -2,7 +2,8 @@
 import fields
 import ./figures
 import ./rules/balance { Slide, are_on_rails, is_on_rail }
-import ./rules/clip { Clip }
+import ./rules/clip { Clip, Percent }
+import ./rules/part { Part }
 import ./rules/plan { Plan }
 import ./rules/rehearsal { Rehearsal }
 import ./rules/review { Finding, Review }
@@ -15,15 +16,16 @@ pub data Step {
   instruction: Text,
   carried_by: Text,
   peak: Text,
+  worst_peak: Text,
   warnings: List<Text>,
 }
 
 pub Step is fields.Fields
 
 pub fn steps(review: Review) -> List<Step> {
-  claim result.size == review.rehearsal.plan.clips.size
+  claim result.size == review.plan.clips.size
 
-  plan = review.rehearsal.plan
+  plan = review.plan
   clips = plan.clips.sorted_by(clip => clip.start)
   List.filled_by(clips.size, at => {
     clip = clips[at]
@@ -33,12 +35,13 @@ pub fn steps(review: Review) -> List<Step> {
       number: at + 1,
       minutes: "{clip.start}–{clip.end()}",
       instruction: if review.rehearsal.motion_of(clip.id) is some(motion) {
-        instruction(review.rehearsal, motion) + overlaps(clip, clips, review.rehearsal)
+        instruction(review, motion) + overlaps(clip, clips, review.rehearsal)
       } else {
         "Leave out “{words.title(plan, clip.work)}”."
       },
       carried_by: holders(review, clip),
-      peak: figures.force(review.readings[review.peak_second(first, last, :as_entered)].torque),
+      peak: figures.force(review.peak(first, last, :as_entered)),
+      worst_peak: figures.force(review.peak(first, last, :at_worst)),
       warnings: findings.map(finding => warning(plan, review, finding)),
     }
   })
@@ -90,22 +93,22 @@ fn overlaps(clip: Clip, clips: [Clip], rehearsal: Rehearsal) -> Text {
   note
 }
 
-fn instruction(rehearsal: Rehearsal, motion: Motion) -> Text {
+fn instruction(review: Review, motion: Motion) -> Text {
   // The crew is never given work that wasn't checked.
-  proved require rehearsal.motions.has(motion)
+  proved require review.rehearsal.motions.has(motion)
 
-  (plan, work) = (rehearsal.plan, motion.clip.work)
+  (plan, work) = (review.plan, motion.clip.work)
   part = work.subject().map(id => words.part_name(plan, id)) else ""
   match work {
     :take_weight(id, percent) => {
-      weight = plan.part(id).map(found => found.mass.units * percent / 100) else 0
-      "Hook on to {part}, and take {percent}% of its weight ({figures.kilograms(weight)})."
+      weight = plan.part(id).map(found => share(found, percent)) else ""
+      "Hook on to {part}, and take {percent}% of its weight ({weight})."
     }
     :unbolt(_) => "Unbolt {part}, easing all of its weight onto the hoist."
     :set_down(_) => "Lower {part} to the floor, and unhook."
     :pick_up(_) => "Lift {part} from the floor to its mount."
     :bolt_on(id) => {
-      rig = rehearsal.handover_at(motion.clip.start)
+      rig = review.rehearsal.handover_at(motion.clip.start)
       bolted = rig.parts.first_where(found => found.id == id) else panic("the part is missing")
 
       // A counterweight could go anywhere on its rail, so the crew has to be told where.
@@ -118,6 +121,14 @@ fn instruction(rehearsal: Rehearsal, motion: Motion) -> Text {
     :insert_pin => "Insert the locking pin, and check that it's fully home."
     :pull_pin => "With the brake set, pull the locking pin."
   }
+}
+
+// It's a share of the true weight, so a crew that went by the entered one could take too little.
+fn share(part: Part, percent: Percent) -> Text {
+  entered = figures.kilograms(part.mass.units * percent / 100)
+  least = figures.kilograms((part.mass - part.tolerance).units * percent / 100)
+  most = figures.kilograms((part.mass + part.tolerance).units * percent / 100)
+  if least == most { entered } else { "{entered} as entered, but anywhere from {least} to {most}" }
 }
 
 // The weights were checked in this order. Another could throw the tube further out of balance.

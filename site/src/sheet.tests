@@ -1,5 +1,7 @@
 // A crew that has only the words on the sheet. It shares no code with the rehearsal.
-import ./rules/fixtures { Few, Pick, counterweight, instrument, lopsided_plan, plan_of, plan_with }
+import ./rules/fixtures {
+  Few, Pick, counterweight, instrument, lopsided_plan, plan_of, plan_with, with_tolerances,
+}
 import ./rules/clip { Work }
 import ./rules/part { Direction, Part }
 import ./rules/units { Degrees }
@@ -97,9 +99,10 @@ fn setting(turns: [Turn], dial: Dial, start: Int, second: Int) -> Int {
   value
 }
 
-fn felt_force(plan: Plan, turns: [Turn], second: Int) -> F64 {
+// The force with the entered weights, and the most that their errors could add to it.
+fn felt_force(plan: Plan, turns: [Turn], second: Int) -> (F64, F64) {
   angle = (F64(setting(turns, :tilt, plan.setup.first_tilt * 10, second)) / 10.0).to_radians()
-  var force = 0.0
+  var force = 0.0, doubt = 0.0
   for part in plan.parts {
     var along = Int(part.position.along), across = Int(part.position.across)
     if part.rail()?.direction == :along { along = setting(turns, :spot(part.name), along, second) }
@@ -113,11 +116,23 @@ fn felt_force(plan: Plan, turns: [Turn], second: Int) -> F64 {
       if part.place == :set_down { 1000 } else { 0 },
       second,
     )
-    kilograms = F64(part.mass.units * (1000 - off)) / 1e4
-    force += kilograms * 9.80665 * (F64(along) * angle.cos() - F64(across) * angle.sin()) / 1e3
+    now = per_kilogram(along, across, angle) * F64(1000 - off) / 1e3
+    was_measured = plan.setup.is_start_measured and part.place != :set_down
+    at_start = if was_measured {
+      per_kilogram(part.position.along, part.position.across, angle)
+    } else {
+      0.0
+    }
+
+    force += F64(part.mass.units) / 10.0 * now
+    doubt += F64(part.tolerance.units) / 10.0 * (now - at_start).abs()
   }
 
-  force.abs()
+  (force.abs(), doubt)
+}
+
+fn per_kilogram(along: Int, across: Int, angle: F64) -> F64 {
+  9.80665 * (F64(along) * angle.cos() - F64(across) * angle.sin()) / 1e3
 }
 
 // What has the tube once the work that starts before `begun` has begun.
@@ -138,11 +153,14 @@ fn expect_sheet_is_true(plan: Plan) {
   review = Review(plan)
   rows = steps(review)
   turns = rows.flat_map(step => read_step(step, rows))
-  forces = List.filled_by(plan.end() * 60 + 1, second => felt_force(plan, turns, second))
+  felt = List.filled_by(plan.end() * 60 + 1, second => felt_force(plan, turns, second))
+  forces = felt.map(((entered, doubt)) => entered + doubt)
   for step in rows {
     (first, end) = seconds_of(step)
-    peak = forces[first..end].max() else panic("a step takes time")
+    peak = felt[first..end].map(((entered, _)) => entered).max() else panic("a step takes time")
     expect (F64(number(step.peak.cut(' ').0)) - peak).abs() <= slack
+    worst_peak = forces[first..end].max() else panic("a step takes time")
+    expect (F64(number(step.worst_peak.cut(' ').0)) - worst_peak).abs() <= slack
     var held_by = Set<Text>()
     for second in first..end { held_by.add(felt_holder(plan, turns, second, second + 1)) }
     expect step.carried_by == held_by.map(name => name).join(", ")
@@ -183,6 +201,18 @@ test "a crew that follows the sheet meets the forces, holders and overloads that
 ) {
   set_time_limit(120s)
   expect_sheet_is_true(lopsided_plan(picks, first_tilt, starts_pinned))
+}
+
+test "a crew with the worst weights that the tolerances allow meets them too" (
+  picks: List<(Pick, Few, Few)>,
+  first_tilt: Degrees,
+  starts_pinned: Bool,
+  widths: [Few; 5],
+  is_start_measured: Bool,
+) {
+  set_time_limit(120s)
+  exact = lopsided_plan(picks, first_tilt, starts_pinned)
+  expect_sheet_is_true(with_tolerances(exact, widths, is_start_measured))
 }
 
 test "the sheet gives the slides in the order that was checked, with the force between them" {

@@ -23,6 +23,7 @@ pub view JobSheet() {
       <State title="At the start" rig={job.plan.first_rig()}/>
       <State title="At the end" rig={@rehearsal.rig_at(@rehearsal.last_second())}/>
     </div>
+    if job.plan.has_tolerances() { <Allowances/> }
     <Steps/>
     <p class="fine">
       "Do each step at an even pace, over the minutes given, since that's how it was checked. Positions are measured from the tilt axis, and plus is toward the nose or the top of a level tube. The figures are for gravity alone, with no wind, friction or jolts. Have an engineer check this draft before anyone works from it."
@@ -46,6 +47,20 @@ view Verdict() {
   </div>
 }
 
+view Allowances() {
+  <div class="allowances">
+    <p>
+      "This job was checked for the worst case, with each weight anywhere within its tolerance."
+    </p>
+    if job.plan.setup.is_start_measured {
+      <p>
+        <b>"Before step 1, confirm the starting balance."</b>
+        " The check relies on the telescope, as it starts, having its entered turning force at every tilt."
+      </p>
+    }
+  </div>
+}
+
 view LimitList() {
   limits = job.plan.setup.limits
 
@@ -61,12 +76,12 @@ view LimitList() {
 view State(title: Str, rig: Rig) {
   <section>
     <h3>{title}</h3>
-    <p>
-      "Tilted {figures.angle(rig.tilt)}, with {figures.force(rig.torque())} on the {rig.holder.name}"
-    </p>
-    for part in rig.parts if part.role != :structure or part.place != :on_telescope {
+    <p>"Tilted {figures.angle(rig.tilt)}, with {words.holding(job.plan, rig)}"</p>
+    for at, part in rig.parts {
+      tolerance = job.plan.parts[at].tolerance.units
+      if part.role == :structure and part.place == :on_telescope and tolerance == 0 { continue }
       name = words.part_name(job.plan, part.id)
-      <p>"{name} ({figures.kilograms(part.mass.units)}): {whereabouts(part)}"</p>
+      <p>"{name} ({figures.give_or_take(part.mass.units, tolerance)}): {whereabouts(part)}"</p>
     }
   </section>
 }
@@ -86,8 +101,7 @@ view Steps() {
     data_table.column("minutes", "Minutes", sortable: false),
     data_table.column("instruction", "Work", sortable: false),
     data_table.column("carried_by", "Held by", sortable: false),
-    data_table.column("peak", "Peak force", sortable: false, numeric: true),
-  ]
+  ] + peak_columns(job.plan.has_tolerances())
   live table = data_table.table(
     sheet.steps(job.review),
     step => "{step.number}",
@@ -108,6 +122,17 @@ view Steps() {
       }
     }
   </data_table.Table>
+}
+
+fn peak_columns(gives_both: Bool) -> List<data_table.Column> {
+  if not gives_both {
+    return [data_table.column("peak", "Peak force", sortable: false, numeric: true)]
+  }
+
+  [
+    data_table.column("peak", "Peak as entered", sortable: false, numeric: true),
+    data_table.column("worst_peak", "Peak at worst", sortable: false, numeric: true),
+  ]
 }
 
 view Instruction(step: Step) {

@@ -213,3 +213,68 @@ test "the chart draws both forces to the worst case's scale, and says which is w
   expect entered.contains(" 900,13.7 ") and entered.ends_with(" 2159,99.0")
   expect open_job(mended_swap(), [], is_measured: true).count(css(".entered")) == 0
 }
+
+fn column(tab: BrowserTab, number: Int) -> Text {
+  tab.texts(css("tbody td:nth-child({number})")).join(" ").replace(" N·m", "")
+}
+
+const checked =
+  "This job was checked for the worst case, with each weight anywhere within its tolerance."
+
+test "the sheet gives both peaks for each step, and sends the weights where it did" {
+  tab = open_job(mended_swap(), both_instruments)
+  tab.click("Job sheet")
+  expect tab.texts(css("th"))[4..] == ["Peak as entered", "Peak at worst"]
+  expect column(tab, 5) == "0 0 2,384 2,648 2,648 2,648 2,648 2,648 942 0 0"
+  expect column(tab, 6) == "148 148 2,398 2,648 2,648 2,648 2,648 2,648 1,226 285 285"
+  expect column(tab, 3).contains("Main weight from +1,400 mm to +760 mm")
+  expect column(tab, 3).contains("Trim weight from −100 mm to −220 mm")
+  expect tab.texts(css(".instruction p"))[2]
+    == "Hook on to Camera, and take 90% of its weight (162 kg as entered, but anywhere from 153 kg to 171 kg)."
+  expect tab.texts(css(".allowances p")) == [checked]
+}
+
+test "with a measured start, the sheet tells the crew to confirm it" {
+  tab = open_job(mended_swap(), [(camera, 10.0), (spectrograph, 17.0)], is_measured: true)
+  tab.click("Job sheet")
+  expect column(tab, 6) == "0 0 2,516 2,795 2,795 2,795 2,795 2,795 1,331 389 389"
+  expect tab.texts(css(".allowances p"))[0] == checked
+  expect tab.texts(css(".allowances b")) == ["Before step 1, confirm the starting balance."]
+}
+
+test "the sheet shows every tolerance, even a fixed structure's" {
+  tab = open_job(removal(), [(1, 100.0), (camera, 10.5)])
+  tab.click("Job sheet")
+
+  // The tube's 100 kg is 37 mm from the axis, which is 36.3 N·m.
+  expect tab.texts(css(".facts section:last-child p"))[..4] == [
+    "Tilted 0°, with 0 N·m on the pin as entered, and 37 N·m at worst",
+    "Tube and mirrors (2,400 kg ± 100 kg): on the telescope",
+    "Camera (180 kg ± 10.5 kg): on the floor",
+    "Spectrograph (120 kg): on the floor",
+  ]
+}
+
+test "with no tolerances, the box changes nothing in the plan or on the sheet" {
+  plan = each(Example.all).plan()
+  (off, on) = (open_job(plan, []).screen(), open_job(plan, [], is_measured: true))
+  expect on.screen() == off
+  on.click("Job sheet")
+  sheet = on.screen()
+  expect on.texts(css("th"))[4..] == ["Peak force"] and not sheet.contains("worst")
+  unmeasured = open_job(plan, [])
+  unmeasured.click("Job sheet")
+  expect unmeasured.screen() == sheet
+}
+
+test "the sheet goes back to one peak when the last tolerance is undone" {
+  tab = open_tab("/")
+  tab.click("Parts and limits")
+  tab.click("Change Camera")
+  tab.type("Give or take (kg)", "10")
+  tab.click("Save part")
+  tab.click("Job sheet")
+  expect tab.count(css("th")) == 6 and tab.is_visible(checked)
+  tab.click("Undo")
+  expect tab.texts(css("th"))[4..] == ["Peak force"] and not tab.is_visible(checked)
+}
