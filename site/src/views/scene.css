@@ -7,8 +7,6 @@
 
 text {
   fill: #dfe6f7;
-  font-size: 12px;
-  text-anchor: middle;
   paint-order: stroke;
   stroke: #0c1226;
   stroke-width: 3.5px;
@@ -40,8 +38,7 @@ text {
 .paint-2 { fill: #8fd3f4 }
 .weight { fill: var(--weights) }
 .balance-mark rect { fill: #eda06b22; stroke: var(--weights); stroke-dasharray: 3 2 }
-.balance-mark text { fill: var(--weights); text-anchor: end }
-.scene .ahead { text-anchor: start }
+.balance-mark text { fill: var(--weights) }
 
 .swing { --swing: -22deg; transform: rotate(var(--swing)); animation: swing 1.5s ease-in infinite }
 .swing.nose-down { --swing: 22deg }
@@ -56,8 +53,4 @@ text {
 
 @media (prefers-reduced-motion: reduce) {
   .swing { animation: none }
-}
-
-@media (max-width: 600px), (max-height: 760px) {
-  text { font-size: 16px }
 }

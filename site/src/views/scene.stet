@@ -1,20 +1,39 @@
 // The side view of the telescope at one moment.
 import ../figures
-import ../rules/balance { suggest }
+import ../rules/balance { Slide, suggest }
 import ../rules/part { Part }
 import ../rules/plan { Plan, Tube }
 import ../rules/rig { Rig }
 import ../rules/units { Tilt, exceeds }
 import ../rules/worst { force_on }
 import ../words
-import ./forces { Holders, TorqueArrow }
+import ./forces { Holders, TorqueArrow, fixed_labels }
+import ./labels { Label, arrange }
 import ./layout { Layout, Point, beam, degrees, floor, height, lean, pivot, travel, width }
 
 pub view Scene(plan: Plan, rig: Rig) {
+  var text_size = 12.0
   live layout = Layout(plan)
   live force = force_on(plan, rig)
   live limit = plan.setup.limits.for_holder(rig.holder)
   live is_over = exceeds(@force.worst(), @limit)
+  live slides = suggest(rig.parts, rig.tilt, :every_tilt)
+
+  // There's one for each part, and then one for each slide.
+  live labels = arrange(
+    fixed_labels(@force),
+    rig.parts.map(part => name_places(plan, part, rig.tilt, @layout, @text_size))
+      + @slides.map(slide => figure_places(slide, rig, @layout, @text_size)),
+  )
+
+  // A small window shrinks the picture, so its words are drawn larger.
+  task follow_window {
+    loop {
+      is_small = Window.matches_media("(max-width: 600px), (max-height: 760px)")
+      @text_size = if is_small { 16.0 } else { 12.0 }
+      await Window.wait_for(["resize"])
+    }
+  }
 
   <svg
     class="scene"
@@ -40,14 +59,12 @@ pub view Scene(plan: Plan, rig: Rig) {
       <TubeOutline tube={plan.setup.tube} layout={@layout}/>
     </g>
     <Mount rig={rig}/>
-    <BalanceMarks rig={rig} layout={@layout}/>
-    for part in rig.parts {
-      <PartShape
-        part={part}
-        name={words.part_name(plan, part.id)}
-        tilt={rig.tilt}
-        layout={@layout}
-      />
+    for at, slide in @slides {
+      label = @labels[rig.parts.size + at]
+      <BalanceMark part={outlined(slide, rig)} label={label} tilt={rig.tilt} layout={@layout}/>
+    }
+    for at, part in rig.parts {
+      <PartShape part={part} label={@labels[at]} tilt={rig.tilt} layout={@layout}/>
     }
     <g transform={pivot.translation()}>
       <Holders rig={rig} is_over={@is_over}/>
@@ -127,35 +144,29 @@ view Mount(rig: Rig) {
   </g>
 }
 
-// Outlines show where the counterweights would have to be to balance the tube as it is now.
-view BalanceMarks(rig: Rig, layout: Layout) {
-  for slide in suggest(rig.parts, rig.tilt, :every_tilt) {
-    part = rig.parts.first_where(part => part.id == slide.part) else continue
-    side = layout.side(part)
-    <g
-      class="balance-mark"
-      transform={layout.center(part.slid_to(slide.to), rig.tilt).translation()}
-    >
-      <rect
-        x={-side / 2.0}
-        y={-side / 2.0}
-        width={side}
-        height={side}
-        rx="3"
-        transform="rotate({-degrees(rig.tilt)})"
-      />
+// An outline shows where a counterweight would have to be to balance the tube as it is now.
+view BalanceMark(part: Part, label: Label?, tilt: Tilt, layout: Layout) {
+  side = layout.side(part)
 
-      // The figure is left out where it would run into the weight's name.
-      if layout.pixels(slide.to - slide.from).abs() > 40.0 {
-        <text class.ahead={slide.to > slide.from} y={-side * 0.6 - 7.0}>
-          {figures.offset(slide.to)}
-        </text>
-      }
-    </g>
-  }
+  <g class="balance-mark" transform={layout.center(part, tilt).translation()}>
+    <rect
+      x={-side / 2.0}
+      y={-side / 2.0}
+      width={side}
+      height={side}
+      rx="3"
+      transform="rotate({-degrees(tilt)})"
+    />
+    <Words label={label}/>
+  </g>
 }
 
-view PartShape(part: Part, name: Str, tilt: Tilt, layout: Layout) {
+fn outlined(slide: Slide, rig: Rig) -> Part {
+  part = rig.parts.first_where(part => part.id == slide.part) else panic("the weight is missing")
+  part.slid_to(slide.to)
+}
+
+view PartShape(part: Part, label: Label?, tilt: Tilt, layout: Layout) {
   live side = layout.side(part)
 
   if travel(part) is [low, high] {
@@ -182,17 +193,47 @@ view PartShape(part: Part, name: Str, tilt: Tilt, layout: Layout) {
         </g>
       }
     </g>
-    if part.role != :structure {
-      <PartName part={part} name={name} clearance={@side * 0.6 + 7.0}/>
-    }
+    <Words label={label}/>
   </g>
 }
 
-// A counterweight's name is kept off its rail.
-view PartName(part: Part, name: Str, clearance: F64) {
-  match (part.rail()?.direction, part.place) {
-    (some(:along), :on_telescope) => <text y={-clearance}>{name}</text>
-    (some(:across), :on_telescope) => <text class="ahead" x={clearance} y="-2">{name}</text>
-    else => <text y={clearance + 8.0}>{name}</text>
+view Words(label: Label?) {
+  if label is some(shown) {
+    <text text-anchor={shown.anchor.name} font-size={shown.size} x={shown.x} y={shown.y}>
+      {shown.words}
+    </text>
   }
+}
+
+// A counterweight's name is kept off its rail if it can be. A fixed structure isn't named.
+fn name_places(plan: Plan, part: Part, tilt: Tilt, layout: Layout, size: F64) -> List<Label> {
+  if part.role == :structure { return [] }
+  clearance = layout.side(part) * 0.6 + 7.0
+  (name, origin) = (words.part_name(plan, part.id), layout.center(part, tilt))
+  above = Label { words: name, size, origin, x: 0.0, y: -clearance }
+  below = Label { ..above, y: clearance + 8.0 }
+  right = Label { ..above, x: clearance, y: -2.0, anchor: :start }
+  left = Label { ..right, x: -clearance, anchor: :end }
+  match (part.rail()?.direction, part.place) {
+    (some(:along), :on_telescope) => [above, below, right, left]
+    (some(:across), :on_telescope) => [right, left, above, below]
+    else => [below, above, left, right]
+  }
+}
+
+// The figure is left out if the outline is too near its weight to be told from it.
+fn figure_places(slide: Slide, rig: Rig, layout: Layout, size: F64) -> List<Label> {
+  if layout.pixels(slide.to - slide.from).abs() <= 40.0 { return [] }
+  part = outlined(slide, rig)
+  clearance = layout.side(part) * 0.6 + 7.0
+  above = Label {
+    words: figures.offset(slide.to),
+    size,
+    origin: layout.center(part, rig.tilt),
+    x: 0.0,
+    y: -clearance,
+    anchor: if slide.to > slide.from { :start } else { :end },
+  }
+
+  [above, Label { ..above, y: clearance + 8.0 }]
 }
