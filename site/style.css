@@ -45,7 +45,7 @@
 .job-buttons { display: flex; gap: 2px; margin-left: auto }
 
 .planner { display: grid; grid-template: minmax(300px, 1fr) auto / minmax(0, 1fr); height: calc(100dvh - 52px) }
-.stage { display: grid; grid-template: minmax(0, 1fr) / 300px minmax(0, 1fr) 310px }
+.stage { display: grid; grid-template: minmax(0, 1fr) / clamp(300px, 29vw, 400px) minmax(0, 1fr) 310px }
 .picture { position: relative; min-height: 0; overflow: hidden }
 
 .panel { display: flex; flex-direction: column; gap: 14px; padding: 12px 16px; overflow-y: auto; overflow-wrap: anywhere }

@@ -148,3 +148,18 @@ test "a problem that builds up leads to its peak, and not to its start" {
   // The missing 270 kg·m × cos 20° × 9.80665 is 2,488.1 N·m, in the tilt's last second.
   expect tab.texts(css(".reading strong, .clock b")) == ["2,489 N·m", "20:59"]
 }
+
+test "at 1280×800, the opening example's problems and the words on its clips can be read whole" {
+  tab = open_tab("/")
+  tab.resize(1280, 800)
+  list = tab.bounding_box(css(".problems ul"))
+  last = tab.bounding_box(css(".problems li:nth-child(3)"))
+  note = tab.bounding_box(css(".suggestion"))
+  expect last.y + last.height <= list.y + list.height
+  expect note.y + note.height <= tab.bounding_box(css(".timeline")).y
+
+  clip = tab.bounding_box(css(".tone-pin .clip:first-child"))
+  words = tab.bounding_box(css(".clip b", text: "Insert pin"))
+  expect clip.y <= words.y and words.y + words.height <= clip.y + clip.height
+  expect not tab.overflows_horizontally(css(".clip b"))
+}

@@ -33,6 +33,8 @@
 }
 
 .clip :is(b, small) { overflow: hidden; color: inherit; font-size: 0.72rem; text-overflow: ellipsis; white-space: nowrap }
+/* A clip with nothing on its second line lets its name run on to it. */
+.clip:has(small:empty) b { padding-inline: 6px 4px; text-indent: 0; white-space: normal }
 .clip::after { content: ""; position: absolute; inset: 0 0 0 auto; width: min(10px, 33%); background: linear-gradient(#0005, #0005) center / 2px 14px no-repeat; cursor: ew-resize }
 .clip.unsafe { background: var(--alarm) }
 .clip.skipped { border: 1px dashed var(--alarm); background: #3a1c2e; color: #ffc9cb }
@@ -48,6 +50,7 @@
 @media (max-height: 760px) and (min-width: 1001px) {
   .lane { min-height: 27px; padding: 1px 0 }
   .clip { display: block; height: 24px; text-overflow: ellipsis; white-space: nowrap }
+  .clip:has(small:empty) b { padding: 0; white-space: nowrap }
   .clip small { display: inline; margin-left: 4px }
   .add { height: 26px }
 }
