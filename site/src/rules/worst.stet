@@ -95,22 +95,25 @@ fn Lever.added_by(self, error: Int) -> Torque {
   (error - taken_off) * @arm - error * @measured_arm
 }
 
-// Each extra tenth of a kilogram goes either to the hoist or to the bolts. For a weight that was
-// slid outward after the balance was measured, those two turn the tube opposite ways.
-fn Lever.zigzags(self) -> Bool {
-  0 < @off < whole and (0 < @measured_arm < @arm or @arm < @measured_arm < 0)
-}
-
-// The extremes are at the ends of the tolerance, unless the force zigzags between them. A zigzag
-// repeats every 1,000 tenths, so even then they're within that of an end.
 fn Lever.doubt(self, tolerance: Int) -> Doubt {
-  depth = if @zigzags() { min(tolerance, whole - 1) } else { 0 }
   var doubt = Doubt {}
-  for inset in 0..=depth {
+  for inset in 0..=min(@depth(), tolerance) {
     (heavy, light) = (@added_by(tolerance - inset), @added_by(inset - tolerance))
     doubt.low = min(doubt.low, min(heavy, light))
     doubt.high = max(doubt.high, max(heavy, light))
   }
 
   doubt
+}
+
+// How many tenths of a kilogram the extremes can be from an end of the tolerance.
+fn Lever.depth(self) -> Int {
+  // Each extra tenth goes either to the hoist or to the bolts. Those turn the tube opposite ways
+  // only for a weight that was slid outward after the balance was measured.
+  zigzags = 0 < @off < whole and (0 < @measured_arm < @arm or @arm < @measured_arm < 0)
+  if not zigzags { return 0 }
+
+  // The zigzag repeats every 1,000 tenths, and is usually soon outweighed by the drift.
+  drift = ((whole - @off) * @arm - whole * @measured_arm).abs()
+  if drift <= @arm.abs() { whole - 1 } else { whole * @arm.abs() / drift }
 }

@@ -104,7 +104,7 @@ test "the worst case is the largest load that any true weights give" (
 }
 
 test "that holds too for a slid weight whose worst true weight isn't at an end of its tolerance" {
-  (from, to) = each((1400, 1900), (-189, -1900), (1, 1900))
+  (from, to) = each((1400, 1900), (-189, -1900), (1, 1900), (190, 1900), (195, 1900))
   start = Part { ..counterweight(1, 150.0, 1900).slid_to(from), tolerance: each(5.0, 120.0) }
   now = Part { ..start.slid_to(to), place: :shared(each(1, 900, 999)) }
   expect_same_as_trying_every_weight(job_with([start], true), Rig { parts: [now], tilt: 0 })
