@@ -82,7 +82,8 @@ pub fn explanation(plan: Plan, review: Review, finding: Finding) -> Text {
       "It carries up to {force}, and its limit is {figures.limit(limits.for_holder(holder))}."
         + advice(review, second)
     :overload(:hoist) => {
-      load = with_entered(figures.kilograms(reading.worst_hoisted), figures.kilograms(reading.hoisted))
+      load =
+        with_entered(figures.kilograms(reading.worst_hoisted), figures.kilograms(reading.hoisted))
       "It carries up to {load}, and its limit is {figures.kilograms(limits.hoist.units)}."
     }
     :skipped(_, obstacle) => obstacle.reason

@@ -100,6 +100,9 @@ pub fn lopsided_plan(picks: [(Pick, Few, Few)], first_tilt: Degrees, starts_pinn
 pub fn with_tolerances(exact: Plan, widths: [Few; 5], is_start_measured: Bool) -> Plan {
   var plan = exact
   plan.setup.is_start_measured = is_start_measured
-  for at, width in widths { plan.parts[at].tolerance = Tolerance.units([0, 1, 47, 300][width]) }
+  for at, width in widths {
+    plan.parts[at].tolerance = Tolerance.units([0, 1, 47, 300][width])
+  }
+
   plan
 }

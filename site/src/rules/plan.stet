@@ -2,7 +2,7 @@
 import json { Json }
 import ./clip { Clip, ClipId, Minute }
 import ./part { Name, Part, PartId, have_own_ids }
-import ./rig { Holder, Rig }
+import ./rig { Holder, Rig, are_same_parts }
 import ./units { Degrees, Limit, Mass, whole }
 
 pub const max_parts = 24
@@ -67,6 +67,10 @@ pub fn Plan.has_tolerances(self) -> Bool { @parts.any(part => part.tolerance != 
 
 // The same job, with every weight taken to be exact.
 pub fn Plan.as_entered(self) -> Plan {
+  claim result.setup == @setup and result.clips == @clips and are_same_parts(result.parts, @parts)
+  claim every at, part in @parts { result.parts[at] == Part { ..part, tolerance: 0.0 } }
+  claim never panics
+
   Plan { ..self, parts: @parts.map(part => Part { ..part, tolerance: 0.0 }) }
 }
 

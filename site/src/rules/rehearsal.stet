@@ -8,7 +8,7 @@ import ./plan { Plan, max_parts }
 import ./rig {
   Aspect, Motion, Obstacle, Rig, are_same_parts, are_slides_for, aspect_of, position_after,
 }
-import ./torque { are_hung_alike, same_weights_turn_alike }
+import ./torque { are_hung_alike, same_weights_turn_alike, takes_no_weight_yet }
 import ./units { between, whole }
 
 part proofs/rehearsal
@@ -219,6 +219,7 @@ pub proof fn hands_over_its_load(rehearsal: Rehearsal, minute: Int) {
   spec after = rehearsal.rig_at(minute * 60)
   claim after.exact_torque() == before.exact_torque()
   claim after.hoisted() >= before.hoisted()
+  claim after.tilt == before.tilt and are_hung_alike(before.parts, after.parts)
 
   spec stage = rehearsal.stages[minute]
   begins_smoothly(stage, minute, before, after)
@@ -233,6 +234,7 @@ pub proof fn holds_until_the_handover(rehearsal: Rehearsal, minute: Int) {
   spec before = rehearsal.rig_at(minute * 60 - 1)
   spec after = rehearsal.handover_at(minute)
   claim before.exact_torque() == after.exact_torque()
+  claim after.tilt == before.tilt and are_hung_alike(before.parts, after.parts)
 
   ends_smoothly(rehearsal, minute, :axis)
   ends_smoothly(rehearsal, minute, :positions)

@@ -2,11 +2,14 @@
 import ./clip { Clip, ClipId }
 import ./part { PartId }
 import ./plan { Limits, Plan }
-import ./rehearsal { Rehearsal, hands_over_its_load }
+import ./rehearsal { Rehearsal, hands_over_its_load, holds_until_the_handover }
 import ./rig { Holder, Obstacle, Rig }
 import ./torque { total_load }
 import ./units { Limit, Torque, exceeds }
-import ./worst { force_on, most_hoisted }
+import ./worst {
+  are_within_tolerances, covers_all_true_weights, force_on, hung_alike_is_as_bad, is_widened,
+  most_hoisted, true_hoisted, true_torque, wider_is_no_better, worst_hoisted, worst_torque,
+}
 
 // `taken_from` had the same turning force as the second opened. It differs from `holder` when a
 // clip starts by taking the tube over. `hoisted` is in tenths of a kilogram. It and `torque`
@@ -111,7 +114,7 @@ pub fn Review.new(plan: Plan) -> Review {
   claim lists_ending(result.findings, plan, left, plan.end() * 60)
 
   // It's this plan that was rehearsed.
-  claim result.plan == plan
+  claim result.plan == plan and identical(result.rehearsal, Rehearsal(plan.as_entered()))
 
   rehearsal = Rehearsal(plan.as_entered())
   readings = List.filled_by(rehearsal.last_second() + 1, second => measure(plan, rehearsal, second))
@@ -124,11 +127,81 @@ pub fn Review.new(plan: Plan) -> Review {
   Review { plan, rehearsal, readings, findings }
 }
 
+// Whatever the true weights are, a job with no problems overloads nothing, never has the pin pulled
+// on more than the brake can hold, and doesn't end that way.
+pub proof fn is_safe_with_any_true_weights(plan: Plan, errors: [Int], second: Int) {
+  require are_within_tolerances(errors, plan), 0 <= second <= plan.end() * 60
+
+  spec is_left_to_brake = second == plan.end() * 60 or any clip in plan.clips {
+    clip.work == :pull_pin and clip.start * 60 <= second <= clip.end() * 60
+  }
+
+  claim if Review.new(plan) returns review and review.findings.size == 0 {
+    now = review.rehearsal.rig_at(second)
+    can_bear(plan, now, errors)
+      and can_bear(plan, review.rehearsal.handover_at(second / 60), errors)
+      and if is_left_to_brake {
+        true_torque(plan, now, errors).abs() <= plan.setup.limits.brake * 1_000_000_000
+      }
+  }
+
+  if Review.new(plan) returns review {
+    covers_all_true_weights(plan, review.rehearsal.rig_at(second), errors)
+    covers_all_true_weights(plan, review.rehearsal.handover_at(second / 60), errors)
+  }
+}
+
+spec fn can_bear(plan: Plan, rig: Rig, errors: [Int]) -> Bool {
+  require rig.parts.size == plan.parts.size, errors.size == plan.parts.size
+
+  limits = plan.setup.limits
+  limit = match rig.holder {
+    :motor => limits.motor
+    :brake => limits.brake
+    :pin => limits.pin
+  }
+
+  true_torque(plan, rig, errors).abs() <= limit * 1_000_000_000
+    and true_hoisted(plan, rig, errors) <= limits.hoist.units
+}
+
+// Widening a tolerance never lowers a worst case, or changes where a weight is sent.
+pub proof fn widening_only_adds(wide: Plan, narrow: Plan, second: Int) {
+  require is_widened(wide, narrow), 0 <= second <= narrow.end() * 60
+  claim if Review.new(wide) returns after and Review.new(narrow) returns before {
+    after.rehearsal.motions == before.rehearsal.motions
+      and after.readings[second].worst_torque >= before.readings[second].worst_torque
+      and after.readings[second].worst_hoisted >= before.readings[second].worst_hoisted
+  }
+
+  if Review.new(wide) returns after and Review.new(narrow) returns before {
+    prove identical(wide.as_entered(), narrow.as_entered())
+    prove identical(after.rehearsal, before.rehearsal)
+    wider_is_no_better(wide, narrow, before.rehearsal.rig_at(second))
+  }
+}
+
+// Whatever has the tube in a minute's last second is checked against the worst case at the handover
+// that follows.
+pub proof fn holds_the_worst_until_the_handover(review: Review, minute: Int) {
+  require 0 < minute * 60 <= review.rehearsal.last_second()
+
+  spec handover = review.rehearsal.handover_at(minute)
+  claim review.readings[minute * 60 - 1].worst_torque == worst_torque(review.plan, handover)
+
+  holds_until_the_handover(review.rehearsal, minute)
+  hung_alike_is_as_bad(review.plan, review.rehearsal.rig_at(minute * 60 - 1), handover)
+}
+
 spec fn is_too_much_for_brake(plan: Plan, rig: Rig) -> Bool {
-  force_on(plan, rig).worst() > plan.setup.limits.brake * 1_000_000_000
+  require rig.parts.size == plan.parts.size
+
+  worst_torque(plan, rig) > plan.setup.limits.brake * 1_000_000_000
 }
 
 spec fn lists_ending(findings: [Finding], plan: Plan, left: Rig, end: Int) -> Bool {
+  require left.parts.size == plan.parts.size
+
   is_unbalanced = left.holder == :pin and is_too_much_for_brake(plan, left)
   (not is_unbalanced or any finding in findings { finding.problem == :ends_unbalanced })
     and (every part in left.parts {
@@ -147,22 +220,26 @@ spec fn lists_ending(findings: [Finding], plan: Plan, left: Rig, end: Int) -> Bo
 }
 
 spec fn is_within(plan: Plan, rig: Rig) -> Bool {
+  require rig.parts.size == plan.parts.size
+
   not is_overloaded(plan, rig, :holder(rig.holder)) and not is_overloaded(plan, rig, :hoist)
 }
 
 spec fn is_overloaded(plan: Plan, rig: Rig, carrier: Carrier) -> Bool {
-  (size, limits) = (force_on(plan, rig).worst(), plan.setup.limits)
+  require rig.parts.size == plan.parts.size
+
+  (size, limits) = (worst_torque(plan, rig), plan.setup.limits)
   match carrier {
     :holder(:motor) => rig.holder == :motor and size > limits.motor * 1_000_000_000
     :holder(:brake) => rig.holder == :brake and size > limits.brake * 1_000_000_000
     :holder(:pin) => rig.holder == :pin and size > limits.pin * 1_000_000_000
-    :hoist => most_hoisted(plan, rig) > limits.hoist.units
+    :hoist => worst_hoisted(plan, rig) > limits.hoist.units
   }
 }
 
 // A handover counts as part of the second that it opens.
 spec fn is_overloaded_at(plan: Plan, rehearsal: Rehearsal, carrier: Carrier, second: Size) -> Bool {
-  require second <= rehearsal.last_second()
+  require second <= rehearsal.last_second(), rehearsal.plan.parts.size == plan.parts.size
 
   is_overloaded(plan, rehearsal.rig_at(second), carrier)
     or (second % 60 == 0 and is_overloaded(plan, rehearsal.handover_at(second / 60), carrier))
@@ -175,7 +252,7 @@ spec fn is_listed_at(findings: [Finding], carrier: Carrier, second: Int) -> Bool
 }
 
 spec fn is_reading_of(reading: Reading, plan: Plan, rehearsal: Rehearsal, second: Size) -> Bool {
-  require second <= rehearsal.last_second()
+  require second <= rehearsal.last_second(), rehearsal.plan.parts.size == plan.parts.size
 
   rig = rehearsal.rig_at(second)
   opening = if second % 60 == 0 { rehearsal.handover_at(second / 60) } else { rig }
@@ -185,17 +262,23 @@ spec fn is_reading_of(reading: Reading, plan: Plan, rehearsal: Rehearsal, second
     and reading.torque == opening.exact_torque()
     and reading.taken_from == opening.holder
     and reading.hoisted >= opening.hoisted()
-    and reading.worst_torque == force_on(plan, rig).worst()
-    and reading.worst_hoisted == most_hoisted(plan, rig)
-    and reading.worst_torque == force_on(plan, opening).worst()
-    and reading.worst_hoisted >= most_hoisted(plan, opening)
+    and reading.worst_torque >= reading.torque.abs()
+    and reading.worst_torque == worst_torque(plan, rig)
+    and reading.worst_hoisted == worst_hoisted(plan, rig)
+    and reading.worst_torque == worst_torque(plan, opening)
+    and reading.worst_hoisted >= worst_hoisted(plan, opening)
 }
 
 fn measure(plan: Plan, rehearsal: Rehearsal, second: Size) -> Reading {
-  require second <= rehearsal.last_second()
+  require second <= rehearsal.last_second(), rehearsal.plan.parts.size == plan.parts.size
   claim is_reading_of(result, plan, rehearsal, second)
 
   proof hands_over_its_load(rehearsal, second / 60)
+  proof hung_alike_is_as_bad(
+    plan,
+    rehearsal.handover_at(second / 60),
+    rehearsal.rig_at(second / 60 * 60),
+  )
   rig = rehearsal.rig_at(second)
   taken_from = if second % 60 == 0 { rehearsal.handover_at(second / 60).holder } else { rig.holder }
   force = force_on(plan, rig)
@@ -215,6 +298,7 @@ fn during(clip: Clip, problem: Problem) -> Finding {
 
 // A tube that isn't left pinned is on the brake, where too much is an overload already.
 fn unsafe_endings(plan: Plan, left: Rig, end: Int) -> List<Finding> {
+  require left.parts.size == plan.parts.size
   claim lists_ending(result, plan, left, end)
   claim every finding in result { finding.problem.is_ending() }
 
@@ -341,7 +425,7 @@ fn overloads(readings: [Reading], carrier: Carrier, limits: Limits) -> List<Find
 pub fn Review.rig_to_show(self, second: Size) -> Rig {
   require second < @readings.size
   claim result.exact_torque() == @readings[second].torque
-  claim force_on(@plan, result).worst() == @readings[second].worst_torque
+  claim worst_torque(@plan, result) == @readings[second].worst_torque
 
   // If the motor, brake or pin is overloaded in that second, one is shown overloaded.
   claim every holder: Holder {

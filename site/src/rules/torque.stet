@@ -1,6 +1,6 @@
 // The turning force that gravity puts on the tube, and the totals of where the weight is.
-import ./part { Direction, Load, Part, Position }
-import ./units { Tilt, Torque, upright }
+import ./part { Direction, Load, Part, Place, Position }
+import ./units { Tilt, Torque, max_reach, upright }
 
 // This is 9.80665 m/s², scaled so that 0.1 kg at 1 mm comes out as a Torque.
 const gravity = 980_665.0
@@ -29,8 +29,12 @@ pub fn leverage(direction: Direction, tilt: Tilt) -> Torque {
   }
 }
 
-// The turning force of 0.1 kg at this position.
-pub fn arm(position: Position, tilt: Tilt) -> Torque {
+// The turning force of 0.1 kg at some position.
+pub type Arm = Torque where it.abs() <= 2 * max_reach * 980_665
+
+pub fn arm(position: Position, tilt: Tilt) -> Arm {
+  claim never panics
+
   position.along * leverage(:along, tilt) + position.across * leverage(:across, tilt)
 }
 
@@ -69,8 +73,18 @@ pub fn total_load(parts: [Part]) -> Load {
 pub spec fn are_hung_alike(before: [Part], after: [Part]) -> Bool {
   before.size == after.size and every at in 0..before.size {
     after[at].position == before[at].position
+      and (after[at].place == before[at].place
+        or takes_no_weight_yet(before[at].place, after[at].place))
       and after[at].load().telescope == before[at].load().telescope
       and after[at].load().hoist >= before[at].load().hoist
+  }
+}
+
+pub spec fn takes_no_weight_yet(before: Place, after: Place) -> Bool {
+  match before {
+    :on_telescope => after == :shared(0)
+    :shared(_) => after == before
+    :on_hoist(_) | :set_down => after is :on_hoist(_)
   }
 }
 

@@ -32,7 +32,9 @@ pub view Chart(minutes: Int) {
       <span class="key worst">"at worst"</span>
       <span class="peak">{figures.force(@peak)}</span>
       <span class="key entered">"as entered"</span>
-      <span class="peak">{figures.force(job.review.peak(0, playback.last_second, :as_entered))}</span>
+      <span class="peak">
+        {figures.force(job.review.peak(0, playback.last_second, :as_entered))}
+      </span>
     } else {
       <b>"Turning force"</b>
       <span>"peaks at"</span>
@@ -76,7 +78,9 @@ view Trace(stretch: Stretch) {
   <g class="tone-{stretch.holder.name}">
     <polygon points="{left},100 {@line} {right},100"/>
     <polyline points={@line}/>
-    if job.plan.has_tolerances() { <polyline class="entered" points={points(stretch, :as_entered)}/> }
+    if job.plan.has_tolerances() {
+      <polyline class="entered" points={points(stretch, :as_entered)}/>
+    }
     <path class="limit" d="M{left} {level(@limits.for_holder(stretch.holder))} H{right}"/>
   </g>
 }
@@ -98,7 +102,9 @@ fn stretches(readings: [Reading]) -> List<Stretch> {
 fn points(stretch: Stretch, basis: Basis) -> Text {
   var seconds: List<Int> = [stretch.first]
   for from in stretch.first..=stretch.last by seconds_per_point {
-    seconds.push(job.review.peak_second(from, min(from + seconds_per_point - 1, stretch.last), basis))
+    seconds.push(
+      job.review.peak_second(from, min(from + seconds_per_point - 1, stretch.last), basis)
+    )
   }
 
   seconds.push(stretch.last)

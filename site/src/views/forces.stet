@@ -48,7 +48,10 @@ fn force_labels(force: Force) -> List<Label> {
   (worst, entered) = (figures.force(force.worst()), figures.force(force.entered))
   (x, anchor): (F64, Anchor) = if force.entered > 0 { (-10.0, :end) } else { (10.0, :start) }
   first = Label { words: entered, size: 18.0, origin: pivot, x, y: 6.0 - radius, anchor }
-  if worst == entered { return if force.entered == 0 { [] } else { [first] } }
+  if worst == entered {
+    return if force.entered == 0 { [] } else { [first] }
+  }
+
   [
     Label { ..first, words: "{worst} at worst" },
     Label { ..first, words: "{entered} as entered", size: 14.0, y: first.y + 22.0 },

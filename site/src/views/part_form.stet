@@ -142,6 +142,14 @@ fn Entry.to_part(self, id: Int, kind: Kind) -> Part? {
   }
 
   if not role.allows(position) { return none }
-  part = Part { id, name: @name.trim(), mass: @mass, tolerance: @tolerance else 0.0, position, role }
+  part = Part {
+    id,
+    name: @name.trim(),
+    mass: @mass,
+    tolerance: @tolerance else 0.0,
+    position,
+    role,
+  }
+
   if @is_set_down { Part { ..part, place: :set_down } } else { part }
 }

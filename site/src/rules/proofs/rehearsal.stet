@@ -223,14 +223,6 @@ proof fn ends_smoothly(rehearsal: Rehearsal, minute: Int, aspect: Aspect) {
   }
 }
 
-spec fn takes_no_weight_yet(before: Place, after: Place) -> Bool {
-  match before {
-    :on_telescope => after == :shared(0)
-    :shared(_) => after == before
-    :on_hoist(_) | :set_down => after is :on_hoist(_)
-  }
-}
-
 // Work that began on an idle telescope was worked out from it.
 spec fn Stage.balances_at(self, minute: Int) -> Bool {
   first = @running.first() else return true
