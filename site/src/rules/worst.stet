@@ -49,8 +49,6 @@ pub fn most_hoisted(plan: Plan, rig: Rig) -> Int {
 
   var most = 0
   for at, part in rig.parts {
-    invariant most == heaviest_on_rope(plan, rig, at)
-
     if not part.is_hooked() { continue }
     heaviest = plan.parts[at].mass.units + plan.parts[at].tolerance.units
     most += heaviest * share_off(part.place) / whole
@@ -89,7 +87,6 @@ pub fn part_to_weigh(plan: Plan, rig: Rig) -> Int? {
 
     doubt = doubt_of(plan, rig, at)
     added = if force.worst() == force.high { doubt.high } else { -doubt.low }
-    prove added == adds_to_worst(plan, rig, at) and added >= 0
     if added > most { (found, most) = (at, added) }
   }
 

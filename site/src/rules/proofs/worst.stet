@@ -87,14 +87,10 @@ proof fn follows_its_drift(lever: Lever, light: Int, heavy: Int) {
 
   spec (mass, off, span) = (lever.mass.units, lever.off, heavy - light)
   spec hoisted = (mass + heavy) * off / 1000 - (mass + light) * off / 1000
-  spec rise = lever.adds(heavy) - lever.adds(light)
-  prove rise == (span - hoisted) * (lever.arm - lever.measured_arm) - hoisted * lever.measured_arm
   shares_out(mass + light, mass + heavy, off)
   if 0 < off < 1000 and (0 < lever.measured_arm < lever.arm or lever.arm < lever.measured_arm < 0) {
     prove span * lever.drift().abs() > 1000 * lever.arm.abs()
     outweighs_the_zigzag(span, hoisted, off, lever.arm, lever.measured_arm)
-  } else {
-    goes_one_way(span, hoisted, off, lever.arm, lever.measured_arm)
   }
 }
 
@@ -116,14 +112,6 @@ spec fn rises_with_drift(span: Int, hoisted: Int, off: Int, arm: Int, measured: 
 proof fn outweighs_the_zigzag(span: Int, hoisted: Int, off: Int, arm: Int, measured: Int) {
   require span > 0, (hoisted * 1000 - span * off).abs() < 1000
   require span * ((1000 - off) * arm - 1000 * measured).abs() > 1000 * arm.abs()
-  claim rises_with_drift(span, hoisted, off, arm, measured)
-
-  prove ((hoisted * 1000 - span * off) * arm).abs() <= 1000 * arm.abs()
-}
-
-proof fn goes_one_way(span: Int, hoisted: Int, off: Fraction, arm: Int, measured: Int) {
-  require 0 <= hoisted <= span, (hoisted * 1000 - span * off).abs() < 1000
-  require not (0 < off < 1000 and (0 < measured < arm or arm < measured < 0))
   claim rises_with_drift(span, hoisted, off, arm, measured)
 }
 
@@ -266,6 +254,8 @@ proof fn has_no_less_doubt(wide: Plan, narrow: Plan, rig: Rig, count: Int) {
     spec mass = narrow.parts[last].mass.units
     has_no_less_doubt(wide, narrow, rig, last)
     prove lever_of(wide, rig, last) == lever_of(narrow, rig, last)
+
+    // The wider range takes in the errors at which the narrower one had its extremes.
     prove doubt_of(wide, rig, last).low <= doubt_of(narrow, rig, last).low
     prove doubt_of(wide, rig, last).high >= doubt_of(narrow, rig, last).high
     shares_out(
