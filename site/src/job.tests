@@ -2,6 +2,7 @@ import json
 import test_tabs { css, open_tab }
 import ./rules/clip { Work }
 import ./rules/fixtures { counterweight, instrument, plan_with }
+import ./rules/part { Part }
 
 with test_tabs
 
@@ -18,6 +19,21 @@ test "the largest job, with the heaviest parts at the longest reach, can be show
   tab.click("Add to Weights")
   tab.click("Add Balance")
   expect tab.texts(css(".reading strong, .clock")) == ["215,746,300 N·m", "4:00 / 480:00"]
+}
+
+test "so can one with the widest tolerances, whose slid weight is on the hoist all day" {
+  set_time_limit(120s)
+  var largest = plan_with([(Work.slide(23, 20_000), 0, 1), (:take_weight(23, 99), 1, 479)])
+  heavy = List.filled_by(23, at => instrument(at, 50_000.0, 20_000))
+  parts = heavy + [counterweight(23, 50_000.0, 20_000).slid_to(1000)]
+  largest.parts = parts.map(part => Part { ..part, tolerance: 49_999.9 })
+  largest.setup.is_start_measured = true
+  tab = open_tab("/")
+  tab.store(:local, "telescope-job", json.encode(largest))
+  tab.type("Playhead", "60")
+
+  // That's 24 × 50,000 kg × 20 m × 9.80665, and at worst 49,999.9 kg × 19 m more.
+  expect tab.texts(css(".reading :is(strong, b)")) == ["244,675,899 N·m", "235,359,600 N·m"]
 }
 
 test "clicking and typing at random never breaks the page" {
