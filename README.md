@@ -13,7 +13,7 @@ It runs in the browser, with no server. It's written in Stet, whose pages are ex
 
 It opens on a camera swap with a mistake in it. Press **Play** to watch it go wrong, and **Balance at minute 32** to mend it.
 
-- **Parts and limits** is where you enter the weights, positions, rails and limits.
+- **Parts and limits** is where you enter the weights and their tolerances, the positions, rails and limits.
 - **Plan** has the timeline. Add a clip with a lane's **+**, click it to change it, and drag it or its right edge. Hold Shift to bring the later clips along. Click a problem to go to its worst moment. A **Balance** clip works out the counterweights' positions afresh whenever the job changes.
 - **Job sheet** is the draft to print.
 
@@ -27,7 +27,7 @@ Each part has a tolerance, **Give or take (kg)**, from 0 to less than its weight
 - **The starting balance was measured** says that the telescope as it starts has exactly its entered turning force, at every tilt. A part's error then counts only for what has changed since. It doesn't affect the hoist.
 - **A problem** gives the load as entered too, if that figure differs at its worst moment. One about turning force then names the part to weigh, whose tolerance adds most there. On a tie, that's the first in the list.
 - **A Balance clip** and "Where the weight is" go by the entered weights.
-- **If any part has a tolerance,** the playhead, the chart and the sheet give both figures. With the box on too, the sheet tells the crew to confirm the starting balance.
+- **If any part has a tolerance,** the playhead, the chart and the sheet give both figures. With the box on too, the sheet tells the crew to confirm the starting balance. A Take weight step gives the range that the hoist's share could be in.
 
 ## Limits
 
@@ -35,26 +35,33 @@ Each part has a tolerance, **Give or take (kg)**, from 0 to less than its weight
 - **Balancing for every tilt can add to the force at one tilt,** where two errors had canceled and the rails can cure only one. Any overload is flagged.
 - **Collisions aren't checked.** Two instruments can share a mount, and two weights can pass through each other.
 - **A browser that's killed may lose its last edits,** up to a minute of them.
+- **A true weight counts in tenths of a kilogram,** and the hoist's share of it is rounded down to a tenth, just as if it had been entered.
+- **The side view leaves out a label that has no free place.** A label's width is estimated, so a very wide font could still make two touch.
 - A job has up to 24 parts, 120 clips and 480 minutes.
 
 ## The rules
 
 A *handover* is the instant that opens a minute, when the clips that end there are done and the next haven't begun. The job's starting state is one. Between two tilts that touch, it's the only time that the brake has the tube. A minute's last second shows all work as it is when that minute ends.
 
-These are proved for every job. The files are in site/src/rules, apart from sheet.stet.
+These are proved for every job. An overload, an unsafe pull or an unsafe ending is one in the worst case, and balancing goes by the entered weights. The files are in site/src/rules, apart from sheet.stet.
 
 | Rule | Where |
 |-|-|
 | **Weight.** Each part is on the telescope, on the hoist, shared between them or set down. Its shares are never negative and add up to its whole weight, and the totals add up too. | part.stet, torque.stet |
 | In every second, the job has just the parts that were entered, with their entered weights and rails. | rehearsal.stet |
 | No part is unbolted unless the hoist's share of it is already at least 80%. | rehearsal.stet |
+| **The worst case.** At any moment, no true weights within the tolerances give a larger turning force or hoist load, with the box on or off. For each of the two, some true weights give exactly that much. | worst.stet |
+| With every tolerance at 0, the worst case is the load as entered, with the box on or off. | worst.stet |
+| Whatever the true weights are within their tolerances, a job with no problems listed overloads nothing in any second or at any handover, and the brake can hold it during each pull and at the end. | review.stet |
+| Widening tolerances never lowers the worst case of any second, and never changes where a weight is sent. | review.stet |
+| The part that's found to weigh is the first of those whose tolerance adds most to the worst turning force. | worst.stet |
 | **Problems.** Pulling the pin is flagged if the imbalance exceeds the brake's limit in any second of the pull, or as it ends. A safe pull isn't flagged. | review.stet |
 | The overloads listed for the motor, the brake, the pin and the hoist each cover just the seconds in which that one is over its own limit. A handover counts with the second that it opens. | review.stet |
-| A minute's last second has the turning force of the handover after it. So the motor or the brake is checked up to the instant that it lets go. | rehearsal.stet |
+| A minute's last second has the turning force of the handover after it, both as entered and at worst. So the motor or the brake is checked up to the instant that it lets go. | rehearsal.stet, review.stet |
 | A job with no problems listed overloads nothing at its start, in any second or at any handover, and leaves no clip out. | review.stet |
 | **Endings.** Ending pinned with more imbalance than the brake's limit is a problem, and so is each part that's left hooked to the hoist. They're listed at the job's last moment, and only when they're true. | review.stet |
 | A job with no problems listed ends with nothing on the hoist, and with an imbalance that the brake alone can hold. | review.stet |
-| The readings behind the chart, the problems and the sheet are those of this job's rehearsal. A problem's worst second has the largest load of its seconds. | review.stet |
+| The readings behind the chart, the problems and the sheet are those of this job's rehearsal. A problem's worst second has the largest worst case of its seconds. | review.stet |
 | A turning force, rounded for display, is over a limit exactly when the unrounded one is. | units.stet |
 | **What holds the tube.** The motor has it during a tilt. The pin has it while it's fully home and isn't being inserted or pulled. The brake has it at all other times. | rehearsal.stet |
 | The tube never moves unless the motor has it, the pin is right out and nothing is hooked to the hoist. | rehearsal.stet |
@@ -73,23 +80,25 @@ These are proved for every job. The files are in site/src/rules, apart from shee
 - They take the formula for the turning force as given, apart from its leverage when level and upright.
 - They cover whole seconds and handovers, and not the time in between. A peak partway through a tilt can fall between two readings, and so read low: 9,807 for 9,810 N·m in a one-minute tilt through 90°. Most cover only calls that return, and don't rule out a panic.
 - A Balance clip is proved to meet its goal for the telescope that it starts on, if nothing else is going on in its first minute. That's once all of its slides are made. Between them the force can be larger, and the review flags any overload.
+- The true weights are put through the job as it was planned, so a Balance clip's destinations stay those of the entered weights.
 - They stop at values. No claim says what's drawn, or how a number or an instruction is worded.
 - A suggested fix may move an overload to another step. Balancing for a missing camera unbalances the tube once it's back, and the page then lists that.
 - A page that left every clip out and flagged it, or that never suggested a fix, would keep these rules.
 
 ### Only tested
 
-- The turning force, against answers worked by hand and in floating point.
-- The sheet's words, including the order and times of a Balance clip's slides. In sheet.tests, a model crew that shares no code with the rehearsal follows them through generated jobs, and has to meet the peaks, holders and overloads of the motor, brake and pin that the page gives.
+- The turning force, against answers worked by hand and in floating point. The worst case is also compared with entering every true weight in turn.
+- Which figures a problem gives, and that it names the part that was found at its worst moment.
+- The sheet's words, including the order and times of a Balance clip's slides. In sheet.tests, a model crew that shares no code with the rehearsal follows them through generated jobs, and has to meet both peaks, and the holders and overloads of the motor, brake and pin that the page gives.
 - How a part's weight passes between the bolts, the hoist and the floor, and that the hoist holds one part at a time.
 - That a clip is left out just when it can't be done, against a model in rehearsal.tests. The reason that's given is tested by examples.
 - That a fix is found, and that it makes the slides that it names and leaves no more clips out. It's looked for ahead of the first overload of the motor, brake or pin. If nothing is overloaded, the hoist included, and the job ends pinned out of balance, a Balance is tried at its end. A fix that only mends the ending is offered last.
 - That every part has a name of its own on every screen. Parts that were given the same one are numbered, as in "Weight #2".
-- Editing, what a field says when it refuses an entry, Undo, saving, and all that's drawn.
+- Editing, what a field says when it refuses an entry, Undo, saving, and all that's drawn. Chromium measures the side view's labels, to see that they keep apart.
 
 ### Checked as it runs
 
-Whenever a part or a job is made, changed or read from a file, each counterweight has to be on its rail, and no two parts or clips may share an id.
+Whenever a part or a job is made, changed or read from a file, each counterweight has to be on its rail, each tolerance less than its part's weight, and no two parts or clips may share an id.
 
 ## What it takes for granted
 
@@ -106,7 +115,7 @@ The brief leaves these open, so they're this page's choices. The sheet is a draf
 
 ## The code
 
-In site/src, rules/ has the model, with no vars or views, and rules/proofs/ has what the proofs about a rehearsal rely on. job.stet and playback.stet hold the state, and views/ draws it.
+In site/src, rules/ has the model, with no vars or views, and rules/proofs/ has what the proofs about a rehearsal and the worst case rely on. job.stet and playback.stet hold the state, and views/ draws it.
 
 The page uses Stet's look, data_table, undo, uploads, icons, dialog, menus, tabs, toasts, tooltips and shortcuts, and sortable's dragging helper. It leaves out three parts that might have fitted:
 
