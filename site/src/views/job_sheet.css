@@ -8,7 +8,7 @@ h3 { margin: 0 0 4px; font-size: 0.875rem }
 .stamp { padding: 2px 8px; border: 2px solid; border-radius: 4px; color: #8a5a00; font-size: 0.75rem; font-weight: 700; letter-spacing: 0.1em; text-transform: uppercase }
 .sheet-verdict { padding: 10px 14px; border-left: 4px solid; background: var(--success-soft); color: var(--success) }
 .sheet-verdict.stop { background: var(--destructive-soft); color: var(--destructive) }
-.facts { display: flex; flex-wrap: wrap; justify-content: space-between; gap: 12px 24px; font-size: 0.8125rem }.facts section { max-width: 20rem }
+.facts { display: flex; flex-wrap: wrap; justify-content: space-between; gap: 12px 24px; font-size: 0.8125rem }.facts section { max-width: 18rem }
 .allowances { padding: 10px 14px; border: 1px solid; break-inside: avoid }
 
 .tick { display: inline-block; min-width: 3.4em; text-align: left; white-space: nowrap }

@@ -116,7 +116,10 @@ test "a pinned ending is checked against the worst case" {
   ]
   expect listed(open_job(plan, tolerances)) == clear
   plan.setup.limits.brake = 236
-  expect listed(open_job(plan, tolerances, is_measured: true)) == clear
+  tab = open_job(plan, tolerances, is_measured: true)
+  expect listed(tab) == clear
+  tab.click("Job sheet")
+  expect tab.is_visible("Slide Main weight from +1,400 mm to −400 mm.")
 }
 
 test "the hoist is checked against the heaviest weight, whether or not the start was measured" {
