@@ -13,11 +13,20 @@ It runs in the browser, with no server. It's written in Stet, whose pages are ex
 
 It opens on a camera swap with a mistake in it. Press **Play** to watch it go wrong, and **Balance at minute 32** to mend it.
 
-- **Parts and limits** is where you enter the weights and their tolerances, the positions, rails and limits.
+- **Parts and limits** is where you enter the weights and their tolerances, the positions, the rails and their marks, and the limits.
 - **Plan** has the timeline. Add a clip with a lane's **+**, click it to change it, and drag it or its right edge. Hold Shift to bring the later clips along. Click a problem to go to its worst moment. A **Balance** clip works out the counterweights' positions afresh whenever the job changes.
 - **Job sheet** is the draft to print.
 
 The job is kept in the browser. **Save** and **Open** move it to and from a file.
+
+## Rail marks
+
+Crews set a counterweight by painted marks, so the page does the rounding. **Rail marks every (mm)** is a whole number from 1 to 500, and is 1 at first and in older jobs. The marks are at whole multiples of it, measured from the tilt axis. The sheet gives the spacing if it's over 1.
+
+- **A Balance clip** chooses first for the weight that has the most effect. Each goes to the mark on its rail that's nearest the position that would cancel the imbalance, and on a tie takes the shorter slide. Later weights make up what they can of what that leaves.
+- **A weight stays where it is,** even between marks, if that move wouldn't lessen the imbalance, or if its rail has no mark. The end of a rail isn't a mark unless it's at a multiple of the spacing.
+- **Suggested fixes** and the side view's dashed outlines use the marks too. Whatever imbalance is left is checked like any other.
+- **Starting positions and Slide clips** needn't be on marks, and aren't rounded.
 
 ## Weights that aren't known exactly
 
@@ -28,6 +37,7 @@ Each part has a tolerance, **Give or take (kg)**, from 0 to less than its weight
 - **A problem** gives the load as entered too, if that figure differs at its worst moment. One about turning force then names the part to weigh, whose tolerance adds most there. On a tie, that's the first in the list.
 - **A Balance clip** and "Where the weight is" go by the entered weights.
 - **If any part has a tolerance,** the playhead, the chart and the sheet give both figures. With the box on too, the sheet tells the crew to confirm the starting balance. A Take weight step gives the range that the hoist's share could be in.
+- **The playhead** says "In balance as entered" where the entered turning force is 0 and the worst case isn't.
 
 ## Limits
 
