@@ -85,7 +85,7 @@
 .entries header { display: flex; align-items: center; justify-content: space-between }
 .entries h2 { margin: 0; font-size: 1.1rem }
 .fields { display: grid; grid-template-columns: repeat(auto-fit, minmax(7rem, 1fr)); align-items: start; gap: 12px }
-.job-fields { display: grid; grid-template-columns: minmax(0, 1fr) 10rem; gap: 12px }
+.job-fields { display: grid; grid-template-columns: minmax(0, 1fr) 10rem 10rem; gap: 12px }
 :is(.fields, .job-fields) label { margin: 0 }
 .row-buttons { display: inline-flex }
 .row-buttons button { margin: 0 }
@@ -101,6 +101,8 @@
   .telescope { display: block }
   .telescope figure { position: static; padding: 16px 16px 0 }
   .entries { padding: 16px }
+  .job-fields { grid-template-columns: repeat(2, minmax(0, 1fr)); align-items: end }
+  .job-fields > :first-child { grid-column: 1 / -1 }
 }
 
 @media print {

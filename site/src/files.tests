@@ -28,6 +28,12 @@ test "a file that breaks a rule is refused" {
     (`"mass":180.0,"tolerance":0.0`, `"mass":180.0,"tolerance":180.0`),
     (`"mass":180.0,"tolerance":0.0`, `"mass":180.0,"tolerance":-1.0`),
     (`"mass":180.0,"tolerance":0.0`, `"mass":180.0,"tolerance":0.05`),
+    (`"mark_spacing":1`, `"mark_spacing":0`),
+    (`"mark_spacing":1`, `"mark_spacing":501`),
+    (`"mark_spacing":1`, `"mark_spacing":-10`),
+    (`"mark_spacing":1`, `"mark_spacing":2.5`),
+    (`"mark_spacing":1`, `"mark_spacing":null`),
+    (`"mark_spacing":1`, `"mark_spacing":"50"`),
   )
   expect good.contains(from)
   tab = open_tab("/")
@@ -115,4 +121,25 @@ test "a file from before there were tolerances opens, and gives the answers that
   ]
   tab.click("Parts and limits")
   expect not tab.is_checked("The starting balance was measured")
+}
+
+test "a saved file keeps its marks' spacing, and one from before there were marks opens with 1" {
+  tab = open_tab("/")
+  tab.click("Parts and limits")
+  tab.type("Rail marks every (mm)", "50")
+  tab.press("enter")
+  tab.click("Save")
+  other = open_tab("/", browser: "colleague")
+  other.click("Parts and limits")
+  open_text(other, tab.downloads()[0].text())
+  expect other.value("Rail marks every (mm)") == "50"
+
+  older = json.encode(Example.upright_trap.plan()).replace(`,"mark_spacing":1`, "")
+  expect not older.contains("mark")
+  open_text(other, older)
+  other.click("Replace")
+  expect other.value("Rail marks every (mm)") == "1"
+  other.click("Job sheet")
+  expect other.is_visible("Take the camera off while upright")
+  expect not other.screen().contains("mark")
 }

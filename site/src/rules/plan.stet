@@ -3,7 +3,7 @@ import json { Json }
 import ./clip { Clip, ClipId, Minute }
 import ./part { Name, Part, PartId, have_own_ids }
 import ./rig { Holder, Rig, are_same_parts }
-import ./units { Degrees, Limit, Mass, whole }
+import ./units { Degrees, Limit, Mass, Spacing, whole }
 
 pub const max_parts = 24
 pub const max_clips = 120
@@ -21,6 +21,7 @@ pub data Setup {
   tube: Tube = Tube {},
   first_tilt: Degrees = 0,
   starts_pinned: Bool = false,
+  mark_spacing: Spacing = 1,
 
   // The telescope as it starts is known to have its entered turning force, at every tilt.
   is_start_measured: Bool = false,

@@ -15,6 +15,9 @@ pub type Tolerance = Kilograms
 // A distance from the axis that the tube tilts on.
 pub type Millimeters = Int where -max_reach <= it <= max_reach, "Enter from -20,000 to 20,000 mm."
 
+// How far apart the marks on the rails are, in millimeters. They're counted from the axis.
+pub type Spacing = Int where 1 <= it <= 500, "Enter a whole number from 1 to 500 mm."
+
 pub type Degrees = Int where 0 <= it <= 90, "Enter from 0° (level) to 90° (straight up)."
 
 // The tube's angle above level, in tenths of a degree.

@@ -4,7 +4,7 @@ import widgets/toasts
 import ../job
 import ../rules/part { Name }
 import ../rules/plan { Limits, Plan, Setup, Tube }
-import ../rules/units { Mass }
+import ../rules/units { Mass, Spacing }
 
 live setup = job.plan.setup
 
@@ -36,6 +36,10 @@ pub view JobSettings() {
           on.change={save(Setup { ..@setup, first_tilt: value })}
         />
       </label>
+      <MarkSpacing
+        spacing={@setup.mark_spacing}
+        on.enter={save(Setup { ..@setup, mark_spacing: value })}
+      />
     </div>
     <label>
       <input
@@ -57,6 +61,28 @@ pub view JobSettings() {
       "If it was, a part's “give or take” counts toward the turning force only once that part is moved."
     </small>
   </section>
+}
+
+// A number field would give only the end of the range that an entry is past, and neither for 2.5.
+view MarkSpacing(spacing: Spacing, on.enter: Spacing) {
+  var draft = Draft.of(spacing)
+
+  task follow_job {
+    restart on spacing
+
+    @draft.set(spacing)
+  }
+
+  fn enter() {
+    if @draft.value() is some(entered) { return on.enter(entered) }
+    toasts.show("Rail marks every (mm): Enter a whole number from 1 to 500 mm.", kind: :error)
+    @draft.set(spacing)
+  }
+
+  <label>
+    "Rail marks every (mm)"
+    <input inputmode="numeric" value={edit @draft} on.change={enter()}/>
+  </label>
 }
 
 pub view LimitSettings() {

@@ -91,6 +91,7 @@ test "a text field goes back to the job's value after a bad entry, and follows U
     ("Hoist (kg)", "250.0", "12.5", "heavy"),
     ("To (mm)", "600", "-5", "1.5"),
     ("Title", "Swap the camera for the spectrograph", "Tuesday", " "),
+    ("Rail marks every (mm)", "1", "50", "fifty"),
   )
   tab = open_tab("/")
   tab.click("Add to Weights")
@@ -116,4 +117,22 @@ test "the starting balance isn't measured at first, and its box follows Undo" {
   expect tab.is_checked(box)
   tab.click("Undo")
   expect not tab.is_checked(box)
+}
+
+const marks = "Rail marks every (mm)"
+
+test "the marks' spacing is a whole number from 1 to 500, and any other entry is told so" {
+  tab = open_tab("/")
+  tab.click("Parts and limits")
+  tab.type(marks, each("0", "501", "-10", "−10", "2.5", ""))
+  tab.press("enter")
+  expect refusals(tab).contains("{marks}: Enter a whole number from 1 to 500 mm.")
+  expect tab.value(marks) == "1" and tab.is_disabled("Undo")
+  for allowed in ["500", "1"] {
+    tab.type(marks, allowed)
+    tab.press("enter")
+    tab.reload()
+    tab.click("Parts and limits")
+    expect tab.value(marks) == allowed
+  }
 }
