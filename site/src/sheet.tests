@@ -4,7 +4,7 @@ import ./rules/fixtures {
 }
 import ./rules/clip { Work }
 import ./rules/part { Direction, Part }
-import ./rules/units { Degrees }
+import ./rules/units { Degrees, Spacing }
 
 // Something that the crew changes at an even pace, from one second up to another.
 type Dial = tilt | pin | spot(name: Text) | hoisted(name: Text)
@@ -213,6 +213,23 @@ test "a crew with the worst weights that the tolerances allow meets them too" (
   set_time_limit(120s)
   exact = lopsided_plan(picks, first_tilt, starts_pinned)
   expect_sheet_is_true(with_tolerances(exact, widths, is_start_measured))
+}
+
+test "a crew that sets the weights by their marks finds one for each Balance, and meets them too" (
+  picks: List<(Pick, Few, Few)>,
+  first_tilt: Degrees,
+  spacing: Spacing,
+) {
+  set_time_limit(120s)
+  var plan = lopsided_plan([(5, 0, 0)] + picks, first_tilt, false)
+  plan.setup.mark_spacing = spacing
+  expect_sheet_is_true(plan)
+  rows = steps(Review(plan))
+  for at, clip in plan.clips.sorted_by(clip => clip.start) {
+    if clip.work is :balance(_) {
+      expect read_step(rows[at], rows).all(turn => turn.to % spacing == 0)
+    }
+  }
 }
 
 test "the sheet gives the slides in the order that was checked, with the force between them" {

@@ -1,17 +1,17 @@
 // Works out where the counterweights should go.
-import ./part { Part, PartId, have_own_ids }
+import ./part { Part, PartId, Rail, have_own_ids }
 import ./torque {
   exact_imbalance, imbalance, is_bounded_by_both_ends, leverage, no_tilt_is_worse_than_both_ends,
   part_torque, same_torques_add_up_alike,
 }
-import ./units { Millimeters, Tilt, Torque, upright }
+import ./units { Millimeters, Spacing, Tilt, Torque, upright }
 
 pub type Goal = every_tilt | this_tilt
 
 pub data Slide { key part: PartId, from: Millimeters, to: Millimeters }
 
-// The moves that balance the tube, or that come as near as the rails allow.
-pub fn suggest(parts: [Part], tilt: Tilt, goal: Goal) -> List<Slide> {
+// The moves that balance the tube, or that come as near as the rails and their marks allow.
+pub fn suggest(parts: [Part], tilt: Tilt, goal: Goal, spacing: Spacing) -> List<Slide> {
   // Only a counterweight that's on the telescope is moved, and never past an end of its rail.
   claim every slide in result {
     any part in parts {
@@ -22,11 +22,11 @@ pub fn suggest(parts: [Part], tilt: Tilt, goal: Goal) -> List<Slide> {
   claim result.size <= parts.size and if have_own_ids(parts) { are_in_order(result, parts) }
 
   // Once the slides are made, the tube is as well balanced as the goal asks.
-  claim if have_own_ids(parts) { meets_goal(slid(parts, result), parts, tilt, goal) }
+  claim if have_own_ids(parts) { meets_goal(slid(parts, result), parts, tilt, goal, spacing) }
 
   balanced = match goal {
-    :this_tilt => balanced_at(parts, tilt)
-    :every_tilt => balanced_at_both_ends(parts)
+    :this_tilt => balanced_at(parts, tilt, spacing)
+    :every_tilt => balanced_at_both_ends(parts, spacing)
   }
 
   slides_between(parts, balanced)
@@ -88,31 +88,44 @@ pub spec fn after_slides(part: Part, slides: [Slide]) -> Part {
 
 // Balancing for every tilt can add to the force at one in between, where two errors had canceled.
 // It's left no larger there than what remains level and upright together.
-pub spec fn meets_goal(after: [Part], before: [Part], tilt: Tilt, goal: Goal) -> Bool {
+pub spec fn meets_goal(
+  after: [Part],
+  before: [Part],
+  tilt: Tilt,
+  goal: Goal,
+  spacing: Spacing,
+) -> Bool {
   match goal {
-    :this_tilt => improves(after, before, tilt)
-    :every_tilt => improves(after, before, 0)
-      and improves(after, before, upright)
+    :this_tilt => improves(after, before, tilt, spacing)
+    :every_tilt => improves(after, before, 0, spacing)
+      and improves(after, before, upright, spacing)
       and is_bounded_by_both_ends(after)
   }
 }
 
 // The imbalance is no larger than it was, and every weight has done all that it can about it.
-pub spec fn improves(after: [Part], before: [Part], tilt: Tilt) -> Bool {
+pub spec fn improves(after: [Part], before: [Part], tilt: Tilt, spacing: Spacing) -> Bool {
   left = exact_imbalance(after, tilt)
   left.abs() <= exact_imbalance(before, tilt).abs()
-    and every part in after { has_done_its_best(part, left, tilt) }
+    and every part in after { has_done_its_best(part, left, tilt, spacing) }
 }
 
-// What's left is at most half a millimeter's worth of this weight, or it's at the end of its rail
-// that helps the most. A part that can't slide, or has no leverage at this tilt, can do nothing.
-pub spec fn has_done_its_best(part: Part, left: Int, tilt: Tilt) -> Bool {
+// What's left is at most half a spacing's worth of this weight, or its rail has no further mark in
+// the direction that helps. A part that can't slide, or has no leverage at this tilt, can do
+// nothing.
+pub spec fn has_done_its_best(part: Part, left: Int, tilt: Tilt, spacing: Spacing) -> Bool {
   :counterweight(rail) = part.role else return true
   per_millimeter = part.mass.units * leverage(rail.direction, tilt)
   if part.place != :on_telescope or per_millimeter == 0 { return true }
-  best_end = if (left > 0) == (per_millimeter > 0) { rail.low } else { rail.high }
-  2 * left.abs() <= per_millimeter.abs() or part.position.toward(rail.direction) == best_end
+  spot = part.position.toward(rail.direction)
+  2 * left.abs() <= spacing * per_millimeter.abs() or every mark in rail.low..=rail.high {
+    if is_mark(mark, spacing) {
+      if (left > 0) == (per_millimeter > 0) { spot <= mark } else { mark <= spot }
+    }
+  }
 }
+
+pub spec fn is_mark(spot: Int, spacing: Spacing) -> Bool { spot % spacing == 0 }
 
 // Nothing differs but where a weight that's on the telescope is along its rail.
 spec fn is_slid_from(after: Part, before: Part) -> Bool {
@@ -170,12 +183,12 @@ pub spec fn are_in_order(slides: [Slide], parts: [Part]) -> Bool {
 
 // A tube that balances both level and upright balances at every tilt. Neither pass disturbs the
 // other, since each rail has leverage in only one of them.
-fn balanced_at_both_ends(parts: [Part]) -> List<Part> {
+fn balanced_at_both_ends(parts: [Part], spacing: Spacing) -> List<Part> {
   claim are_slid_from(result, parts)
-  claim meets_goal(result, parts, 0, :every_tilt)
+  claim meets_goal(result, parts, 0, :every_tilt, spacing)
 
-  level = balanced_at(parts, 0)
-  balanced = balanced_at(level, upright)
+  level = balanced_at(parts, 0, spacing)
+  balanced = balanced_at(level, upright, spacing)
   proof same_torques_add_up_alike(parts, level, upright)
   proof same_torques_add_up_alike(level, balanced, 0)
   proof no_tilt_is_worse_than_both_ends(balanced)
@@ -183,10 +196,10 @@ fn balanced_at_both_ends(parts: [Part]) -> List<Part> {
 }
 
 // The weight with the most effect goes first, which leaves the finer ones to trim what's left.
-fn balanced_at(parts: [Part], tilt: Tilt) -> List<Part> {
+fn balanced_at(parts: [Part], tilt: Tilt, spacing: Spacing) -> List<Part> {
   claim are_slid_from(result, parts)
   claim every at in 0..parts.size { effect(parts[at], tilt) != 0 or result[at] == parts[at] }
-  claim improves(result, parts, tilt)
+  claim improves(result, parts, tilt, spacing)
 
   var balanced: List<Part> = parts
   order = List.filled_by(parts.size, at => at).sorted_by(at => -effect(parts[at], tilt).abs())
@@ -199,70 +212,65 @@ fn balanced_at(parts: [Part], tilt: Tilt) -> List<Part> {
 
     invariant exact_imbalance(balanced, tilt).abs() <= exact_imbalance(parts, tilt).abs()
     invariant every past in order[..done] {
-      has_done_its_best(balanced[past], exact_imbalance(balanced, tilt), tilt)
+      has_done_its_best(balanced[past], exact_imbalance(balanced, tilt), tilt, spacing)
     }
 
     spec before = balanced
     excess = imbalance(balanced, tilt)
-    balanced[at] = counteract(balanced[at], excess, tilt)
+    balanced[at] = counteract(balanced[at], excess, tilt, spacing)
     spec left = exact_imbalance(balanced, tilt)
     prove left == excess + part_torque(balanced[at], tilt) - part_torque(before[at], tilt)
     prove every past in order[..done] {
       effect(before[at], tilt).abs() <= effect(before[past], tilt).abs()
     }
 
-    prove every past in order[..done] { has_done_its_best(before[past], left, tilt) }
+    prove every past in order[..done] { has_done_its_best(before[past], left, tilt, spacing) }
   }
 
   balanced
 }
 
-// Slides one part to the millimeter that cancels the most of a turning force.
-fn counteract(part: Part, excess: Torque, tilt: Tilt) -> Part {
+// Slides one part to the mark that cancels the most of a turning force.
+fn counteract(part: Part, excess: Torque, tilt: Tilt, spacing: Spacing) -> Part {
   spec left = excess + part_torque(result, tilt) - part_torque(part, tilt)
   claim is_slid_from(result, part) and (effect(part, tilt) != 0 or result == part)
-  claim left.abs() <= excess.abs() and has_done_its_best(result, left, tilt)
+  claim left.abs() <= excess.abs() and has_done_its_best(result, left, tilt, spacing)
 
-  // It overshoots by half a millimeter at the most.
-  claim (left > 0) == (excess > 0) or 2 * left.abs() <= effect(part, tilt).abs()
+  // It overshoots by half a spacing at the most.
+  claim (left > 0) == (excess > 0) or 2 * left.abs() <= spacing * effect(part, tilt).abs()
 
   rail = part.rail() else return part
   step = effect(part, tilt)
   if step == 0 { return part }
 
   from = part.position.toward(rail.direction)
-  wanted = nearest_quotient(excess, step)
-  trimmed = part.slid_to(from - wanted)
+  trimmed = part.slid_to(best_spot(rail, from, excess, step, spacing))
 
   spec moved = from - trimmed.position.toward(rail.direction)
 
   // The turning force changes in proportion to the distance moved.
   prove part_torque(trimmed, tilt) == part_torque(part, tilt) - moved * step
-  proof stopping_short_is_no_worse(excess, step, wanted, moved)
   trimmed
 }
 
-proof fn stopping_short_is_no_worse(excess: Int, step: Int, wanted: Int, moved: Int) {
-  require step != 0 and 2 * (excess - wanted * step).abs() <= step.abs()
-  require 0 <= moved <= wanted or wanted <= moved <= 0
+// Each millimeter up the rail adds `step` to the excess. The weight goes to one of the marks on
+// either side of where that would cancel, as far as the rail has them. A tie goes to the shorter
+// slide, and staying put is the shortest, so a weight is never moved for nothing.
+fn best_spot(rail: Rail, from: Int, excess: Torque, step: Torque, spacing: Spacing) -> Int {
+  require step != 0 and rail.has(from)
 
-  spec left = excess - moved * step
-  claim left.abs() <= excess.abs()
-  claim moved == wanted
-    or ((left > 0) == (excess > 0) and left != 0 and (wanted > 0) == ((left > 0) == (step > 0)))
+  lowest = rail.low.ceil_div(spacing) * spacing
+  highest = rail.high.floor_div(spacing) * spacing
+  if lowest > highest { return from }
+
+  below = (from + (-excess).floor_div(step)).floor_div(spacing) * spacing
+  spots = [from, below.clamp(lowest, highest), (below + spacing).clamp(lowest, highest)]
+  spots.min_by(spot => ((excess + (spot - from) * step).abs(), (spot - from).abs()))
+    else panic("there are three spots")
 }
 
 // The turning force that's added by sliding a part one millimeter.
 fn effect(part: Part, tilt: Tilt) -> Torque {
   rail = part.rail() else return 0
   if part.can_slide() { part.mass.units * leverage(rail.direction, tilt) } else { 0 }
-}
-
-// A tie goes toward zero, so that a balanced weight isn't moved back and forth.
-fn nearest_quotient(dividend: Int, divisor: Int) -> Int {
-  require divisor != 0
-  claim 2 * (dividend - result * divisor).abs() <= divisor.abs()
-
-  size = (dividend.abs() + (divisor.abs() - 1) / 2) / divisor.abs()
-  if (dividend < 0) == (divisor < 0) { size } else { -size }
 }

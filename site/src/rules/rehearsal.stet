@@ -9,7 +9,7 @@ import ./rig {
   Aspect, Motion, Obstacle, Rig, are_same_parts, are_slides_for, aspect_of, position_after,
 }
 import ./torque { are_hung_alike, same_weights_turn_alike, takes_no_weight_yet }
-import ./units { between, whole }
+import ./units { Spacing, between, whole }
 
 part proofs/rehearsal
 
@@ -31,7 +31,7 @@ pub type Rehearsal {
   claim @stages.size == @plan.end() + 1
   claim every stage in @stages { are_same_parts(stage.settled.parts, @plan.parts) }
   claim @stages[0].settled == @plan.first_rig()
-  claim every minute, stage in @stages { stage.balances_at(minute) }
+  claim every minute, stage in @stages { stage.balances_at(minute, @plan.setup.mark_spacing) }
   claim are_sound(@stages)
   claim are_running(@motions, @stages)
 
@@ -57,12 +57,13 @@ pub fn Rehearsal.new(plan: Plan) -> Rehearsal {
     }
 
     invariant every skip in skips { plan.clips.has(skip.clip) }
-    invariant every at, past in stages { past.balances_at(at) }
+    invariant every at, past in stages { past.balances_at(at, plan.setup.mark_spacing) }
     invariant (stages.first() else stage).settled == plan.first_rig()
     invariant every clip in plan.clips { clip.start >= minute or is_listed(clip, motions, skips) }
 
     stage.finish_work(minute)
-    (begun, left_out) = stage.begin_work(plan.clips.filter(clip => clip.start == minute))
+    starting = plan.clips.filter(clip => clip.start == minute)
+    (begun, left_out) = stage.begin_work(starting, plan.setup.mark_spacing)
     motions += begun
     skips += left_out
     stages.push(stage)
@@ -250,18 +251,19 @@ pub proof fn balances_what_it_finds(rehearsal: Rehearsal, motion: Motion) {
     other == motion or not (other.clip.start <= motion.clip.start < other.clip.end())
   }
 
-  claim balances(motion.slides, motion.clip.work, rehearsal.handover_at(motion.clip.start))
+  spec spacing = rehearsal.plan.setup.mark_spacing
+  claim balances(motion.slides, motion.clip.work, rehearsal.handover_at(motion.clip.start), spacing)
 
   spec stage = rehearsal.stages[motion.clip.start]
   prove stage.running.has(motion) and every other in stage.running { other == motion }
-  prove stage.running[0] == motion and stage.balances_at(motion.clip.start)
+  prove stage.running[0] == motion and stage.balances_at(motion.clip.start, spacing)
   prove stage.before(motion.clip.start).running.is_empty()
   prove rehearsal.handover_at(motion.clip.start) == stage.settled
 }
 
-pub spec fn balances(slides: [Slide], work: Work, rig: Rig) -> Bool {
+pub spec fn balances(slides: [Slide], work: Work, rig: Rig, spacing: Spacing) -> Bool {
   :balance(goal) = work else return true
-  meets_goal(slid(rig.parts, slides), rig.parts, rig.tilt, goal)
+  meets_goal(slid(rig.parts, slides), rig.parts, rig.tilt, goal, spacing)
 }
 
 // In every second, and so at the job's start and end, each weight is on the rail that was entered.
@@ -427,7 +429,7 @@ fn Stage.finish_work(edit self, minute: Int) {
   @running.retain(motion => motion.clip.end() > minute)
 }
 
-fn Stage.begin_work(edit self, clips: [Clip]) -> (List<Motion>, List<Skip>) {
+fn Stage.begin_work(edit self, clips: [Clip], spacing: Spacing) -> (List<Motion>, List<Skip>) {
   proved require @is_sound()
   claim @settled == old @settled and @running == old @running + result.0 and @is_sound()
   claim every motion in result.0 {
@@ -435,7 +437,7 @@ fn Stage.begin_work(edit self, clips: [Clip]) -> (List<Motion>, List<Skip>) {
   }
 
   claim if (old @running).is_empty() and result.0.first() is some(first) {
-    balances(first.slides, first.clip.work, @settled)
+    balances(first.slides, first.clip.work, @settled, spacing)
   }
 
   claim every skip in result.1 { clips.has(skip.clip) }
@@ -446,7 +448,7 @@ fn Stage.begin_work(edit self, clips: [Clip]) -> (List<Motion>, List<Skip>) {
     if @obstacle_to(clip) is some(obstacle) {
       skips.push(Skip { clip, obstacle })
     } else {
-      begun.push(@begin(clip))
+      begun.push(@begin(clip, spacing))
     }
   }
 
@@ -465,25 +467,25 @@ fn is_in_the_way(motion: Motion, work: Work) -> Bool {
   motion.clip.work.clashes_with(work) or motion.slides.any(slide => work.subject() == slide.part)
 }
 
-fn Stage.begin(edit self, clip: Clip) -> Motion {
+fn Stage.begin(edit self, clip: Clip, spacing: Spacing) -> Motion {
   proved require @is_sound() and @has_room_for(clip.work)
   claim result.clip == clip and @running == old @running + [result]
   claim @settled == old @settled and @is_sound()
   claim are_on_rails(result.slides, @settled.parts)
-  claim if (old @running).is_empty() { balances(result.slides, clip.work, @settled) }
+  claim if (old @running).is_empty() { balances(result.slides, clip.work, @settled, spacing) }
 
-  motion = Motion { clip, slides: slides_for(clip.work, @rig_at(clip.start * 60)) }
+  motion = Motion { clip, slides: slides_for(clip.work, @rig_at(clip.start * 60), spacing) }
   @running.push(motion)
   motion
 }
 
-fn slides_for(work: Work, rig: Rig) -> List<Slide> {
+fn slides_for(work: Work, rig: Rig, spacing: Spacing) -> List<Slide> {
   proved require have_own_ids(rig.parts) and rig.parts.size <= max_parts and is_ready_for(rig, work)
   claim can_slide(rig, result) and are_on_rails(result, rig.parts)
-  claim are_slides_for(result, work) and balances(result, work, rig)
+  claim are_slides_for(result, work) and balances(result, work, rig, spacing)
 
   match work {
-    :balance(goal) => suggest(rig.parts, rig.tilt, goal)
+    :balance(goal) => suggest(rig.parts, rig.tilt, goal, spacing)
     :slide(id, to) => {
       part = rig.parts.first_where(part => part.id == id) else panic("the weight is missing")
       rail = part.rail() else panic("the weight has no rail")

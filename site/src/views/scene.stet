@@ -17,7 +17,7 @@ pub view Scene(plan: Plan, rig: Rig) {
   live force = force_on(plan, rig)
   live limit = plan.setup.limits.for_holder(rig.holder)
   live is_over = exceeds(@force.worst(), @limit)
-  live slides = suggest(rig.parts, rig.tilt, :every_tilt)
+  live slides = suggest(rig.parts, rig.tilt, :every_tilt, plan.setup.mark_spacing)
 
   // There's one for each part, and then one for each slide.
   live labels = arrange(

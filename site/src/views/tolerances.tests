@@ -2,40 +2,13 @@
 import json
 import test_tabs { BrowserTab, css, open_tab }
 import ../examples { Example }
-import ../rules/edits
-import ../rules/clip { Work }
 import ../rules/fixtures { instrument }
 import ../rules/part { Part, PartId }
 import ../rules/plan { Plan }
 import ../rules/units { Tolerance }
+import ./jobs { camera, main_weight, mended_swap, removal, spectrograph }
 
 with test_tabs
-
-const camera = 2
-const spectrograph = 3
-const main_weight = 4
-
-fn with_clip(plan: Plan, work: Work, start: Int) -> Plan {
-  (longer, _) = edits.inserted(plan, work, start) else panic("there's room")
-  longer
-}
-
-fn mended_swap() -> Plan {
-  with_clip(Example.camera_swap.plan(), :balance(:every_tilt), 32)
-}
-
-fn removal() -> Plan {
-  works: List<Work> = [
-    :insert_pin,
-    :take_weight(camera, 90),
-    :unbolt(camera),
-    :set_down(camera),
-    :balance(:every_tilt),
-  ]
-  var plan = Example.blank.plan()
-  for work in works { plan = with_clip(plan, work, plan.end()) }
-  plan
-}
 
 fn open_job(job: Plan, tolerances: [(PartId, Tolerance)], is_measured: Bool = false) -> BrowserTab {
   var plan = job

@@ -224,9 +224,9 @@ proof fn ends_smoothly(rehearsal: Rehearsal, minute: Int, aspect: Aspect) {
 }
 
 // Work that began on an idle telescope was worked out from it.
-spec fn Stage.balances_at(self, minute: Int) -> Bool {
+spec fn Stage.balances_at(self, minute: Int, spacing: Spacing) -> Bool {
   first = @running.first() else return true
-  first.clip.start != minute or balances(first.slides, first.clip.work, @settled)
+  first.clip.start != minute or balances(first.slides, first.clip.work, @settled, spacing)
 }
 
 // A turn doesn't begin until all of the earlier ones are over.

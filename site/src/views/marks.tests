@@ -1,0 +1,132 @@
+// Jobs whose weights are set by marks on their rails, on every screen.
+import json
+import test_tabs { BrowserTab, css, open_tab }
+import ../examples { Example }
+import ../rules/clip { Work }
+import ../rules/fixtures { counterweight, instrument }
+import ../rules/part { Part }
+import ../rules/plan { Plan }
+import ./jobs { camera, main_weight, mended_swap, removal, spectrograph, with_clip }
+
+with test_tabs
+
+fn enter(tab: BrowserTab, field: Str, number: Int) {
+  tab.click("Parts and limits")
+  tab.type(field, "{number}")
+  tab.press("enter")
+  tab.click("Plan")
+}
+
+fn open_job(plan: Plan, spacing: Int) -> BrowserTab {
+  tab = open_tab("/")
+  tab.store(:local, "telescope-job", json.encode(plan))
+  enter(tab, "Rail marks every (mm)", spacing)
+  tab
+}
+
+fn listed(tab: BrowserTab) -> List<Text> { tab.texts(css(".verdict, .finding > *")) }
+
+fn column(tab: BrowserTab, number: Int) -> List<Text> {
+  tab.click("Job sheet")
+  tab.texts(css("tbody td:nth-child({number})"))
+}
+
+fn ending(tab: BrowserTab) -> List<Text> {
+  tab.click("Job sheet")
+  tab.texts(css(".facts section:last-child p"))
+}
+
+const clear: List<Text> = ["No problems found"]
+
+test "a Balance goes to the marks, the job is checked there, and Undo brings back the millimeters" {
+  tab = open_job(mended_swap(), 50)
+  expect listed(tab) == clear
+  expect column(tab, 3)[8]
+    == "Slide these in order, and finish each before starting the next: Main weight from +1,400 mm to +750 mm (32:00 to 34:00); then Trim weight from −100 mm to −200 mm (34:00 to 36:00)."
+
+  // That leaves 1.5 kg·m along and 1.2 across.
+  expect column(tab, 5)[9..] == ["15 N·m", "19 N·m"]
+  tab.click("Undo")
+  expect ending(tab)[3..]
+    == ["Main weight (150 kg): +760 mm along", "Trim weight (60 kg): −220 mm across"]
+}
+
+test "a suggested fix uses the marks, and what it leaves is checked against the limits" {
+  tab = open_job(Example.camera_swap.plan(), 100)
+  expect tab.texts(css(".suggestion p"))
+    == ["Main weight to +800 mm, Trim weight to −200 mm. That clears every problem."]
+  tab.click("Balance at minute 32")
+  expect column(tab, 5)[9] == "59 N·m"
+  enter(tab, "Motor (N·m)", 58)
+  expect listed(tab) == [
+    "1 problem",
+    "Motor overloaded",
+    "38:00",
+    "It carries up to 59 N·m, and its limit is 58 N·m.",
+  ]
+  enter(tab, "Motor (N·m)", 59)
+  expect listed(tab) == clear
+}
+
+test "the side view's dashed outlines are at the marks" {
+  tab = open_job(Example.camera_swap.plan(), 100)
+  tab.type("Playhead", "1920")
+  expect tab.texts(css(".balance-mark text")) == ["+800 mm"]
+  outline = tab.attribute(css(".balance-mark:has(text)"), "transform")
+  tab.click("Balance at minute 32")
+  expect tab.attribute(css("[data-part='4']"), "transform") == outline
+  expect tab.count(css(".balance-mark")) == 0
+}
+
+test "a weight that would balance halfway between two marks takes the shorter slide" {
+  tab = open_job(removal(), 160)
+  expect listed(tab) == clear
+  expect column(tab, 3)[4] == "Slide Main weight from +1,400 mm to −320 mm."
+  expect ending(tab)[0] == "Tilted 0°, with 118 N·m on the pin"
+  expect ending(tab)[4] == "Trim weight (60 kg): −100 mm across"
+}
+
+test "a balanced telescope's weights stay between marks, and a typed Slide isn't rounded" {
+  (work, instruction, spot) = each(
+    (Work.balance(:every_tilt), "Check the balance. No counterweight is moved.", "+1,400"),
+    (Work.slide(main_weight, 1363), "Slide Main weight from +1,400 mm to +1,363 mm.", "+1,363"),
+  )
+  tab = open_job(with_clip(Example.blank.plan(), work, 0), 300)
+  expect column(tab, 3) == [instruction]
+  expect ending(tab)[3..]
+    == ["Main weight (150 kg): {spot} mm along", "Trim weight (60 kg): −100 mm across"]
+}
+
+test "a lighter weight makes up what the marks leave of a heavier one's" {
+  (spacing, light, heavy) = each((100, "−400", "−500"), (1, "0", "−540"))
+  var plan = with_clip(Example.blank.plan(), :balance(:every_tilt), 0)
+  plan.setup.limits.brake = 2000
+  plan.parts = [
+    Part { ..instrument(1, 1000.0, 108), role: :structure },
+    Part { ..counterweight(2, 20.0, 1000), name: "Light" },
+    Part { ..counterweight(3, 200.0, 1000), name: "Heavy" },
+  ]
+  expect ending(open_job(plan, spacing)) == [
+    "Tilted 0°, with 0 N·m on the brake",
+    "Light (20 kg): {light} mm along",
+    "Heavy (200 kg): {heavy} mm along",
+  ]
+}
+
+fn uncertain_swap() -> Plan {
+  var plan = mended_swap()
+  plan.parts[camera - 1].tolerance = 10.0
+  plan.parts[spectrograph - 1].tolerance = 17.0
+  plan.setup.is_start_measured = true
+  plan
+}
+
+test "what the marks leave is added to the worst case" {
+  expect listed(open_job(uncertain_swap(), 1)) == clear
+  expect listed(open_job(uncertain_swap(), 50)) == [
+    "1 problem",
+    "Motor overloaded",
+    "38:00",
+    "It carries up to 405 N·m (16 N·m as entered), and its limit is 400 N·m. The part to weigh is Spectrograph.",
+  ]
+}
