@@ -113,7 +113,8 @@ pub fn holding(plan: Plan, rig: Rig) -> Text {
 
 pub fn destinations(plan: Plan, slides: [Slide]) -> Text {
   if slides.is_empty() {
-    return "As this clip starts, no counterweight can improve the balance."
+    how = if plan.setup.mark_spacing > 1 { " by moving to a mark" } else { "" }
+    return "As this clip starts, no counterweight can improve the balance{how}."
   }
 
   slides.map(slide => "{part_name(plan, slide.part)} to {figures.offset(slide.to)}").join(", ")

@@ -15,7 +15,7 @@ pub view Help(on.close) {
         <li><b>"To put one on:"</b>" Lift up, Bolt on, Release."</li>
         <li>
           <b>"To rebalance:"</b>
-          " add a Balance clip, which slides the weights one at a time. Dashed outlines in the side view show where the weights would go."
+          " add a Balance clip, which slides the weights to marks on their rails, one at a time. Dashed outlines in the side view show where the weights would go."
         </li>
         <li><b>"To move a clip:"</b>" drag it, or use the left and right arrow keys."</li>
       </ul>

@@ -24,6 +24,12 @@ pub view JobSheet() {
       <State title="At the end" rig={@rehearsal.rig_at(@rehearsal.last_second())}/>
     </div>
     if job.plan.has_tolerances() { <Allowances/> }
+    if job.plan.setup.mark_spacing > 1 {
+      <p class="marks">
+        <b>"Rail marks are every {job.plan.setup.mark_spacing} mm,"</b>
+        " measured from the tilt axis. Set each weight just where its step says, with no rounding."
+      </p>
+    }
     <Steps/>
     <p class="fine">
       "Do each step at an even pace, over the minutes given, since that's how it was checked. Positions are measured from the tilt axis, and plus is toward the nose or the top of a level tube. The figures are for gravity alone, with no wind, friction or jolts. Have an engineer check this draft before anyone works from it."

@@ -130,3 +130,23 @@ test "what the marks leave is added to the worst case" {
     "It carries up to 405 N·m (16 N·m as entered), and its limit is 400 N·m. The part to weigh is Spectrograph.",
   ]
 }
+
+test "the sheet gives the spacing only if it's over 1" {
+  spacing = each(2, 50)
+  tab = open_job(mended_swap(), spacing)
+  tab.click("Job sheet")
+  expect tab.texts(css(".marks")) == [
+    "Rail marks are every {spacing} mm, measured from the tilt axis. Set each weight just where its step says, with no rounding.",
+  ]
+  tab.click("Undo")
+  expect not tab.screen().contains("mark")
+}
+
+test "a Balance that only the marks hold back doesn't say that no slide could help" {
+  var plan = with_clip(Example.blank.plan(), :balance(:every_tilt), 0)
+  plan.parts[main_weight - 1].position.along = 1350
+  tab = open_job(plan, 300)
+  tab.click("Balance: every tilt, minute 0 to 4")
+  expect tab.texts(css(".editor .note"))
+    == ["As this clip starts, no counterweight can improve the balance by moving to a mark."]
+}
