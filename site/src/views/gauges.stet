@@ -26,7 +26,9 @@ pub view Gauges() {
         <p class="entered"><b>{figures.force(@force.entered)}</b>" as entered"</p>
       }
       <p>
-        "{figures.leaning(@force.entered)} at {figures.angle(playback.rig.tilt)}. "
+        {figures.leaning(@force.entered)}
+        if @force.entered == 0 and @worst != 0 { " as entered" }
+        " at {figures.angle(playback.rig.tilt)}. "
         if exceeds(@force.entered, @holder_limit) {
           "The {playback.rig.holder.name} can't hold it."
         } else if @is_over {

@@ -150,3 +150,14 @@ test "a Balance that only the marks hold back doesn't say that no slide could he
   expect tab.texts(css(".editor .note"))
     == ["As this clip starts, no counterweight can improve the balance by moving to a mark."]
 }
+
+test "the playhead says “as entered” just where the tube is in balance and the worst case isn't" {
+  (spacing, second, words) = each(
+    (1, 2220, "In balance as entered at 0°. The brake has it."),
+    (1, 0, "In balance at 40°. The motor has it."),
+    (50, 2220, "Tail-heavy at 0°. The brake has it."),
+  )
+  tab = open_job(uncertain_swap(), spacing)
+  tab.type("Playhead", "{second}")
+  expect tab.texts(css(".reading p:not(.entered)")) == [words]
+}

@@ -135,8 +135,12 @@ fn under_playhead(tab: BrowserTab, second: Int) -> List<Text> {
 
 test "the playhead, the side view and the start's caption give both forces" {
   tab = open_job(mended_swap(), both_instruments)
-  expect under_playhead(tab, 0)
-    == ["113 N·m", "at worst", "0 N·m as entered", "In balance at 40°. The motor has it."]
+  expect under_playhead(tab, 0) == [
+    "113 N·m",
+    "at worst",
+    "0 N·m as entered",
+    "In balance as entered at 40°. The motor has it.",
+  ]
   expect tab.texts(css(".force")) == ["113 N·m at worst", "0 N·m as entered"]
   tab.click("Parts and limits")
   expect tab.texts(css("figcaption b"))
@@ -160,7 +164,7 @@ test "the gauges and the colors go by the worst case, in which the tube could sw
   // The errors are 44 kg·m along and 1.2 across, which add most at 1.6°.
   tab.click(css(".finding b", text: "Motor overloaded"))
   expect tab.texts(css(".reading.over :is(strong, p)"))
-    == ["432 N·m", "0 N·m as entered", "In balance at 2°. The motor may not hold it."]
+    == ["432 N·m", "0 N·m as entered", "In balance as entered at 2°. The motor may not hold it."]
   expect tab.texts(css(".gauge.over > :is(b, span)")) == ["Motor", "up to 432 of 400 N·m"]
   expect tab.texts(css(".device.over, .force.over")) == ["Motor", "432 N·m at worst"]
   expect tab.count(css(".swing")) == 2 and tab.count(css(".swing.nose-down")) == 1
