@@ -5,7 +5,7 @@ import ./rules/balance { Slide, are_on_rails, is_on_rail }
 import ./rules/clip { Clip, Percent }
 import ./rules/part { Part }
 import ./rules/plan { Plan }
-import ./rules/rehearsal { Rehearsal }
+import ./rules/rehearsal { Rehearsal, keeps_to_marks }
 import ./rules/review { Finding, Review }
 import ./rules/rig { Motion }
 import ./words
@@ -134,6 +134,7 @@ fn share(part: Part, percent: Percent) -> Text {
 // The weights were checked in this order. Another could throw the tube further out of balance.
 fn slide_instruction(plan: Plan, motion: Motion) -> Text {
   proved require are_on_rails(motion.slides, plan.parts)
+  proved require keeps_to_marks(motion.slides, motion.clip.work, plan.setup.mark_spacing)
 
   match motion.slides {
     [] => "Check the balance. No counterweight is moved."

@@ -6,6 +6,8 @@ import ./torque {
 }
 import ./units { Millimeters, Spacing, Tilt, Torque, upright }
 
+part proofs/balance
+
 pub type Goal = every_tilt | this_tilt
 
 pub data Slide { key part: PartId, from: Millimeters, to: Millimeters }
@@ -20,6 +22,9 @@ pub fn suggest(parts: [Part], tilt: Tilt, goal: Goal, spacing: Spacing) -> List<
   }
 
   claim result.size <= parts.size and if have_own_ids(parts) { are_in_order(result, parts) }
+
+  // A crew can find every position that a weight is sent to.
+  claim end_on_marks(result, spacing)
 
   // Once the slides are made, the tube is as well balanced as the goal asks.
   claim if have_own_ids(parts) { meets_goal(slid(parts, result), parts, tilt, goal, spacing) }
@@ -37,6 +42,12 @@ fn slides_between(parts: [Part], balanced: [Part]) -> List<Slide> {
   claim every slide in result {
     any part in parts {
       is_on_rail(slide, part) and starts_at(slide, part) and part.place == :on_telescope
+    }
+  }
+
+  claim every slide in result {
+    any at in 0..parts.size {
+      balanced[at] != parts[at] and spot_of(balanced[at]) == slide.to
     }
   }
 
@@ -127,6 +138,17 @@ pub spec fn has_done_its_best(part: Part, left: Int, tilt: Tilt, spacing: Spacin
 
 pub spec fn is_mark(spot: Int, spacing: Spacing) -> Bool { spot % spacing == 0 }
 
+pub spec fn end_on_marks(slides: [Slide], spacing: Spacing) -> Bool {
+  every slide in slides { is_mark(slide.to, spacing) }
+}
+
+// Each part is as it was, or is a weight that's on a mark.
+spec fn are_moved_to_marks(after: [Part], before: [Part], spacing: Spacing) -> Bool {
+  after.size == before.size and every at in 0..before.size {
+    after[at] == before[at] or (spot_of(after[at]) is some(spot) and is_mark(spot, spacing))
+  }
+}
+
 // Nothing differs but where a weight that's on the telescope is along its rail.
 spec fn is_slid_from(after: Part, before: Part) -> Bool {
   after == before
@@ -184,7 +206,7 @@ pub spec fn are_in_order(slides: [Slide], parts: [Part]) -> Bool {
 // A tube that balances both level and upright balances at every tilt. Neither pass disturbs the
 // other, since each rail has leverage in only one of them.
 fn balanced_at_both_ends(parts: [Part], spacing: Spacing) -> List<Part> {
-  claim are_slid_from(result, parts)
+  claim are_slid_from(result, parts) and are_moved_to_marks(result, parts, spacing)
   claim meets_goal(result, parts, 0, :every_tilt, spacing)
 
   level = balanced_at(parts, 0, spacing)
@@ -197,7 +219,7 @@ fn balanced_at_both_ends(parts: [Part], spacing: Spacing) -> List<Part> {
 
 // The weight with the most effect goes first, which leaves the finer ones to trim what's left.
 fn balanced_at(parts: [Part], tilt: Tilt, spacing: Spacing) -> List<Part> {
-  claim are_slid_from(result, parts)
+  claim are_slid_from(result, parts) and are_moved_to_marks(result, parts, spacing)
   claim every at in 0..parts.size { effect(parts[at], tilt) != 0 or result[at] == parts[at] }
   claim improves(result, parts, tilt, spacing)
 
@@ -205,7 +227,7 @@ fn balanced_at(parts: [Part], tilt: Tilt, spacing: Spacing) -> List<Part> {
   order = List.filled_by(parts.size, at => at).sorted_by(at => -effect(parts[at], tilt).abs())
   prove every at in 0..parts.size { order.has(at) }
   for done, at in order {
-    invariant are_slid_from(balanced, parts)
+    invariant are_slid_from(balanced, parts) and are_moved_to_marks(balanced, parts, spacing)
     invariant every other in 0..parts.size {
       effect(parts[other], tilt) != 0 or balanced[other] == parts[other]
     }
@@ -224,7 +246,9 @@ fn balanced_at(parts: [Part], tilt: Tilt, spacing: Spacing) -> List<Part> {
       effect(before[at], tilt).abs() <= effect(before[past], tilt).abs()
     }
 
-    prove every past in order[..done] { has_done_its_best(before[past], left, tilt, spacing) }
+    prove every past in order[..done] { has_done_its_best(before[past], left, tilt, spacing) } by {
+      stays_its_best(before[past], excess, left, effect(before[at], tilt), tilt, spacing)
+    }
   }
 
   balanced
@@ -235,38 +259,102 @@ fn counteract(part: Part, excess: Torque, tilt: Tilt, spacing: Spacing) -> Part 
   spec left = excess + part_torque(result, tilt) - part_torque(part, tilt)
   claim is_slid_from(result, part) and (effect(part, tilt) != 0 or result == part)
   claim left.abs() <= excess.abs() and has_done_its_best(result, left, tilt, spacing)
+  claim result == part or (spot_of(result) is some(spot) and is_mark(spot, spacing))
 
   // It overshoots by half a spacing at the most.
   claim (left > 0) == (excess > 0) or 2 * left.abs() <= spacing * effect(part, tilt).abs()
+
+  // No crew is sent to move a weight for nothing.
+  claim result == part or left.abs() < excess.abs()
+
+  // It goes to the best of its marks. If they're a millimeter apart, they make no difference.
+  claim if effect(part, tilt) != 0 and part.role is :counterweight(rail) {
+    (start, spot) = (part.position.toward(rail.direction), result.position.toward(rail.direction))
+    found = Lean { from: start, excess, step: effect(part, tilt) }
+    is_best(spot, rail, found, spacing) and (spacing > 1 or spot == nearest_millimeter(rail, found))
+  }
 
   rail = part.rail() else return part
   step = effect(part, tilt)
   if step == 0 { return part }
 
-  from = part.position.toward(rail.direction)
-  trimmed = part.slid_to(best_spot(rail, from, excess, step, spacing))
-
-  spec moved = from - trimmed.position.toward(rail.direction)
+  lean = Lean { from: part.position.toward(rail.direction), excess, step }
+  to = best_spot(rail, lean, spacing)
+  trimmed = part.slid_to(to)
 
   // The turning force changes in proportion to the distance moved.
-  prove part_torque(trimmed, tilt) == part_torque(part, tilt) - moved * step
+  prove part_torque(trimmed, tilt) == part_torque(part, tilt) + (to - lean.from) * step
+  proof overshoots_by_half_at_most(to, rail, lean, spacing)
+  proof stops_short_only_at_the_last_mark(to, rail, lean, spacing)
+  proof millimeter_marks_change_nothing(to, rail, lean, spacing)
   trimmed
 }
 
-// Each millimeter up the rail adds `step` to the excess. The weight goes to one of the marks on
-// either side of where that would cancel, as far as the rail has them. A tie goes to the shorter
-// slide, and staying put is the shortest, so a weight is never moved for nothing.
-fn best_spot(rail: Rail, from: Int, excess: Torque, step: Torque, spacing: Spacing) -> Int {
-  require step != 0 and rail.has(from)
+// The turning force is `excess` with a weight at `from`, and each millimeter up its rail adds
+// `step`.
+data Lean { from: Millimeters, excess: Torque, step: Torque } where step != 0
 
+// It's one of the marks on either side of where the force would cancel, as far as the rail has
+// them. A tie goes to the shorter slide, and staying put is the shortest of all.
+fn best_spot(rail: Rail, lean: Lean, spacing: Spacing) -> Int {
+  require rail.has(lean.from)
+  claim is_best(result, rail, lean, spacing)
+
+  Lean { from, excess, step } = lean
   lowest = rail.low.ceil_div(spacing) * spacing
   highest = rail.high.floor_div(spacing) * spacing
+  prove every mark in rail.low..=rail.high {
+    not is_mark(mark, spacing) or lowest <= mark <= highest
+  }
+
   if lowest > highest { return from }
 
-  below = (from + (-excess).floor_div(step)).floor_div(spacing) * spacing
-  spots = [from, below.clamp(lowest, highest), (below + spacing).clamp(lowest, highest)]
+  ideal = from + (-excess).floor_div(step)
+  below = ideal.floor_div(spacing) * spacing
+  (lower, upper) = (below.clamp(lowest, highest), (below + spacing).clamp(lowest, highest))
+  prove every mark in rail.low..=rail.high {
+    not is_mark(mark, spacing) or is_as_good(lower, mark, lean) or is_as_good(upper, mark, lean)
+  } by {
+    prove not is_mark(mark, spacing) or mark <= below or below + spacing <= mark
+    nearer_is_better(lower, mark, ideal, lean)
+    nearer_is_better(upper, mark, ideal, lean)
+  }
+
+  spots = [from, lower, upper]
   spots.min_by(spot => ((excess + (spot - from) * step).abs(), (spot - from).abs()))
     else panic("there are three spots")
+}
+
+// The weight stays put, or goes to a mark that lessens the force. Either way, no mark on its rail
+// would leave less, or as much after a shorter slide.
+spec fn is_best(spot: Int, rail: Rail, lean: Lean, spacing: Spacing) -> Bool {
+  rail.low <= spot <= rail.high
+    and (spot == lean.from
+      or (is_mark(spot, spacing) and lean.left_at(spot).abs() < lean.excess.abs()))
+    and every mark in rail.low..=rail.high {
+      not is_mark(mark, spacing) or is_as_good(spot, mark, lean)
+    }
+}
+
+spec fn is_as_good(spot: Int, other: Int, lean: Lean) -> Bool {
+  (here, there) = (lean.left_at(spot).abs(), lean.left_at(other).abs())
+  here < there or (here == there and (spot - lean.from).abs() <= (other - lean.from).abs())
+}
+
+spec fn Lean.left_at(self, spot: Int) -> Int { @excess + (spot - @from) * @step }
+
+// Where a weight went before there were marks.
+spec fn nearest_millimeter(rail: Rail, lean: Lean) -> Int {
+  max(rail.low, min(lean.from - nearest_quotient(lean.excess, lean.step), rail.high))
+}
+
+// A tie goes toward zero.
+spec fn nearest_quotient(dividend: Int, divisor: Int) -> Int {
+  require divisor != 0
+  claim 2 * (dividend - result * divisor).abs() <= divisor.abs()
+
+  size = (dividend.abs() + (divisor.abs() - 1) / 2) / divisor.abs()
+  if (dividend < 0) == (divisor < 0) { size } else { -size }
 }
 
 // The turning force that's added by sliding a part one millimeter.

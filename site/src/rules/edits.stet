@@ -30,6 +30,9 @@ pub fn next_break(plan: Plan, from: Minute) -> Minute {
 // full.
 pub fn inserted(plan: Plan, work: Work, start: Minute) -> (Plan, ClipId)? {
   claim if result is some((longer, _)) { longer.parts == plan.parts and longer.setup == plan.setup }
+  claim if result is some((longer, id)) {
+    every clip in longer.clips { clip.id != id or clip.work == work }
+  }
 
   end = start + work.usual_minutes
   later = plan.clips.filter(clip => clip.start >= start)

@@ -1,6 +1,7 @@
 // Plays a plan through, so that the telescope can be looked at in any second of the job.
 import ./balance {
-  Slide, are_in_order, are_on_rails, is_on_rail, meets_goal, slid, spot_of, starts_at, suggest,
+  Slide, are_in_order, are_on_rails, end_on_marks, is_mark, is_on_rail, meets_goal, slid, spot_of,
+  starts_at, suggest,
 }
 import ./clip { Clip, ClipId, Work, max_minutes }
 import ./part { Part, Place, have_own_ids }
@@ -26,6 +27,9 @@ pub type Rehearsal {
 }
   // Every slide that's made, whether suggested or typed in, is on the rail that was entered.
   claim every motion in @motions { are_on_rails(motion.slides, @plan.parts) }
+  claim every motion in @motions {
+    keeps_to_marks(motion.slides, motion.clip.work, @plan.setup.mark_spacing)
+  }
   claim every motion in @motions { @plan.clips.has(motion.clip) }
   claim every skip in @skips { @plan.clips.has(skip.clip) }
   claim @stages.size == @plan.end() + 1
@@ -54,6 +58,10 @@ pub fn Rehearsal.new(plan: Plan) -> Rehearsal {
     invariant every motion in motions { motion.clip.start < minute }
     invariant every motion in motions {
       are_on_rails(motion.slides, plan.parts) and plan.clips.has(motion.clip)
+    }
+
+    invariant every motion in motions {
+      keeps_to_marks(motion.slides, motion.clip.work, plan.setup.mark_spacing)
     }
 
     invariant every skip in skips { plan.clips.has(skip.clip) }
@@ -266,6 +274,34 @@ pub spec fn balances(slides: [Slide], work: Work, rig: Rig, spacing: Spacing) ->
   meets_goal(slid(rig.parts, slides), rig.parts, rig.tilt, goal, spacing)
 }
 
+// Only a typed Slide may send a weight between two marks.
+pub spec fn keeps_to_marks(slides: [Slide], work: Work, spacing: Spacing) -> Bool {
+  work is :slide(_, _) or end_on_marks(slides, spacing)
+}
+
+// When a Balance clip ends, each weight is where it began, or on the mark that its slide names.
+// That's so whatever else is going on.
+pub proof fn leaves_weights_on_marks(rehearsal: Rehearsal, motion: Motion, at: Int) {
+  require rehearsal.motions.has(motion), motion.clip.work is :balance(_)
+  require 0 <= at < rehearsal.plan.parts.size
+
+  spec before = rehearsal.handover_at(motion.clip.start).parts[at]
+  spec after = rehearsal.handover_at(motion.clip.end()).parts[at]
+  claim if motion.slides.first_where(slide => slide.part == after.id) is some(slide) {
+    spot_of(after) == slide.to and is_mark(slide.to, rehearsal.plan.setup.mark_spacing)
+  } else {
+    after.position == before.position
+  }
+
+  finishes_each_motion(rehearsal, motion)
+  prove after.position == position_after(before, motion, motion.clip.end() * 60)
+  if motion.slides.find_where(slide => slide.part == after.id) is some(turn) {
+    spec slide = motion.slides[turn]
+    prove motion.spot(turn, motion.clip.end() * 60) == slide.to
+    prove is_on_rail(slide, rehearsal.plan.parts[at])
+  }
+}
+
 // In every second, and so at the job's start and end, each weight is on the rail that was entered.
 pub proof fn keeps_weights_on_their_rails(rehearsal: Rehearsal, second: Int) {
   claim every at, part in rehearsal.rig_at(second).parts {
@@ -368,6 +404,8 @@ pub fn Rehearsal.motion_of(self, id: ClipId) -> Motion? {
 
 pub fn Rehearsal.slides_of(self, id: ClipId) -> List<Slide> {
   claim are_on_rails(result, @plan.parts)
+  claim end_on_marks(result, @plan.setup.mark_spacing)
+    or any clip in @plan.clips { clip.id == id and clip.work is :slide(_, _) }
 
   @motion_of(id)?.slides else []
 }
@@ -440,6 +478,7 @@ fn Stage.begin_work(edit self, clips: [Clip], spacing: Spacing) -> (List<Motion>
     balances(first.slides, first.clip.work, @settled, spacing)
   }
 
+  claim every motion in result.0 { keeps_to_marks(motion.slides, motion.clip.work, spacing) }
   claim every skip in result.1 { clips.has(skip.clip) }
   claim every clip in clips { is_listed(clip, result.0, result.1) }
 
@@ -472,6 +511,7 @@ fn Stage.begin(edit self, clip: Clip, spacing: Spacing) -> Motion {
   claim result.clip == clip and @running == old @running + [result]
   claim @settled == old @settled and @is_sound()
   claim are_on_rails(result.slides, @settled.parts)
+    and keeps_to_marks(result.slides, clip.work, spacing)
   claim if (old @running).is_empty() { balances(result.slides, clip.work, @settled, spacing) }
 
   motion = Motion { clip, slides: slides_for(clip.work, @rig_at(clip.start * 60), spacing) }
@@ -483,6 +523,7 @@ fn slides_for(work: Work, rig: Rig, spacing: Spacing) -> List<Slide> {
   proved require have_own_ids(rig.parts) and rig.parts.size <= max_parts and is_ready_for(rig, work)
   claim can_slide(rig, result) and are_on_rails(result, rig.parts)
   claim are_slides_for(result, work) and balances(result, work, rig, spacing)
+  claim keeps_to_marks(result, work, spacing)
 
   match work {
     :balance(goal) => suggest(rig.parts, rig.tilt, goal, spacing)

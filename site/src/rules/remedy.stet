@@ -1,5 +1,5 @@
 // Looks for one clip that would make a job safer.
-import ./balance { Slide, are_on_rails }
+import ./balance { Slide, are_on_rails, end_on_marks }
 import ./clip { Minute, Work }
 import ./edits
 import ./plan { Plan }
@@ -15,6 +15,7 @@ const cures: List<Work> = balances + [:insert_pin]
 // and the job ends pinned out of balance, a Balance is tried at its end.
 pub fn find(plan: Plan, review: Review) -> Remedy? {
   claim if result is some(remedy) { are_on_rails(remedy.slides, plan.parts) }
+  claim if result is some(remedy) { end_on_marks(remedy.slides, plan.setup.mark_spacing) }
   claim if result is some(remedy) { helps(remedy, plan, review) }
 
   if review.findings.filter_map(finding => cause_of(finding, review)).first() is some(cause)
@@ -38,7 +39,9 @@ spec fn helps(remedy: Remedy, plan: Plan, review: Review) -> Bool {
 // A cure is offered only if a review of the whole job then has a lower tally, and no clip has
 // become impossible. Lower isn't enough by itself, since two overloads can join into a larger one.
 fn choose(works: [Work], start: Minute, plan: Plan, review: Review) -> Remedy? {
+  proved require every work in works { work is not :slide(_, _) }
   claim if result is some(remedy) { are_on_rails(remedy.slides, plan.parts) }
+  claim if result is some(remedy) { end_on_marks(remedy.slides, plan.setup.mark_spacing) }
   claim if result is some(remedy) { helps(remedy, plan, review) }
 
   before = tally(review)
