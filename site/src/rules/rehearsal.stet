@@ -232,6 +232,8 @@ pub proof fn hands_over_its_load(rehearsal: Rehearsal, minute: Int) {
 
   spec stage = rehearsal.stages[minute]
   begins_smoothly(stage, minute, before, after)
+
+  // The parts hang as they did, so they turn the tube as they did.
   same_weights_turn_alike(before.parts, after.parts, before.tilt)
 }
 
@@ -294,11 +296,9 @@ pub proof fn leaves_weights_on_marks(rehearsal: Rehearsal, motion: Motion, at: I
   }
 
   finishes_each_motion(rehearsal, motion)
-  prove after.position == position_after(before, motion, motion.clip.end() * 60)
   if motion.slides.find_where(slide => slide.part == after.id) is some(turn) {
     spec slide = motion.slides[turn]
     prove motion.spot(turn, motion.clip.end() * 60) == slide.to
-    prove is_on_rail(slide, rehearsal.plan.parts[at])
   }
 }
 

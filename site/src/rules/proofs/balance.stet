@@ -18,8 +18,9 @@ proof fn overshoots_by_half_at_most(spot: Int, rail: Rail, lean: Lean, spacing: 
   spec back = if spot > lean.from { spot - spacing } else { spot + spacing }
   if (left > 0) != (lean.excess > 0) and 2 * left.abs() > spacing * lean.step.abs() {
     prove is_mark(back, spacing)
+
+    // The weight passed it on the way, so it's on the rail.
     prove rail.low <= back <= rail.high
-    prove is_as_good(spot, back, lean)
   }
 }
 
@@ -41,11 +42,7 @@ proof fn stops_short_only_at_the_last_mark(spot: Int, rail: Rail, lean: Lean, sp
     (spot + 1).ceil_div(spacing) * spacing
   }
 
-  if 2 * left.abs() > spacing * lean.step.abs() {
-    prove is_mark(next, spacing)
-    prove lean.left_at(next).abs() < left.abs()
-    prove not (rail.low <= next <= rail.high)
-  }
+  if 2 * left.abs() > spacing * lean.step.abs() { prove lean.left_at(next).abs() < left.abs() }
 }
 
 // A later weight has less effect, so it can't overshoot by enough to give an earlier one more to

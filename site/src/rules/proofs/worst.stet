@@ -89,7 +89,6 @@ proof fn follows_its_drift(lever: Lever, light: Int, heavy: Int) {
   spec hoisted = (mass + heavy) * off / 1000 - (mass + light) * off / 1000
   shares_out(mass + light, mass + heavy, off)
   if 0 < off < 1000 and (0 < lever.measured_arm < lever.arm or lever.arm < lever.measured_arm < 0) {
-    prove span * lever.drift().abs() > 1000 * lever.arm.abs()
     outweighs_the_zigzag(span, hoisted, off, lever.arm, lever.measured_arm)
   }
 }
