@@ -36,6 +36,23 @@ test "so can one with the widest tolerances, whose slid weight is on the hoist a
   expect tab.texts(css(".reading :is(strong, b)")) == ["244,675,899 N·m", "235,359,600 N·m"]
 }
 
+test "so can one that balances the most and the heaviest weights all day, by wide marks" {
+  set_time_limit(120s)
+  works: List<Work> = [
+    :slide(0, 19_999), :balance(:this_tilt), :slide(0, -19_999), :balance(:every_tilt),
+  ]
+  var largest = plan_with(List.filled_by(120, at => (works[at % 4], at * 4, 4)))
+  largest.parts = List.filled_by(24, at => counterweight(at, 50_000.0, 20_000).slid_to(19_990))
+  largest.setup.mark_spacing = 499
+  tab = open_tab("/")
+  tab.store(:local, "telescope-job", json.encode(largest))
+  tab.type("Playhead", "28800")
+
+  // Twelve weights end at −19,960 mm and one at +19,461, and eleven stay at +19,990. That leaves
+  // 50,000 kg × 0.169 m × 9.80665.
+  expect tab.texts(css(".reading strong")) == ["82,867 N·m"]
+}
+
 test "clicking and typing at random never breaks the page" {
   set_time_limit(120s)
   tab = open_tab("/")
