@@ -43,6 +43,7 @@ Each part has a tolerance, **Give or take (kg)**, from 0 to less than its weight
 
 - **A Balance clip goes by the telescope as it starts.** It doesn't allow for work that overlaps it, so one that starts with a lift moves nothing. Any overload is flagged.
 - **Balancing for every tilt can add to the force at one tilt,** where two errors had canceled and the rails can cure only one. Any overload is flagged.
+- **A Balance clip chooses once for each weight,** and doesn't search every combination of marks. A second Balance can sometimes lessen what the first left.
 - **Collisions aren't checked.** Two instruments can share a mount, and two weights can pass through each other.
 - **A browser that's killed may lose its last edits,** up to a minute of them.
 - **A true weight counts in tenths of a kilogram,** and the hoist's share of it is rounded down to a tenth, just as if it had been entered.
@@ -81,7 +82,10 @@ These are proved for every job. An overload, an unsafe pull or an unsafe ending 
 | The sheet gives work only for a clip that the rehearsal did, and is handed the slides that were checked. | sheet.stet |
 | **Counterweights.** A suggested position is on that weight's rail, and the weight is on the telescope. | balance.stet |
 | Every weight is on its entered rail in every second. So are both ends of every slide that the sheet gives, whether suggested or typed in, and of those in a suggested fix. | rehearsal.stet, sheet.stet, remedy.stet |
-| Balancing for this tilt never makes the imbalance at that tilt worse. For each weight that has leverage there, what's left is at most half a millimeter's worth of it, or it's at the end of its rail that helps. | balance.stet |
+| **Marks.** When a Balance clip ends, each weight is where it began, or on the mark that its slide names, whatever else is going on. The Balance slides that the sheet is handed, and those in a suggested fix, all end on marks. | rehearsal.stet, sheet.stet, remedy.stet |
+| When a position is chosen for a weight, it stays put or goes to a mark that lessens the imbalance. No mark on its rail would leave less, or as much after a shorter slide. | balance.stet |
+| With marks every 1 mm, that position is the nearest millimeter that the rail allows, as it was before there were marks. | balance.stet |
+| Balancing for this tilt never makes the imbalance at that tilt worse. For each weight that has leverage there, what's left is at most half a spacing's worth of it, or its rail has no further mark in the direction that helps. | balance.stet |
 | Balancing for every tilt does the same both level and upright. At any tilt in between, what's left is no more than those two remainders together. | balance.stet |
 | **A suggested fix** leaves the number of problems that it says, counting those with the ending. It leaves fewer of the others, or as many of those and fewer with the ending. It overloads no motor, brake, pin or hoist that was within its limit all through the job, and adds nothing to the worst overload of one that wasn't. | remedy.stet |
 
@@ -98,6 +102,7 @@ These are proved for every job. An overload, an unsafe pull or an unsafe ending 
 ### Only tested
 
 - The turning force, against answers worked by hand and in floating point. The worst case is also compared with entering every true weight in turn.
+- The order in which a Balance chooses for its weights. In balance.tests, whole Balances are compared with trying every mark, and at 1 mm with the formula from before there were marks. The spacing plays no other part in a load or a problem.
 - Which figures a problem gives, and that it names the part that was found at its worst moment.
 - The sheet's words, including the order and times of a Balance clip's slides. In sheet.tests, a model crew that shares no code with the rehearsal follows them through generated jobs, and has to meet both peaks, and the holders and overloads of the motor, brake and pin that the page gives.
 - How a part's weight passes between the bolts, the hoist and the floor, and that the hoist holds one part at a time.
@@ -108,7 +113,7 @@ These are proved for every job. An overload, an unsafe pull or an unsafe ending 
 
 ### Checked as it runs
 
-Whenever a part or a job is made, changed or read from a file, each counterweight has to be on its rail, each tolerance less than its part's weight, and no two parts or clips may share an id.
+Whenever a part or a job is made, changed or read from a file, each counterweight has to be on its rail, each tolerance less than its part's weight, the marks' spacing from 1 to 500, and no two parts or clips may share an id.
 
 ## What it takes for granted
 
@@ -125,7 +130,7 @@ The brief leaves these open, so they're this page's choices. The sheet is a draf
 
 ## The code
 
-In site/src, rules/ has the model, with no vars or views, and rules/proofs/ has what the proofs about a rehearsal and the worst case rely on. job.stet and playback.stet hold the state, and views/ draws it.
+In site/src, rules/ has the model, with no vars or views, and rules/proofs/ has what the proofs about balancing, a rehearsal and the worst case rely on. job.stet and playback.stet hold the state, and views/ draws it.
 
 The page uses Stet's look, data_table, undo, uploads, icons, dialog, menus, tabs, toasts, tooltips and shortcuts, and sortable's dragging helper. It leaves out three parts that might have fitted:
 
