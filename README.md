@@ -35,14 +35,14 @@ Each part has a tolerance, **Give or take (kg)**, from 0 to less than its weight
 - **The worst case** is the largest load that any true weights give at a moment. It's found separately for the turning force and the hoist. Every check against a limit goes by it, as do the gauges, the overload colors and the suggested fixes.
 - **The starting balance was measured** says that the telescope as it starts has exactly its entered turning force, at every tilt. A part's error then counts only for what has changed since. It doesn't affect the hoist.
 - **A problem** gives the load as entered too, if that figure differs at its worst moment. One about turning force then names the part to weigh, whose tolerance adds most there. On a tie, that's the first in the list.
-- **A Balance clip** and "Where the weight is" go by the entered weights.
+- **A Balance clip** and "Where the weight is" go by the entered weights. So the counterweights go to the same places whatever the true weights turn out to be.
 - **If any part has a tolerance,** the playhead, the chart and the sheet give both figures. With the box on too, the sheet tells the crew to confirm the starting balance. A Take weight step gives the range that the hoist's share could be in.
 - **The playhead** says "In balance as entered" where the entered turning force is 0 and the worst case isn't.
 
 ## Limits
 
 - **A Balance clip goes by the telescope as it starts.** It doesn't allow for work that overlaps it, so one that starts with a lift moves nothing. Any overload is flagged.
-- **Balancing for every tilt can add to the force at one tilt,** where two errors had canceled and the rails can cure only one. Any overload is flagged.
+- **Balancing for every tilt can add to the force at one tilt,** where two errors had canceled, and the rails and their marks let it cure only one. Any overload is flagged.
 - **A Balance clip chooses once for each weight,** and doesn't search every combination of marks. A second Balance can sometimes lessen what the first left.
 - **Collisions aren't checked.** Two instruments can share a mount, and two weights can pass through each other.
 - **A browser that's killed may lose its last edits,** up to a minute of them.
@@ -52,59 +52,60 @@ Each part has a tolerance, **Give or take (kg)**, from 0 to less than its weight
 
 ## The rules
 
-A *handover* is the instant that opens a minute, when the clips that end there are done and the next haven't begun. The job's starting state is one. Between two tilts that touch, it's the only time that the brake has the tube. A minute's last second shows all work as it is when that minute ends.
+The page plays a job through, and checks it once a second and at each *handover*. That's the instant that opens a minute, when the clips that end there are done and the next haven't begun. The job's starting state is one. Between two tilts that touch, it's the only time that the brake has the tube.
 
-These are proved for every job. An overload, an unsafe pull or an unsafe ending is one in the worst case, and balancing goes by the entered weights. The files are in site/src/rules, apart from sheet.stet.
+These rules are proved for every job, as far as "Where the proofs stop" says. Problems go by the worst case, and balancing goes by the entered weights. The files are in site/src/rules, apart from sheet.stet.
 
 | Rule | Where |
 |-|-|
 | **Weight.** Each part is on the telescope, on the hoist, shared between them or set down. Its shares are never negative and add up to its whole weight, and the totals add up too. | part.stet, torque.stet |
 | In every second, the job has just the parts that were entered, with their entered weights and rails. | rehearsal.stet |
-| No part is unbolted unless the hoist's share of it is already at least 80%. | rehearsal.stet |
-| **The worst case.** At any moment, no true weights within the tolerances give a larger turning force or hoist load, with the box on or off. For each of the two, some true weights give exactly that much. | worst.stet |
-| With every tolerance at 0, the worst case is the load as entered, with the box on or off. | worst.stet |
-| Whatever the true weights are within their tolerances, a job with no problems listed overloads nothing in any second or at any handover, and the brake can hold it during each pull and at the end. | review.stet |
-| Widening tolerances never lowers the worst case of any second, and never changes where a weight is sent. | review.stet |
-| The part that's found to weigh is the first of those whose tolerance adds most to the worst turning force. | worst.stet |
+| No part is unbolted unless the hoist already holds at least 80% of it. | rehearsal.stet |
+| **A job with no problems** overloads nothing at its start, in any second or at any handover. The brake can hold it whenever the pin is pulled, and at the end. That's so for any true weights within the tolerances. | review.stet |
+| It leaves no clip out, and ends with nothing on the hoist. | review.stet |
+| **The worst case.** At any moment, no true weights within the tolerances give a larger turning force, and some give exactly that much. The same goes for the hoist's load. | worst.stet |
+| With every tolerance at 0, the worst case is the load as entered, whether or not the starting balance was measured. | worst.stet |
+| Widening a tolerance never lowers the worst case of any second, and never changes where a clip sends a weight. | review.stet |
+| The part to weigh is the one whose tolerance adds most to the worst turning force, or the first of them on a tie. | worst.stet |
 | **Problems.** Pulling the pin is flagged if the imbalance exceeds the brake's limit in any second of the pull, or as it ends. A safe pull isn't flagged. | review.stet |
-| The overloads listed for the motor, the brake, the pin and the hoist each cover just the seconds in which that one is over its own limit. A handover counts with the second that it opens. | review.stet |
-| A minute's last second has the turning force of the handover after it, both as entered and at worst. So the motor or the brake is checked up to the instant that it lets go. | rehearsal.stet, review.stet |
-| A job with no problems listed overloads nothing at its start, in any second or at any handover, and leaves no clip out. | review.stet |
-| **Endings.** Ending pinned with more imbalance than the brake's limit is a problem, and so is each part that's left hooked to the hoist. They're listed at the job's last moment, and only when they're true. | review.stet |
-| A job with no problems listed ends with nothing on the hoist, and with an imbalance that the brake alone can hold. | review.stet |
-| The readings behind the chart, the problems and the sheet are those of this job's rehearsal. A problem's worst second has the largest worst case of its seconds. | review.stet |
+| The motor, the brake, the pin and the hoist are each listed as overloaded for just the seconds in which they're over their own limit. A handover counts with the second that it opens. | review.stet |
+| The motor or the brake is checked up to the instant that it lets go, since a minute's last second has the same turning force as the handover after it. | rehearsal.stet, review.stet |
+| Ending pinned with more imbalance than the brake's limit is a problem, and so is each part that's left hooked to the hoist. They're listed at the job's last moment, and only when they're true. | review.stet |
+| The loads behind the chart, the problems and the sheet come from playing this very job through. A problem's worst moment is the second in which its load is largest. | review.stet |
 | A turning force, rounded for display, is over a limit exactly when the unrounded one is. | units.stet |
 | **What holds the tube.** The motor has it during a tilt. The pin has it while it's fully home and isn't being inserted or pulled. The brake has it at all other times. | rehearsal.stet |
 | The tube never moves unless the motor has it, the pin is right out and nothing is hooked to the hoist. | rehearsal.stet |
-| **Motion.** A tilt, a slide or the pin goes at an even pace, and is complete for its clip's last second. Nothing moves unless a clip is moving it. | rehearsal.stet, clip.stet |
+| **Motion.** A tilt, a slide or the pin goes at an even pace, in small steps, and is complete for its clip's last second. Nothing moves unless a clip is moving it. | rehearsal.stet, clip.stet |
 | Two weights never move in the same second. A Balance clip's weights take turns, in the order of the parts list, and get equal parts of its time to within a second. | rehearsal.stet, rig.stet |
-| The moment when one weight has arrived and the next hasn't begun is one of the seconds that are checked, however short the clip. | rehearsal.stet |
-| The sheet gives work only for a clip that the rehearsal did, and is handed the slides that were checked. | sheet.stet |
-| **Counterweights.** A suggested position is on that weight's rail, and the weight is on the telescope. | balance.stet |
-| Every weight is on its entered rail in every second. So are both ends of every slide that the sheet gives, whether suggested or typed in, and of those in a suggested fix. | rehearsal.stet, sheet.stet, remedy.stet |
-| **Marks.** When a Balance clip ends, each weight is where it began, or on the mark that its slide names, whatever else is going on. The Balance slides that the sheet is handed, and those in a suggested fix, all end on marks. | rehearsal.stet, sheet.stet, remedy.stet |
-| When a position is chosen for a weight, it stays put or goes to a mark that lessens the imbalance. No mark on its rail would leave less, or as much after a shorter slide. | balance.stet |
-| With marks every 1 mm, that position is the nearest millimeter that the rail allows, as it was before there were marks. | balance.stet |
-| Balancing for this tilt never makes the imbalance at that tilt worse. For each weight that has leverage there, what's left is at most half a spacing's worth of it, or its rail has no further mark in the direction that helps. | balance.stet |
-| Balancing for every tilt does the same both level and upright. At any tilt in between, what's left is no more than those two remainders together. | balance.stet |
-| **A suggested fix** leaves the number of problems that it says, counting those with the ending. It leaves fewer of the others, or as many of those and fewer with the ending. It overloads no motor, brake, pin or hoist that was within its limit all through the job, and adds nothing to the worst overload of one that wasn't. | remedy.stet |
+| The moment when one weight has arrived and the next hasn't begun is always checked, however short the clip. | rehearsal.stet |
+| **The sheet** gives no work for a clip that was left out, and its steps are written from the slides that were checked. | sheet.stet |
+| **Rails.** A Balance moves only a weight that's on the telescope, and never past an end of its rail. | balance.stet |
+| Every weight is on its entered rail in every second. So are both ends of every slide on the sheet, whether worked out or typed in, and of those in a suggested fix. | rehearsal.stet, sheet.stet, remedy.stet |
+| **Marks.** When a Balance clip ends, each weight is where it began, or on the mark that it was sent to, whatever else is going on. On the sheet and in a suggested fix, a Balance's slides all end on marks. | rehearsal.stet, sheet.stet, remedy.stet |
+| A Balance chooses for one weight at a time, given its choices so far. It picks the mark that leaves the least imbalance, with the shorter slide on a tie. The weight stays put if no mark would lessen the imbalance. | balance.stet |
+| With marks every 1 mm, that's the nearest millimeter that the rail allows, as it was before there were marks. | balance.stet |
+| **Balancing for this tilt** ends with no more imbalance at that tilt than it began with. For each weight that has leverage there, what's left is at most the effect of sliding it half a spacing, or its rail has no further mark in the direction that helps. | balance.stet |
+| **Balancing for every tilt** does the same for a level tube and for an upright one. At a tilt in between, it leaves no more than those two remainders together, which can be more than it began with. | balance.stet |
+| **A suggested fix** leaves as many problems as it says. Not counting problems with the job's ending, it leaves fewer than there were. Or it leaves just as many, and fewer with the ending. | remedy.stet |
+| It doesn't overload a motor, brake, pin or hoist that was within its limit all through the job. If one was overloaded, its largest overload gets no larger. | remedy.stet |
 
 ### Where the proofs stop
 
-- They take the formula for the turning force as given, apart from its leverage when level and upright.
-- They cover whole seconds and handovers, and not the time in between. A peak partway through a tilt can fall between two readings, and so read low: 9,807 for 9,810 N·m in a one-minute tilt through 90°. Most cover only calls that return, and don't rule out a panic.
-- A Balance clip is proved to meet its goal for the telescope that it starts on, if nothing else is going on in its first minute. That's once all of its slides are made. Between them the force can be larger, and the review flags any overload.
-- The true weights are put through the job as it was planned, so a Balance clip's destinations stay those of the entered weights.
-- They stop at values. No claim says what's drawn, or how a number or an instruction is worded.
-- A suggested fix may move an overload to another step. Balancing for a missing camera unbalances the tube once it's back, and the page then lists that.
-- A page that left every clip out and flagged it, or that never suggested a fix, would keep these rules.
+- **The formula for the turning force** is taken as given, apart from its leverage when level and upright.
+- **A measured starting balance** is taken on trust. If the real telescope doesn't start that way, its turning force can be more than the worst case.
+- **The loads are those of work done in small steps:** thousandths of a movement, whole millimeters, and tenths of a degree or a kilogram. While a slide keeps pace with a lift, the force can read a few N·m off. Near a limit, that can list one overload as many, or flag a job that's just within it.
+- **The time between two seconds** isn't checked. A peak partway through a tilt can read low: 9,807 for 9,810 N·m in a one-minute tilt through 90°.
+- **How well a Balance clip balances** is proved for the telescope that it starts on, if nothing else is going on in its first minute, and only once all of its slides are made. They aren't made in the order that they were chosen, so one of them can add to the force. Any overload is flagged.
+- **A suggested fix isn't proved to make every step safer.** It can leave the job ending pinned out of balance, or move an overload to a step that was safe. Balancing for a missing camera unbalances the tube once it's back, for instance. The page then lists those.
+- **Nothing is proved about what's drawn,** or how a number or an instruction is worded. Most of the proofs don't rule out the page stopping with an error.
+- **A page that did too little would keep these rules,** such as one that flagged every clip as impossible, or never suggested a fix.
 
 ### Only tested
 
 - The turning force, against answers worked by hand and in floating point. The worst case is also compared with entering every true weight in turn.
 - The order in which a Balance chooses for its weights. In balance.tests, whole Balances are compared with trying every mark, and at 1 mm with the formula from before there were marks. The spacing plays no other part in a load or a problem.
 - Which figures a problem gives, and that it names the part that was found at its worst moment.
-- The sheet's words, including the order and times of a Balance clip's slides. In sheet.tests, a model crew that shares no code with the rehearsal follows them through generated jobs, and has to meet both peaks, and the holders and overloads of the motor, brake and pin that the page gives.
+- The sheet's words, including the order and times of a Balance clip's slides. In sheet.tests, a model crew that shares no code with the page's own check follows them through generated jobs, and has to meet both peaks, and the holders and overloads of the motor, brake and pin that the page gives.
 - How a part's weight passes between the bolts, the hoist and the floor, and that the hoist holds one part at a time.
 - That a clip is left out just when it can't be done, against a model in rehearsal.tests. The reason that's given is tested by examples.
 - That a fix is found, and that it makes the slides that it names and leaves no more clips out. It's looked for ahead of the first overload of the motor, brake or pin. If nothing is overloaded, the hoist included, and the job ends pinned out of balance, a Balance is tried at its end. A fix that only mends the ending is offered last.
@@ -130,7 +131,7 @@ The brief leaves these open, so they're this page's choices. The sheet is a draf
 
 ## The code
 
-In site/src, rules/ has the model, with no vars or views, and rules/proofs/ has what the proofs about balancing, a rehearsal and the worst case rely on. job.stet and playback.stet hold the state, and views/ draws it.
+In site/src, rules/ has the model, with no vars or views, and rules/proofs/ has what the proofs about balancing, playing a job through (a *rehearsal*) and the worst case rely on. job.stet and playback.stet hold the state, and views/ draws it.
 
 The page uses Stet's look, data_table, undo, uploads, icons, dialog, menus, tabs, toasts, tooltips and shortcuts, and sortable's dragging helper. It leaves out three parts that might have fitted:
 
