@@ -44,3 +44,46 @@ README.md or a claim names each of these gaps. I tried them, and they could hurt
 5. **A killed browser can bring back an older limit without saying so.** I lowered the brake limit from 800 to 500, and killed Chromium two seconds later. The job came back with 800.
 6. **A peak between two seconds can be missed.** Take 1,000 kg at +26 along and −1,000 across, tilted from 0° to 90° in one minute, with a motor limit of 9,807 and a brake limit of 20,000. It reads "No problems found", and its true peak is 9,810 N·m. That matters only with no margin in the limit.
 7. **One kind of overload can't be seen under the playhead.** In New job, start Main weight at +700 and add a Tilt to 30° at minute 0. Clicking "Brake overloaded 0:00" shows the motor overloaded, and the brake at "0 of 800 N·m". The problem itself is listed rightly.
+
+## 2027-01-09, second review, at 9b8336a
+
+### What was tried
+
+The review above went through the loads, so this one went through the editing. All of it was on the built page, in Chromium. The code hasn't changed since, so the three bugs above are still open.
+
+- Some 5,500 random clicks, drags, entries and shortcuts. Nothing stopped with an error, and at each check a fresh tab had the same clips and problems.
+- Leaving a field half typed, Ctrl+Z in and out of fields, held keys, double clicks, the mouse wheel, and changing a part's kind while it has clips.
+- A timeline that scrolls, touch on a phone's screen, and names in Hebrew, Arabic and HTML.
+- Files with a byte order mark, another encoding, a repeated or misspelled key, two jobs, or one job inside another. An older job in storage, a damaged one, blocked storage, and going Back to a page after another tab's edit.
+- No parts, 24 of the heaviest at full reach, and a slid weight that's shared with the hoist for over seven hours. The slowest of the shared jobs opened in under 2 s.
+
+I found no wrong load, and no missed overload.
+
+### Bugs, worst first
+
+**1. Ctrl+Z in a field can put a number that nobody entered on the sheet.**
+
+- Input: in New job, add a Slide and choose Trim weight. In "To (mm)", delete the 0 with Backspace, type `+30`, and press Enter or Tab. Press Ctrl+Z, and click Job sheet.
+- Right answer: the slide goes back to 0, since Help gives Ctrl+Z as Undo. At the least, it stays at +30.
+- What it did: the field became `300`, and leaving it saved that. The sheet reads "Slide Trim weight from −100 mm to +300 mm", under "No problems were found". The loads are checked for +300, but nothing says that the entry changed.
+- The marks go the same way. In the opening example, delete the 1 in "Rail marks every (mm)", type `50` and press Enter. Click the Undo button, click the field, and press Ctrl+Z. The sheet then says "Rail marks are every 11 mm", and a crew has no such marks.
+
+**2. A replaced job can be lost in a single tab too, while the promise to bring it back still stands.** This is the promise of bug 3 above, broken another way.
+
+- Input: take "Balance at minute 32", and choose Examples, New job, Replace. Click the brake's limit, and hold the Up arrow until it goes from 800 to 1,000. Then press Undo as often as it will go.
+- Right answer: the dialog said "Undo can bring it back until you leave this page". So the job should come back, or the dialog should say how far Undo goes. README.md gives no limit either.
+- What it did: Undo stops after 200 steps, at the empty New job, and the old job is gone. Stopping at 999 leaves it within reach.
+
+**3. A clip is dropped in the wrong place if the timeline scrolls during the drag.**
+
+- Input: at 1280×800, take "Balance at minute 32", set the last Tilt's Start to 100, and scroll the timeline back to its start. Drag Pull pin one minute to the right. Still holding it, scroll 60 minutes to the right with the wheel or trackpad, and let go with the pointer over minute 97.
+- Right answer: the clip stays under the pointer, and lands at about minute 97.
+- What it did: the clip scrolled out of sight, and landed at minute 37. Holding a clip at the window's edge doesn't scroll either, so no drag can go further than one screen.
+
+### For the owner to decide
+
+1. **A clear job can leave a tube that's dangerous to tilt, and the sheet doesn't say so.** The ending is checked only at the last tilt, as its ticket asked. Open "Take the camera off while upright", and delete its Tilt. The sheet finds no problems, and ends unpinned with "0 N·m on the brake". Whoever next tilts it to 81° overloads the motor, and at level it has 2,648 N·m for a brake of 800. Should the sheet give the ending's force at other tilts?
+2. **A suggested fix can make that worse, and doesn't say that it's for one tilt only.** In New job, start at 70°, put Spectrograph at −1,400 across, and add Insert pin, Lift up, Bolt on and Release. The page offers "Balance at minute 15", with "That clears every problem". It sends Main weight to +87 mm, which raises the force at level from 1,707 to 3,638 N·m. The clip that it adds is marked "this tilt", but neither the offer nor the sheet is.
+3. **A clear sheet can rest on two crews keeping exactly in step.** "Rebalance during the lift, with no pin" gives every peak as 0 N·m, and says only "Keep pace with step 2". If the slide takes 6 minutes and not 4, the brake gets 886 N·m, and if it starts 2 minutes late, 1,324. Should the sheet say what happens if one falls behind?
+4. **Two timelines that look the same can get different verdicts.** Take New job with Main weight at +1,300, a Balance and a Take weight (Main weight, 10%) both at minute 0, and a Release at minute 4. If the Take weight comes first in the job's file, there are no problems. If the Balance does, two clips can't be done. The timeline doesn't show that order, and can't change it.
+5. **A misspelled key in a file is dropped without a word.** Save the mended swap, and change Spectrograph's `"tolerance": 0.0` to `"tolerence": 60.0`. It opens with no tolerance and "No problems found". That matters only if files are written by hand or by another program.
