@@ -3,7 +3,11 @@ import json
 import test_tabs { BrowserTab, css, open_tab }
 import ../examples { Example }
 import ../rules/clip { Work }
+import ../rules/fixtures { Few, Pick, lopsided_plan, with_tolerances }
+import ../rules/part { Part, Position }
 import ../rules/plan { Plan }
+import ../rules/review { Review }
+import ../rules/units { Degrees, Limit }
 import ./jobs { camera, mended_swap, spectrograph, with_clip }
 
 with test_tabs
@@ -104,4 +108,60 @@ test "a pinned tube has the caution too, which doesn't change the fix that's sug
   tab.click("Balance at minute 15")
   expect tab.is_visible("No problems found")
   expect_parked(tab, "3,638 N·m at 0°", both_limits)
+}
+
+// The worst force on parts that are each on the telescope or the floor, in floating point.
+fn felt_force(plan: Plan, left: [Part], degrees: Int) -> F64 {
+  var force = 0.0, doubt = 0.0
+  for at, start in plan.parts {
+    now = if left[at].place == :set_down { 0.0 } else { per_tenth(left[at].position, degrees) }
+    was_measured = plan.setup.is_start_measured and start.place != :set_down
+    measured = if was_measured { per_tenth(start.position, degrees) } else { 0.0 }
+    force += F64(start.mass.units) * now
+    doubt += F64(start.tolerance.units) * (now - measured).abs()
+  }
+
+  force.abs() + doubt
+}
+
+fn per_tenth(position: Position, degrees: Int) -> F64 {
+  angle = F64(degrees).to_radians()
+  9.80665 * (F64(position.along) * angle.cos() - F64(position.across) * angle.sin()) / 1e4
+}
+
+// The page has gravity's pull at each tilt to six figures.
+const slack = 0.01
+
+test "whoever next tilts the telescope has been told of its largest force, and each limit it passes" (
+  picks: List<(Pick, Few, Few)>,
+  start: (Degrees, Bool, Bool),
+  widths: [Few; 5],
+  strengths: (Few, Few),
+) {
+  set_time_limit(120s)
+  var plan = with_tolerances(lopsided_plan(picks, start.0, start.1), widths, start.2)
+  limits: List<Limit> = [100, 700, 1100, 5000]
+  (plan.setup.limits.motor, plan.setup.limits.brake) = (limits[strengths.0], limits[strengths.1])
+  left = Review(plan).rehearsal.rig_at(plan.end() * 60).parts
+  tab = open_job(plan)
+  caution = tab.texts(css(".tilt-caution")).join(" ")
+  tab.click("Job sheet")
+  expect tab.texts(css(".tilt-caution")).join(" ") == caution
+  if left.any(part => part.is_hooked()) {
+    expect tab.count(css(".tilt-caution, .any-tilt")) == 0
+    return
+  }
+
+  felt = List.filled_by(91, degrees => felt_force(plan, left, degrees))
+  largest = felt.max() else panic("there are 91 tilts")
+  for (holder, limit) in [("motor", limits[strengths.0]), ("brake", limits[strengths.1])] {
+    is_named = caution.contains(holder)
+    expect if is_named { largest > F64(limit) - slack } else { largest < F64(limit) + slack }
+  }
+
+  figure = tab.texts(css(".any-tilt")).join(" ").replace(",", "").replace("°", "")
+  [force, degrees] =
+    figure.words().list().filter_map(word => word.to_int()) else panic("the sheet gives no figure")
+  expect largest - slack < F64(force) < largest + 1.0 + slack
+  expect felt[degrees] > largest - slack
 }
