@@ -19,6 +19,15 @@ It opens on a camera swap with a mistake in it. Press **Play** to watch it go wr
 
 The job is kept in the browser. **Save** and **Open** move it to and from a file.
 
+## The telescope as it's left
+
+A job can end safely at its own tilt, and still leave a tube that's dangerous to move.
+
+- **Under "At the end",** the sheet gives the largest turning force that the telescope has at any whole degree from 0 to 90, in the worst case. It gives that tilt too, the lowest on a tie. Forces are compared before they're rounded.
+- **A caution** gives the force, the tilt and each limit that it exceeds, if it's over the motor's or the brake's. It shows with the verdict, on the Plan screen and atop the sheet, whether or not the pin is in.
+- **The caution isn't a problem,** since a tube may be parked that way on purpose. It isn't counted, and doesn't change which fix is suggested.
+- **A job that ends with a part hooked to the hoist** gets neither the figure nor the caution.
+
 ## Rail marks
 
 Crews set a counterweight by painted marks, so the page does the rounding. **Rail marks every (mm)** is a whole number from 1 to 500, and is 1 at first and in older jobs. The marks are at whole multiples of it, measured from the tilt axis. The sheet gives the spacing if it's over 1.
@@ -63,6 +72,8 @@ These rules are proved for every job, as far as "Where the proofs stop" says. Pr
 | No part is unbolted unless the hoist already holds at least 80% of it. | rehearsal.stet |
 | **A job with no problems** overloads nothing at its start, in any second or at any handover. The brake can hold it whenever the pin is pulled, and at the end. That's so for any true weights within the tolerances. | review.stet |
 | It leaves no clip out, and ends with nothing on the hoist. | review.stet |
+| **As it's left.** The largest force is the largest worst case at any whole degree, and its tilt is the lowest that has it. The motor and the brake are each named just when it's over their own limit. It's left out just when a part is hooked to the hoist. | parking.stet |
+| If a job ends with nothing on the hoist, and neither is named, the motor and the brake can each hold the telescope at every whole degree. That's so for any true weights within the tolerances. | parking.stet |
 | **The worst case.** At any moment, no true weights within the tolerances give a larger turning force, and some give exactly that much. The same goes for the hoist's load. | worst.stet |
 | With every tolerance at 0, the worst case is the load as entered, whether or not the starting balance was measured. | worst.stet |
 | Widening a tolerance never lowers the worst case of any second, and never changes where a clip sends a weight. | review.stet |
@@ -95,6 +106,7 @@ These rules are proved for every job, as far as "Where the proofs stop" says. Pr
 - **A measured starting balance** is taken on trust. If the real telescope doesn't start that way, its turning force can be more than the worst case.
 - **The loads are those of work done in small steps:** thousandths of a movement, whole millimeters, and tenths of a degree or a kilogram. While a slide keeps pace with a lift, the force can read a few N·m off. Near a limit, that can list one overload as many, or flag a job that's just within it.
 - **The time between two seconds** isn't checked. A peak partway through a tilt can read low: 9,807 for 9,810 N·m in a one-minute tilt through 90°.
+- **The tilts between two whole degrees** aren't checked for the telescope as it's left. Its true peak can be up to 0.004% more than the figure.
 - **How well a Balance clip balances** is proved for the telescope that it starts on, if nothing else is going on in its first minute, and only once all of its slides are made. They aren't made in the order that they were chosen, so one of them can add to the force. Any overload is flagged.
 - **A suggested fix isn't proved to make every step safer.** It can leave the job ending pinned out of balance, or move an overload to a step that was safe. Balancing for a missing camera unbalances the tube once it's back, for instance. The page then lists those.
 - **Nothing is proved about what's drawn,** or how a number or an instruction is worded. Most of the proofs don't rule out the page stopping with an error.
@@ -104,6 +116,7 @@ These rules are proved for every job, as far as "Where the proofs stop" says. Pr
 
 - The turning force, against answers worked by hand and in floating point. The worst case is also compared with entering every true weight in turn.
 - The order in which a Balance chooses for its weights. In balance.tests, whole Balances are compared with trying every mark, and at 1 mm with the formula from before there were marks. The spacing plays no other part in a load or a problem.
+- That both screens show a caution just when the motor or the brake is named, and that the sheet gives the figure. In views/parking.tests, they're compared with a floating-point model for generated jobs.
 - Which figures a problem gives, and that it names the part that was found at its worst moment.
 - The sheet's words, including the order and times of a Balance clip's slides. In sheet.tests, a model crew that shares no code with the page's own check follows them through generated jobs, and has to meet both peaks, and the holders and overloads of the motor, brake and pin that the page gives.
 - How a part's weight passes between the bolts, the hoist and the floor, and that the hoist holds one part at a time.

@@ -59,6 +59,9 @@
   text-transform: uppercase;
 }
 
+.tilt-caution { margin: 0; color: var(--warning); font-size: 0.8125rem; line-height: 1.35 }
+.paper .tilt-caution { margin: -10px 0 18px; padding: 10px 14px; border-left: 4px solid; background: var(--warning-soft); font: inherit }
+
 .track-name {
   position: sticky;
   left: 0;

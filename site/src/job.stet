@@ -5,6 +5,7 @@ import extra/undo
 import ./examples { Example }
 import ./rules/clip { ClipId }
 import ./rules/edits { Nudge }
+import ./rules/parking
 import ./rules/plan { Plan }
 import ./rules/review { Review }
 
@@ -30,6 +31,7 @@ pub live plan = if @dragged is some(nudge) {
 }
 
 pub live review = Review(@plan)
+pub live parked = parking.as_left(@review)
 pub live selected = if @selected_id is some(id) { @plan.clip(id) } else { none }
 pub live can_undo = @history.can_undo()
 pub live can_redo = @history.can_redo()

@@ -3,6 +3,7 @@ import unicode
 import ./figures
 import ./rules/balance { Slide }
 import ./rules/clip { ClipId, Work }
+import ./rules/parking { Parked }
 import ./rules/part { Part, PartId }
 import ./rules/plan { Plan }
 import ./rules/review { Finding, Review }
@@ -109,6 +110,17 @@ pub fn holding(plan: Plan, rig: Rig) -> Text {
   entered = "{figures.force(force.entered)} on the {rig.holder.name}"
   if not plan.has_tolerances() { return entered }
   "{entered} as entered, and {figures.force(force.worst())} at worst"
+}
+
+pub fn largest_force(parked: Parked) -> Text { "{figures.force(parked.torque)} at {parked.tilt}°" }
+
+// It's none if the motor and the brake can each hold the tube at any tilt.
+pub fn caution(plan: Plan, parked: Parked) -> Text? {
+  if parked.too_weak.is_empty() { return none }
+  limits = parked.too_weak.map(
+    holder => "the {holder.name}'s limit of {figures.limit(plan.setup.limits.for_holder(holder))}"
+  )
+  "as it's left, the tube would have up to {largest_force(parked)}. That's over {limits.join(" and ")}."
 }
 
 pub fn destinations(plan: Plan, slides: [Slide]) -> Text {

@@ -3,11 +3,13 @@ import icons { Icon }
 import extra/data_table
 import ../figures
 import ../job
+import ../rules/parking { Parked }
 import ../rules/part { Part }
 import ../rules/plan { max_clips }
 import ../rules/rig { Rig }
 import ../sheet { Step }
 import ../words
+import ./tilt_caution { TiltCaution }
 
 pub view JobSheet() {
   live rehearsal = job.review.rehearsal
@@ -18,10 +20,15 @@ pub view JobSheet() {
       <button class="primary" on.click={Window.print()}><Icon name={icons.printer}/>"Print"</button>
     </header>
     <Verdict/>
+    <TiltCaution/>
     <div class="facts">
       <LimitList/>
       <State title="At the start" rig={job.plan.first_rig()}/>
-      <State title="At the end" rig={@rehearsal.rig_at(@rehearsal.last_second())}/>
+      <State
+        title="At the end"
+        rig={@rehearsal.rig_at(@rehearsal.last_second())}
+        parked={job.parked}
+      />
     </div>
     if job.plan.has_tolerances() { <Allowances/> }
     if job.plan.setup.mark_spacing > 1 {
@@ -79,7 +86,7 @@ view LimitList() {
   </section>
 }
 
-view State(title: Str, rig: Rig) {
+view State(title: Str, rig: Rig, parked: Parked? = none) {
   <section>
     <h3>{title}</h3>
     <p>"Tilted {figures.angle(rig.tilt)}, with {words.holding(job.plan, rig)}"</p>
@@ -88,6 +95,9 @@ view State(title: Str, rig: Rig) {
       if part.role == :structure and part.place == :on_telescope and tolerance == 0 { continue }
       name = words.part_name(job.plan, part.id)
       <p>"{name} ({figures.give_or_take(part.mass.units, tolerance)}): {whereabouts(part)}"</p>
+    }
+    if parked is some(left) {
+      <p class="any-tilt">"Largest force at any tilt: {words.largest_force(left)}"</p>
     }
   </section>
 }

@@ -39,6 +39,7 @@ test "the sheet gives each step in order, with its holder, its peak and the weig
     "Spectrograph (120 kg): on the telescope",
     "Main weight (150 kg): +760 mm along",
     "Trim weight (60 kg): −220 mm across",
+    "Largest force at any tilt: 0 N·m at 0°",
   ]
 }
 
@@ -105,7 +106,7 @@ test "every part has a name of its own, which is the same on every screen" (name
 
   tab = sheet_for(plan)
   listed =
-    tab.texts(css(".facts section:last-child p"))[1..].map(line => copy line.cut_text(" (").0)
+    tab.texts(css(".facts section:last-child p"))[1..5].map(line => copy line.cut_text(" (").0)
   expect Set.of(listed.map(name => name.lower_ascii())).size == 4
   tab.click("Plan")
   expect tab.texts(css(".part text")) == listed

@@ -33,7 +33,7 @@ fn column(tab: BrowserTab, number: Int) -> List<Text> {
 
 fn ending(tab: BrowserTab) -> List<Text> {
   tab.click("Job sheet")
-  tab.texts(css(".facts section:last-child p"))
+  tab.texts(css(".facts section:last-child p:not(.any-tilt)"))
 }
 
 const clear: List<Text> = ["No problems found"]

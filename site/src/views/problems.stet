@@ -7,6 +7,7 @@ import ../playback
 import ../rules/remedy { Remedy }
 import ../rules/review { Finding }
 import ../words
+import ./tilt_caution { TiltCaution }
 
 pub view Problems() {
   live findings = job.review.findings
@@ -23,6 +24,7 @@ pub view Problems() {
         {@findings.size.with_noun("problem", "problems")}
       }
     </p>
+    <TiltCaution/>
     if @findings.is_empty() {
       <p class="muted">
         "Every second of the job is within the limits that you entered for the motor, brake, pin and hoist."
