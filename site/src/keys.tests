@@ -36,3 +36,53 @@ test "Ctrl+Z after the Undo button leaves the marks as they were" {
   tab.click("Redo")
   expect tab.texts(css(".marks b")) == ["Rail marks are every 50 mm,"]
 }
+
+// The ways in which the page comes to write over what was typed in a field.
+type Rewrite = respelled | refused | undone
+
+test "in every field, the keys for Undo and Redo only bring back a value that was there before" {
+  set_time_limit(120s)
+  tab = open_tab("/")
+  for control in ["Add to Weights", "Add Slide"] { tab.click(control) }
+  tab.click(
+    each(
+      "Parts and limits",
+      "Slide: Main weight, minute 0 to 3",
+      "Tilt: to 0°, minute 3 to 7",
+      "Take weight: Camera, minute 9 to 13",
+    )
+  )
+  rewrite = each(Rewrite.all)
+  fields = tab.texts(css("label:has(input:not([type=checkbox], [type=file]))"))
+  expect fields.size >= 3
+  for at, field in fields {
+    // It's entered twice, so that Undo has only this field's changes to take back.
+    entries: List<Text> = if field.contains("(mm)") { ["120", "345"] } else { ["12", "45"] }
+    var held = List<(Text, Text?)>()
+    for entry in entries {
+      held.push((tab.value(field), tab.stored(:local, "telescope-job")))
+      retype(tab, field, if rewrite == :respelled { "0{entry}" } else { entry })
+      tab.press("enter")
+    }
+
+    held.push((tab.value(field), tab.stored(:local, "telescope-job")))
+    if rewrite == :undone { tab.click("Undo") }
+    if rewrite == :refused {
+      retype(tab, field, "")
+      tab.press("enter")
+    }
+
+    // The browser's undo reaches a field even from another one.
+    other = fields[(at + 1) % fields.size]
+    for (focus, key) in [
+      (other, "ctrl+z"),
+      (field, "ctrl+y"),
+      (field, "ctrl+shift+z"),
+      (field, "ctrl+z"),
+    ] {
+      tab.press_in(focus, key)
+      tab.focus("Help")
+      expect held.has((tab.value(field), tab.stored(:local, "telescope-job")))
+    }
+  }
+}
