@@ -19,6 +19,12 @@ It opens on a camera swap with a mistake in it. Press **Play** to watch it go wr
 
 The job is kept in the browser. **Save** and **Open** move it to and from a file.
 
+## Undo
+
+**Undo** and **Redo**, or Ctrl+Z and Ctrl+Shift+Z, step through the changes to the job, and only bring back a value that was there before.
+
+- **In a field,** the keys do the same. If an entry is half typed, Ctrl+Z takes that back first, and Ctrl+Shift+Z does nothing. The browser's own Undo and Redo are turned off, except in a part's form.
+
 ## The telescope as it's left
 
 A job can end safely at its own tilt, and still leave a tube that's dangerous to move.
@@ -123,7 +129,7 @@ These rules are proved for every job, as far as "Where the proofs stop" says. Pr
 - That a clip is left out just when it can't be done, against a model in rehearsal.tests. The reason that's given is tested by examples.
 - That a fix is found, and that it makes the slides that it names and leaves no more clips out. It's looked for ahead of the first overload of the motor, brake or pin. If nothing is overloaded, the hoist included, and the job ends pinned out of balance, a Balance is tried at its end. A fix that only mends the ending is offered last.
 - That every part has a name of its own on every screen. Parts that were given the same one are numbered, as in "Weight #2".
-- Editing, what a field says when it refuses an entry, Undo, saving, and all that's drawn. Chromium measures the side view's labels, to see that they keep apart.
+- Editing, what a field says when it refuses an entry, Undo, saving, and all that's drawn. In keys.tests, Chromium presses the keys for Undo and Redo in every field that shows the job. Chromium measures the side view's labels, to see that they keep apart.
 
 ### Checked as it runs
 
@@ -144,7 +150,7 @@ The brief leaves these open, so they're this page's choices. The sheet is a draf
 
 ## The code
 
-In site/src, rules/ has the model, with no vars or views, and rules/proofs/ has what the proofs about balancing, playing a job through (a *rehearsal*) and the worst case rely on. job.stet and playback.stet hold the state, and views/ draws it.
+In site/src, rules/ has the model, with no vars or views, and rules/proofs/ has what the proofs about balancing, playing a job through (a *rehearsal*) and the worst case rely on. job.stet, playback.stet and typing.stet hold the state, and views/ draws it.
 
 The page uses Stet's look, data_table, undo, uploads, icons, dialog, menus, tabs, toasts, tooltips and shortcuts, and sortable's dragging helper. It leaves out three parts that might have fitted:
 

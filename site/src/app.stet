@@ -1,7 +1,6 @@
 // A planner for maintenance on a telescope, which shows when it would be out of balance.
 import icons { Icon }
 import widgets/dialog
-import widgets/shortcuts
 import widgets/tabs
 import widgets/toasts
 import widgets/tooltips
@@ -9,6 +8,7 @@ import ./figures
 import ./job
 import ./keys
 import ./playback
+import ./typing
 import ./views/gauges { Gauges }
 import ./views/job_buttons { JobButtons }
 import ./views/job_sheet { JobSheet }
@@ -27,7 +27,6 @@ table Screen | label: Str {
 
 view Page() {
   var screen = Screen.planner
-  var listener = shortcuts.Listener()
 
   // The Delete key mustn't reach a clip that's out of sight.
   fn show(chosen: Screen) {
@@ -37,7 +36,10 @@ view Page() {
 
   <div
     class="app dark"
-    on.keydown={if @listener.press(event, keys.commands) is some(command) { keys.run(command) }}
+    on.keydown={keys.press(event)}
+    on.beforeinput={typing.before_edit(event)}
+    on.change={typing.finish()}
+    on.focusout={typing.finish()}
   >
     <header class="top">
       <h1><Icon name={icons.telescope}/>"Keeping the Telescope Balanced"</h1>

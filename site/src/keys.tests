@@ -40,6 +40,12 @@ test "Ctrl+Z after the Undo button leaves the marks as they were" {
 // The ways in which the page comes to write over what was typed in a field.
 type Rewrite = respelled | refused | undone
 
+// A number field keeps a leading zero as it was typed, and Undo brings back just the number.
+fn state(tab: BrowserTab, field: Str) -> (Text, Text?) {
+  text = tab.value(field)
+  (text.strip_prefix("0") else text, tab.stored(:local, "telescope-job"))
+}
+
 test "in every field, the keys for Undo and Redo only bring back a value that was there before" {
   set_time_limit(120s)
   tab = open_tab("/")
@@ -60,12 +66,12 @@ test "in every field, the keys for Undo and Redo only bring back a value that wa
     entries: List<Text> = if field.contains("(mm)") { ["120", "345"] } else { ["12", "45"] }
     var held = List<(Text, Text?)>()
     for entry in entries {
-      held.push((tab.value(field), tab.stored(:local, "telescope-job")))
+      held.push(state(tab, field))
       retype(tab, field, if rewrite == :respelled { "0{entry}" } else { entry })
       tab.press("enter")
     }
 
-    held.push((tab.value(field), tab.stored(:local, "telescope-job")))
+    held.push(state(tab, field))
     if rewrite == :undone { tab.click("Undo") }
     if rewrite == :refused {
       retype(tab, field, "")
@@ -82,7 +88,38 @@ test "in every field, the keys for Undo and Redo only bring back a value that wa
     ] {
       tab.press_in(focus, key)
       tab.focus("Help")
-      expect held.has((tab.value(field), tab.stored(:local, "telescope-job")))
+      expect held.has(state(tab, field))
     }
   }
+}
+
+test "Ctrl+Z takes back an entry that's half typed, and only then a change to the job" {
+  field = each("Title", "Brake (N·m)", "Hoist (kg)")
+  tab = open_tab("/")
+  tab.click("Parts and limits")
+  tab.click("The pin is in at the start")
+  before = state(tab, field)
+  retype(tab, field, each("", "7"))
+  tab.press("ctrl+z")
+  tab.press("enter")
+  expect state(tab, field) == before
+  tab.press("ctrl+z")
+  expect not tab.is_checked("The pin is in at the start")
+  tab.press("ctrl+shift+z")
+  tab.focus("Help")
+  expect state(tab, field) == before
+}
+
+test "a part's form keeps the browser's undo, which can't reach a field behind it" {
+  tab = open_tab("/")
+  tab.click("Parts and limits")
+  retype(tab, marks, "+50")
+  tab.press("enter")
+  before = state(tab, marks)
+  tab.click("Change Camera")
+  retype(tab, "Name", "x")
+  for _ in 0..4 { tab.press("ctrl+z") }
+  expect tab.value("Name") == "Camera"
+  tab.click("Cancel")
+  expect state(tab, marks) == before
 }

@@ -56,7 +56,12 @@ pub view PartForm(part: Part?, on.close) {
 
   <dialog.AlertDialog aria-label="Part details" on.close={on.close()}>
     // allow(unchecked-edit): save refuses a part that has changed since the form was opened.
-    <form on.submit={save(form)} on.input={@problem = none}>
+    <form
+      on.submit={save(form)}
+      on.input={@problem = none}
+      // The page never writes over these fields, so they can keep the browser's own undo.
+      on.beforeinput={event.stop_propagation()}
+    >
       <h2>
         if part is none { "Add a part" } else { "Change this part" }
       </h2>
