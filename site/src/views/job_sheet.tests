@@ -5,6 +5,7 @@ import ../rules/clip { Work }
 import ../rules/fixtures { Few, plan_of, plan_with }
 import ../rules/plan { Plan }
 import ../rules/units { Degrees }
+import ./jobs { mended_swap }
 
 with test_tabs
 
@@ -117,4 +118,25 @@ test "every part has a name of its own, which is the same on every screen" (name
   expect tab.texts(css(".clip small")) == [listed[0]]
   tab.click("Parts and limits")
   expect tab.texts(css("tbody b"))[1..] == listed
+}
+
+// Gives what step 9 then calls the two weights.
+fn rename_trim_weight(name: Str) -> List<Text> {
+  tab = sheet_for(mended_swap())
+  tab.click("Parts and limits")
+  tab.click("Change Trim weight")
+  tab.type("Name", name)
+  tab.click("Save part")
+  tab.click("Job sheet")
+  slides = column(tab, 3)[8].cut_text("next: ").1 else panic("step 9 has two slides")
+  slides.split_text("; then ").map(slide => copy slide.cut_text(" from ").0)
+}
+
+test "two weights whose names read the same are numbered" {
+  names = rename_trim_weight(each("Main  weight", "Main\u{a0}weight", "Main weight\u{200b}"))
+  expect names[0] == "Main weight #1" and names[1].ends_with(" #2")
+}
+
+test "a weight whose name only begins like another's isn't numbered" {
+  expect rename_trim_weight("Main weight B") == ["Main weight", "Main weight B"]
 }
