@@ -17,6 +17,8 @@ It opens on a camera swap with a mistake in it. Press **Play** to watch it go wr
 - **Plan** has the timeline. Add a clip with a lane's **+**, click it to change it, and drag it or its right edge. Hold Shift to bring the later clips along. Click a problem to go to its worst moment. A **Balance** clip works out the counterweights' positions afresh whenever the job changes.
 - **Job sheet** is the draft to print.
 
+Parts with the same name are numbered, as in "Weight #2". Names count as the same if they differ only in capitals, in spaces, or in characters that don't show. No space at all is just another number of them, so "Mainweight" counts as "Main weight".
+
 The job is kept in the browser. **Save** and **Open** move it to and from a file.
 
 ## Undo
@@ -60,6 +62,7 @@ Each part has a tolerance, **Give or take (kg)**, from 0 to less than its weight
 - **Balancing for every tilt can add to the force at one tilt,** where two errors had canceled, and the rails and their marks let it cure only one. Any overload is flagged.
 - **A Balance clip chooses once for each weight,** and doesn't search every combination of marks. A second Balance can sometimes lessen what the first left.
 - **Collisions aren't checked.** Two instruments can share a mount, and two weights can pass through each other.
+- **Look-alike letters aren't caught.** Two names that differ by a Latin and a Cyrillic A, or by O and 0, aren't numbered.
 - **A browser that's killed may lose its last edits,** up to a minute of them.
 - **A true weight counts in tenths of a kilogram,** and the hoist's share of it is rounded down to a tenth, just as if it had been entered.
 - **The side view leaves out a label that has no free place.** A label's width is estimated, so a very wide font could still make two touch.
@@ -128,7 +131,7 @@ These rules are proved for every job, as far as "Where the proofs stop" says. Pr
 - How a part's weight passes between the bolts, the hoist and the floor, and that the hoist holds one part at a time.
 - That a clip is left out just when it can't be done, against a model in rehearsal.tests. The reason that's given is tested by examples.
 - That a fix is found, and that it makes the slides that it names and leaves no more clips out. It's looked for ahead of the first overload of the motor, brake or pin. If nothing is overloaded, the hoist included, and the job ends pinned out of balance, a Balance is tried at its end. A fix that only mends the ending is offered last.
-- That every part has a name of its own on every screen. Parts that were given the same one are numbered, as in "Weight #2".
+- That every part has a name of its own on every screen, and is numbered just when its name counts as the same as another's.
 - Editing, what a field says when it refuses an entry, Undo, saving, and all that's drawn. In keys.tests, Chromium presses the keys for Undo and Redo in every field that shows the job. Chromium measures the side view's labels, to see that they keep apart.
 
 ### Checked as it runs

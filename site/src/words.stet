@@ -11,25 +11,34 @@ import ./rules/rig { Rig }
 import ./rules/units { newton_meters }
 import ./rules/worst { force_on, part_to_weigh }
 
-// Parts that were given the same name are numbered, so that a crew can't take one for another.
+// Parts whose names read the same are numbered, so that a crew can't take one for another.
 pub fn part_name(plan: Plan, id: PartId) -> Text {
   name = plan.part(id)?.name else return "Missing part"
-  namesakes = parts_named(plan, name)
-  if namesakes.size == 1 { return name }
+  (key, keys) = (reading_key(name), plan.parts.map(part => reading_key(part.name)))
+  if keys.count(other => other == key) == 1 { return name }
 
   var number = 0
-  for namesake in namesakes {
+  for at, part in plan.parts {
+    if keys[at] != key { continue }
     number += 1
-    while not parts_named(plan, "{name} #{number}").is_empty() { number += 1 }
-    if namesake == id { break }
+    while keys.has(reading_key("{name} #{number}")) { number += 1 }
+    if part.id == id { break }
   }
 
   "{name} #{number}"
 }
 
-fn parts_named(plan: Plan, name: Str) -> List<PartId> {
-  wanted = unicode.name_key(name)
-  plan.parts.filter(part => unicode.name_key(part.name) == wanted).map(part => part.id)
+// Spaces are left out altogether, since some are so thin that they read as none.
+fn reading_key(name: Str) -> Text {
+  unicode.name_key(unicode.split_where(name, leaves_no_mark).join(""))
+}
+
+// Unicode counts the blank Braille cell and the placeholder for an object as symbols.
+fn leaves_no_mark(character: Char) -> Bool {
+  character.is_space()
+    or unicode.is_default_ignorable(character)
+    or unicode.category(character) is :control | :format
+    or character is '\u{2800}' | '\u{fffc}'
 }
 
 // It's none for a part that has no rail.
