@@ -11,7 +11,7 @@ import ./rules/plan { Plan }
 // Only one job is kept in the browser, so the planner is asked before their own work is replaced.
 fn start_from(plan: Plan) {
   if job.plan != plan and not Example.all.any(example => example.plan() == job.plan) {
-    detail = "Undo can bring it back until you leave this page. To keep it, use Save first."
+    detail = "Undo can bring it back until you leave this page. But Undo goes back {job.undo_steps} changes at most, and starts over if another tab changes the job. To keep it, use Save first."
     if not await dialog.confirm("Replace the current job?", detail: detail, accept: "Replace") {
       return
     }

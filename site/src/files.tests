@@ -173,6 +173,14 @@ test "a tab says so when another's change takes away its Undo, for as long as it
   expect not second.is_visible(undo_lost) and not idle.is_visible(undo_lost)
 }
 
+test "two tabs that take turns don't pile up those notices" {
+  tabs = [open_tab("/"), open_tab("/")]
+  for tab in tabs { tab.click("Parts and limits") }
+  for turn in 0..6 { tabs[turn % 2].click("The pin is in at the start") }
+  wait(1s)
+  expect tabs.all(tab => tab.count(css(".toast"), showing: undo_lost) == 1)
+}
+
 test "Replace and 199 more changes can all be undone, and one more is too many" {
   set_time_limit(120s)
   changes = each(199, 200)

@@ -2,6 +2,7 @@
 // calling the functions here.
 import storage
 import extra/undo
+import widgets/toasts
 import ./examples { Example }
 import ./rules/clip { ClipId }
 import ./rules/edits { Nudge }
@@ -9,11 +10,10 @@ import ./rules/parking
 import ./rules/plan { Plan }
 import ./rules/review { Review }
 
-const undo_steps = 200
+pub const undo_steps = 200
 
-// Undo starts over when another tab changes the job, so that it can't erase that tab's work.
 live store =
-  storage.slot("telescope-job", Example.camera_swap.plan(), on.outside_change: @history.clear())
+  storage.slot("telescope-job", Example.camera_swap.plan(), on.outside_change: start_undo_over())
 
 var history = undo.History<Plan>.new(max_steps: undo_steps)
 var selected_id: ClipId? = none
@@ -43,6 +43,20 @@ pub fn commit(changed: Plan) {
   if changed == @store.value { return }
   @history.record(@store.value)
   @store.set(changed)
+}
+
+// Undo starts over when another tab changes the job, so that it can't erase that tab's work.
+fn start_undo_over() {
+  if @history.can_undo() { say_undo_is_lost() }
+  @history.clear()
+}
+
+// The notice stays until it's dismissed or replaced, since the planner is looking at the other tab.
+action say_undo_is_lost() {
+  restart if running
+
+  notice = "Another tab changed the job, so this tab's earlier changes can't be undone."
+  _ = await toasts.show_with_button(notice, "OK", kind: :warning, duration: 0s)
 }
 
 pub fn step_back() {
