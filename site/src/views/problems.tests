@@ -5,6 +5,8 @@ import ../rules/clip { Clip, Length, Percent, Work }
 import ../rules/fixtures { counterweight, instrument }
 import ../rules/part { Part }
 import ../rules/plan { Plan }
+import ../rules/units { Millimeters }
+import ./jobs { main_weight }
 
 with test_tabs
 
@@ -174,4 +176,43 @@ test "a Balance isn't suggested if it would overload the pin between its slides"
   (pin, moves) = each((1803, "Long to −1,000 mm, Cross to −1,300 mm"), (1802, "Long to +300 mm"))
   plan.setup.limits.pin = pin
   expect open_job(plan).texts(css(".suggestion p")) == ["{moves}. That clears every problem."]
+}
+
+// Main weight slides back as the hoist takes the camera, which keeps the force all but steady.
+fn paced_lift(to: Millimeters) -> Plan {
+  clips: List<Clip> = [
+    Clip { id: 1, work: :slide(main_weight, 860), start: 0, minutes: 3 },
+    Clip { id: 2, work: :take_weight(camera, 80), start: 3, minutes: 10 },
+    Clip { id: 3, work: :slide(main_weight, to), start: 3, minutes: 10 },
+    Clip { id: 4, work: :release(camera), start: 13, minutes: 4 },
+    Clip { id: 5, work: :slide(main_weight, 1400), start: 13, minutes: 4 },
+  ]
+  Plan { ..Example.blank.plan(), clips }
+}
+
+test "a force that creeps past the brake's limit is one problem" {
+  tab = open_job(paced_lift(-590))
+  load = "It carries up to 812 N·m, and its limit is 800 N·m."
+  expect listed(tab) == ["1 problem", "Brake overloaded", "4:58", load]
+  expect tab.count(css(".overload")) == 1
+  tab.click("Job sheet")
+  expect tab.texts(css(".sheet-verdict p")) == ["At 4:58: Brake overloaded. {load}"]
+  expect tab.count(css(".caution")) == 4
+}
+
+test "a force that hovers at the brake's limit is one problem, or none if it's never over" {
+  var plan = paced_lift(-580)
+  plan.setup.limits.brake = 795
+  expect listed(open_job(plan))[..3] == ["1 problem", "Brake overloaded", "3:01"]
+  plan.setup.limits.brake = 798
+  expect listed(open_job(plan)) == ["No problems found"]
+}
+
+test "overloads that are a whole minute apart are two problems" {
+  var plan = Example.blank.plan()
+  plan.parts[main_weight - 1] = plan.parts[main_weight - 1].slid_to(700)
+  plan.setup.limits.motor = 2000
+  plan.clips = [Clip { id: 1, work: :tilt(10), start: 0, minutes: 1 }]
+  expect open_job(plan).texts(css(".verdict, .finding :is(b, small)"))
+    == ["2 problems", "Brake overloaded", "0:00", "Brake overloaded", "1:00"]
 }
