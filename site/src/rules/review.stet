@@ -88,6 +88,14 @@ pub fn Review.new(plan: Plan) -> Review {
     }
   }
 
+  // Each one begins and ends with an overloaded second. It takes in every overload that's less than
+  // a minute away, and never goes a whole minute without one.
+  claim every finding in result.findings {
+    if finding.problem is :overload(carrier) {
+      is_one_overload(finding, result.readings, carrier, plan.setup.limits)
+    }
+  }
+
   // Nobody is told that a job is clear if it overloads something, even for a second, or only as it
   // starts or as one clip hands over to the next. A clear job leaves no clip out, either.
   claim every second in 0..=plan.end() * 60 {
@@ -249,6 +257,27 @@ spec fn is_listed_at(findings: [Finding], carrier: Carrier, second: Int) -> Bool
   any finding in findings {
     finding.problem == :overload(carrier) and finding.first <= second <= finding.last
   }
+}
+
+spec fn is_one_overload(
+  found: Finding,
+  readings: [Reading],
+  carrier: Carrier,
+  limits: Limits,
+) -> Bool {
+  (first, last) = (found.first, found.last)
+  0 <= first <= last < readings.size
+    and readings[first].overloads(carrier, limits)
+    and readings[last].overloads(carrier, limits)
+    and (every second, reading in readings {
+      is_near = first - 60 < second < first or last < second < last + 60
+      not (is_near and reading.overloads(carrier, limits))
+    })
+    and every second in first..last {
+      any next in second + 1..=last {
+        next < second + 60 and readings[next].overloads(carrier, limits)
+      }
+    }
 }
 
 spec fn is_reading_of(reading: Reading, plan: Plan, rehearsal: Rehearsal, second: Size) -> Bool {

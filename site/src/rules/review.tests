@@ -1,6 +1,6 @@
 import ./clip { Work }
 import ./fixtures { Few, Pick, lopsided_plan, plan_of, plan_with, with_tolerances }
-import ./units { Degrees }
+import ./units { Degrees, Mass }
 
 fn found(plan: Plan) -> List<(Problem, Int, Int)> {
   Review(plan).findings.map(finding => (finding.problem, finding.first, finding.last))
@@ -196,5 +196,34 @@ test "wider tolerances never lower a worst case, or change where a weight is sen
     }
 
     before = after
+  }
+}
+
+test "overloads of one thing are one problem just if they're less than a minute apart" (
+  picks: List<(Pick, Few, Few)>,
+  first_tilt: Degrees,
+  starts_pinned: Bool,
+  hoist: Few,
+) {
+  var plan = lopsided_plan([(2, 0, 0), (3, 0, 0)] + picks, first_tilt, starts_pinned)
+  plan.setup.limits.hoist = Mass.units(hoist * 200 + 100)
+  review = Review(plan)
+  for carrier in Holder.all.map(holder => Carrier.holder(holder)) + [:hoist] {
+    // Each has its first second, its last and its largest load.
+    var expected = List<(Int, Int, Int)>()
+    for second, reading in review.readings {
+      if not reading.overloads(carrier, plan.setup.limits) { continue }
+      load = reading.load_on(carrier)
+      if expected.last() is some((first, last, most)) and second - last < 60 {
+        expected[expected.size - 1] = (first, second, max(most, load))
+      } else {
+        expected.push((second, second, load))
+      }
+    }
+
+    listed = review.findings.filter(finding => finding.problem == :overload(carrier))
+    expect expected == listed.map(finding => {
+      (finding.first, finding.last, review.readings[review.worst_second(finding)].load_on(carrier))
+    })
   }
 }
