@@ -17,6 +17,8 @@ It opens on a camera swap with a mistake in it. Press **Play** to watch it go wr
 - **Plan** has the timeline. Add a clip with a lane's **+**, click it to change it, and drag it or its right edge. Hold Shift to bring the later clips along. Click a problem to go to its worst moment. A **Balance** clip works out the counterweights' positions afresh whenever the job changes.
 - **Job sheet** is the draft to print.
 
+Overloads of the same motor, brake, pin or hoist that are less than a minute apart are one problem. It runs from the first overloaded second to the last, and gives the largest load among them. The chart shades all of it, while the gauges go by the second.
+
 Parts with the same name are numbered, as in "Weight #2". Names count as the same if they differ only in capitals, in spaces, or in characters that don't show. No space at all is just another number of them, so "Mainweight" counts as "Main weight".
 
 The job is kept in the browser. **Save** and **Open** move it to and from a file.
@@ -90,7 +92,8 @@ These rules are proved for every job, as far as "Where the proofs stop" says. Pr
 | Widening a tolerance never lowers the worst case of any second, and never changes where a clip sends a weight. | review.stet |
 | The part to weigh is the one whose tolerance adds most to the worst turning force, or the first of them on a tie. | worst.stet |
 | **Problems.** Pulling the pin is flagged if the imbalance exceeds the brake's limit in any second of the pull, or as it ends. A safe pull isn't flagged. | review.stet |
-| The motor, the brake, the pin and the hoist are each listed as overloaded for just the seconds in which they're over their own limit. A handover counts with the second that it opens. | review.stet |
+| Every second in which the motor, the brake, the pin or the hoist is over its own limit lies within an overload that's listed for it. A handover counts with the second that it opens. | review.stet |
+| Each listed overload begins and ends with an overloaded second. It takes in every overload of the same thing that's less than a minute away, and has no gap of a minute or more. | review.stet |
 | The motor or the brake is checked up to the instant that it lets go, since a minute's last second has the same turning force as the handover after it. | rehearsal.stet, review.stet |
 | Ending pinned with more imbalance than the brake's limit is a problem, and so is each part that's left hooked to the hoist. They're listed at the job's last moment, and only when they're true. | review.stet |
 | The loads behind the chart, the problems and the sheet come from playing this very job through. A problem's worst moment is the second in which its load is largest. | review.stet |
@@ -115,7 +118,7 @@ These rules are proved for every job, as far as "Where the proofs stop" says. Pr
 
 - **The formula for the turning force** is taken as given, apart from its leverage when level and upright.
 - **A measured starting balance** is taken on trust. If the real telescope doesn't start that way, its turning force can be more than the worst case.
-- **The loads are those of work done in small steps:** thousandths of a movement, whole millimeters, and tenths of a degree or a kilogram. While a slide keeps pace with a lift, the force can read a few N·m off. Near a limit, that can list one overload as many, or flag a job that's just within it.
+- **The loads are those of work done in small steps:** thousandths of a movement, whole millimeters, and tenths of a degree or a kilogram. While a slide keeps pace with a lift, the force can read a few N·m off. Near a limit, that can start an overload early, or flag a job that's just within it.
 - **The time between two seconds** isn't checked. A peak partway through a tilt can read low: 9,807 for 9,810 N·m in a one-minute tilt through 90°.
 - **The tilts between two whole degrees** aren't checked for the telescope as it's left. Its true peak can be up to 0.004% more than the figure.
 - **How well a Balance clip balances** is proved for the telescope that it starts on, if nothing else is going on in its first minute, and only once all of its slides are made. They aren't made in the order that they were chosen, so one of them can add to the force. Any overload is flagged.
@@ -128,6 +131,7 @@ These rules are proved for every job, as far as "Where the proofs stop" says. Pr
 - The turning force, against answers worked by hand and in floating point. The worst case is also compared with entering every true weight in turn.
 - The order in which a Balance chooses for its weights. In balance.tests, whole Balances are compared with trying every mark, and at 1 mm with the formula from before there were marks. The spacing plays no other part in a load or a problem.
 - That both screens show a caution just when the motor or the brake is named, and that the sheet gives the figure. In views/parking.tests, they're compared with a floating-point model for generated jobs.
+- That an overload is listed only once, and that its worst moment is one of its overloaded seconds.
 - Which figures a problem gives, and that it names the part that was found at its worst moment.
 - The sheet's words, including the order and times of a Balance clip's slides. In sheet.tests, a model crew that shares no code with the page's own check follows them through generated jobs, and has to meet both peaks, and the holders and overloads of the motor, brake and pin that the page gives.
 - How a part's weight passes between the bolts, the hoist and the floor, and that the hoist holds one part at a time.

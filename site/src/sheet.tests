@@ -169,10 +169,14 @@ fn expect_sheet_is_true(plan: Plan) {
   limits = plan.setup.limits
   for (name, limit) in [("Motor", limits.motor), ("Brake", limits.brake), ("Pin", limits.pin)] {
     warned = review.findings.filter(finding => words.headline(plan, finding) == "{name} overloaded")
+    var last_over = 0
     for second, force in forces {
       has_it = [second, second + 1].any(begun => felt_holder(plan, turns, second, begun) == name)
-      if warned.any(finding => finding.first <= second <= finding.last) {
-        expect has_it and force > F64(limit) - slack
+      if warned.first_where(finding => finding.first <= second <= finding.last) is some(finding) {
+        // It may let up between its ends, but the next overload is less than a minute away.
+        is_at_an_end = second == finding.first or second == finding.last
+        if force > F64(limit) - slack { last_over = second }
+        expect has_it and second - last_over < if is_at_an_end { 1 } else { 59 }
       } else {
         expect not has_it or force <= F64(limit) + slack
       }

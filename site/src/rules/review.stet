@@ -37,7 +37,8 @@ pub type Problem =
 
 pub fn Problem.is_ending(self) -> Bool { self is :ends_unbalanced | :left_on_hoist(_) }
 
-// A problem, with the first and the last second in which it's there.
+// A problem, with the first and the last second in which it's there. An overload may let up for
+// some of the seconds between.
 pub data Finding { problem: Problem, first: Int, last: Int }
 
 // There's a reading for each second, and the findings are in order of time.
@@ -79,12 +80,13 @@ pub fn Review.new(plan: Plan) -> Review {
     }
   }
 
-  // The overloads that are listed for the motor, the brake, the pin or the hoist cover every second
-  // in which it's over its own limit, and no others.
+  // A second is overloaded for the motor, the brake, the pin or the hoist just if that's over its
+  // own limit then. The overloads that are listed for it cover every such second.
   claim every carrier: Carrier {
     every second in 0..=plan.end() * 60 {
-      is_listed_at(result.findings, carrier, second)
-        == is_overloaded_at(plan, result.rehearsal, carrier, second)
+      is_over = is_overloaded_at(plan, result.rehearsal, carrier, second)
+      result.readings[second].overloads(carrier, plan.setup.limits) == is_over
+        and (not is_over or is_listed_at(result.findings, carrier, second))
     }
   }
 
@@ -406,12 +408,12 @@ pub fn Reading.force(self, basis: Basis) -> Torque {
 fn all_overloads(readings: [Reading], limits: Limits) -> List<Finding> {
   claim every carrier: Carrier {
     every second, reading in readings {
-      reading.overloads(carrier, limits) == is_listed_at(result, carrier, second)
+      if reading.overloads(carrier, limits) { is_listed_at(result, carrier, second) }
     }
   }
 
   claim every found in result {
-    found.problem is :overload(_) and 0 <= found.first <= found.last < readings.size
+    found.problem is :overload(carrier) and is_one_overload(found, readings, carrier, limits)
   }
 
   overloads(readings, :holder(:motor), limits)
@@ -420,30 +422,41 @@ fn all_overloads(readings: [Reading], limits: Limits) -> List<Finding> {
     + overloads(readings, :hoist, limits)
 }
 
-// Each unbroken stretch of overloaded seconds is one finding.
+// Overloaded seconds that are less than a minute apart are one finding, since a load that's near
+// its limit can read over and under it by turns.
 fn overloads(readings: [Reading], carrier: Carrier, limits: Limits) -> List<Finding> {
-  // The stretches cover all of the overloaded seconds, and no others.
-  claim every second in 0..readings.size {
-    readings[second].overloads(carrier, limits)
-      == any found in result { found.first <= second <= found.last }
+  claim every second, reading in readings {
+    if reading.overloads(carrier, limits) {
+      any found in result { found.first <= second <= found.last }
+    }
   }
 
   claim every found in result {
-    found.problem == :overload(carrier) and 0 <= found.first <= found.last < readings.size
+    found.problem == :overload(carrier) and is_one_overload(found, readings, carrier, limits)
   }
 
-  var found = List<Finding>(), first = 0
+  var found = List<Finding>()
   for second, reading in readings {
-    if reading.overloads(carrier, limits) { continue }
-    if first < second {
-      found.push(Finding { problem: :overload(carrier), first, last: second - 1 })
+    // The findings are those for the seconds so far.
+    invariant every past in 0..second {
+      if readings[past].overloads(carrier, limits) {
+        any run in found { run.first <= past <= run.last }
+      }
     }
 
-    first = second + 1
-  }
+    invariant every run in found {
+      run.problem == :overload(carrier)
+        and is_one_overload(run, readings[..second], carrier, limits)
+    }
 
-  if first < readings.size {
-    found.push(Finding { problem: :overload(carrier), first, last: readings.size - 1 })
+    invariant every at in 0..found.size - 1 { found[at].last + 60 <= found[found.size - 1].first }
+
+    if not reading.overloads(carrier, limits) { continue }
+    if found.last() is some(latest) and second - latest.last < 60 {
+      found[found.size - 1].last = second
+    } else {
+      found.push(Finding { problem: :overload(carrier), first: second, last: second })
+    }
   }
 
   found

@@ -162,7 +162,10 @@ test "a problem's worst moment goes by the worst case" {
 }
 
 test "the hoist's worst case is that of the part that it's holding" {
-  var plan = plan_of([:insert_pin, :take_weight(1, 100), :unbolt(1), :set_down(1), :pick_up(3)])
+  // The slide keeps the two lifts far enough apart to be two problems.
+  var plan = plan_of([
+    :insert_pin, :take_weight(1, 100), :unbolt(1), :set_down(1), :slide(2, 0), :pick_up(3),
+  ])
   plan.parts[2].tolerance = 49.0
   plan.parts[0].mass = 60.0
   plan.setup.limits.hoist = 55.0
