@@ -38,7 +38,7 @@ pub fn as_left(review: Review) -> Parked? {
 
   var torque = force_on(plan, Rig { ..left, tilt: 0 }).worst(), tilt: Degrees = 0
   for degrees in 1..=90 {
-    force = force_on(plan, Rig { ..left, tilt: degrees * 10 }).worst()
+    force = force_on(plan, Rig { ..copy left, tilt: degrees * 10 }).worst()
     if force > torque { (torque, tilt) = (force, degrees) }
   }
 
