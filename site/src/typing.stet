@@ -22,12 +22,10 @@ pub fn before_edit(event: TextEvent) {
 
 pub fn finish() { @entry = none }
 
-pub action take_back() {
-  overlap if running
-
-  Entry { field, text_before } = @entry.take() else return
-  field.value = text_before
-
-  // A field that's tied to a draft has to hear of its new text.
-  _ = await field.dispatch_event(Event("input", bubbles: true))
+// The old text goes in as if it were typed, so that a field that's tied to a draft hears of it.
+pub fn take_back() {
+  Entry { field, text_before } = @entry else return
+  field.select()
+  _ = document.exec_command(:insert_text, text_before)
+  finish()
 }
