@@ -29,7 +29,7 @@ The job is kept in the browser. **Save** and **Open** move it to and from a file
 
 - **Undo goes back 200 changes at most,** and only until you leave the page. Replacing the job with an example or a file is one change, so use Save to keep the old job for good.
 - **It starts over if another tab changes the job,** so that it can't erase that tab's work. A tab that had something to undo then says so, until that's dismissed.
-- **In a field,** the keys do the same. If an entry is half typed, Ctrl+Z takes that back first, and Ctrl+Shift+Z does nothing. The browser's own Undo and Redo are turned off, except in a part's form.
+- **In a field,** the keys do the same. If an entry is half typed, or was refused and still shows, Ctrl+Z takes that back first, and Ctrl+Shift+Z does nothing. The browser's own Undo and Redo are turned off, except in a part's form.
 
 ## The telescope as it's left
 

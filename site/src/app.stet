@@ -38,8 +38,10 @@ view Page() {
     class="app dark"
     on.keydown={keys.press(event)}
     on.beforeinput={typing.before_edit(event)}
-    on.change={typing.finish()}
+    on.change={typing.enter()}
     on.focusout={typing.finish()}
+    // A field that's removed may not say that it lost the focus.
+    on.focusin={typing.finish()}
   >
     <header class="top">
       <h1><Icon name={icons.telescope}/>"Keeping the Telescope Balanced"</h1>

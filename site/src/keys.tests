@@ -110,6 +110,22 @@ test "Ctrl+Z takes back an entry that's half typed, and only then a change to th
   expect state(tab, field) == before
 }
 
+test "Ctrl+Z takes back a refused entry that a number field still shows, and nothing else" {
+  field = "Starting tilt (degrees)"
+  tab = open_tab("/")
+  tab.click("Parts and limits")
+  tab.click("The pin is in at the start")
+  before = state(tab, field)
+  retype(tab, field, each("405", ""))
+  tab.press("enter")
+  tab.press("ctrl+z")
+  expect state(tab, field) == before
+  retype(tab, field, "45")
+  tab.press("enter")
+  tab.press("ctrl+z")
+  expect state(tab, field) == before
+}
+
 test "a part's form keeps the browser's undo, which can't reach a field behind it" {
   tab = open_tab("/")
   tab.click("Parts and limits")

@@ -12,12 +12,17 @@ pub live is_under_way = @entry is not none
 pub fn before_edit(event: TextEvent) {
   match event.input_type {
     "historyUndo" | "historyRedo" => event.prevent_default()
-    "insertLineBreak" => finish()
+    "insertLineBreak" => {}  // Enter types nothing.
     else => if not @is_under_way {
       field = browser.event_of(event.handle)?.target?.as<HTMLInputElement>() else return
       @entry = Entry { field, text_before: field.value }
     }
   }
+}
+
+// A number field goes on showing an entry that it has refused, so that's still there to take back.
+pub fn enter() {
+  if @entry is some(entry) and entry.field.validity.valid { finish() }
 }
 
 pub fn finish() { @entry = none }
