@@ -19,7 +19,7 @@ It opens on a camera swap with a mistake in it. Press **Play** to watch it go wr
 
 Overloads of the same motor, brake, pin or hoist that are less than a minute apart are one problem. It runs from the first overloaded second to the last, and gives the largest load among them. The chart shades all of it, while the gauges go by the second.
 
-Parts with the same name are numbered, as in "Weight #2". Names count as the same if they differ only in capitals, in spaces, or in characters that don't show. No space at all is just another number of them, so "Mainweight" counts as "Main weight".
+Parts with the same name are numbered, as in "Weight #2". Names count as the same if they differ only in capitals, in the number or kind of spaces, or in characters that don't show. Spaces are ignored altogether, so "Mainweight" counts as "Main weight".
 
 The job is kept in the browser. **Save** and **Open** move it to and from a file.
 
@@ -57,7 +57,7 @@ Each part has a tolerance, **Give or take (kg)**, from 0 to less than its weight
 - **The starting balance was measured** says that the telescope as it starts has exactly its entered turning force, at every tilt. A part's error then counts only for what has changed since. It doesn't affect the hoist.
 - **A problem** gives the load as entered too, if that figure differs at its worst moment. One about turning force then names the part to weigh, whose tolerance adds most there. On a tie, that's the first in the list.
 - **A Balance clip** and "Where the weight is" go by the entered weights. So the counterweights go to the same places whatever the true weights turn out to be.
-- **If any part has a tolerance,** the playhead, the chart and the sheet give both figures. With the box on too, the sheet tells the crew to confirm the starting balance. A Take weight step gives the range that the hoist's share could be in.
+- **If any part has a tolerance,** the playhead, the chart and the sheet give both figures, apart from the largest force at any tilt, which is the worst case alone. With the box on too, the sheet tells the crew to confirm the starting balance. A Take weight step gives the range that the hoist's share could be in.
 - **The playhead** says "In balance as entered" where the entered turning force is 0 and the worst case isn't.
 
 ## Limits
