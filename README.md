@@ -70,6 +70,13 @@ Each part has a tolerance, **Give or take (kg)**, from 0 to less than its weight
 - **A browser that's killed may lose its last edits,** up to a minute of them.
 - **A true weight counts in tenths of a kilogram,** and the hoist's share of it is rounded down to a tenth, just as if it had been entered.
 - **The side view leaves out a label that has no free place.** A label's width is estimated, so a very wide font could still make two touch.
+- **A clip lands in the wrong place** if the timeline scrolls while it's dragged.
+- **Clips that start in the same minute** go in the order of the job's file, which the timeline doesn't show.
+- **A misspelled optional key** in a file is dropped without a word.
+- **A brake overload that's only at a handover** is listed, but the gauges don't show it if the motor is overloaded then too.
+- **Steps that overlap** are checked only as keeping exactly to their minutes.
+- **The offer of a fix** doesn't say when its Balance is for one tilt only.
+- **A name that doesn't show is accepted,** if it's only a soft hyphen or some other such characters.
 - A job has up to 24 parts, 120 clips and 480 minutes.
 
 ## The rules
