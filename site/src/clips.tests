@@ -1,11 +1,7 @@
 import test_tabs { BrowserTab, css, open_tab }
+import ./testing/tab_helpers { enter }
 
 with test_tabs
-
-fn enter(tab: BrowserTab, field: Str, text: Str) {
-  tab.type(field, text)
-  tab.press("enter")
-}
 
 test "a Balance clip goes after the work under the playhead, and clears the problems" {
   tab = open_tab("/")

@@ -1,4 +1,5 @@
 import test_tabs { BrowserTab, css, open_tab, wait }
+import ./testing/tab_helpers { enter, marks_field, open_parts, saved_job }
 
 with test_tabs
 
@@ -14,7 +15,7 @@ test "a saved file opens as the same job in another browser" {
   other = open_tab("/", browser: "colleague")
   open_text(other, tab.downloads()[0].text())
   expect other.is_visible("Balance: every tilt, minute 32 to 36")
-  expect other.stored(:local, "telescope-job") == tab.stored(:local, "telescope-job")
+  expect saved_job(other) == saved_job(tab)
 }
 
 test "a file that breaks a rule is refused" {
@@ -93,8 +94,7 @@ test "a file with too small a share to unbolt opens, with that share as it was e
 }
 
 test "a saved file keeps its tolerances and its box" {
-  tab = open_tab("/")
-  tab.click("Parts and limits")
+  tab = open_parts()
   tab.click("The starting balance was measured")
   tab.click("Change Camera")
   tab.type("Give or take (kg)", "10.5")
@@ -124,21 +124,19 @@ test "a file from before there were tolerances opens, and gives the answers that
 }
 
 test "a saved file keeps its marks' spacing, and one from before there were marks opens with 1" {
-  tab = open_tab("/")
-  tab.click("Parts and limits")
-  tab.type("Rail marks every (mm)", "50")
-  tab.press("enter")
+  tab = open_parts()
+  enter(tab, marks_field, "50")
   tab.click("Save")
   other = open_tab("/", browser: "colleague")
   other.click("Parts and limits")
   open_text(other, tab.downloads()[0].text())
-  expect other.value("Rail marks every (mm)") == "50"
+  expect other.value(marks_field) == "50"
 
   older = json.encode(Example.upright_trap.plan()).replace(`,"mark_spacing":1`, "")
   expect not older.contains("mark")
   open_text(other, older)
   other.click("Replace")
-  expect other.value("Rail marks every (mm)") == "1"
+  expect other.value(marks_field) == "1"
   other.click("Job sheet")
   expect other.is_visible("Take the camera off while upright")
   expect not other.screen().contains("mark")

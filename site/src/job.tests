@@ -1,9 +1,9 @@
-import json
 import random
 import test_tabs { css, open_tab }
 import ./rules/clip { Work }
 import ./rules/fixtures { counterweight, instrument, plan_with }
 import ./rules/part { Part }
+import ./testing/tab_helpers { open_job }
 
 with test_tabs
 
@@ -12,8 +12,7 @@ test "the largest job, with the heaviest parts at the longest reach, can be show
   var largest = plan_with(List.filled_by(119, at => (Work.tilt(at % 2 * 90), at * 4, 4)))
   heavy = List.filled_by(23, at => instrument(at, 50_000.0, 20_000, across: -20_000))
   largest.parts = heavy + [counterweight(23, 50_000.0, 20_000)]
-  tab = open_tab("/")
-  tab.store(:local, "telescope-job", json.encode(largest))
+  tab = open_job(largest)
 
   // That's 23 × 50,000 kg × 20 m × 9.80665.
   expect tab.texts(css(".reading strong")) == ["225,552,950 N·m"]
@@ -29,8 +28,7 @@ test "so can one with the widest tolerances, whose slid weight is on the hoist a
   parts = heavy + [counterweight(23, 50_000.0, 20_000).slid_to(1000)]
   largest.parts = parts.map(part => Part { ..part, tolerance: 49_999.9 })
   largest.setup.is_start_measured = true
-  tab = open_tab("/")
-  tab.store(:local, "telescope-job", json.encode(largest))
+  tab = open_job(largest)
   tab.type("Playhead", "60")
 
   // That's 24 × 50,000 kg × 20 m × 9.80665, and at worst 49,999.9 kg × 19 m more.
@@ -45,8 +43,7 @@ test "so can one that balances the most and the heaviest weights all day, by wid
   var largest = plan_with(List.filled_by(120, at => (works[at % 4], at * 4, 4)))
   largest.parts = List.filled_by(24, at => counterweight(at, 50_000.0, 20_000).slid_to(19_990))
   largest.setup.mark_spacing = 499
-  tab = open_tab("/")
-  tab.store(:local, "telescope-job", json.encode(largest))
+  tab = open_job(largest)
   tab.type("Playhead", "28800")
 
   // Twelve weights end at −19,960 mm and one at +19,461, and eleven stay at +19,990. That leaves

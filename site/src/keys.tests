@@ -1,5 +1,6 @@
 // Undo and Redo by key, where a field has the focus.
 import test_tabs { BrowserTab, css, open_tab }
+import ./testing/tab_helpers { marks_field, open_parts, saved_job, typed_fields }
 
 with test_tabs
 
@@ -21,15 +22,12 @@ test "Ctrl+Z takes a slide back to where it went before" {
   expect tab.texts(css(".instruction p")) == ["Slide Trim weight from −100 mm to 0 mm."]
 }
 
-const marks = "Rail marks every (mm)"
-
 test "Ctrl+Z after the Undo button leaves the marks as they were" {
-  tab = open_tab("/")
-  tab.click("Parts and limits")
-  retype(tab, marks, "50")
+  tab = open_parts()
+  retype(tab, marks_field, "50")
   tab.press("enter")
   tab.click("Undo")
-  tab.click(marks)
+  tab.click(marks_field)
   tab.press("ctrl+z")
   tab.click("Job sheet")
   expect tab.texts(css(".marks b")) == []
@@ -43,7 +41,7 @@ type Rewrite = respelled | refused | undone
 // A number field keeps a leading zero as it was typed, and Undo brings back just the number.
 fn state(tab: BrowserTab, field: Str) -> (Text, Text?) {
   text = tab.value(field)
-  (text.strip_prefix("0") else text, tab.stored(:local, "telescope-job"))
+  (text.strip_prefix("0") else text, saved_job(tab))
 }
 
 test "in every field, the keys for Undo and Redo only bring back a value that was there before" {
@@ -59,7 +57,7 @@ test "in every field, the keys for Undo and Redo only bring back a value that wa
     )
   )
   rewrite = each(Rewrite.all)
-  fields = tab.texts(css("label:has(input:not([type=checkbox], [type=file]))"))
+  fields = typed_fields(tab)
   expect fields.size >= 3
   for at, field in fields {
     // It's entered twice, so that Undo has only this field's changes to take back.
@@ -95,8 +93,7 @@ test "in every field, the keys for Undo and Redo only bring back a value that wa
 
 test "Ctrl+Z takes back an entry that's half typed, and only then a change to the job" {
   field = each("Title", "Brake (N·m)", "Hoist (kg)")
-  tab = open_tab("/")
-  tab.click("Parts and limits")
+  tab = open_parts()
   tab.click("The pin is in at the start")
   before = state(tab, field)
   retype(tab, field, each("", "7"))
@@ -112,8 +109,7 @@ test "Ctrl+Z takes back an entry that's half typed, and only then a change to th
 
 test "Ctrl+Z takes back a refused entry that a number field still shows, and nothing else" {
   field = "Starting tilt (degrees)"
-  tab = open_tab("/")
-  tab.click("Parts and limits")
+  tab = open_parts()
   tab.click("The pin is in at the start")
   before = state(tab, field)
   retype(tab, field, each("405", ""))
@@ -127,15 +123,14 @@ test "Ctrl+Z takes back a refused entry that a number field still shows, and not
 }
 
 test "a part's form keeps the browser's undo, which can't reach a field behind it" {
-  tab = open_tab("/")
-  tab.click("Parts and limits")
-  retype(tab, marks, "+50")
+  tab = open_parts()
+  retype(tab, marks_field, "+50")
   tab.press("enter")
-  before = state(tab, marks)
+  before = state(tab, marks_field)
   tab.click("Change Camera")
   retype(tab, "Name", "x")
   for _ in 0..4 { tab.press("ctrl+z") }
   expect tab.value("Name") == "Camera"
   tab.click("Cancel")
-  expect state(tab, marks) == before
+  expect state(tab, marks_field) == before
 }

@@ -1,46 +1,34 @@
 // Jobs whose weights are set by marks on their rails, on every screen.
-import json
-import test_tabs { BrowserTab, css, open_tab }
+import test_tabs { BrowserTab, css }
 import ../examples { Example }
 import ../rules/clip { Work }
 import ../rules/fixtures { counterweight, instrument }
 import ../rules/part { Part }
 import ../rules/plan { Plan }
-import ./jobs { camera, main_weight, mended_swap, removal, spectrograph, with_clip }
+import ../testing/sample_plans {
+  camera, main_weight, mended_swap, new_job, removal, spectrograph, uncertain,
+}
+import ../testing/tab_helpers { change_setting, clear, column, listed, marks_field, open_job }
 
 with test_tabs
 
-fn enter(tab: BrowserTab, field: Str, number: Int) {
-  tab.click("Parts and limits")
-  tab.type(field, "{number}")
-  tab.press("enter")
-  tab.click("Plan")
-}
-
-fn open_job(plan: Plan, spacing: Int) -> BrowserTab {
-  tab = open_tab("/")
-  tab.store(:local, "telescope-job", json.encode(plan))
-  enter(tab, "Rail marks every (mm)", spacing)
+// The spacing is typed in, so that Undo can take it back.
+fn open_with_marks(plan: Plan, spacing: Int) -> BrowserTab {
+  tab = open_job(plan)
+  change_setting(tab, marks_field, "{spacing}")
   tab
 }
 
-fn listed(tab: BrowserTab) -> List<Text> { tab.texts(css(".verdict, .finding > *")) }
-
-fn column(tab: BrowserTab, number: Int) -> List<Text> {
-  tab.click("Job sheet")
-  tab.texts(css("tbody td:nth-child({number})"))
-}
-
+// Goes to the sheet, and reads how the job ends.
 fn ending(tab: BrowserTab) -> List<Text> {
   tab.click("Job sheet")
   tab.texts(css(".facts section:last-child p:not(.any-tilt)"))
 }
 
-const clear: List<Text> = ["No problems found"]
-
 test "a Balance goes to the marks, the job is checked there, and Undo brings back the millimeters" {
-  tab = open_job(mended_swap(), 50)
+  tab = open_with_marks(mended_swap(), 50)
   expect listed(tab) == clear
+  tab.click("Job sheet")
   expect column(tab, 3)[8]
     == "Slide these in order, and finish each before starting the next: Main weight from +1,400 mm to +750 mm (32:00 to 34:00); then Trim weight from −100 mm to −200 mm (34:00 to 36:00)."
 
@@ -52,24 +40,25 @@ test "a Balance goes to the marks, the job is checked there, and Undo brings bac
 }
 
 test "a suggested fix uses the marks, and what it leaves is checked against the limits" {
-  tab = open_job(Example.camera_swap.plan(), 100)
+  tab = open_with_marks(Example.camera_swap.plan(), 100)
   expect tab.texts(css(".suggestion p"))
     == ["Main weight to +800 mm, Trim weight to −200 mm. That clears every problem."]
   tab.click("Balance at minute 32")
+  tab.click("Job sheet")
   expect column(tab, 5)[9] == "59 N·m"
-  enter(tab, "Motor (N·m)", 58)
+  change_setting(tab, "Motor (N·m)", "58")
   expect listed(tab) == [
     "1 problem",
     "Motor overloaded",
     "38:00",
     "It carries up to 59 N·m, and its limit is 58 N·m.",
   ]
-  enter(tab, "Motor (N·m)", 59)
+  change_setting(tab, "Motor (N·m)", "59")
   expect listed(tab) == clear
 }
 
 test "the side view's dashed outlines are at the marks" {
-  tab = open_job(Example.camera_swap.plan(), 100)
+  tab = open_with_marks(Example.camera_swap.plan(), 100)
   tab.type("Playhead", "1920")
   expect tab.texts(css(".balance-mark text")) == ["+800 mm"]
   outline = tab.attribute(css(".balance-mark:has(text)"), "transform")
@@ -79,8 +68,9 @@ test "the side view's dashed outlines are at the marks" {
 }
 
 test "a weight that would balance halfway between two marks takes the shorter slide" {
-  tab = open_job(removal(), 160)
+  tab = open_with_marks(removal(), 160)
   expect listed(tab) == clear
+  tab.click("Job sheet")
   expect column(tab, 3)[4] == "Slide Main weight from +1,400 mm to −320 mm."
   expect ending(tab)[0] == "Tilted 0°, with 118 N·m on the pin"
   expect ending(tab)[4] == "Trim weight (60 kg): −100 mm across"
@@ -91,7 +81,8 @@ test "a balanced telescope's weights stay between marks, and a typed Slide isn't
     (Work.balance(:every_tilt), "Check the balance. No counterweight is moved.", "+1,400"),
     (Work.slide(main_weight, 1363), "Slide Main weight from +1,400 mm to +1,363 mm.", "+1,363"),
   )
-  tab = open_job(with_clip(Example.blank.plan(), work, 0), 300)
+  tab = open_with_marks(new_job([work]), 300)
+  tab.click("Job sheet")
   expect column(tab, 3) == [instruction]
   expect ending(tab)[3..]
     == ["Main weight (150 kg): {spot} mm along", "Trim weight (60 kg): −100 mm across"]
@@ -99,14 +90,14 @@ test "a balanced telescope's weights stay between marks, and a typed Slide isn't
 
 test "a lighter weight makes up what the marks leave of a heavier one's" {
   (spacing, light, heavy) = each((100, "−400", "−500"), (1, "0", "−540"))
-  var plan = with_clip(Example.blank.plan(), :balance(:every_tilt), 0)
+  var plan = new_job([:balance(:every_tilt)])
   plan.setup.limits.brake = 2000
   plan.parts = [
     Part { ..instrument(1, 1000.0, 108), role: :structure },
     Part { ..counterweight(2, 20.0, 1000), name: "Light" },
     Part { ..counterweight(3, 200.0, 1000), name: "Heavy" },
   ]
-  expect ending(open_job(plan, spacing)) == [
+  expect ending(open_with_marks(plan, spacing)) == [
     "Tilted 0°, with 0 N·m on the brake",
     "Light (20 kg): {light} mm along",
     "Heavy (200 kg): {heavy} mm along",
@@ -114,16 +105,12 @@ test "a lighter weight makes up what the marks leave of a heavier one's" {
 }
 
 fn uncertain_swap() -> Plan {
-  var plan = mended_swap()
-  plan.parts[camera - 1].tolerance = 10.0
-  plan.parts[spectrograph - 1].tolerance = 17.0
-  plan.setup.is_start_measured = true
-  plan
+  uncertain(mended_swap(), [(camera, 10.0), (spectrograph, 17.0)], is_measured: true)
 }
 
 test "what the marks leave is added to the worst case" {
-  expect listed(open_job(uncertain_swap(), 1)) == clear
-  expect listed(open_job(uncertain_swap(), 50)) == [
+  expect listed(open_with_marks(uncertain_swap(), 1)) == clear
+  expect listed(open_with_marks(uncertain_swap(), 50)) == [
     "1 problem",
     "Motor overloaded",
     "38:00",
@@ -133,7 +120,7 @@ test "what the marks leave is added to the worst case" {
 
 test "the sheet gives the spacing only if it's over 1" {
   spacing = each(2, 50)
-  tab = open_job(mended_swap(), spacing)
+  tab = open_with_marks(mended_swap(), spacing)
   tab.click("Job sheet")
   expect tab.texts(css(".marks")) == [
     "Rail marks are every {spacing} mm, measured from the tilt axis. Set each weight just where its step says, with no rounding.",
@@ -143,9 +130,9 @@ test "the sheet gives the spacing only if it's over 1" {
 }
 
 test "a Balance that only the marks hold back doesn't say that no slide could help" {
-  var plan = with_clip(Example.blank.plan(), :balance(:every_tilt), 0)
+  var plan = new_job([:balance(:every_tilt)])
   plan.parts[main_weight - 1].position.along = 1350
-  tab = open_job(plan, 300)
+  tab = open_with_marks(plan, 300)
   tab.click("Balance: every tilt, minute 0 to 4")
   expect tab.texts(css(".editor .note"))
     == ["As this clip starts, no counterweight can improve the balance by moving to a mark."]
@@ -157,7 +144,7 @@ test "the playhead says “as entered” just where the tube is in balance and t
     (1, 0, "In balance at 40°. The motor has it."),
     (50, 2220, "Tail-heavy at 0°. The brake has it."),
   )
-  tab = open_job(uncertain_swap(), spacing)
+  tab = open_with_marks(uncertain_swap(), spacing)
   tab.type("Playhead", "{second}")
   expect tab.texts(css(".reading p:not(.entered)")) == [words]
 }

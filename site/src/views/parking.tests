@@ -1,22 +1,15 @@
 // What the page says about tilting the telescope that a job leaves behind.
-import json
-import test_tabs { BrowserTab, css, open_tab }
+import test_tabs { BrowserTab, css }
 import ../examples { Example }
-import ../rules/clip { Work }
 import ../rules/fixtures { Few, Pick, lopsided_plan, with_tolerances }
 import ../rules/part { Part, Position }
 import ../rules/plan { Plan }
 import ../rules/review { Review }
 import ../rules/units { Degrees, Limit }
-import ./jobs { camera, mended_swap, spectrograph, with_clip }
+import ../testing/sample_plans { camera, mended_swap, new_job, spectrograph, with_clip }
+import ../testing/tab_helpers { open_job }
 
 with test_tabs
-
-fn open_job(plan: Plan) -> BrowserTab {
-  tab = open_tab("/")
-  tab.store(:local, "telescope-job", json.encode(plan))
-  tab
-}
 
 // The camera is taken off an upright tube, and the pin is pulled.
 fn parked_tube() -> Plan {
@@ -92,16 +85,10 @@ test "the tilt is that of the largest force before it's rounded" {
 }
 
 test "a pinned tube has the caution too, which doesn't change the fix that's suggested" {
-  var plan = Example.blank.plan()
+  var plan =
+    new_job([:insert_pin, :pick_up(spectrograph), :bolt_on(spectrograph), :release(spectrograph)])
   plan.setup.first_tilt = 70
   plan.parts[spectrograph - 1].position.across = -1400
-  works: List<Work> = [
-    :insert_pin,
-    :pick_up(spectrograph),
-    :bolt_on(spectrograph),
-    :release(spectrograph),
-  ]
-  for work in works { plan = with_clip(plan, work, plan.end()) }
   tab = open_job(plan)
   expect tab.is_visible("1 problem")
   expect_parked(tab, "1,707 N·m at 0°", both_limits)

@@ -1,12 +1,7 @@
-import test_tabs { BrowserTab, css, open_tab }
+import test_tabs { BrowserTab, css }
+import ../testing/tab_helpers { column, enter, open_parts }
 
 with test_tabs
-
-fn open_parts() -> BrowserTab {
-  tab = open_tab("/")
-  tab.click("Parts and limits")
-  tab
-}
 
 test "a new part is listed, and turns the tube" {
   tab = open_parts()
@@ -103,8 +98,7 @@ test "every field for a position reads one back as the page prints it" {
   tab.click("Plan")
   tab.click("Add to Weights")
   tab.click("Add Slide")
-  tab.type("To (mm)", typed)
-  tab.press("enter")
+  enter(tab, "To (mm)", typed)
   tab.reload()
   tab.click(css(".tone-weights .clip"))
   expect tab.value("To (mm)") == "{spot}"
@@ -116,16 +110,14 @@ fn change_camera(tab: BrowserTab, field: Str, text: Str) {
   tab.click("Save part")
 }
 
-fn weights(tab: BrowserTab) -> List<Text> { tab.texts(css("tbody td:nth-child(2)")) }
-
 test "a tolerance is listed unless it's 0 or blank, and follows Undo" {
   tab = open_parts()
   change_camera(tab, "Give or take (kg)", "179.9")
-  expect weights(tab) == ["2,400 kg", "180 kg ± 179.9 kg", "120 kg", "150 kg", "60 kg"]
+  expect column(tab, 2) == ["2,400 kg", "180 kg ± 179.9 kg", "120 kg", "150 kg", "60 kg"]
   change_camera(tab, "Give or take (kg)", each("", "0"))
-  expect weights(tab)[1] == "180 kg"
+  expect column(tab, 2)[1] == "180 kg"
   tab.click("Undo")
-  expect weights(tab)[1] == "180 kg ± 179.9 kg"
+  expect column(tab, 2)[1] == "180 kg ± 179.9 kg"
 }
 
 test "a bad tolerance is refused with what's allowed" {
@@ -150,5 +142,5 @@ test "a weight that's no more than its tolerance is refused" {
   )
   tab.type("Weight (kg)", "10.1")
   tab.click("Save part")
-  expect weights(tab)[1] == "10.1 kg ± 10 kg"
+  expect column(tab, 2)[1] == "10.1 kg ± 10 kg"
 }

@@ -1,36 +1,14 @@
-import json
-import test_tabs { BrowserTab, css, open_tab }
+import test_tabs { css }
 import ../examples { Example }
-import ../rules/clip { Clip, Length, Percent, Work }
+import ../rules/clip { Clip, Length, Percent }
 import ../rules/fixtures { counterweight, instrument }
 import ../rules/part { Part }
 import ../rules/plan { Plan }
 import ../rules/units { Millimeters }
-import ./jobs { main_weight }
+import ../testing/sample_plans { camera, camera_off, main_weight, new_job }
+import ../testing/tab_helpers { clear, listed, open_job }
 
 with test_tabs
-
-const camera = 2
-const camera_off: List<Work> = [:take_weight(camera, 90), :unbolt(camera), :set_down(camera)]
-
-// New job's telescope, with clips that follow one another at their usual lengths.
-fn new_job(works: [Work]) -> Plan {
-  var plan = Example.blank.plan()
-  for at, work in works {
-    clip = Clip { id: at + 1, work, start: plan.end(), minutes: work.usual_minutes }
-    plan.clips = plan.clips + [clip]
-  }
-
-  plan
-}
-
-fn open_job(plan: Plan) -> BrowserTab {
-  tab = open_tab("/")
-  tab.store(:local, "telescope-job", json.encode(plan))
-  tab
-}
-
-fn listed(tab: BrowserTab) -> List<Text> { tab.texts(css(".verdict, .finding > *")) }
 
 const ends_pinned = "Ends pinned out of balance"
 const too_much = "The imbalance is 2,648 N·m, and the brake holds only 800 N·m."
@@ -58,7 +36,7 @@ test "a job may end pinned with just what the brake can hold" {
   plan.setup.limits.brake = 2647
   expect open_job(plan).texts(css(".verdict, .finding b")) == ["1 problem", ends_pinned]
   plan.setup.limits.brake = 2648
-  expect listed(open_job(plan)) == ["No problems found"]
+  expect listed(open_job(plan)) == clear
 }
 
 test "a pin is suggested though it trades an overload for an unsafe ending" {
@@ -87,7 +65,7 @@ test "a Balance is suggested at the end of a job that's left pinned out of balan
   expect tab.texts(css(".suggestion > *"))
     == ["Balance at minute 15", "Main weight to −400 mm. That clears every problem."]
   tab.click("Balance at minute 15")
-  expect listed(tab) == ["No problems found"]
+  expect listed(tab) == clear
 }
 
 fn removal_holding(percent: Percent) -> Plan {
@@ -99,7 +77,7 @@ fn removal_holding(percent: Percent) -> Plan {
 }
 
 test "a part is unbolted only if the hoist holds 80% of it" {
-  expect listed(open_job(removal_holding(80))) == ["No problems found"]
+  expect listed(open_job(removal_holding(80))) == clear
   tab = open_job(removal_holding(each(1, 79)))
   expect tab.texts(css(".verdict, .finding b")) == [
     "3 problems",
@@ -140,7 +118,7 @@ test "the moment between two slides is checked exactly, in the shortest clip" {
   ]
   var plan = crossed_job(weights, 1)
   plan.setup.limits.brake = 1387
-  expect listed(open_job(plan)) == ["No problems found"]
+  expect listed(open_job(plan)) == clear
   plan.setup.limits.brake = 1386
   expect listed(open_job(plan)) == [
     "1 problem",
@@ -205,7 +183,7 @@ test "a force that hovers at the brake's limit is one problem, or none if it's n
   plan.setup.limits.brake = 795
   expect listed(open_job(plan))[..3] == ["1 problem", "Brake overloaded", "3:01"]
   plan.setup.limits.brake = 798
-  expect listed(open_job(plan)) == ["No problems found"]
+  expect listed(open_job(plan)) == clear
 }
 
 test "overloads that are a whole minute apart are two problems" {

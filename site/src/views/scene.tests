@@ -1,7 +1,7 @@
-import json
-import test_tabs { BrowserTab, css, open_tab }
+import test_tabs { BrowserTab, css }
 import ../examples { Example }
 import ../rules/fixtures { counterweight, instrument }
+import ../testing/tab_helpers { open_job }
 
 with test_tabs
 
@@ -18,18 +18,12 @@ fn expect_labels_apart(tab: BrowserTab) {
   }
 }
 
-fn open_job(plan: Plan, window: (Int, Int)) -> BrowserTab {
-  tab = open_tab("/")
-  tab.store(:local, "telescope-job", json.encode(plan))
-  tab.resize(window.0, window.1)
-  tab
-}
-
 test "in the examples, every part is named and no label prints over another" {
   set_time_limit(120s)
   var plan = each(Example.camera_swap, :upright_trap).plan()
   plan.parts[1].tolerance = 10.0
-  tab = open_job(plan, each((1280, 800), (390, 800)))
+  tab = open_job(plan)
+  tab.resize(each(1280, 390), 800)
   for minute in 0..=plan.end() by 3 {
     tab.type("Playhead", "{minute * 60}")
     expect tab.count(css(".part text")) == 4
@@ -52,7 +46,8 @@ test "where parts are crowded, their labels are moved or left out" {
     Part { ..part, name, place: if at % 5 == 4 { :set_down } else { :on_telescope } }
   })
 
-  tab = open_job(plan, each((1280, 800), (390, 800)))
+  tab = open_job(plan)
+  tab.resize(each(1280, 390), 800)
   expect 6 <= tab.count(css(".part text")) < 24
   expect_labels_apart(tab)
 }
@@ -60,7 +55,8 @@ test "where parts are crowded, their labels are moved or left out" {
 test "two instruments on one mount are both named" {
   var plan = Example.blank.plan()
   plan.parts[2].place = :on_telescope
-  tab = open_job(plan, (1280, 800))
+  tab = open_job(plan)
+  tab.resize(1280, 800)
   expect tab.texts(css(".part text"))[..2] == ["Camera", "Spectrograph"]
   expect_labels_apart(tab)
 }

@@ -1,10 +1,10 @@
 import test_tabs { BrowserTab, css, open_tab }
+import ../testing/tab_helpers { enter, marks_field, open_parts, saved_job, typed_fields }
 
 with test_tabs
 
 fn with_entry(field: Str, text: Str) -> BrowserTab {
-  tab = open_tab("/")
-  tab.click("Parts and limits")
+  tab = open_parts()
   tab.type(field, text)
   tab.click("Plan")
   tab
@@ -54,12 +54,11 @@ test "a bad hoist limit or slide position is refused with what's allowed" {
   tab.click("Add to Weights")
   tab.click("Add Slide")
   if field == "Hoist (kg)" { tab.click("Parts and limits") }
-  saved = tab.stored(:local, "telescope-job")
-  tab.type(field, text)
-  tab.press("enter")
+  saved = saved_job(tab)
+  enter(tab, field, text)
   expect refusals(tab).contains(allowed)
   tab.click("Job sheet")
-  expect tab.stored(:local, "telescope-job") == saved
+  expect saved_job(tab) == saved
 }
 
 test "every field that refuses an entry says what it wants, and leaves the job alone" {
@@ -74,15 +73,14 @@ test "every field that refuses an entry says what it wants, and leaves the job a
     "Take weight: Camera, minute 9 to 13",
   )
   tab.click(place)
-  fields = tab.texts(css("label:has(input:not([type=checkbox], [type=file]))"))
+  fields = typed_fields(tab)
   expect fields.size >= 3
-  saved = tab.stored(:local, "telescope-job")
+  saved = saved_job(tab)
   for field in fields {
-    tab.type(field, "9".repeat(121))
-    tab.press("enter")
+    enter(tab, field, "9".repeat(121))
     expect refusals(tab).contains("{field}: Enter ")
       or refusals(tab).contains("{field}: Value must be ")
-    expect tab.stored(:local, "telescope-job") == saved
+    expect saved_job(tab) == saved
   }
 }
 
@@ -91,15 +89,14 @@ test "a text field goes back to the job's value after a bad entry, and follows U
     ("Hoist (kg)", "250.0", "12.5", "heavy"),
     ("To (mm)", "600", "-5", "1.5"),
     ("Title", "Swap the camera for the spectrograph", "Tuesday", " "),
-    ("Rail marks every (mm)", "1", "50", "fifty"),
+    (marks_field, "1", "50", "fifty"),
   )
   tab = open_tab("/")
   tab.click("Add to Weights")
   tab.click("Add Slide")
   if field != "To (mm)" { tab.click("Parts and limits") }
   for text in [good, bad, ""] {
-    tab.type(field, text)
-    tab.press("enter")
+    enter(tab, field, text)
     expect tab.value(field) == good and tab.is_focused(field)
   }
 
@@ -110,8 +107,7 @@ test "a text field goes back to the job's value after a bad entry, and follows U
 
 test "the starting balance isn't measured at first, and its box follows Undo" {
   box = "The starting balance was measured"
-  tab = open_tab("/")
-  tab.click("Parts and limits")
+  tab = open_parts()
   expect not tab.is_checked(box)
   tab.click(box)
   expect tab.is_checked(box)
@@ -119,20 +115,15 @@ test "the starting balance isn't measured at first, and its box follows Undo" {
   expect not tab.is_checked(box)
 }
 
-const marks = "Rail marks every (mm)"
-
 test "the marks' spacing is a whole number from 1 to 500, and any other entry is told so" {
-  tab = open_tab("/")
-  tab.click("Parts and limits")
-  tab.type(marks, each("0", "501", "-10", "−10", "2.5", ""))
-  tab.press("enter")
-  expect refusals(tab).contains("{marks}: Enter a whole number from 1 to 500 mm.")
-  expect tab.value(marks) == "1" and tab.is_disabled("Undo")
+  tab = open_parts()
+  enter(tab, marks_field, each("0", "501", "-10", "−10", "2.5", ""))
+  expect refusals(tab).contains("{marks_field}: Enter a whole number from 1 to 500 mm.")
+  expect tab.value(marks_field) == "1" and tab.is_disabled("Undo")
   for allowed in ["500", "1"] {
-    tab.type(marks, allowed)
-    tab.press("enter")
+    enter(tab, marks_field, allowed)
     tab.reload()
     tab.click("Parts and limits")
-    expect tab.value(marks) == allowed
+    expect tab.value(marks_field) == allowed
   }
 }
