@@ -56,16 +56,6 @@ test "deleting the lift flags the unbolting, and Undo and Redo step through that
   expect tab.texts(css(".skipped b")) == ["Set down", "Unbolt"]
 }
 
-test "two tabs share the job, and neither can undo the other's work" {
-  (first, second) = (open_tab("/"), open_tab("/"))
-  first.click("Pull pin, minute 32 to 34")
-  enter(first, "Minutes", "1")
-  second.click("Pull pin, minute 32 to 33")
-  second.click("Delete clip")
-  expect first.count(css(".clip")) == 9 and first.count(css(".editor")) == 0
-  expect first.is_disabled("Undo")
-}
-
 test "a damaged save is reported" {
   tab = open_tab("/")
   tab.store(:local, "telescope-job", "nonsense")

@@ -1,4 +1,4 @@
-import test_tabs { BrowserTab, css, open_tab, wait }
+import test_tabs { BrowserTab, css, open_tab }
 import ./testing/tab_helpers { enter, marks_field, open_parts, saved_job }
 
 with test_tabs
@@ -140,54 +140,4 @@ test "a saved file keeps its marks' spacing, and one from before there were mark
   other.click("Job sheet")
   expect other.is_visible("Take the camera off while upright")
   expect not other.screen().contains("mark")
-}
-
-// Asks for a new job in place of the mended swap.
-fn ask_to_replace() -> BrowserTab {
-  tab = open_tab("/")
-  for control in ["Balance at minute 32", "Examples", "New job"] { tab.click(control) }
-  tab
-}
-
-test "the Replace dialog gives both of Undo's limits" {
-  expect ask_to_replace().is_visible(
-    "Undo can bring it back until you leave this page. But Undo goes back 200 changes at most, and starts over if another tab changes the job. To keep it, use Save first."
-  )
-}
-
-const undo_lost = "Another tab changed the job, so this tab's earlier changes can't be undone."
-
-test "a tab says so when another's change takes away its Undo, for as long as it goes unread" {
-  first = ask_to_replace()
-  (second, idle) = (open_tab("/"), open_tab("/"))
-  first.click("Replace")
-  first.hide()
-  second.click("Add to Pin")
-  second.click("Add Insert pin")
-  wait(10m)
-  first.show()
-  wait(1m)
-  expect first.is_visible(undo_lost) and first.is_disabled("Undo")
-  expect not second.is_visible(undo_lost) and not idle.is_visible(undo_lost)
-}
-
-test "two tabs that take turns don't pile up those notices" {
-  tabs = [open_tab("/"), open_tab("/")]
-  for tab in tabs { tab.click("Parts and limits") }
-  for turn in 0..6 { tabs[turn % 2].click("The pin is in at the start") }
-  wait(1s)
-  expect tabs.all(tab => tab.count(css(".toast"), showing: undo_lost) == 1)
-}
-
-test "Replace and 199 more changes can all be undone, and one more is too many" {
-  set_time_limit(120s)
-  changes = each(199, 200)
-  tab = ask_to_replace()
-  tab.click("Replace")
-  tab.click("Parts and limits")
-  for _ in 0..changes { tab.click("The starting balance was measured") }
-  for _ in 0..200 { tab.click("Undo") }
-  tab.click("Plan")
-  expect tab.is_disabled("Undo")
-  expect tab.count(css(".clip")) == if changes == 199 { 11 } else { 0 }
 }

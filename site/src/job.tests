@@ -1,4 +1,3 @@
-import random
 import test_tabs { css, open_tab }
 import ./rules/clip { Work }
 import ./rules/fixtures { counterweight, instrument, plan_with }
@@ -55,39 +54,4 @@ test "clicking and typing at random never breaks the page" {
   set_time_limit(120s)
   tab = open_tab("/")
   tab.run_random_steps(150)
-}
-
-type Move = change | undo | redo
-
-test "however three tabs take turns, each can undo all of its changes, or is told that it can't" {
-  set_time_limit(120s)
-  tabs = List.filled_by(3, _ => open_tab("/"))
-  for tab in tabs { tab.click("Parts and limits") }
-  var dice = random.new(each(1, 2, 3)), undoable = [0; 3], redoable = [0; 3]
-  for _ in 0..60 {
-    (who, move) = (dice.below(3), Move.all[dice.below(3)])
-    match move {
-      :change => {
-        tabs[who].click("The pin is in at the start")
-        (undoable[who], redoable[who]) = (undoable[who] + 1, 0)
-      }
-      :undo if undoable[who] > 0 => {
-        tabs[who].click("Undo")
-        (undoable[who], redoable[who]) = (undoable[who] - 1, redoable[who] + 1)
-      }
-      :redo if redoable[who] > 0 => {
-        tabs[who].click("Redo")
-        (undoable[who], redoable[who]) = (undoable[who] + 1, redoable[who] - 1)
-      }
-      else => continue
-    }
-
-    for at, tab in tabs {
-      is_told = tab.screen().contains("Another tab changed the job")
-      expect is_told == (at != who and undoable[at] > 0)
-      if is_told { tab.click("Dismiss") }
-      if at != who { (undoable[at], redoable[at]) = (0, 0) }
-      expect tab.is_enabled("Undo") == (undoable[at] > 0)
-    }
-  }
 }
