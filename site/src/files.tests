@@ -1,5 +1,7 @@
 import test_tabs { BrowserTab, css, open_tab }
-import ./testing/tab_helpers { enter, marks_field, open_parts, saved_job }
+import ./rules/clip { Clip }
+import ./testing/sample_plans { main_weight }
+import ./testing/tab_helpers { clear, column, enter, listed, marks_field, open_parts, saved_job }
 
 with test_tabs
 
@@ -91,6 +93,31 @@ test "a file with too small a share to unbolt opens, with that share as it was e
   tab.click("Take weight: Camera, minute 2 to 6")
   expect tab.value("Hoist takes (%)") == "50"
   expect tab.texts(css(".tone-bolts .skipped b")) == ["Unbolt"]
+}
+
+test "clips that start in the same minute go in the order of the file" {
+  lift = Clip { id: 1, work: :take_weight(main_weight, 10), start: 0, minutes: 4 }
+  balance = Clip { id: 2, work: :balance(:every_tilt), start: 0, minutes: 4 }
+  release = Clip { id: 3, work: :release(main_weight), start: 4, minutes: 4 }
+  var plan = Example.blank.plan()
+  plan.parts[main_weight - 1].position.along = 1300
+  tab = open_tab("/")
+  if each(true, false) {
+    open_text(tab, json.encode(Plan { ..plan, clips: [lift, balance, release] }))
+    expect listed(tab) == clear
+    tab.click("Job sheet")
+    expect column(tab, 3)[1]
+      == "Check the balance. No counterweight is moved. Keep pace with step 1."
+  } else {
+    open_text(tab, json.encode(Plan { ..plan, clips: [balance, lift, release] }))
+    expect tab.texts(css(".verdict, .finding b")) == [
+      "2 problems",
+      "“Take weight: Main weight” can't be done",
+      "“Release: Main weight” can't be done",
+    ]
+    tab.click("Job sheet")
+    expect column(tab, 3)[0] == "Slide Main weight from +1,300 mm to +1,400 mm."
+  }
 }
 
 test "a saved file keeps its tolerances and its box" {

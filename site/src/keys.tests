@@ -1,5 +1,5 @@
-// Undo and Redo by key, where a field has the focus.
-import test_tabs { BrowserTab, css, open_tab }
+// The keyboard shortcuts, and above all Undo and Redo where a field has the focus.
+import test_tabs { BrowserTab, css, open_tab, wait }
 import ./testing/tab_helpers { marks_field, open_parts, saved_job, typed_fields }
 
 with test_tabs
@@ -107,6 +107,21 @@ test "Ctrl+Z takes back an entry that's half typed, and only then a change to th
   expect state(tab, field) == before
 }
 
+test "Ctrl+Shift+Z waits until a half-typed entry has been taken back" {
+  (pinned, brake) = ("The pin is in at the start", "Brake (N·m)")
+  tab = open_parts()
+  tab.click(pinned)
+  tab.click("Undo")
+  tab.press_in(brake, "end")
+  tab.press("7")
+  tab.press("ctrl+shift+z")
+  expect tab.value(brake) == "8007" and not tab.is_checked(pinned)
+  tab.press("ctrl+z")
+  expect tab.value(brake) == "800" and not tab.is_checked(pinned)
+  tab.press("ctrl+shift+z")
+  expect tab.value(brake) == "800" and tab.is_checked(pinned)
+}
+
 test "Ctrl+Z takes back a refused entry that a number field still shows, and nothing else" {
   field = "Starting tilt (degrees)"
   tab = open_parts()
@@ -133,4 +148,27 @@ test "a part's form keeps the browser's undo, which can't reach a field behind i
   expect tab.value("Name") == "Camera"
   tab.click("Cancel")
   expect state(tab, marks_field) == before
+}
+
+test "P plays and pauses, but not when it's typed in a field" {
+  tab = open_tab("/")
+  tab.set_frame_rate(4)
+  tab.press("p")
+  wait(1s)
+  expect tab.is_visible("Pause")
+  tab.press("p")
+  paused_at = tab.texts(css(".clock b"))
+  expect tab.is_visible("Play") and paused_at != ["0:00"]
+
+  // “Pre” comes first, since the last letter of “Prep” could pause what its first had started.
+  tab.click("Parts and limits")
+  for title in ["Pre", "Prep"] {
+    retype(tab, "Title", title)
+    tab.press("enter")
+    wait(1s)
+  }
+
+  tab.click("Plan")
+  expect tab.texts(css(".job-title")) == ["Prep"]
+  expect tab.is_visible("Play") and tab.texts(css(".clock b")) == paused_at
 }

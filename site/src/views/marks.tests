@@ -5,6 +5,7 @@ import ../rules/clip { Work }
 import ../rules/fixtures { counterweight, instrument }
 import ../rules/part { Part }
 import ../rules/plan { Plan }
+import ../rules/units { Limit, Millimeters }
 import ../testing/sample_plans {
   camera, main_weight, mended_swap, new_job, removal, spectrograph, uncertain,
 }
@@ -88,20 +89,42 @@ test "a balanced telescope's weights stay between marks, and a typed Slide isn't
     == ["Main weight (150 kg): {spot} mm along", "Trim weight (60 kg): −100 mm across"]
 }
 
-test "a lighter weight makes up what the marks leave of a heavier one's" {
-  (spacing, light, heavy) = each((100, "−400", "−500"), (1, "0", "−540"))
+const light = Part { ..counterweight(2, 20.0, 1000), name: "Light" }
+const heavy = Part { ..counterweight(3, 200.0, 1000), name: "Heavy" }
+
+// One Balance, for a structure of 1,000 kg that's this far ahead of the axis.
+fn nose_heavy_job(along: Millimeters, weights: [Part], brake: Limit) -> Plan {
   var plan = new_job([:balance(:every_tilt)])
-  plan.setup.limits.brake = 2000
-  plan.parts = [
-    Part { ..instrument(1, 1000.0, 108), role: :structure },
-    Part { ..counterweight(2, 20.0, 1000), name: "Light" },
-    Part { ..counterweight(3, 200.0, 1000), name: "Heavy" },
-  ]
-  expect ending(open_with_marks(plan, spacing)) == [
+  plan.setup.limits.brake = brake
+  plan.parts = [Part { ..instrument(1, 1000.0, along), role: :structure }] + weights
+  plan
+}
+
+test "a lighter weight makes up what the marks leave of a heavier one's" {
+  (spacing, light_spot, heavy_spot) = each((100, "−400", "−500"), (1, "0", "−540"))
+  expect ending(open_with_marks(nose_heavy_job(108, [light, heavy], 2000), spacing)) == [
     "Tilted 0°, with 0 N·m on the brake",
-    "Light (20 kg): {light} mm along",
-    "Heavy (200 kg): {heavy} mm along",
+    "Light (20 kg): {light_spot} mm along",
+    "Heavy (200 kg): {heavy_spot} mm along",
   ]
+}
+
+test "the order of the parts list can decide whether a Balance overloads the brake" {
+  // It starts with 112 kg·m. Light's slide adds 8, which makes 1,176.8 N·m if it goes first.
+  tab = open_with_marks(nose_heavy_job(112, [light, heavy], 1150), 100)
+  expect listed(tab) == [
+    "1 problem",
+    "Brake overloaded",
+    "1:20",
+    "It carries up to 1,177 N·m, and its limit is 1,150 N·m.",
+  ]
+  tab.click("Job sheet")
+  expect tab.texts(css(".instruction p"))[0].cut_text("next: ").1
+    == "Light from 0 mm to +400 mm (0:00 to 2:00); then Heavy from 0 mm to −600 mm (2:00 to 4:00)."
+
+  reordered = open_with_marks(nose_heavy_job(112, [heavy, light], 1150), 100)
+  expect listed(reordered) == clear
+  expect ending(reordered)[1..] == ["Heavy (200 kg): −600 mm along", "Light (20 kg): +400 mm along"]
 }
 
 fn uncertain_swap() -> Plan {

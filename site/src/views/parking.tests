@@ -44,6 +44,15 @@ test "a clear job that leaves a tube dangerous to tilt has a caution, which isn'
   expect tab.is_visible("Tilted 90°, with 0 N·m on the brake")
 }
 
+test "the opening example has a caution beside its problems, and its fix clears both" {
+  tab = open_job(Example.camera_swap.plan())
+  expect tab.is_visible("3 problems")
+  expect_parked(tab, "942 N·m at 0°", both_limits)
+  tab.click("Balance at minute 32")
+  expect tab.is_visible("No problems found")
+  expect_parked(tab, "0 N·m at 0°", none)
+}
+
 test "the caution names just the limits that are exceeded" {
   (motor, brake, exceeded): (Int, Int, Str?) = each(
     (2648, 2648, none),

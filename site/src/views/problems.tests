@@ -5,8 +5,8 @@ import ../rules/fixtures { counterweight, instrument }
 import ../rules/part { Part }
 import ../rules/plan { Plan }
 import ../rules/units { Millimeters }
-import ../testing/sample_plans { camera, camera_off, main_weight, new_job }
-import ../testing/tab_helpers { clear, listed, open_job }
+import ../testing/sample_plans { camera, camera_off, main_weight, mended_swap, new_job }
+import ../testing/tab_helpers { change_setting, clear, column, listed, open_job }
 
 with test_tabs
 
@@ -193,4 +193,20 @@ test "overloads that are a whole minute apart are two problems" {
   plan.clips = [Clip { id: 1, work: :tilt(10), start: 0, minutes: 1 }]
   expect open_job(plan).texts(css(".verdict, .finding :is(b, small)"))
     == ["2 problems", "Brake overloaded", "0:00", "Brake overloaded", "1:00"]
+}
+
+test "two lifts that touch are one overload of the hoist, which leads to the heavier" {
+  tab = open_job(mended_swap())
+  change_setting(tab, "Hoist (kg)", "100")
+  expect listed(tab) == [
+    "1 problem",
+    "Hoist overloaded",
+    "8:29",
+    "It carries up to 180 kg, and its limit is 100 kg.",
+  ]
+  tab.click(css(".finding"))
+  expect tab.texts(css(".gauge.over span, .clock b")) == ["180 kg of 100 kg", "14:59"]
+  tab.click("Job sheet")
+  expect column(tab, 3).map(work => work.contains("Hoist overloaded"))
+    == List.filled_by(11, at => 3 <= at + 1 <= 8)
 }

@@ -127,3 +127,42 @@ test "the marks' spacing is a whole number from 1 to 500, and any other entry is
     expect tab.value(marks_field) == allowed
   }
 }
+
+test "the tube's sizes are kept after a reload, and change nothing on the sheet" {
+  sizes = [("Axis to nose (mm)", "20000"), ("Axis to tail (mm)", "100"), ("Diameter (mm)", "1500")]
+  tab = open_tab("/")
+  tab.click("Job sheet")
+  sheet = tab.texts(css(".paper"))
+  tab.click("Parts and limits")
+  for (field, text) in sizes { enter(tab, field, text) }
+  tab.reload()
+  tab.click("Parts and limits")
+  for (field, text) in sizes { expect tab.value(field) == text }
+  tab.click("Job sheet")
+  expect sheet.size == 1 and tab.texts(css(".paper")) == sheet
+}
+
+test "a number field takes both ends of its range, and refuses what's just past them" {
+  set_time_limit(120s)
+  (place, field, low, high) = each(
+    ("Parts and limits", "Axis to nose (mm)", 100, 20_000),
+    ("Parts and limits", "Axis to tail (mm)", 100, 20_000),
+    ("Parts and limits", "Diameter (mm)", 100, 20_000),
+    ("Parts and limits", "Motor (N·m)", 0, 10_000_000),
+    ("Parts and limits", "Brake (N·m)", 0, 10_000_000),
+    ("Parts and limits", "Pin (N·m)", 0, 10_000_000),
+    ("Parts and limits", "Starting tilt (degrees)", 0, 90),
+    ("Take weight: Camera, minute 6 to 10", "Hoist takes (%)", 1, 100),
+    ("Tilt: to 70°, minute 34 to 38", "To (degrees)", 0, 90),
+  )
+  tab = open_tab("/")
+  tab.click(place)
+  for (taken, refused) in [(low, low - 1), (high, high + 1)] {
+    before = saved_job(tab)
+    enter(tab, field, "{taken}")
+    saved = saved_job(tab)
+    expect tab.value(field) == "{taken}" and saved != before
+    enter(tab, field, "{refused}")
+    expect refusals(tab).contains("{field}: ") and saved_job(tab) == saved
+  }
+}

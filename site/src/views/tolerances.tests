@@ -223,6 +223,20 @@ test "the sheet shows every tolerance, even a fixed structure's" {
   ]
 }
 
+test "the sheet gives a part's tolerance at both the start and the end" {
+  tab = open_sheet(uncertain(mended_swap(), [(camera, 10.0)]))
+  expect tab.texts(css(".facts section:nth-child(2) > *"))[..3] == [
+    "At the start",
+    "Tilted 40°, with 0 N·m on the brake as entered, and 113 N·m at worst",
+    "Camera (180 kg ± 10 kg): on the telescope",
+  ]
+  expect tab.texts(css(".facts section:last-child > *"))[..3] == [
+    "At the end",
+    "Tilted 70°, with 0 N·m on the brake as entered, and 0 N·m at worst",
+    "Camera (180 kg ± 10 kg): on the floor",
+  ]
+}
+
 test "with no tolerances, the box changes nothing in the plan or on the sheet" {
   plan = each(Example.all).plan()
   (off, on) = (open_job(plan).screen(), open_job(uncertain(plan, [], is_measured: true)))
