@@ -1,4 +1,5 @@
-import ./rules/review { Problem, Review }
+import ./rules/findings { Problem }
+import ./rules/review { Review }
 
 fn problems(example: Example) -> List<Problem> {
   Review(example.plan()).findings.map(finding => finding.problem)

@@ -3,10 +3,11 @@ import fields
 import ./figures
 import ./rules/balance { Slide, are_on_rails, is_on_rail }
 import ./rules/clip { Clip, Percent }
+import ./rules/findings { Finding }
 import ./rules/part { Part }
 import ./rules/plan { Plan }
 import ./rules/rehearsal { Rehearsal, keeps_to_marks }
-import ./rules/review { Finding, Review }
+import ./rules/review { Review }
 import ./rules/rig { Motion }
 import ./words
 

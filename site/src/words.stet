@@ -3,10 +3,11 @@ import unicode
 import ./figures
 import ./rules/balance { Slide }
 import ./rules/clip { ClipId, Work }
+import ./rules/findings { Finding }
 import ./rules/parking { Parked }
 import ./rules/part { Part, PartId }
 import ./rules/plan { Plan }
-import ./rules/review { Finding, Review }
+import ./rules/review { Review }
 import ./rules/rig { Rig }
 import ./rules/units { newton_meters }
 import ./rules/worst { force_on, part_to_weigh }

@@ -2,8 +2,10 @@
 import ./balance { Slide, are_on_rails, end_on_marks }
 import ./clip { Minute, Work }
 import ./edits
+import ./findings { Finding }
+import ./loads { Carrier }
 import ./plan { Plan }
-import ./review { Carrier, Finding, Review }
+import ./review { Review }
 import ./rig { Holder }
 
 pub data Remedy { work: Work, start: Minute, slides: List<Slide>, problems_left: Int }

@@ -1,5 +1,7 @@
 import ./clip { Work }
+import ./findings { Problem }
 import ./fixtures { Few, Pick, lopsided_plan, plan_of, plan_with, with_tolerances }
+import ./plan { Limits }
 import ./units { Degrees, Mass }
 
 fn found(plan: Plan) -> List<(Problem, Int, Int)> {

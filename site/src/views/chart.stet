@@ -2,7 +2,7 @@
 import ../figures
 import ../job
 import ../playback
-import ../rules/review { Basis, Reading }
+import ../rules/loads { Basis, Reading }
 import ../rules/rig { Holder }
 import ../rules/units { newton_meters }
 

@@ -4,8 +4,8 @@ import ../clips
 import ../figures
 import ../job
 import ../playback
+import ../rules/findings { Finding }
 import ../rules/remedy { Remedy }
-import ../rules/review { Finding }
 import ../words
 import ./tilt_caution { TiltCaution }
 

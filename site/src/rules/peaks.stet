@@ -1,0 +1,73 @@
+// When a job's loads are largest, and how large they get.
+part of review
+
+// The first of these seconds that has the largest turning force.
+pub fn Review.peak_second(self, first: Int, last: Int, basis: Basis) -> Int {
+  require 0 <= first <= last < @readings.size
+  claim first <= result <= last
+  claim every second in first..=last {
+    @readings[second].force(basis) <= @readings[result].force(basis)
+  }
+
+  var peak = first
+  for second in first..=last {
+    if @readings[second].force(basis) > @readings[peak].force(basis) { peak = second }
+  }
+
+  peak
+}
+
+pub fn Review.peak(self, first: Int, last: Int, basis: Basis) -> Torque {
+  require 0 <= first <= last < @readings.size
+
+  @readings[@peak_second(first, last, basis)].force(basis)
+}
+
+// The largest load that's over this one's limit at any time in the job, or 0 if none is.
+pub fn Review.worst_overload(self, carrier: Carrier) -> Int {
+  spec entered = @plan.setup.limits
+  claim every reading in @readings {
+    if reading.overloads(carrier, entered) { 0 < reading.load_on(carrier) <= result }
+  }
+
+  claim result == 0 or any reading in @readings {
+    reading.overloads(carrier, entered) and reading.load_on(carrier) == result
+  }
+
+  var worst = 0
+  for reading in @readings {
+    if reading.overloads(carrier, @plan.setup.limits) {
+      worst = max(worst, reading.load_on(carrier))
+    }
+  }
+
+  worst
+}
+
+// The second that shows a finding best.
+pub fn Review.worst_second(self, finding: Finding) -> Int {
+  require 0 <= finding.first <= finding.last < @readings.size
+  claim finding.first <= result <= finding.last
+  claim every reading in @readings[finding.first..finding.last + 1] {
+    match finding.problem {
+      :skipped(_, _) | :left_on_hoist(_) => true
+      :unsafe_pull(_) | :overload(:holder(_)) | :ends_unbalanced =>
+        reading.worst_torque <= @readings[result].worst_torque
+      :overload(:hoist) => reading.worst_hoisted <= @readings[result].worst_hoisted
+    }
+  }
+
+  match finding.problem {
+    :skipped(_, _) | :left_on_hoist(_) => finding.first
+    :unsafe_pull(_) | :overload(:holder(_)) | :ends_unbalanced =>
+      @peak_second(finding.first, finding.last, :at_worst)
+    :overload(:hoist) => {
+      var worst = finding.first
+      for second in finding.first..=finding.last {
+        if @readings[second].worst_hoisted > @readings[worst].worst_hoisted { worst = second }
+      }
+
+      worst
+    }
+  }
+}
