@@ -1,6 +1,6 @@
 // The problems that a job can have, and how each kind is found.
 import ./clip { Clip, ClipId }
-import ./loads { Carrier, Reading }
+import ./loads { Carrier, Reading, carriers }
 import ./part { PartId }
 import ./plan { Limits, Plan }
 import ./rig { Obstacle, Rig }
@@ -78,10 +78,7 @@ internal fn all_overloads(readings: [Reading], limits: Limits) -> List<Finding> 
     found.problem is :overload(carrier) and is_one_overload(found, readings, carrier, limits)
   }
 
-  overloads(readings, :holder(:motor), limits)
-    + overloads(readings, :holder(:brake), limits)
-    + overloads(readings, :holder(:pin), limits)
-    + overloads(readings, :hoist, limits)
+  carriers.flat_map(carrier => overloads(readings, carrier, limits))
 }
 
 // Overloaded seconds that are less than a minute apart are one finding, since a load that's near

@@ -23,6 +23,8 @@ pub type Basis = as_entered | at_worst
 
 pub type Carrier = holder(Holder) | hoist
 
+pub const carriers: List<Carrier> = [:holder(:motor), :holder(:brake), :holder(:pin), :hoist]
+
 internal fn measure(plan: Plan, rehearsal: Rehearsal, second: Size) -> Reading {
   require second <= rehearsal.last_second(), rehearsal.plan.parts.size == plan.parts.size
   claim is_reading_of(result, plan, rehearsal, second)

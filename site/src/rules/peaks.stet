@@ -9,12 +9,7 @@ pub fn Review.peak_second(self, first: Int, last: Int, basis: Basis) -> Int {
     @readings[second].force(basis) <= @readings[result].force(basis)
   }
 
-  var peak = first
-  for second in first..=last {
-    if @readings[second].force(basis) > @readings[peak].force(basis) { peak = second }
-  }
-
-  peak
+  @first_largest(first, last, reading => reading.force(basis))
 }
 
 pub fn Review.peak(self, first: Int, last: Int, basis: Basis) -> Torque {
@@ -61,13 +56,19 @@ pub fn Review.worst_second(self, finding: Finding) -> Int {
     :skipped(_, _) | :left_on_hoist(_) => finding.first
     :unsafe_pull(_) | :overload(:holder(_)) | :ends_unbalanced =>
       @peak_second(finding.first, finding.last, :at_worst)
-    :overload(:hoist) => {
-      var worst = finding.first
-      for second in finding.first..=finding.last {
-        if @readings[second].worst_hoisted > @readings[worst].worst_hoisted { worst = second }
-      }
-
-      worst
-    }
+    :overload(:hoist) =>
+      @first_largest(finding.first, finding.last, reading => reading.worst_hoisted)
   }
+}
+
+// The first of these seconds in which some load is largest.
+fn Review.first_largest(self, first: Int, last: Int, load: fn(Reading) -> Int) -> Int {
+  require 0 <= first <= last < @readings.size
+
+  var peak = first
+  for second in first..=last {
+    if load(@readings[second]) > load(@readings[peak]) { peak = second }
+  }
+
+  peak
 }

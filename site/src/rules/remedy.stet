@@ -3,10 +3,9 @@ import ./balance { Slide, are_on_rails, end_on_marks }
 import ./clip { Minute, Work }
 import ./edits
 import ./findings { Finding }
-import ./loads { Carrier }
+import ./loads { Carrier, carriers }
 import ./plan { Plan }
 import ./review { Review }
-import ./rig { Holder }
 
 pub data Remedy { work: Work, start: Minute, slides: List<Slide>, problems_left: Int }
 
@@ -93,9 +92,7 @@ fn cause_of(finding: Finding, review: Review) -> Int? {
 fn adds_strain(after: Review, before: Review) -> Bool {
   claim result or every carrier: Carrier { is_no_worse_for(carrier, after, before) }
 
-  Holder.all.any(
-    holder => after.worst_overload(:holder(holder)) > before.worst_overload(:holder(holder))
-  ) or after.worst_overload(:hoist) > before.worst_overload(:hoist)
+  carriers.any(carrier => after.worst_overload(carrier) > before.worst_overload(carrier))
 }
 
 // If it's overloaded afterward, it was overloaded before, and by at least as much.
