@@ -43,13 +43,13 @@ pub fn steps(review: Review) -> List<Step> {
       carried_by: holders(review, clip),
       peak: figures.force(review.peak(first, last, :as_entered)),
       worst_peak: figures.force(review.peak(first, last, :at_worst)),
-      warnings: findings.map(finding => warning(plan, review, finding)),
+      warnings: findings.map(finding => warning(review, finding)),
     }
   })
 }
 
-pub fn warning(plan: Plan, review: Review, finding: Finding) -> Text {
-  "{words.headline(plan, finding)}. {words.explanation(plan, review, finding)}"
+pub fn warning(review: Review, finding: Finding) -> Text {
+  "{words.headline(review.plan, finding)}. {words.explanation(review, finding)}"
 }
 
 fn concerns(finding: Finding, clip: Clip, review: Review) -> Bool {

@@ -78,9 +78,9 @@ fn clip_title(plan: Plan, id: ClipId) -> Text {
   title(plan, clip.work)
 }
 
-pub fn explanation(plan: Plan, review: Review, finding: Finding) -> Text {
+pub fn explanation(review: Review, finding: Finding) -> Text {
   second = review.worst_second(finding)
-  (reading, limits) = (review.readings[second], plan.setup.limits)
+  (reading, limits) = (review.readings[second], review.plan.setup.limits)
   (worst, entered) = (figures.force(reading.worst_torque), figures.force(reading.torque))
   force = with_entered(worst, entered)
   match finding.problem {

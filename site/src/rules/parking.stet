@@ -33,7 +33,7 @@ pub fn as_left(review: Review) -> Parked? {
       and not parked.too_weak.has(:pin)
   }
 
-  (plan, left) = (review.plan, review.rehearsal.rig_at(review.rehearsal.last_second()))
+  (plan, left) = (review.plan, review.rehearsal.last_rig())
   if left.parts.any(part => part.is_hooked()) { return none }
 
   var torque = force_on(plan, Rig { ..left, tilt: 0 }).worst(), tilt: Degrees = 0

@@ -95,6 +95,9 @@ pub fn Rehearsal.rig_at(self, second: Int) -> Rig {
   @stages[(second / 60).clamp(0, @stages.size - 1)].rig_at(second)
 }
 
+// The telescope as the job leaves it.
+pub fn Rehearsal.last_rig(self) -> Rig { @rig_at(@last_second()) }
+
 // The instant that opens a minute: the clips that end there are done, and the next haven't begun.
 // Between two tilts that touch, this is the only time that the brake has the tube.
 pub fn Rehearsal.handover_at(self, minute: Int) -> Rig {

@@ -14,24 +14,24 @@ const cures: List<Work> = balances + [:insert_pin]
 
 // Each cure is tried just ahead of the work that causes the first overload. If there's no overload,
 // and the job ends pinned out of balance, a Balance is tried at its end.
-pub fn find(plan: Plan, review: Review) -> Remedy? {
-  claim if result is some(remedy) { are_on_rails(remedy.slides, plan.parts) }
-  claim if result is some(remedy) { end_on_marks(remedy.slides, plan.setup.mark_spacing) }
-  claim if result is some(remedy) { helps(remedy, plan, review) }
+pub fn find(review: Review) -> Remedy? {
+  claim if result is some(remedy) { are_on_rails(remedy.slides, review.plan.parts) }
+  claim if result is some(remedy) { end_on_marks(remedy.slides, review.plan.setup.mark_spacing) }
+  claim if result is some(remedy) { helps(remedy, review) }
 
   if review.findings.filter_map(finding => cause_of(finding, review)).first() is some(cause)
-      and choose(cures, last_break(plan, cause / 60), plan, review) is some(remedy) {
+      and choose(cures, last_break(review.plan, cause / 60), review) is some(remedy) {
     return remedy
   }
 
   if review.findings.any(finding => finding.problem is :overload(_)) { return none }
   if not review.findings.any(finding => finding.problem == :ends_unbalanced) { return none }
-  choose(balances, plan.end(), plan, review)
+  choose(balances, review.plan.end(), review)
 }
 
 // Taking it leaves as many problems as it says, and makes nothing's worst overload any worse.
-spec fn helps(remedy: Remedy, plan: Plan, review: Review) -> Bool {
-  edits.inserted(plan, remedy.work, remedy.start) is some((cured, _))
+spec fn helps(remedy: Remedy, review: Review) -> Bool {
+  edits.inserted(review.plan, remedy.work, remedy.start) is some((cured, _))
     and Review(cured).findings.size == remedy.problems_left
     and has_fewer_problems(Review(cured), review)
     and every carrier: Carrier { is_no_worse_for(carrier, Review(cured), review) }
@@ -39,18 +39,18 @@ spec fn helps(remedy: Remedy, plan: Plan, review: Review) -> Bool {
 
 // A cure is offered only if a review of the whole job then has a lower tally, and no clip has
 // become impossible. Lower isn't enough by itself, since two overloads can join into a larger one.
-fn choose(works: [Work], start: Minute, plan: Plan, review: Review) -> Remedy? {
+fn choose(works: [Work], start: Minute, review: Review) -> Remedy? {
   proved require every work in works { work is not :slide(_, _) }
-  claim if result is some(remedy) { are_on_rails(remedy.slides, plan.parts) }
-  claim if result is some(remedy) { end_on_marks(remedy.slides, plan.setup.mark_spacing) }
-  claim if result is some(remedy) { helps(remedy, plan, review) }
+  claim if result is some(remedy) { are_on_rails(remedy.slides, review.plan.parts) }
+  claim if result is some(remedy) { end_on_marks(remedy.slides, review.plan.setup.mark_spacing) }
+  claim if result is some(remedy) { helps(remedy, review) }
 
   before = tally(review)
 
   // A cure that only mends the ending gives way to a later one that mends something else.
   var for_ending: Remedy? = none
   for work in works {
-    (cured, id) = edits.inserted(plan, work, start) else continue
+    (cured, id) = edits.inserted(review.plan, work, start) else continue
     after = Review(cured)
     breaks_a_clip =
       after.rehearsal.skips.any(skip => review.rehearsal.obstacle_to(skip.clip.id) is none)

@@ -2,7 +2,7 @@ import ./fixtures { Few, Pick, counterweight, instrument, lopsided_plan, plan_of
 import ./plan { Limits }
 import ./units { Degrees }
 
-fn remedy_for(plan: Plan) -> Remedy? { find(plan, Review(plan)) }
+fn remedy_for(plan: Plan) -> Remedy? { find(Review(plan)) }
 
 test "an unsafe pull is cured by balancing first" {
   slides: List<Slide> = [Slide { part: 2, from: 0, to: -500 }]

@@ -105,8 +105,7 @@ pub fn Review.new(plan: Plan) -> Review {
   var findings = unsafe_pulls(plan.clips, readings, plan.setup.limits.brake)
   findings += all_overloads(readings, plan.setup.limits)
   findings += rehearsal.skips.map(skip => during(skip.clip, :skipped(skip.clip.id, skip.obstacle)))
-  end = rehearsal.last_second()
-  findings += unsafe_endings(plan, rehearsal.rig_at(end), end)
+  findings += unsafe_endings(plan, rehearsal.last_rig(), rehearsal.last_second())
   findings.sort_by(finding => finding.first)
   Review { plan, rehearsal, readings, findings }
 }

@@ -12,8 +12,6 @@ import ../words
 import ./tilt_caution { TiltCaution }
 
 pub view JobSheet() {
-  live rehearsal = job.review.rehearsal
-
   <article class="paper light">
     <header>
       <div><span class="stamp">"Draft job sheet"</span><h2>{job.plan.setup.title}</h2></div>
@@ -24,11 +22,7 @@ pub view JobSheet() {
     <div class="facts">
       <LimitList/>
       <State title="At the start" rig={job.plan.first_rig()}/>
-      <State
-        title="At the end"
-        rig={@rehearsal.rig_at(@rehearsal.last_second())}
-        parked={job.parked}
-      />
+      <State title="At the end" rig={job.review.rehearsal.last_rig()} parked={job.parked}/>
     </div>
     if job.plan.has_tolerances() { <Allowances/> }
     if job.plan.setup.mark_spacing > 1 {
@@ -54,7 +48,7 @@ view Verdict() {
     } else {
       <b>"Don't work from this sheet. It has {@findings.size.with_noun("problem", "problems")}."</b>
       for at, finding in @findings key at {
-        <p>"At {figures.clock(finding.first)}: {sheet.warning(job.plan, job.review, finding)}"</p>
+        <p>"At {figures.clock(finding.first)}: {sheet.warning(job.review, finding)}"</p>
       }
     }
   </div>
@@ -91,10 +85,12 @@ view State(title: Str, rig: Rig, parked: Parked? = none) {
     <h3>{title}</h3>
     <p>"Tilted {figures.angle(rig.tilt)}, with {words.holding(job.plan, rig)}"</p>
     for at, part in rig.parts {
-      tolerance = job.plan.parts[at].tolerance.units
-      if part.role == :structure and part.place == :on_telescope and tolerance == 0 { continue }
-      name = words.part_name(job.plan, part.id)
-      <p>"{name} ({figures.give_or_take(part.mass.units, tolerance)}): {whereabouts(part)}"</p>
+      // A job is played through without its tolerances, so the rig says only where a part is.
+      entered = job.plan.parts[at]
+      is_exact = entered.tolerance == 0.0
+      if entered.role == :structure and is_exact and part.place == :on_telescope { continue }
+      weight = figures.give_or_take(entered.mass.units, entered.tolerance.units)
+      <p>"{words.part_name(job.plan, part.id)} ({weight}): {whereabouts(part)}"</p>
     }
     if parked is some(left) {
       <p class="any-tilt">"Largest force at any tilt: {words.largest_force(left)}"</p>

@@ -11,7 +11,7 @@ import ./tilt_caution { TiltCaution }
 
 pub view Problems() {
   live findings = job.review.findings
-  live cure = if job.is_dragging { none } else { remedy.find(job.plan, job.review) }
+  live cure = if job.is_dragging { none } else { remedy.find(job.review) }
 
   <section class="panel problems" aria-label="Problems">
     <p class="job-title">{job.plan.setup.title}</p>
@@ -63,6 +63,6 @@ view FindingButton(finding: Finding) {
   >
     <b>{words.headline(job.plan, finding)}</b>
     <small>{figures.clock(finding.first)}</small>
-    <span>{words.explanation(job.plan, job.review, finding)}</span>
+    <span>{words.explanation(job.review, finding)}</span>
   </button>
 }
