@@ -55,7 +55,7 @@ test "playing runs two minutes a second, pauses, stops at the end and starts ove
   expect tab.texts(css(".clock")) == ["0:00 / 38:00"]
 }
 
-test "the problems are listed with their figures, and each leads to its worst moment" {
+test "the problems are listed with their figures, and each leads to its peak" {
   tab = open_tab("/")
   expect tab.texts(css(".verdict")) == ["3 problems"]
   expect tab.texts(css(".finding > *")) == [
@@ -103,14 +103,14 @@ test "dragging across the chart moves the playhead until the button is let go" {
 test "the suggested counterweight positions are drawn, and do what the suggestion says" {
   tab = open_tab("/")
   tab.type("Playhead", "1920")
-  expect tab.texts(css(".balance-mark text")) == ["+760 mm"]
-  mark = tab.attribute(css(".balance-mark:has(text)"), "transform")
+  expect tab.texts(css(".weight-outline text")) == ["+760 mm"]
+  outline = tab.attribute(css(".weight-outline:has(text)"), "transform")
   expect tab.texts(css(".suggestion p"))
     == ["Main weight to +760 mm, Trim weight to −220 mm. That clears every problem."]
   tab.click("Balance at minute 32")
   expect tab.texts(css(".verdict")) == ["No problems found"]
-  expect tab.attribute(css("[data-part='4']"), "transform") == mark
-  expect tab.count(css(".suggestion, .balance-mark, .overload, .unsafe")) == 0
+  expect tab.attribute(css("[data-part='4']"), "transform") == outline
+  expect tab.count(css(".suggestion, .weight-outline, .overload, .unsafe")) == 0
 }
 
 test "every screen fits a phone, where the timeline scrolls to the playhead" {

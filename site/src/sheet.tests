@@ -185,15 +185,15 @@ fn expect_sheet_is_true(plan: Plan) {
     // A step carries the warning if the overload comes during it, or as it hands over.
     for step in rows {
       (first, end) = seconds_of(step)
-      var worst = if felt_holder(plan, turns, end, end) == name { forces[end] } else { 0.0 }
+      var largest = if felt_holder(plan, turns, end, end) == name { forces[end] } else { 0.0 }
       for second in first..end {
         if felt_holder(plan, turns, second, second + 1) == name {
-          worst = max(worst, forces[second])
+          largest = max(largest, forces[second])
         }
       }
 
       is_warned = step.warnings.any(warning => warning.starts_with("{name} overloaded"))
-      expect is_warned or worst <= F64(limit) + slack
+      expect is_warned or largest <= F64(limit) + slack
     }
   }
 }

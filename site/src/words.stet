@@ -79,7 +79,7 @@ fn clip_title(plan: Plan, id: ClipId) -> Text {
 }
 
 pub fn explanation(review: Review, finding: Finding) -> Text {
-  second = review.worst_second(finding)
+  second = review.second_to_show(finding)
   (reading, limits) = (review.readings[second], review.plan.setup.limits)
   (worst, entered) = (figures.force(reading.worst_torque), figures.force(reading.torque))
   force = with_entered(worst, entered)

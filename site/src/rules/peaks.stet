@@ -1,4 +1,5 @@
-// When a job's loads are largest, and how large they get.
+// When a job's loads are largest, and how large they get. A peak is the largest over time,
+// while the worst case is the largest over the true weights.
 part of review
 
 // The first of these seconds that has the largest turning force.
@@ -19,7 +20,7 @@ pub fn Review.peak(self, first: Int, last: Int, basis: Basis) -> Torque {
 }
 
 // The largest load that's over this one's limit at any time in the job, or 0 if none is.
-pub fn Review.worst_overload(self, carrier: Carrier) -> Int {
+pub fn Review.peak_overload(self, carrier: Carrier) -> Int {
   spec entered = @plan.setup.limits
   claim every reading in @readings {
     if reading.overloads(carrier, entered) { 0 < reading.load_on(carrier) <= result }
@@ -29,18 +30,18 @@ pub fn Review.worst_overload(self, carrier: Carrier) -> Int {
     reading.overloads(carrier, entered) and reading.load_on(carrier) == result
   }
 
-  var worst = 0
+  var largest = 0
   for reading in @readings {
     if reading.overloads(carrier, @plan.setup.limits) {
-      worst = max(worst, reading.load_on(carrier))
+      largest = max(largest, reading.load_on(carrier))
     }
   }
 
-  worst
+  largest
 }
 
-// The second that shows a finding best.
-pub fn Review.worst_second(self, finding: Finding) -> Int {
+// The second that shows a finding best, which for a load is that of its peak.
+pub fn Review.second_to_show(self, finding: Finding) -> Int {
   require 0 <= finding.first <= finding.last < @readings.size
   claim finding.first <= result <= finding.last
   claim every reading in @readings[finding.first..finding.last + 1] {

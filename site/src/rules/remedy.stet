@@ -29,7 +29,7 @@ pub fn find(review: Review) -> Remedy? {
   choose(balances, review.plan.end(), review)
 }
 
-// Taking it leaves as many problems as it says, and makes nothing's worst overload any worse.
+// Taking it leaves as many problems as it says, and makes nothing's peak overload any larger.
 spec fn helps(remedy: Remedy, review: Review) -> Bool {
   edits.inserted(review.plan, remedy.work, remedy.start) is some((cured, _))
     and Review(cured).findings.size == remedy.problems_left
@@ -92,7 +92,7 @@ fn cause_of(finding: Finding, review: Review) -> Int? {
 fn adds_strain(after: Review, before: Review) -> Bool {
   claim result or every carrier: Carrier { is_no_worse_for(carrier, after, before) }
 
-  carriers.any(carrier => after.worst_overload(carrier) > before.worst_overload(carrier))
+  carriers.any(carrier => after.peak_overload(carrier) > before.peak_overload(carrier))
 }
 
 // If it's overloaded afterward, it was overloaded before, and by at least as much.

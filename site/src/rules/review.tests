@@ -22,7 +22,7 @@ test "lifting a camera with no pin overloads the brake from the second it passes
   // The limit of 500 N·m is reached at 50.99 kg, which is 61.2 seconds into the lift.
   plan = plan_of([:take_weight(1, 100)])
   expect found(plan) == [(:overload(:holder(:brake)), 62, 120), camera_left(120)]
-  expect Review(plan).worst_second(Review(plan).findings[0]) == 119
+  expect Review(plan).second_to_show(Review(plan).findings[0]) == 119
 }
 
 test "pulling the pin is flagged just over the brake's limit, and not just under it" {
@@ -152,14 +152,14 @@ test "a job's last moment is the end of its last clip, even one that's left out"
     == [(:skipped(2, :not_pinned), 120, 240), camera_left(240)]
 }
 
-test "a problem's worst moment goes by the worst case" {
+test "a problem's peak goes by the worst case" {
   // As entered, the lift goes from 20 kg·m tail-heavy to 30 nose-heavy. At worst it's 110, then 75.
   var plan = plan_of([:take_weight(1, 50)])
   plan.parts[0].tolerance = 90.0
   plan.parts[1] = plan.parts[1].slid_to(-100)
   review = Review(plan)
   expect found(plan) == [(:overload(:holder(:brake)), 0, 120), camera_left(120)]
-  expect review.worst_second(review.findings[0]) == 0
+  expect review.second_to_show(review.findings[0]) == 0
   expect review.peak_second(0, 120, :as_entered) == 119
 }
 
@@ -172,10 +172,10 @@ test "the hoist's worst case is that of the part that it's holding" {
   plan.parts[0].mass = 60.0
   plan.setup.limits.hoist = 55.0
   review = Review(plan)
-  worst = review.findings
+  peaks = review.findings
     .filter(finding => finding.problem == :overload(:hoist))
-    .map(finding => review.readings[review.worst_second(finding)])
-  expect worst.map(reading => (reading.hoisted, reading.worst_hoisted)) == [(600, 600), (500, 990)]
+    .map(finding => review.readings[review.second_to_show(finding)])
+  expect peaks.map(reading => (reading.hoisted, reading.worst_hoisted)) == [(600, 600), (500, 990)]
 }
 
 test "wider tolerances never lower a worst case, or change where a weight is sent" (
@@ -228,7 +228,11 @@ test "overloads of one thing are one problem just if they're less than a minute 
 
     listed = review.findings.filter(finding => finding.problem == :overload(carrier))
     expect expected == listed.map(finding => {
-      (finding.first, finding.last, review.readings[review.worst_second(finding)].load_on(carrier))
+      (
+        finding.first,
+        finding.last,
+        review.readings[review.second_to_show(finding)].load_on(carrier),
+      )
     })
   }
 }

@@ -14,7 +14,7 @@ h3 { margin: 0 0 4px; font-size: 0.875rem }
 .tick { display: inline-block; min-width: 3.4em; text-align: left; white-space: nowrap }
 .tick::before { content: ""; display: inline-block; width: 13px; height: 13px; margin-right: 8px; border: 1px solid; border-radius: 2px; vertical-align: -2px }
 .instruction { padding-block: 2px; white-space: normal }
-.caution { color: var(--destructive); font-size: 0.8125rem; font-weight: 600 }
+.step-warning { color: var(--destructive); font-size: 0.8125rem; font-weight: 600 }
 
 .fine { margin-top: 18px; color: var(--muted-foreground); font-size: 0.8125rem }
 footer { display: flex; gap: 24px; margin-top: 48px; break-inside: avoid }

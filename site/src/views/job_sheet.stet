@@ -150,6 +150,6 @@ fn peak_columns(gives_both: Bool) -> List<data_table.Column> {
 view Instruction(step: Step) {
   <div class="instruction">
     <p>{step.instruction}</p>
-    for at, warning in step.warnings key at { <p class="caution">"⚠ {warning}"</p> }
+    for at, warning in step.warnings key at { <p class="step-warning">"⚠ {warning}"</p> }
   </div>
 }

@@ -35,7 +35,7 @@ test "the sheet gives each step in order, with its holder, its peak and the weig
 test "an unsafe job's sheet says so at the top, and at just the steps concerned" {
   tab = open_sheet(Example.camera_swap.plan())
   expect tab.is_visible("Don't work from this sheet. It has 3 problems.")
-  expect tab.count(css(".caution")) == 3
+  expect tab.count(css(".step-warning")) == 3
   expect column(tab, 3)[8].contains("Pin pulled out of balance. The imbalance is 942 N·m")
   expect column(tab, 3)[9].contains("Motor overloaded.")
 }
@@ -75,7 +75,7 @@ test "a job that starts on an overloaded brake isn't clear, though the motor tak
   tab = open_sheet(tail_heavy_job(0, [:tilt(90)]))
   expect tab.texts(css(".sheet-verdict > *"))
     == ["Don't work from this sheet. It has 1 problem.", "At 0:00: {brake_warning}"]
-  expect tab.texts(css(".caution")) == ["⚠ {brake_warning}"]
+  expect tab.texts(css(".step-warning")) == ["⚠ {brake_warning}"]
 }
 
 test "an overload between two tilts is put on the step that sets the brake, and can be looked at" {

@@ -15,9 +15,8 @@ const room_below = 118.0
 
 pub data Point { x: F64, y: F64 }
 
-// `parked` lists the parts that are off the telescope at some time, and so need a place on the
-// floor.
-pub type Layout { scale: F64, heaviest: Int, parked: List<Part> }
+// `floor_parts` are off the telescope at some time, and so need a place on the floor.
+pub type Layout { scale: F64, heaviest: Int, floor_parts: List<Part> }
 
 pub fn Layout.new(plan: Plan) -> Layout {
   tube = plan.setup.tube
@@ -35,7 +34,7 @@ pub fn Layout.new(plan: Plan) -> Layout {
   Layout {
     scale: min(room_above / above, room_below / below),
     heaviest: movable.map(part => part.mass.units).max() else 1,
-    parked: plan.parts.filter(part => {
+    floor_parts: plan.parts.filter(part => {
       part.place == :set_down or plan.clips.any(clip => clip.work == :unbolt(part.id))
     }),
   }
@@ -61,7 +60,7 @@ pub fn Layout.on_tube(self, position: Position, tilt: Tilt) -> Point {
 }
 
 // A heavier part is drawn larger. Counterweights are solid metal, so they're smaller. A fixed
-// structure is just a mark.
+// structure is just a dot.
 pub fn Layout.side(self, part: Part) -> F64 {
   if part.role == :structure { return 14.0 }
   bulk = (F64(part.mass.units) / F64(@heaviest)).cbrt()
@@ -84,10 +83,10 @@ pub fn Layout.center(self, part: Part, tilt: Tilt) -> Point {
   }
 }
 
-// Parts from behind the axis are parked on the left, and the others on the right.
+// Parts from behind the axis are set down on the left, and the others on the right.
 fn Layout.on_floor(self, part: Part) -> Point {
-  is_left = @parked.any(other => other.id == part.id and other.position.along < 0)
-  row = @parked.filter(other => (other.position.along < 0) == is_left)
+  is_left = @floor_parts.any(other => other.id == part.id and other.position.along < 0)
+  row = @floor_parts.filter(other => (other.position.along < 0) == is_left)
   slot = row.find_where(other => other.id == part.id) else panic("the part never comes off")
   inset = 56.0 + F64(slot) * min(88.0, 200.0 / F64(row.size))
   Point { x: if is_left { inset } else { width - inset }, y: floor - @side(part) / 2.0 }

@@ -61,11 +61,11 @@ test "a suggested fix uses the marks, and what it leaves is checked against the 
 test "the side view's dashed outlines are at the marks" {
   tab = open_with_marks(Example.camera_swap.plan(), 100)
   tab.type("Playhead", "1920")
-  expect tab.texts(css(".balance-mark text")) == ["+800 mm"]
-  outline = tab.attribute(css(".balance-mark:has(text)"), "transform")
+  expect tab.texts(css(".weight-outline text")) == ["+800 mm"]
+  outline = tab.attribute(css(".weight-outline:has(text)"), "transform")
   tab.click("Balance at minute 32")
   expect tab.attribute(css("[data-part='4']"), "transform") == outline
-  expect tab.count(css(".balance-mark")) == 0
+  expect tab.count(css(".weight-outline")) == 0
 }
 
 test "a weight that would balance halfway between two marks takes the shorter slide" {

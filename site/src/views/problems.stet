@@ -59,7 +59,7 @@ view FindingButton(finding: Finding) {
   <button
     class="plain finding"
     class.now={finding.first <= playback.second <= finding.last}
-    on.click={playback.seek(job.review.worst_second(finding))}
+    on.click={playback.seek(job.review.second_to_show(finding))}
   >
     <b>{words.headline(job.plan, finding)}</b>
     <small>{figures.clock(finding.first)}</small>

@@ -56,8 +56,8 @@ test "the sheet counts an unsafe ending, and warns of it at the last step" {
   ]
   expect tab.texts(css(".sheet-verdict b")) == ["Don't work from this sheet. It has 2 problems."]
   expect tab.texts(css(".sheet-verdict p")) == warnings.map(warning => "At 11:00: {warning}")
-  expect tab.texts(css("tr:last-child .caution")) == warnings.map(warning => "⚠ {warning}")
-  expect tab.count(css(".caution")) == 2
+  expect tab.texts(css("tr:last-child .step-warning")) == warnings.map(warning => "⚠ {warning}")
+  expect tab.count(css(".step-warning")) == 2
 }
 
 test "a Balance is suggested at the end of a job that's left pinned out of balance" {
@@ -175,7 +175,7 @@ test "a force that creeps past the brake's limit is one problem" {
   expect tab.count(css(".overload")) == 1
   tab.click("Job sheet")
   expect tab.texts(css(".sheet-verdict p")) == ["At 4:58: Brake overloaded. {load}"]
-  expect tab.count(css(".caution")) == 4
+  expect tab.count(css(".step-warning")) == 4
 }
 
 test "a force that hovers at the brake's limit is one problem, or none if it's never over" {

@@ -31,14 +31,14 @@ text {
 .teeth { fill: none; stroke: #aab6d3; stroke-width: 4; stroke-dasharray: 3.22 }
 
 .rail { stroke: var(--weights); stroke-width: 3; stroke-linecap: round; opacity: 0.7 }
-.mass-mark { fill: #fff }
+.mass-center { fill: #fff }
 .instrument, .weight { stroke: #0c1226; stroke-opacity: 0.55; stroke-width: 2 }
 .paint-0 { fill: #a5d68a }
 .paint-1 { fill: #f0a8cf }
 .paint-2 { fill: #8fd3f4 }
 .weight { fill: var(--weights) }
-.balance-mark rect { fill: #eda06b22; stroke: var(--weights); stroke-dasharray: 3 2 }
-.balance-mark text { fill: var(--weights) }
+.weight-outline rect { fill: #eda06b22; stroke: var(--weights); stroke-dasharray: 3 2 }
+.weight-outline text { fill: var(--weights) }
 
 .swing { --swing: -22deg; transform: rotate(var(--swing)); animation: swing 1.5s ease-in infinite }
 .swing.nose-down { --swing: 22deg }

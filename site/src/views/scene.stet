@@ -61,7 +61,7 @@ pub view Scene(plan: Plan, rig: Rig) {
     <Mount rig={rig}/>
     for at, slide in @slides {
       label = @labels[rig.parts.size + at]
-      <BalanceMark part={outlined(slide, rig)} label={label} tilt={rig.tilt} layout={@layout}/>
+      <WeightOutline part={outlined(slide, rig)} label={label} tilt={rig.tilt} layout={@layout}/>
     }
     for at, part in rig.parts {
       <PartShape part={part} label={@labels[at]} tilt={rig.tilt} layout={@layout}/>
@@ -145,10 +145,10 @@ view Mount(rig: Rig) {
 }
 
 // An outline shows where a counterweight would have to be to balance the tube as it is now.
-view BalanceMark(part: Part, label: Label?, tilt: Tilt, layout: Layout) {
+view WeightOutline(part: Part, label: Label?, tilt: Tilt, layout: Layout) {
   side = layout.side(part)
 
-  <g class="balance-mark" transform={layout.center(part, tilt).translation()}>
+  <g class="weight-outline" transform={layout.center(part, tilt).translation()}>
     <rect
       x={-side / 2.0}
       y={-side / 2.0}
@@ -177,7 +177,7 @@ view PartShape(part: Part, label: Label?, tilt: Tilt, layout: Layout) {
     <g transform="rotate({-lean(part, tilt)})">
       match part.role {
         :structure => {
-          <circle class="mass-mark" r="7"/>
+          <circle class="mass-center" r="7"/>
           <path d="M0 0 H7 A7 7 0 0 1 0 7 Z M0 0 H-7 A7 7 0 0 1 0 -7 Z"/>
         }
         :instrument => <g

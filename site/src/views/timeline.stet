@@ -79,8 +79,8 @@ view Ruler() {
   live step = [1, 2, 5, 10, 20].first_where(step => @span / step <= 25) else 30
 
   <div class="ruler">
-    for mark in 0..@span.ceil_div(@step) {
-      <span style.left="{F64(mark * @step * 100) / F64(@span)}%">"{mark * @step}"</span>
+    for tick in 0..@span.ceil_div(@step) {
+      <span style.left="{F64(tick * @step * 100) / F64(@span)}%">"{tick * @step}"</span>
     }
     <input
       type="range"
