@@ -120,7 +120,7 @@ test "clips that start in the same minute go in the order of the file" {
   }
 }
 
-test "a saved file keeps its tolerances and its box" {
+test "a saved file keeps its tolerances and its measured start" {
   tab = open_parts()
   tab.click("The starting balance was measured")
   tab.click("Change Camera")
@@ -135,7 +135,7 @@ test "a saved file keeps its tolerances and its box" {
   expect other.is_checked("The starting balance was measured")
 }
 
-test "a file from before there were tolerances opens, and gives the answers that it gave then" {
+test "a file that leaves out the tolerances and the measured start opens with neither" {
   older = json.encode(Example.upright_trap.plan())
     .replace(`"tolerance":0.0,`, "")
     .replace(`,"is_start_measured":false`, "")
@@ -150,7 +150,7 @@ test "a file from before there were tolerances opens, and gives the answers that
   expect not tab.is_checked("The starting balance was measured")
 }
 
-test "a saved file keeps its marks' spacing, and one from before there were marks opens with 1" {
+test "a saved file keeps its marks' spacing, and one that leaves it out opens with 1" {
   tab = open_parts()
   enter(tab, marks_field, "50")
   tab.click("Save")

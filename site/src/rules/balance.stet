@@ -343,7 +343,7 @@ spec fn is_as_good(spot: Int, other: Int, lean: Lean) -> Bool {
 
 spec fn Lean.left_at(self, spot: Int) -> Int { @excess + (spot - @from) * @step }
 
-// Where a weight went before there were marks.
+// The millimeter on the rail that's nearest to where the force would cancel.
 spec fn nearest_millimeter(rail: Rail, lean: Lean) -> Int {
   max(rail.low, min(lean.from - nearest_quotient(lean.excess, lean.step), rail.high))
 }

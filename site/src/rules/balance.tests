@@ -174,13 +174,13 @@ test "a Balance agrees with trying every mark for each weight in turn" (
   }
 }
 
-// This is how a position was worked out before there were marks.
+// The millimeter that's nearest to where the force would cancel. A tie takes the shorter slide.
 fn to_the_millimeter(part: Part, rail: Rail, excess: Int, step: Int) -> Int {
   size = (excess.abs() + (step.abs() - 1) / 2) / step.abs()
   part.position.toward(rail.direction) - if (excess < 0) == (step < 0) { size } else { -size }
 }
 
-test "with marks every millimeter, the weights go where they did before there were marks" (
+test "with marks every millimeter, each weight goes to the nearest one that its rail allows" (
   drawn: List<Part>,
   load: (Near, Near),
   weights: List<(Few, Direction, [Near; 3])>,

@@ -85,8 +85,6 @@ pub fn Plan.first_rig(self) -> Rig {
   if @setup.starts_pinned { Rig { ..rig, holder: :pin, pin_depth: whole } } else { rig }
 }
 
-test "ids differ just when a set of them is as large, which is how older saves were checked" (
-  parts: List<Part>,
-) {
+test "ids differ just when a set of them is as large as the list" (parts: List<Part>) {
   expect ids_differ(parts) == (Set.of(parts.map(part => part.id)).size == parts.size)
 }

@@ -1,7 +1,7 @@
 // The telescope and its hoist at one moment, and what each kind of work does to them.
-import ./balance { Slide, suggest }
+import ./balance { Slide }
 import ./clip { Clip, Span, Work }
-import ./part { Part, PartId, Place, Position }
+import ./part { Part, Place, Position }
 import ./plan { max_parts }
 import ./torque { exact_imbalance, imbalance }
 import ./units { Fraction, Tilt, Torque, between, whole }

@@ -238,7 +238,8 @@ pub proof fn can_really_happen(plan: Plan, rig: Rig) {
   covers_all_true_weights(plan, rig, high)
 }
 
-// With every tolerance at 0, the worst case is the load as entered, whether or not the box is on.
+// With every tolerance at 0, the worst case is the load as entered, whether or not the starting
+// balance was measured.
 pub proof fn adds_nothing_to_exact_weights(plan: Plan, rig: Rig) {
   require are_same_parts(rig.parts, plan.parts), every part in plan.parts { part.tolerance == 0.0 }
   claim worst_torque(plan, rig) == rig.exact_torque().abs()

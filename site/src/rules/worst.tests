@@ -51,7 +51,7 @@ fn off_by(part: Part, error: Int) -> Part {
   Part { ..part, mass: Mass.units(part.mass.units + error), tolerance: 0.0 }
 }
 
-// A slow model, which enters each true weight in turn and reads the loads as the page always has.
+// A slow model, which enters each true weight in turn and reads the loads with no tolerances.
 fn expect_same_as_trying_every_weight(plan: Plan, rig: Rig) {
   var telescopes: List<(List<Part>, List<Part>)> = [([], [])]
   for at, part in plan.parts {

@@ -1,5 +1,5 @@
 // Where things go in the side view. The nose points right, and y runs down the screen.
-import ../rules/part { Part, PartId, Position }
+import ../rules/part { Part, Position }
 import ../rules/plan { Plan }
 import ../rules/units { Tilt, whole }
 

@@ -17,6 +17,9 @@ const margin = 40.0
 live span = max((job.saved_end + 2).ceil_div(5) * 5, max(job.plan.end(), 20))
 live least_width = names_width + F64(@span * 24)
 
+// Where a second of the job is, as a percentage of the timeline's width.
+fn percent_along(second: Int) -> F64 { F64(second * 100) / F64(@span * 60) }
+
 pub view Timeline() {
   // A timeline that's too long for the window scrolls to keep the playhead in sight.
   task follow_playhead {
@@ -48,7 +51,7 @@ pub view Timeline() {
         <Chart minutes={@span}/>
         <Lanes minutes={@span}/>
         <div class="overlay">
-          <div class="playhead" style.left="{F64(playback.second) / F64(@span) / 0.6}%"></div>
+          <div class="playhead" style.left="{percent_along(playback.second)}%"></div>
         </div>
       </div>
     </div>
@@ -80,7 +83,7 @@ view Ruler() {
 
   <div class="ruler">
     for tick in 0..@span.ceil_div(@step) {
-      <span style.left="{F64(tick * @step * 100) / F64(@span)}%">"{tick * @step}"</span>
+      <span style.left="{percent_along(tick * @step * 60)}%">"{tick * @step}"</span>
     }
     <input
       type="range"
@@ -88,7 +91,7 @@ view Ruler() {
       aria-valuetext={figures.clock(playback.second)}
       min="0"
       max={playback.last_second}
-      style.width="{F64(playback.last_second) / F64(@span) / 0.6}%"
+      style.width="{percent_along(playback.last_second)}%"
       value={playback.second}
       on.input={playback.seek(value)}
     />

@@ -116,7 +116,7 @@ test "errors on both sides of the axis add up, and a tie names the first part" {
   expect listed(open_job(uncertain(seesaw(0), [], is_measured: true))) == clear
 }
 
-test "a problem reads as it always has if the tolerances don't change its figure" {
+test "a problem gives one figure and no part to weigh, if the tolerances don't change that figure" {
   // The tube's 0.1 kg adds less than 0.1 N·m to the 941.4.
   expect listed(open_job(uncertain(Example.camera_swap.plan(), [(1, 0.1)])))
     == listed(open_job(uncertain(Example.camera_swap.plan(), [], is_measured: true)))
@@ -190,7 +190,7 @@ test "the chart draws both forces to the worst case's scale, and says which is w
 const checked =
   "This job was checked for the worst case, with each weight anywhere within its tolerance."
 
-test "the sheet gives both peaks for each step, and sends the weights where it did" {
+test "the sheet gives both peaks for each step, and balances by the entered weights" {
   tab = open_sheet(uncertain(mended_swap(), both_instruments))
   expect tab.texts(css("th"))[4..] == ["Peak as entered", "Peak at worst"]
   expect peaks(tab, 5) == "0 0 2,384 2,648 2,648 2,648 2,648 2,648 942 0 0"
@@ -237,7 +237,7 @@ test "the sheet gives a part's tolerance at both the start and the end" {
   ]
 }
 
-test "with no tolerances, the box changes nothing in the plan or on the sheet" {
+test "with no tolerances, a measured start changes nothing in the plan or on the sheet" {
   plan = each(Example.all).plan()
   (off, on) = (open_job(plan).screen(), open_job(uncertain(plan, [], is_measured: true)))
   expect on.screen() == off
