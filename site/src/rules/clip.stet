@@ -6,10 +6,12 @@ import ./units { Degrees, Fraction, Millimeters, whole }
 // A job has to fit in an eight-hour shift.
 pub const max_minutes = 480
 
+pub const max_percent = 100
+
 pub type ClipId = Int
 pub type Minute = Int where 0 <= it <= max_minutes, "Enter from 0 to 480 minutes."
 pub type Length = Int where 1 <= it <= max_minutes, "Enter from 1 to 480 minutes."
-pub type Percent = Int where 1 <= it <= 100, "Enter from 1 to 100%."
+pub type Percent = Int where 1 <= it <= max_percent, "Enter from 1 to 100%."
 
 pub table Lane | label: Str {
   hoist        | "Hoist"

@@ -7,10 +7,12 @@ import ./units { Degrees, Limit, Mass, Spacing, whole }
 
 pub const max_parts = 24
 pub const max_clips = 120
+pub const min_extent = 100
+pub const max_extent = 20_000
 
 pub data Limits { motor: Limit, brake: Limit, pin: Limit, hoist: Mass }
 
-pub type Extent = Int where 100 <= it <= 20_000, "Enter from 100 to 20,000 mm."
+pub type Extent = Int where min_extent <= it <= max_extent, "Enter from 100 to 20,000 mm."
 
 // The tube's outline, which is used only for drawing.
 pub data Tube { nose: Extent = 2600, tail: Extent = 1100, diameter: Extent = 1200 }

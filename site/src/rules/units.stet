@@ -1,6 +1,8 @@
 // The rules count in whole units, so that a comparison with a limit is exact.
 
 pub const max_reach = 20_000
+pub const max_degrees = 90
+pub const max_limit = 10_000_000
 pub const whole = 1000
 pub const upright = 900
 pub const torque_per_newton_meter = 1_000_000_000
@@ -18,7 +20,7 @@ pub type Millimeters = Int where -max_reach <= it <= max_reach, "Enter from -20,
 // How far apart the marks on the rails are, in millimeters. They're counted from the axis.
 pub type Spacing = Int where 1 <= it <= 500, "Enter a whole number from 1 to 500 mm."
 
-pub type Degrees = Int where 0 <= it <= 90, "Enter from 0° (level) to 90° (straight up)."
+pub type Degrees = Int where 0 <= it <= max_degrees, "Enter from 0° (level) to 90° (straight up)."
 
 // The tube's angle above level, in tenths of a degree.
 pub type Tilt = Int where 0 <= it <= upright
@@ -30,7 +32,7 @@ pub type Fraction = Int where 0 <= it <= whole
 pub type Torque = Int
 
 // The most turning force that something may carry, in whole newton meters.
-pub type Limit = Int where 0 <= it <= 10_000_000, "Enter from 0 to 10,000,000 N·m."
+pub type Limit = Int where 0 <= it <= max_limit, "Enter from 0 to 10,000,000 N·m."
 
 // The size of a turning force. It's rounded up, so that an overload never reads as within a limit.
 pub fn newton_meters(torque: Torque) -> Int {

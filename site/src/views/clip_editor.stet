@@ -11,32 +11,25 @@ import ../rules/edits { Nudge }
 import ../rules/part { PartId }
 import ../rules/units { Millimeters }
 import ../words
+import ./number_field { NumberField }
 
 pub view ClipEditor(clip: Clip) {
   <div class="editor tone-{clip.work.lane.name}" role="group" aria-label="Selected clip">
     <b>{clip.work.label}</b>
     if clip.work.subject() is some(id) { <PartPicker clip={clip} chosen={id}/> }
     <Settings clip={clip}/>
-    <label>
-      "Start"
-      <input
-        type="number"
-        min="0"
-        max="480"
-        value={clip.start}
-        on.change={clips.nudge(Nudge { clip: clip.id, grip: :body, minutes: value - clip.start })}
-      />
-    </label>
-    <label>
-      "Minutes"
-      <input
-        type="number"
-        min="1"
-        max="480"
-        value={clip.minutes}
-        on.change={clips.nudge(Nudge { clip: clip.id, grip: :end, minutes: value - clip.minutes })}
-      />
-    </label>
+    <NumberField
+      label="Start"
+      range={:minute}
+      value={clip.start}
+      on.change={clips.nudge(Nudge { clip: clip.id, grip: :body, minutes: value - clip.start })}
+    />
+    <NumberField
+      label="Minutes"
+      range={:length}
+      value={clip.minutes}
+      on.change={clips.nudge(Nudge { clip: clip.id, grip: :end, minutes: value - clip.minutes })}
+    />
     <button class="ghost small" on.click={clips.remove(clip.id)}>
       <Icon name={icons.trash}/>"Delete clip"
     </button>
@@ -58,26 +51,18 @@ view PartPicker(clip: Clip, chosen: PartId) {
 
 view Settings(clip: Clip) {
   match clip.work {
-    :take_weight(part, percent) => <label>
-      "Hoist takes (%)"
-      <input
-        type="number"
-        min="1"
-        max="100"
-        value={percent}
-        on.change={clips.set_work(clip.id, :take_weight(part, value))}
-      />
-    </label>
-    :tilt(to) => <label>
-      "To (degrees)"
-      <input
-        type="number"
-        min="0"
-        max="90"
-        value={to}
-        on.change={clips.set_work(clip.id, :tilt(value))}
-      />
-    </label>
+    :take_weight(part, percent) => <NumberField
+      label="Hoist takes (%)"
+      range={:percent}
+      value={percent}
+      on.change={clips.set_work(clip.id, :take_weight(part, value))}
+    />
+    :tilt(to) => <NumberField
+      label="To (degrees)"
+      range={:degrees}
+      value={to}
+      on.change={clips.set_work(clip.id, :tilt(value))}
+    />
     :slide(part, to) => {
       <Destination to={to} on.enter={clips.set_work(clip.id, :slide(part, value))}/>
       if job.plan.part(part)?.rail() is some(rail) {

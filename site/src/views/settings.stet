@@ -5,6 +5,7 @@ import ../job
 import ../rules/part { Name }
 import ../rules/plan { Limits, Plan, Setup, Tube }
 import ../rules/units { Mass, Spacing }
+import ./number_field { NumberField }
 
 live setup = job.plan.setup
 
@@ -26,16 +27,12 @@ pub view JobSettings() {
     <h2>"Job"</h2>
     <div class="job-fields">
       <label>"Title" <input value={@title} on.change={rename(value)}/></label>
-      <label>
-        "Starting tilt (degrees)"
-        <input
-          type="number"
-          min="0"
-          max="90"
-          value={@setup.first_tilt}
-          on.change={save(Setup { ..@setup, first_tilt: value })}
-        />
-      </label>
+      <NumberField
+        label="Starting tilt (degrees)"
+        range={:degrees}
+        value={@setup.first_tilt}
+        on.change={save(Setup { ..@setup, first_tilt: value })}
+      />
       <MarkSpacing
         spacing={@setup.mark_spacing}
         on.enter={save(Setup { ..@setup, mark_spacing: value })}
@@ -93,36 +90,24 @@ pub view LimitSettings() {
   <section>
     <h2>"Limits"</h2>
     <div class="fields">
-      <label>
-        "Motor (N·m)"
-        <input
-          type="number"
-          min="0"
-          max="10000000"
-          value={@limits.motor}
-          on.change={change(Limits { ..@limits, motor: value })}
-        />
-      </label>
-      <label>
-        "Brake (N·m)"
-        <input
-          type="number"
-          min="0"
-          max="10000000"
-          value={@limits.brake}
-          on.change={change(Limits { ..@limits, brake: value })}
-        />
-      </label>
-      <label>
-        "Pin (N·m)"
-        <input
-          type="number"
-          min="0"
-          max="10000000"
-          value={@limits.pin}
-          on.change={change(Limits { ..@limits, pin: value })}
-        />
-      </label>
+      <NumberField
+        label="Motor (N·m)"
+        range={:limit}
+        value={@limits.motor}
+        on.change={change(Limits { ..@limits, motor: value })}
+      />
+      <NumberField
+        label="Brake (N·m)"
+        range={:limit}
+        value={@limits.brake}
+        on.change={change(Limits { ..@limits, brake: value })}
+      />
+      <NumberField
+        label="Pin (N·m)"
+        range={:limit}
+        value={@limits.pin}
+        on.change={change(Limits { ..@limits, pin: value })}
+      />
       <HoistLimit limit={@limits.hoist} on.enter={change(Limits { ..@limits, hoist: value })}/>
     </div>
     <small class="muted">"Enter safe working limits. The page adds no margin of its own."</small>
@@ -156,36 +141,24 @@ pub view TubeSettings() {
   <section>
     <h2>"Tube"</h2>
     <div class="fields">
-      <label>
-        "Axis to nose (mm)"
-        <input
-          type="number"
-          min="100"
-          max="20000"
-          value={@tube.nose}
-          on.change={change(Tube { ..@tube, nose: value })}
-        />
-      </label>
-      <label>
-        "Axis to tail (mm)"
-        <input
-          type="number"
-          min="100"
-          max="20000"
-          value={@tube.tail}
-          on.change={change(Tube { ..@tube, tail: value })}
-        />
-      </label>
-      <label>
-        "Diameter (mm)"
-        <input
-          type="number"
-          min="100"
-          max="20000"
-          value={@tube.diameter}
-          on.change={change(Tube { ..@tube, diameter: value })}
-        />
-      </label>
+      <NumberField
+        label="Axis to nose (mm)"
+        range={:extent}
+        value={@tube.nose}
+        on.change={change(Tube { ..@tube, nose: value })}
+      />
+      <NumberField
+        label="Axis to tail (mm)"
+        range={:extent}
+        value={@tube.tail}
+        on.change={change(Tube { ..@tube, tail: value })}
+      />
+      <NumberField
+        label="Diameter (mm)"
+        range={:extent}
+        value={@tube.diameter}
+        on.change={change(Tube { ..@tube, diameter: value })}
+      />
     </div>
     <small class="muted">
       "These only shape the drawing. The tube's weight is one of the parts."
