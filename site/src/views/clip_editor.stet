@@ -1,7 +1,6 @@
 // The settings of the selected clip.
 import editing { Draft }
 import icons { Icon }
-import widgets/toasts
 import ../clips
 import ../figures
 import ../job
@@ -11,6 +10,7 @@ import ../rules/edits { Nudge }
 import ../rules/part { PartId }
 import ../rules/units { Millimeters }
 import ../words
+import ./draft_field { DraftField }
 import ./number_field { NumberField }
 
 pub view ClipEditor(clip: Clip) {
@@ -88,22 +88,18 @@ view Settings(clip: Clip) {
   }
 }
 
-// A number field would drop the minus sign that the page prints. A draft hands over a bad entry
-// too, and without one the page would say only "This isn't valid".
+// A number field would drop the minus sign that the page prints.
 view Destination(to: Millimeters, on.enter: Millimeters) {
   var draft = Draft.of(to)
 
-  task follow_job {
-    restart on to
-
-    @draft.set(to)
-  }
-
-  fn enter() {
-    if @draft.value() is some(entered) { return on.enter(entered) }
-    toasts.show("To (mm): Enter a whole number from −20,000 to 20,000 mm.", kind: :error)
-    @draft.set(to)
-  }
-
-  <label>"To (mm)" <input class="long" value={edit @draft} on.change={enter()}/></label>
+  <DraftField
+    class="long"
+    label="To (mm)"
+    allowed="a whole number from −20,000 to 20,000 mm"
+    saved={to}
+    value={edit @draft}
+    typed={() => @draft.value()}
+    on.show={@draft.set(value)}
+    on.enter={on.enter(value)}
+  />
 }

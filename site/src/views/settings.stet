@@ -4,7 +4,7 @@ import widgets/toasts
 import ../job
 import ../rules/part { Name }
 import ../rules/plan { Limits, Plan, Setup, Tube }
-import ../rules/units { Mass, Spacing }
+import ./draft_field { DraftField }
 import ./number_field { NumberField }
 
 live setup = job.plan.setup
@@ -12,6 +12,7 @@ live setup = job.plan.setup
 fn save(setup: Setup) { job.commit(Plan { ..job.plan, setup }) }
 
 pub view JobSettings() {
+  var spacing = Draft.of(@setup.mark_spacing)
   live title: Text = @setup.title
 
   fn rename(entered: Str) {
@@ -33,8 +34,16 @@ pub view JobSettings() {
         value={@setup.first_tilt}
         on.change={save(Setup { ..@setup, first_tilt: value })}
       />
-      <MarkSpacing
-        spacing={@setup.mark_spacing}
+      // A number field would give only the end of the range that an entry is past, and neither for
+      // 2.5.
+      <DraftField
+        label="Rail marks every (mm)"
+        allowed="a whole number from 1 to 500 mm"
+        inputmode="numeric"
+        saved={@setup.mark_spacing}
+        value={edit @spacing}
+        typed={() => @spacing.value()}
+        on.show={@spacing.set(value)}
         on.enter={save(Setup { ..@setup, mark_spacing: value })}
       />
     </div>
@@ -60,29 +69,8 @@ pub view JobSettings() {
   </section>
 }
 
-// A number field would give only the end of the range that an entry is past, and neither for 2.5.
-view MarkSpacing(spacing: Spacing, on.enter: Spacing) {
-  var draft = Draft.of(spacing)
-
-  task follow_job {
-    restart on spacing
-
-    @draft.set(spacing)
-  }
-
-  fn enter() {
-    if @draft.value() is some(entered) { return on.enter(entered) }
-    toasts.show("Rail marks every (mm): Enter a whole number from 1 to 500 mm.", kind: :error)
-    @draft.set(spacing)
-  }
-
-  <label>
-    "Rail marks every (mm)"
-    <input inputmode="numeric" value={edit @draft} on.change={enter()}/>
-  </label>
-}
-
 pub view LimitSettings() {
+  var hoist = Draft.of(@setup.limits.hoist)
   live limits = @setup.limits
 
   fn change(changed: Limits) { save(Setup { ..@setup, limits: changed }) }
@@ -108,29 +96,19 @@ pub view LimitSettings() {
         value={@limits.pin}
         on.change={change(Limits { ..@limits, pin: value })}
       />
-      <HoistLimit limit={@limits.hoist} on.enter={change(Limits { ..@limits, hoist: value })}/>
+      <DraftField
+        label="Hoist (kg)"
+        allowed="from 0.1 to 50,000 kg, with at most one decimal"
+        inputmode="decimal"
+        saved={@limits.hoist}
+        value={edit @hoist}
+        typed={() => @hoist.value()}
+        on.show={@hoist.set(value)}
+        on.enter={change(Limits { ..@limits, hoist: value })}
+      />
     </div>
     <small class="muted">"Enter safe working limits. The page adds no margin of its own."</small>
   </section>
-}
-
-// A draft hands over a bad entry too. Without one, the page would say only "This isn't valid".
-view HoistLimit(limit: Mass, on.enter: Mass) {
-  var draft = Draft.of(limit)
-
-  task follow_job {
-    restart on limit
-
-    @draft.set(limit)
-  }
-
-  fn enter() {
-    if @draft.value() is some(entered) { return on.enter(entered) }
-    toasts.show("Hoist (kg): Enter from 0.1 to 50,000 kg, with at most one decimal.", kind: :error)
-    @draft.set(limit)
-  }
-
-  <label>"Hoist (kg)" <input inputmode="decimal" value={edit @draft} on.change={enter()}/></label>
 }
 
 pub view TubeSettings() {
