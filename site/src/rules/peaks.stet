@@ -2,6 +2,10 @@
 // while the worst case is the largest over the true weights.
 part of review
 
+// What to find the peak of. A closure would do, but is slower, and each problem's peak is found
+// whenever the playhead moves.
+type Figure = force(Basis) | worst_hoisted
+
 // The first of these seconds that has the largest turning force.
 pub fn Review.peak_second(self, first: Int, last: Int, basis: Basis) -> Int {
   require 0 <= first <= last < @readings.size
@@ -10,7 +14,7 @@ pub fn Review.peak_second(self, first: Int, last: Int, basis: Basis) -> Int {
     @readings[second].force(basis) <= @readings[result].force(basis)
   }
 
-  @first_largest(first, last, reading => reading.force(basis))
+  @first_largest(first, last, :force(basis))
 }
 
 pub fn Review.peak(self, first: Int, last: Int, basis: Basis) -> Torque {
@@ -57,19 +61,28 @@ pub fn Review.second_to_show(self, finding: Finding) -> Int {
     :skipped(_, _) | :left_on_hoist(_) => finding.first
     :unsafe_pull(_) | :overload(:holder(_)) | :ends_unbalanced =>
       @peak_second(finding.first, finding.last, :at_worst)
-    :overload(:hoist) =>
-      @first_largest(finding.first, finding.last, reading => reading.worst_hoisted)
+    :overload(:hoist) => @first_largest(finding.first, finding.last, :worst_hoisted)
   }
 }
 
-// The first of these seconds in which some load is largest.
-fn Review.first_largest(self, first: Int, last: Int, load: fn(Reading) -> Int) -> Int {
+// The first of these seconds in which the figure is largest.
+fn Review.first_largest(self, first: Int, last: Int, figure: Figure) -> Int {
   require 0 <= first <= last < @readings.size
 
-  var peak = first
+  var peak = first, largest = figure.read(@readings[first])
   for second in first..=last {
-    if load(@readings[second]) > load(@readings[peak]) { peak = second }
+    invariant largest == figure.read(@readings[peak])
+
+    now = figure.read(@readings[second])
+    if now > largest { (peak, largest) = (second, now) }
   }
 
   peak
+}
+
+fn Figure.read(self, reading: Reading) -> Int {
+  match self {
+    :force(basis) => reading.force(basis)
+    :worst_hoisted => reading.worst_hoisted
+  }
 }
