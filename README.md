@@ -1,175 +1,206 @@
 # Keeping the Telescope Balanced
 
-Taking a heavy camera off a telescope can make the whole tube swing. On this page, a maintenance planner lays a job out on a timeline, watches it in a side view, and sees when the motor, brake, pin or hoist would be overloaded. The page works out where the counterweights should go, and writes a draft job sheet.
+Taking a heavy camera off a telescope can make the whole tube swing. This page is for the person who plans such work. You lay a job out on a timeline and watch it in a side view, and the page shows when the motor, brake, pin or hoist would be overloaded. It works out where the counterweights should go, and writes a draft job sheet for an engineer to check.
 
 It runs in the browser, with no server. It's written in Stet, whose pages are experimental, and has been tried only in Chromium.
-
-## Using it
 
     stet run --watch    # serves the page, and prints its address
     stet test           # runs the tests
     stet prove          # proves the claims
     stet release        # writes the site to site/dist
 
-It opens on a camera swap with a mistake in it. Press **Play** to watch it go wrong, and **Balance at minute 32** to mend it.
+## Planning a job
 
-- **Parts and limits** is where you enter the weights and their tolerances, the positions, the rails and their marks, and the limits.
-- **Plan** has the timeline. Add a clip with a lane's **+**, click it to change it, and drag it or its right edge. Hold Shift to bring the later clips along. Click a problem to go to its worst moment. A **Balance** clip works out the counterweights' positions afresh whenever the job changes.
-- **Job sheet** is the draft to print.
+The page opens on a camera swap with a mistake in it. Press **Play** to watch it go wrong, and **Balance at minute 32** to mend it. Then plan a job of your own, which takes the camera off.
 
-Overloads of the same motor, brake, pin or hoist that are less than a minute apart are one problem. It runs from the first overloaded second to the last, and gives the largest load among them. The chart shades all of it, while the gauges go by the second.
+1. Choose **Examples**, then **New job**, and **Replace** if you're asked. That gives you a balanced telescope with no work planned.
+2. Go to **Parts and limits**, which has the weights, positions, rails and limits. Enter `Take the camera off` as the title. Click **Add part**, give it the name `Finder`, a weight of `10` and `1500` along the tube, and click **Save part**. The tube is now nose-heavy, with 148 N·m on the brake.
+3. Go to **Plan**. Each piece of work is a *clip*, which you add with a lane's **+**. Add **Take weight** to Hoist, **Unbolt** to Bolts, and **Set down** to Hoist. The page lists a problem: the brake would carry up to 2,795 N·m, and its limit is 800.
+4. Click the fix that it suggests, **Insert pin at minute 0**. The job now ends pinned out of balance, so take the next fix too, **Balance at minute 15**. That leaves no problems. Add **Pull pin** to Pin.
+5. Go to **Job sheet**, and click **Print**. These are its steps.
 
-Parts with the same name are numbered, as in "Weight #2". Names count as the same if they differ only in capitals, in the number or kind of spaces, or in characters that don't show. Spaces are ignored altogether, so "Mainweight" counts as "Main weight".
+| Step | Minutes | Work | Held by | Peak force |
+|-|-|-|-|-|
+| 1 | 0–2 | Insert the locking pin, and check that it's fully home. | Brake | 148 N·m |
+| 2 | 2–6 | Hook on to Camera, and take 90% of its weight (162 kg). | Pin | 2,531 N·m |
+| 3 | 6–11 | Unbolt Camera, easing all of its weight onto the hoist. | Pin | 2,795 N·m |
+| 4 | 11–15 | Lower Camera to the floor, and unhook. | Pin | 2,795 N·m |
+| 5 | 15–19 | Slide Main weight from +1,400 mm to −500 mm. | Pin | 2,795 N·m |
+| 6 | 19–21 | With the brake set, pull the locking pin. | Brake | 0 N·m |
 
-The job is kept in the browser. **Save** and **Open** move it to and from a file.
+To change a clip, click it, or drag it or its right edge. Hold Shift to bring the later clips along. Click a problem to go to its peak. The job is kept in the browser, and **Save** and **Open** move it to and from a file.
 
-## Undo
+## What is proved, and what is only tested
 
-**Undo** and **Redo**, or Ctrl+Z and Ctrl+Shift+Z, step through the changes to the job, and only bring back a value that was there before.
+**It's proved that a job with no problems overloads nothing at any moment that's checked.** The brake can hold the tube whenever the pin is pulled, and at the end. That's so for any true weights within the tolerances. Such a job also leaves no clip out, and ends with nothing on the hoist.
 
-- **Undo goes back 200 changes at most,** and only until you leave the page. Replacing the job with an example or a file is one change, so use Save to keep the old job for good.
-- **It starts over if another tab changes the job,** so that it can't erase that tab's work. A tab that had something to undo then says so, until that's dismissed.
-- **In a field,** the keys do the same. If an entry is half typed, or was refused and still shows, Ctrl+Z takes that back first, and Ctrl+Shift+Z does nothing. The browser's own Undo and Redo are turned off, except in a part's form.
+The rules below that are listed as **proved** hold for every job too. All the others are only tested, and so is everything that's drawn or worded. The proofs stop short in three more ways.
 
-## The telescope as it's left
+- They take the formula for the turning force as given, apart from its leverage when level and upright.
+- Most of them don't rule out the page stopping with an error.
+- A page that did too little would satisfy them, such as one that flagged every clip as impossible, or never suggested a fix.
 
-A job can end safely at its own tilt, and still leave a tube that's dangerous to move.
+The tests work the page as a planner would, including the example above, and compare it with separate models on generated jobs.
 
-- **Under "At the end",** the sheet gives the largest turning force that the telescope has at any whole degree from 0 to 90, in the worst case. It gives that tilt too, the lowest on a tie. Forces are compared before they're rounded.
-- **A caution** gives the force, the tilt and each limit that it exceeds, if it's over the motor's or the brake's. It shows with the verdict, on the Plan screen and atop the sheet, whether or not the pin is in.
-- **The caution isn't a problem,** since a tube may be parked that way on purpose. It isn't counted, and doesn't change which fix is suggested.
-- **A job that ends with a part hooked to the hoist** gets neither the figure nor the caution.
+- The turning force and the caution are compared with floating-point models, and the worst case with entering every true weight in turn.
+- A Balance is compared with trying every mark, and the clips that are left out with a model of what can be done.
+- A model crew follows the sheet's words. It has to meet both peaks, and the holders and overloads of the motor, brake and pin that the page gives.
+- Chromium presses the keys for Undo and Redo in every field that shows the job, and measures the side view's labels.
 
-## Rail marks
-
-Crews set a counterweight by painted marks, so the page does the rounding. **Rail marks every (mm)** is a whole number from 1 to 500, and is 1 at first and in older jobs. The marks are at whole multiples of it, measured from the tilt axis. The sheet gives the spacing if it's over 1.
-
-- **A Balance clip** chooses first for the weight that has the most effect. Each goes to the mark on its rail that's nearest the position that would cancel the imbalance, and on a tie takes the shorter slide. Later weights make up what they can of what that leaves.
-- **A weight stays where it is,** even between marks, if that move wouldn't lessen the imbalance, or if its rail has no mark. The end of a rail isn't a mark unless it's at a multiple of the spacing.
-- **Suggested fixes** and the side view's dashed outlines use the marks too. Whatever imbalance is left is checked like any other.
-- **Starting positions and Slide clips** needn't be on marks, and aren't rounded.
-
-## Weights that aren't known exactly
-
-Each part has a tolerance, **Give or take (kg)**, from 0 to less than its weight, with at most one decimal. Its true weight is anywhere in that range, is the same all through the job, and is independent of the other parts. A hoist's share is a share of the true weight.
-
-- **The worst case** is the largest load that any true weights give at a moment. It's found separately for the turning force and the hoist. Every check against a limit goes by it, as do the gauges, the overload colors and the suggested fixes.
-- **The starting balance was measured** says that the telescope as it starts has exactly its entered turning force, at every tilt. A part's error then counts only for what has changed since. It doesn't affect the hoist.
-- **A problem** gives the load as entered too, if that figure differs at its worst moment. One about turning force then names the part to weigh, whose tolerance adds most there. On a tie, that's the first in the list.
-- **A Balance clip** and "Where the weight is" go by the entered weights. So the counterweights go to the same places whatever the true weights turn out to be.
-- **If any part has a tolerance,** the playhead, the chart and the sheet give both figures, apart from the largest force at any tilt, which is the worst case alone. With the box on too, the sheet tells the crew to confirm the starting balance. A Take weight step gives the range that the hoist's share could be in.
-- **The playhead** says "In balance as entered" where the entered turning force is 0 and the worst case isn't.
-
-## Limits
-
-- **A Balance clip goes by the telescope as it starts.** It doesn't allow for work that overlaps it, so one that starts with a lift moves nothing. Any overload is flagged.
-- **Balancing for every tilt can add to the force at one tilt,** where two errors had canceled, and the rails and their marks let it cure only one. Any overload is flagged.
-- **A Balance clip chooses once for each weight,** and doesn't search every combination of marks. A second Balance can sometimes lessen what the first left.
-- **Collisions aren't checked.** Two instruments can share a mount, and two weights can pass through each other.
-- **Look-alike letters aren't caught.** Two names that differ by a Latin and a Cyrillic A, or by O and 0, aren't numbered.
-- **A browser that's killed may lose its last edits,** up to a minute of them.
-- **A true weight counts in tenths of a kilogram,** and the hoist's share of it is rounded down to a tenth, just as if it had been entered.
-- **The side view leaves out a label that has no free place.** A label's width is estimated, so a very wide font could still make two touch.
-- **A clip lands in the wrong place** if the timeline scrolls while it's dragged.
-- **Clips that start in the same minute** go in the order of the job's file, which the timeline doesn't show.
-- **A misspelled optional key** in a file is dropped without a word.
-- **A brake overload that's only at a handover** is listed, but the gauges don't show it if the motor is overloaded then too.
-- **Steps that overlap** are checked only as keeping exactly to their minutes.
-- **The offer of a fix** doesn't say when its Balance is for one tilt only.
-- **A name that doesn't show is accepted,** if it's only a soft hyphen or some other such characters.
-- A job has up to 24 parts, 120 clips and 480 minutes.
+A few rules are checked whenever a part or a job is made, changed or read from a file. Each counterweight has to be on its rail, each tolerance and the marks' spacing have to be in range, and no two parts or clips may share an id.
 
 ## The rules
 
-The page plays a job through, and checks it once a second and at each *handover*. That's the instant that opens a minute, when the clips that end there are done and the next haven't begun. The job's starting state is one. Between two tilts that touch, it's the only time that the brake has the tube.
+SPEC.md is a short brief, so most of these are this page's own choices.
 
-These rules are proved for every job, as far as "Where the proofs stop" says. Problems go by the worst case, and balancing goes by the entered weights. The files are in site/src/rules, apart from sheet.stet.
+### The tube and its motion
 
-| Rule | Where |
-|-|-|
-| **Weight.** Each part is on the telescope, on the hoist, shared between them or set down. Its shares are never negative and add up to its whole weight, and the totals add up too. | part.stet, torque.stet |
-| In every second, the job has just the parts that were entered, with their entered weights and rails. | rehearsal.stet |
-| No part is unbolted unless the hoist already holds at least 80% of it. | rehearsal.stet |
-| **A job with no problems** overloads nothing at its start, in any second or at any handover. The brake can hold it whenever the pin is pulled, and at the end. That's so for any true weights within the tolerances. | review.stet |
-| It leaves no clip out, and ends with nothing on the hoist. | review.stet |
-| **As it's left.** The largest force is the largest worst case at any whole degree, and its tilt is the lowest that has it. The motor and the brake are each named just when it's over their own limit. It's left out just when a part is hooked to the hoist. | parking.stet |
-| If a job ends with nothing on the hoist, and neither is named, the motor and the brake can each hold the telescope at every whole degree. That's so for any true weights within the tolerances. | parking.stet |
-| **The worst case.** At any moment, no true weights within the tolerances give a larger turning force, and some give exactly that much. The same goes for the hoist's load. | worst.stet |
-| With every tolerance at 0, the worst case is the load as entered, whether or not the starting balance was measured. | worst.stet |
-| Widening a tolerance never lowers the worst case of any second, and never changes where a clip sends a weight. | review.stet |
-| The part to weigh is the one whose tolerance adds most to the worst turning force, or the first of them on a tie. | worst.stet |
-| **Problems.** Pulling the pin is flagged if the imbalance exceeds the brake's limit in any second of the pull, or as it ends. A safe pull isn't flagged. | review.stet |
-| Every second in which the motor, the brake, the pin or the hoist is over its own limit lies within an overload that's listed for it. A handover counts with the second that it opens. | review.stet |
-| Each listed overload begins and ends with an overloaded second. It takes in every overload of the same thing that's less than a minute away, and has no gap of a minute or more. | review.stet |
-| The motor or the brake is checked up to the instant that it lets go, since a minute's last second has the same turning force as the handover after it. | rehearsal.stet, review.stet |
-| Ending pinned with more imbalance than the brake's limit is a problem, and so is each part that's left hooked to the hoist. They're listed at the job's last moment, and only when they're true. | review.stet |
-| The loads behind the chart, the problems and the sheet come from playing this very job through. A problem's worst moment is the second in which its load is largest. | review.stet |
-| A turning force, rounded for display, is over a limit exactly when the unrounded one is. | units.stet |
-| **What holds the tube.** The motor has it during a tilt. The pin has it while it's fully home and isn't being inserted or pulled. The brake has it at all other times. | rehearsal.stet |
-| The tube never moves unless the motor has it, the pin is right out and nothing is hooked to the hoist. | rehearsal.stet |
-| **Motion.** A tilt, a slide or the pin goes at an even pace, in small steps, and is complete for its clip's last second. Nothing moves unless a clip is moving it. | rehearsal.stet, clip.stet |
-| Two weights never move in the same second. A Balance clip's weights take turns, in the order of the parts list, and get equal parts of its time to within a second. | rehearsal.stet, rig.stet |
-| The moment when one weight has arrived and the next hasn't begun is always checked, however short the clip. | rehearsal.stet |
-| **The sheet** gives no work for a clip that was left out, and its steps are written from the slides that were checked. | sheet.stet |
-| **Rails.** A Balance moves only a weight that's on the telescope, and never past an end of its rail. | balance.stet |
-| Every weight is on its entered rail in every second. So are both ends of every slide on the sheet, whether worked out or typed in, and of those in a suggested fix. | rehearsal.stet, sheet.stet, remedy.stet |
-| **Marks.** When a Balance clip ends, each weight is where it began, or on the mark that it was sent to, whatever else is going on. On the sheet and in a suggested fix, a Balance's slides all end on marks. | rehearsal.stet, sheet.stet, remedy.stet |
-| A Balance chooses for one weight at a time, given its choices so far. It picks the mark that leaves the least imbalance, with the shorter slide on a tie. The weight stays put if no mark would lessen the imbalance. | balance.stet |
-| With marks every 1 mm, that's the nearest millimeter that the rail allows, as it was before there were marks. | balance.stet |
-| **Balancing for this tilt** ends with no more imbalance at that tilt than it began with. For each weight that has leverage there, what's left is at most the effect of sliding it half a spacing, or its rail has no further mark in the direction that helps. | balance.stet |
-| **Balancing for every tilt** does the same for a level tube and for an upright one. At a tilt in between, it leaves no more than those two remainders together, which can be more than it began with. | balance.stet |
-| **A suggested fix** leaves as many problems as it says. Not counting problems with the job's ending, it leaves fewer than there were. Or it leaves just as many, and fewer with the ending. | remedy.stet |
-| It doesn't overload a motor, brake, pin or hoist that was within its limit all through the job. If one was overloaded, its largest overload gets no larger. | remedy.stet |
+The tube turns on one axis, from level to upright, and the pin can go in at any tilt. Only gravity counts, with no wind, friction, inertia or safety margin.
 
-### Where the proofs stop
+The page plays a job through, and checks it once a second and at each *handover*. That's the instant that opens a minute, when the clips that end there are done and the next haven't begun. The job's starting state is one.
 
-- **The formula for the turning force** is taken as given, apart from its leverage when level and upright.
-- **A measured starting balance** is taken on trust. If the real telescope doesn't start that way, its turning force can be more than the worst case.
-- **The loads are those of work done in small steps:** thousandths of a movement, whole millimeters, and tenths of a degree or a kilogram. While a slide keeps pace with a lift, the force can read a few N·m off. Near a limit, that can start an overload early, or flag a job that's just within it.
-- **The time between two seconds** isn't checked. A peak partway through a tilt can read low: 9,807 for 9,810 N·m in a one-minute tilt through 90°.
-- **The tilts between two whole degrees** aren't checked for the telescope as it's left. Its true peak can be up to 0.004% more than the figure.
-- **How well a Balance clip balances** is proved for the telescope that it starts on, if nothing else is going on in its first minute, and only once all of its slides are made. They aren't made in the order that they were chosen, so one of them can add to the force. Any overload is flagged.
-- **A suggested fix isn't proved to make every step safer.** It can leave the job ending pinned out of balance, or move an overload to a step that was safe. Balancing for a missing camera unbalances the tube once it's back, for instance. The page then lists those.
-- **Nothing is proved about what's drawn,** or how a number or an instruction is worded. Most of the proofs don't rule out the page stopping with an error.
-- **A page that did too little would keep these rules,** such as one that flagged every clip as impossible, or never suggested a fix.
+These are **proved**.
 
-### Only tested
+- The motor has the tube during a tilt. The pin has it while it's fully home and isn't being inserted or pulled. The brake has it at all other times, including the handover between two tilts that touch.
+- The tube never moves unless the motor has it, the pin is right out and nothing is hooked to the hoist.
+- A tilt, a slide or the pin goes at an even pace, and is complete for its clip's last second. Nothing moves unless a clip is moving it.
+- The motor or the brake is checked up to the instant that it lets go, since a minute's last second has the same turning force as the handover after it.
 
-- The turning force, against answers worked by hand and in floating point. The worst case is also compared with entering every true weight in turn.
-- The order in which a Balance chooses for its weights. In balance.tests, whole Balances are compared with trying every mark, and at 1 mm with the formula from before there were marks. The spacing plays no other part in a load or a problem.
-- That both screens show a caution just when the motor or the brake is named, and that the sheet gives the figure. In views/parking.tests, they're compared with a floating-point model for generated jobs.
-- That an overload is listed only once, and that its worst moment is one of its overloaded seconds.
-- Which figures a problem gives, and that it names the part that was found at its worst moment.
-- The sheet's words, including the order and times of a Balance clip's slides. In sheet.tests, a model crew that shares no code with the page's own check follows them through generated jobs, and has to meet both peaks, and the holders and overloads of the motor, brake and pin that the page gives.
-- How a part's weight passes between the bolts, the hoist and the floor, and that the hoist holds one part at a time.
-- That a clip is left out just when it can't be done, against a model in rehearsal.tests. The reason that's given is tested by examples.
-- That a fix is found, and that it makes the slides that it names and leaves no more clips out. It's looked for ahead of the first overload of the motor, brake or pin. If nothing is overloaded, the hoist included, and the job ends pinned out of balance, a Balance is tried at its end. A fix that only mends the ending is offered last.
-- That every part has a name of its own on every screen, and is numbered just when its name counts as the same as another's.
-- Editing, what a field says when it refuses an entry, Undo, saving, and all that's drawn. In keys.tests, Chromium presses the keys for Undo and Redo in every field that shows the job. Chromium measures the side view's labels, to see that they keep apart.
+### Parts and the hoist
 
-### Checked as it runs
+There's one hoist, which holds one part at a time and pulls straight up through its center of mass. Its share of a part changes at an even pace, and whatever is still on the bolts passes to it during the unbolting. A counterweight is bolted on at its entered position, or where it was when it came off, and the sheet says where.
 
-Whenever a part or a job is made, changed or read from a file, each counterweight has to be on its rail, each tolerance less than its part's weight, the marks' spacing from 1 to 500, and no two parts or clips may share an id.
+Parts with the same name are numbered on every screen, as in "Weight #2". Names count as the same if they differ only in capitals, in spaces or in characters that don't show, so "Mainweight" counts as "Main weight".
 
-## What it takes for granted
+These are **proved**.
 
-The brief leaves these open, so they're this page's choices. The sheet is a draft for an engineer to check.
+- Each part is on the telescope, on the hoist, shared between them or set down. Its shares are never negative and add up to its whole weight, and the totals add up too.
+- In every second, the job has just the parts that were entered, with their entered weights and rails.
+- No part is unbolted unless the hoist already holds at least 80% of it.
 
-- The tube turns on one axis, from level to upright. Only gravity counts, with no wind, friction, inertia or safety margin. Loads are checked once for each second of the job, and at each handover.
-- The pin carries the tube only while it's fully home, and can go in at any tilt. The motor carries it during a tilt, and the brake at all other times. The brake is set between two tilts even if they touch, so it has to hold the tube there.
-- There's one hoist, which pulls straight up through a part's center of mass. The tube can't tilt while it's hooked on. Clearances aren't checked.
-- Work goes at an even pace. A Balance clip's weights move one at a time, and one that stays put takes no time. Only the order on the sheet is checked, and another could overload the brake. Steps that overlap each keep to their own minutes.
-- A counterweight is bolted on at its entered position, or where it was when it came off, and the sheet says where.
-- Any weight that's still on the bolts passes to the hoist during the unbolting.
-- A clip that can't be done, such as unbolting a part with less than 80% of it on the hoist, is flagged and left out, on the sheet too. After an overload, the job goes on as if the tube had held.
-- A job may end with the pin in, if the brake could hold the tube. The sheet warns of an unsafe ending at the top and at the step that ends the job.
+### Weights that aren't known exactly
+
+Each part has a tolerance, **Give or take (kg)**, from 0 to less than its weight, with at most one decimal. Its true weight is anywhere in that range, is the same all through the job, and is independent of the other parts. The hoist's share is a share of the true weight, so a Take weight step gives a range for it.
+
+The *worst case* is the largest load that any true weights give at a moment. Every check against a limit goes by it, as do the gauges, the overload colors and the suggested fixes. Balancing and "Where the weight is" go by the entered weights.
+
+If any part has a tolerance, the playhead, the chart and the sheet give both figures. The playhead says "In balance as entered" where the entered turning force is 0 and the worst case isn't. A problem gives the load as entered too, if that figure differs at its peak, and one about turning force then names the part to weigh there.
+
+**The starting balance was measured** says that the telescope as it starts has exactly its entered turning force, at every tilt. A part's error then counts only for what has changed since, and the hoist isn't affected. The page takes that on trust, and the real force can pass the worst case if it's untrue. So if any part has a tolerance, the sheet tells the crew to confirm it.
+
+These are **proved**.
+
+- No true weights give a larger turning force than the worst case, and some give exactly that much. The same goes, separately, for the hoist's load.
+- With every tolerance at 0, the worst case is the load as entered, whether or not the starting balance was measured.
+- Widening a tolerance never lowers the worst case of any second, and never changes where a clip sends a weight.
+- The part to weigh is the one whose tolerance adds most to the worst turning force, or the first in the list on a tie.
+
+### Balancing
+
+Crews set a counterweight by painted marks, so the page does the rounding. **Rail marks every (mm)** is a whole number from 1 to 500, and is 1 unless a job gives it. The marks are at whole multiples of it from the tilt axis, so the end of a rail needn't be one. The sheet gives the spacing if it's over 1. The side view's dashed outlines use the marks, but starting positions and Slide clips aren't rounded, and the spacing plays no other part in a load or a problem.
+
+A **Balance** clip works out its slides afresh whenever the job changes. It chooses first for the weight that has the most effect, and later weights make up what they can. A weight that stays put takes no time. The slides, and whatever imbalance they leave, are checked like any other work.
+
+These are **proved**.
+
+- A Balance moves only a weight that's on the telescope. Every weight is on its entered rail in every second, and so are both ends of every slide on the sheet or in a suggested fix.
+- Given its choices so far, a Balance picks the mark that leaves the least imbalance, with the shorter slide on a tie. With marks every 1 mm, that's the nearest millimeter that the rail allows. A weight stays put, even between marks, if no mark on its rail would lessen the imbalance.
+- A Balance's slides all end on marks, on the sheet and in a suggested fix too. When it ends, each weight is where it began or where it was sent, whatever else is going on.
+- Two weights never move in the same second. A Balance's weights take turns in the order of the parts list, and get equal parts of its time to within a second. The moment when one has arrived and the next hasn't begun is always checked.
+- Balancing **for this tilt only** ends with no more imbalance at that tilt than it began with. For each weight that has leverage there, what's left is at most the effect of sliding it half a spacing, or its rail has no further mark in the direction that helps.
+- Balancing **for every tilt** does the same for a level tube and for an upright one. At a tilt in between, it leaves no more than those two remainders together.
+
+The last two are proved only once all of the slides are made, and only if nothing else is going on in the clip's first minute.
+
+### Problems and the sheet
+
+A clip is flagged with a reason, and left out, just when it can't be done. After an overload, the job goes on as if the tube had held. Each overload is listed once, with the largest load among its overloaded seconds. The chart shades all of it, while the gauges go by the second. The sheet warns of an unsafe ending at the top, and at the step that ends the job.
+
+These are **proved**.
+
+- Pulling the pin is flagged just if the imbalance exceeds the brake's limit in some second of the pull, or as it ends.
+- Every second in which the motor, brake, pin or hoist is over its own limit lies within an overload that's listed for it. A handover counts with the second that it opens.
+- Overloads of the same thing are one problem just if they're less than a minute apart. It runs from the first overloaded second to the last.
+- A job may end pinned. But ending pinned with more imbalance than the brake's limit is a problem, and so is each part that's left hooked to the hoist. They're listed at the job's last moment, and only when they're true.
+- The loads behind the chart, the problems and the sheet come from playing this very job through. A problem's peak is the second in which its load is largest.
+- A turning force, rounded for display, is over a limit exactly when the unrounded one is.
+- The sheet gives no work for a clip that was left out, and its steps are written from the slides that were checked.
+
+### Suggested fixes
+
+The page looks for a fix ahead of the first overload of the motor, brake or pin. If nothing is overloaded, the hoist included, and the job ends pinned out of balance, it tries a Balance at the end. A fix that only mends the ending is offered last. A fix makes the slides that it names, and leaves no more clips out.
+
+These are **proved**.
+
+- A fix leaves as many problems as it says. Not counting problems with the job's ending, it leaves fewer than there were. Or it leaves just as many, and fewer with the ending.
+- It doesn't overload a motor, brake, pin or hoist that was within its limit all through the job. If one was overloaded, its largest overload gets no larger.
+
+### The telescope as it's left
+
+A job can end safely at its own tilt, and still leave a tube that's dangerous to move. So under "At the end", the sheet gives the largest force at any tilt, as the worst case alone. If that's too much for the motor or the brake, a *caution* gives the force, the tilt and each limit that's exceeded. It shows with the verdict, on the Plan screen and atop the sheet, whether or not the pin is in.
+
+A caution isn't a problem, since a tube may be parked that way on purpose. It isn't counted, and doesn't change which fix is suggested.
+
+These are **proved**.
+
+- The figure is the largest at any whole degree from 0 to 90, before rounding, and its tilt is the lowest that has it.
+- The motor and the brake are each found too weak just when the figure is over their own limit. If neither is, both can hold the telescope at every whole degree, for any true weights within the tolerances.
+- There's no figure, and so no caution, just when a part is left hooked to the hoist.
+
+### Undo
+
+**Undo** and **Redo**, or Ctrl+Z and Ctrl+Shift+Z, step through the changes to the job, and only bring back a value that was there before. Undo goes back 200 changes at most, and only until you leave the page. Replacing the job with an example or a file is one change, so use Save to keep the old job for good.
+
+Undo starts over if another tab changes the job, so that it can't erase that tab's work. A tab that had something to undo then says so, until that's dismissed.
+
+The keys work in a field too. If an entry is half typed, or was refused and still shows, Ctrl+Z takes that back first, and Ctrl+Shift+Z does nothing. The browser's own Undo and Redo are turned off, except in a part's form.
+
+## Limits
+
+A job has up to 24 parts, 120 clips and 480 minutes.
+
+**The check leaves some things out.**
+
+- Collisions and clearances aren't checked. Two instruments can share a mount, and two weights can pass through each other.
+- Work is checked only as the sheet gives it. Steps that overlap have to keep exactly to their minutes, and slides made in another order could overload the brake.
+- Work is done in small steps: thousandths of a movement, whole millimeters, and tenths of a degree or a kilogram. The hoist's share of a weight, entered or true, is rounded down. While a slide keeps pace with a lift, the force can read a few N·m off, which can start an overload early or flag a job that's just within its limit.
+- A peak between two seconds can read low, such as 9,807 for 9,810 N·m in a one-minute tilt through 90°. For the telescope as it's left, a peak between two whole degrees can be up to 0.004% more than the figure.
+
+**A Balance or a fix isn't always the best one.** Any problem that results is listed.
+
+- A Balance goes by the telescope as the clip starts. It doesn't allow for work that overlaps it, so one that starts with a lift moves nothing.
+- It chooses once for each weight, and doesn't search every combination of marks. A second Balance can sometimes lessen what the first left.
+- Its slides aren't made in the order that they were chosen, so one of them can add to the force.
+- Balancing for every tilt can add to the force at one tilt, where two errors had canceled, and the rails and their marks let it cure only one.
+- A fix can leave the job ending pinned out of balance, or move an overload to a step that was safe. Balancing for a missing camera unbalances the tube once it's back, for instance.
+
+**The screens and files have some rough edges.**
+
+- The offer of a fix doesn't say when its Balance is for one tilt only.
+- A brake overload that's only at a handover is listed, but the gauges don't show it if the motor is overloaded then too.
+- Clips that start in the same minute go in the order of the job's file, which the timeline doesn't show.
+- A clip lands in the wrong place if the timeline scrolls while it's dragged.
+- A name that's only a soft hyphen, or some other characters that don't show, is accepted. Two names that differ by look-alike letters, such as O and 0 or a Latin and a Cyrillic A, aren't numbered.
+- The side view leaves out a label that has no free place. A label's width is estimated, so a very wide font could still make two touch.
+- A misspelled optional key in a file is dropped without a word.
+- A browser that's killed may lose up to a minute of its last edits.
 
 ## The code
 
-In site/src, rules/ has the model, with no vars or views, and rules/proofs/ has what the proofs about balancing, playing a job through (a *rehearsal*) and the worst case rely on. job.stet, playback.stet and typing.stet hold the state, and views/ draws it.
+The code is in site/src. job.stet, playback.stet and typing.stet hold the state, views/ draws it, and sheet.stet writes the sheet's steps. testing/ has the helpers and sample jobs that the page's tests share.
 
-The page uses Stet's look, data_table, undo, uploads, icons, dialog, menus, tabs, toasts, tooltips and shortcuts, and sortable's dragging helper. It leaves out three parts that might have fitted:
+rules/ has the model, with no vars or views. Each claim is beside the code that it's about, or in rules/proofs/, where nothing runs.
 
-- **Sortable lists,** since clips have times, gaps and overlaps, and not just an order.
-- **Panes,** since the timeline's height follows its lanes, and the panels stack on a phone.
-- **Zoomable,** since the side view is a schematic that always fits, with its figures beside it.
+| For | See, in rules/ |
+|-|-|
+| Parts, the turning force and the worst case | part.stet, torque.stet, worst.stet, units.stet |
+| Playing a job through, which is a *rehearsal* | clip.stet, rig.stet, rehearsal.stet, proofs/rehearsal_rules.stet |
+| Balancing | balance.stet |
+| A job's loads and problems, which are its *review* | loads.stet, findings.stet, peaks.stet, review.stet, proofs/review_rules.stet |
+| Suggested fixes, and the telescope as it's left | remedy.stet, parking.stet |
+
+The page uses Stet's look, data_table, undo, uploads, icons, dialog, menus, tabs, toasts, tooltips and shortcuts, and sortable's dragging helper. It leaves out three parts that might have fitted.
+
+- Sortable lists don't suit clips, which have times, gaps and overlaps, and not just an order.
+- Panes aren't needed, since the timeline's height follows its lanes, and the panels stack on a phone.
+- Zoomable isn't needed, since the side view is a schematic that always fits, with its figures beside it.
